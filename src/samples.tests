@@ -1,4 +1,6 @@
 // Short ways to write the values that tests need.
+import ./addresses { Address }
+import ./events { Action, Choice, Confirmation, Event }
 import ./policy { Policy }
 import ./topics { Topic }
 
@@ -20,4 +22,23 @@ pub fn sample_policy() -> Policy {
     }
     """
   Policy.from_json(source) catch _ { panic("the sample policy is valid") }
+}
+
+pub fn address(name: Str) -> Address {
+  Address.read("{name}@example.com") else panic("a test names a valid address")
+}
+
+pub fn day(number: Int) -> Moment { Moment.epoch() + 24h * number }
+
+// An event's id is its kind and its day, as in "sign_up 3", so that a test can name it.
+fn event(kind: Str, on: Int, name: Str, take action: Action) -> Event {
+  Event { id: "{kind} {on}", at: day(on), address: address(name), action }
+}
+
+pub fn sign_up(on: Int, name: Str, path: Str) -> Event {
+  event("sign_up", on, name, :sign_up(Choice { topic: topic(path) }))
+}
+
+pub fn confirm(on: Int, name: Str, signed_up_on: Int) -> Event {
+  event("confirm", on, name, :confirm(Confirmation { sign_up: "sign_up {signed_up_on}" }))
 }

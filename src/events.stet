@@ -1,0 +1,54 @@
+// The things that can happen to an address, and how they're written in JSON.
+import format
+import json { Json }
+import ./addresses { Address }
+import ./topics { Topic }
+
+pub type EventId = Text where not it.is_empty(), "can't be empty"
+
+pub data Event { id: EventId, at: Moment, address: Address, action: Action }
+
+pub type Action =
+  | sign_up(Choice)  // counts only once it's confirmed
+  | confirm(Confirmation)
+
+pub data Choice { topic: Topic }
+pub data Confirmation { sign_up: EventId }
+
+pub Action is Json { tag = :member("type") }
+
+// In JSON, the action's fields stand beside the event's own.
+pub data FlatEvent is Json {
+  id: EventId,
+  at: Moment,
+  address: Address,
+  action: format.Flat<Action>,
+}
+
+pub Event is StandIn {
+  fn stand_in(self) -> FlatEvent {
+    FlatEvent { id: @id, at: @at, address: @address, action: format.Flat(@action) }
+  }
+
+  fn from_stand_in(take flat: FlatEvent) -> Event? {
+    Event { id: flat.id, at: flat.at, address: flat.address, action: flat.action.value }
+  }
+}
+
+// Refuses unknown names, so that nothing that a record says is silently ignored.
+pub fn Event.from_json(source: [u8]) -> Event { json.decode_strict<Event>(source) }
+
+pub fn Event.topic(self) -> read Topic? {
+  match @action {
+    :sign_up(choice) => choice.topic
+    :confirm(_) => none
+  }
+}
+
+// Returns whether this event is a confirmation of `other`, whether or not it came in time.
+pub fn Event.confirms(self, other: Event) -> Bool {
+  @action is :confirm(confirmation)
+    and other.action is :sign_up(_)
+    and confirmation.sign_up == other.id
+    and @address == other.address
+}

@@ -1,0 +1,28 @@
+import ./samples { confirm, sign_up }
+
+// Reads an event of Ann's on day 1 that has these other fields.
+fn read(fields: Str) -> Event {
+  Event.from_json(`{"at":"1970-01-02T01:00:00+01:00","address":"Ann@example.com",` + fields + "}")
+}
+
+test "each kind of event is read" {
+  expect read(`"id":"sign_up 1","type":"sign_up","topic":"news"`) == sign_up(1, "ann", "news")
+  expect read(`"id":"confirm 1","type":"confirm","sign_up":"sign_up 0"`) == confirm(1, "ann", 0)
+}
+
+test "an event is written as one flat object" {
+  expect json.encode(sign_up(1, "ann", "news"))
+    == `{"type":"sign_up","id":"sign_up 1","at":"1970-01-02T00:00:00.000Z",`
+      + `"address":"ann@example.com","topic":"news"}`
+}
+
+test "a malformed event is refused" {
+  fields = each(
+    `"id":"","type":"sign_up","topic":"news"`,
+    `"id":"1","type":"signup","topic":"news"`,
+    `"id":"1","type":"sign_up"`,
+    `"id":"1","type":"sign_up","topic":"news/"`,
+    `"id":"1","type":"sign_up","topic":"news","confirmed":true`,
+  )
+  expect read(fields) fails json.Error { .. }
+}

@@ -1,0 +1,48 @@
+// A policy and a set of events that have been checked against it and against each other.
+import ./events { Event, EventId }
+import ./policy { Policy }
+
+pub type History {
+  pub readonly policy: Policy,
+  pub readonly events: List<Event>,  // in order of time, and then of id
+}
+
+pub data InvalidEvent { id: EventId, problem: Problem }
+
+pub table Problem | message: Str {
+  reused_id       | "a different event has the same id"
+  unknown_topic   | "its topic isn't in the policy"
+  unknown_sign_up | "it confirms no recorded sign-up of its address"
+}
+
+pub InvalidEvent is Shown {
+  fn text(self) -> Text { "event {@id}: {@problem.message}" }
+}
+
+// The events may come in any order, and one that was delivered twice counts once. A bad event is
+// refused and never skipped, since it may be somebody's unsubscribe.
+pub fn History.new(take policy: Policy, take events: List<Event>) -> History {
+  events.sort_by(event => (event.at, event.id[..]))
+  events.dedup()
+  validate(policy, events)
+  History { policy, events }
+}
+
+fn validate(policy: Policy, events: [Event]) {
+  var positions = Map<Str, Size>()
+  for position, event in events {
+    if positions.has(event.id) { fail InvalidEvent { id: event.id, problem: :reused_id } }
+    positions[event.id] = position
+  }
+
+  for event in events {
+    if event.topic() is some(topic) and not policy.has(topic) {
+      fail InvalidEvent { id: event.id, problem: :unknown_topic }
+    }
+
+    if event.action is :confirm(confirmation)
+        and not (positions.get(confirmation.sign_up) is some(at) and event.confirms(events[at])) {
+      fail InvalidEvent { id: event.id, problem: :unknown_sign_up }
+    }
+  }
+}

@@ -1,0 +1,31 @@
+import ./samples { confirm, sample_policy, sign_up }
+
+fn history(take events: List<Event>) -> History { History(sample_policy(), events) }
+
+test "events are put in order, and a repeated delivery counts once" {
+  first = sign_up(1, "ann", "news")
+  second = confirm(2, "ann", 1)
+  expect history([second, first, second]).events == [first, second]
+}
+
+test "two different events can't share an id" {
+  other = Event { ..sign_up(each(1, 2), "bob", "news"), id: "sign_up 1" }
+  expect history([sign_up(1, "ann", "news"), other]) fails InvalidEvent {
+    id: "sign_up 1",
+    problem: :reused_id,
+  }
+}
+
+expect history([sign_up(1, "ann", "News")]) fails InvalidEvent { problem: :unknown_topic, .. }
+
+test "a confirmation has to name a sign-up of the same address" {
+  confirmation = each(confirm(2, "ann", 0), confirm(2, "bob", 1), Event {
+    ..confirm(2, "ann", 0),
+    id: "sign_up 0",
+  })
+
+  expect history([sign_up(1, "ann", "news"), confirmation]) fails InvalidEvent {
+    problem: :unknown_sign_up,
+    ..,
+  }
+}
