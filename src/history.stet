@@ -28,6 +28,11 @@ pub fn History.new(take policy: Policy, take events: List<Event>) -> History {
   History { policy, events }
 }
 
+// Returns the events up to and including this moment.
+pub fn History.until(self, at: Moment) -> [Event] {
+  @events[..@events.partition_point(event => event.at <= at)]
+}
+
 fn validate(policy: Policy, events: [Event]) {
   var positions = Map<Str, Size>()
   for position, event in events {

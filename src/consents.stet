@@ -1,0 +1,44 @@
+// A consent is a recorded wish to get a topic, together with whatever confirmed it.
+import ./events { Event }
+import ./policy { Policy }
+import ./topics { Topic }
+
+pub data Consent { event: read Event, topic: read Topic, confirmed: Confirmed? }
+
+pub data Confirmed { at: Moment, by: read Event }
+
+pub type Status = live | pending | expired | unconfirmed
+
+// Returns a consent for each sign-up, in the order of the events.
+pub fn collect(events: [Event], confirm_within: Duration) -> List<Consent> {
+  var confirmations = Map<Str, List<read Event>>()
+  for event in events {
+    if event.action is :confirm(confirmation) {
+      confirmations.get_or_insert(confirmation.sign_up, []).push(event)
+    }
+  }
+
+  var consents = List<Consent>()
+  for event in events {
+    :sign_up(choice) = event.action else continue
+
+    // Only the first confirmation counts, so following the link again doesn't renew the consent.
+    by = confirmations.get(event.id)
+      ?.first_where(reply => reply.confirms(event) and 0s <= reply.at - event.at < confirm_within)
+    confirmed = by.map(reply => Confirmed { at: reply.at, by: reply })
+    consents.push(Consent { event, topic: choice.topic, confirmed })
+  }
+
+  consents
+}
+
+// Returns the consent's status for `topic`, which is its own topic or one beneath that. The shorter
+// of the two lifetimes applies, so a broad consent can't outlast a strict topic's limit or its own.
+pub fn Consent.status(self, policy: Policy, topic: Topic, now: Moment) -> Status {
+  confirmed = @confirmed else {
+    return if now - @event.at < policy.confirm_within { :pending } else { :unconfirmed }
+  }
+
+  lifetime = min(policy.lifetime(@topic), policy.lifetime(topic))
+  if now - confirmed.at < lifetime { :live } else { :expired }
+}

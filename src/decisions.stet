@@ -1,0 +1,26 @@
+// The answer for one address and one topic.
+import ./consents { Consent }
+import ./events { Event }
+
+pub table Reason        | may_send: Bool | may_ask: Bool {
+  consented             | true           | false
+  awaiting_confirmation | false          | false
+  expired               | false          | true
+  unconfirmed           | false          | true
+  no_consent            | false          | true
+}
+
+pub data Decision {
+  reason: Reason,
+  event: Event? = none,         // what justifies the answer; only no_consent has none
+  confirmation: Event? = none,  // what confirmed that event, if it's a confirmed consent
+}
+
+pub fn Decision.citing(reason: Reason, consent: Consent) -> Decision {
+  Decision { reason, event: consent.event, confirmation: consent.confirmed?.by }
+}
+
+pub fn Decision.may_send(self) -> Bool { @reason.may_send }
+
+// Returns whether the team may ask this address to sign up for this topic.
+pub fn Decision.may_ask(self) -> Bool { @reason.may_ask }
