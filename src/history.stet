@@ -1,4 +1,5 @@
 // A policy and a set of events that have been checked against it and against each other.
+import ./addresses { Address }
 import ./events { Event, EventId }
 import ./policy { Policy }
 
@@ -31,6 +32,13 @@ pub fn History.new(take policy: Policy, take events: List<Event>) -> History {
 // Returns the events up to and including this moment.
 pub fn History.until(self, at: Moment) -> [Event] {
   @events[..@events.partition_point(event => event.at <= at)]
+}
+
+// Returns each address that the events up to this moment name, in alphabetical order.
+pub fn History.addresses(self, at: Moment) -> List<Address> {
+  var named = Set<Address>()
+  for event in @until(at) { named.add(event.address) }
+  named.keys().sorted()
 }
 
 fn validate(policy: Policy, events: [Event]) {
