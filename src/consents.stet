@@ -42,3 +42,9 @@ pub fn Consent.status(self, policy: Policy, topic: Topic, now: Moment) -> Status
   lifetime = min(policy.lifetime(@topic), policy.lifetime(topic))
   if now - confirmed.at < lifetime { :live } else { :expired }
 }
+
+// It's the sign-up that has to be later, and not just its confirmation, since a mail scanner may
+// follow an old link. A tie isn't later.
+pub fn Consent.is_sign_up_after(self, other: Event) -> Bool {
+  @event.action is :sign_up(_) and @event.at > other.at
+}

@@ -11,6 +11,7 @@ pub data Event { id: EventId, at: Moment, address: Address, action: Action }
 pub type Action =
   | sign_up(Choice)  // counts only once it's confirmed
   | confirm(Confirmation)
+  | unsubscribe(Choice)
 
 pub data Choice { topic: Topic }
 pub data Confirmation { sign_up: EventId }
@@ -40,7 +41,7 @@ pub fn Event.from_json(source: [u8]) -> Event { json.decode_strict<Event>(source
 
 pub fn Event.topic(self) -> read Topic? {
   match @action {
-    :sign_up(choice) => choice.topic
+    :sign_up(choice) | :unsubscribe(choice) => choice.topic
     :confirm(_) => none
   }
 }
@@ -51,4 +52,9 @@ pub fn Event.confirms(self, other: Event) -> Bool {
     and other.action is :sign_up(_)
     and confirmation.sign_up == other.id
     and @address == other.address
+}
+
+// Returns whether this event is an unsubscribe from `topic`, or from a topic above it.
+pub fn Event.leaves(self, topic: Topic) -> Bool {
+  @action is :unsubscribe(choice) and choice.topic.covers(topic)
 }

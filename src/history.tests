@@ -1,4 +1,4 @@
-import ./samples { confirm, sample_policy, sign_up }
+import ./samples { confirm, sample_policy, sign_up, unsubscribe }
 
 fn history(take events: List<Event>) -> History { History(sample_policy(), events) }
 
@@ -16,7 +16,11 @@ test "two different events can't share an id" {
   }
 }
 
-expect history([sign_up(1, "ann", "News")]) fails InvalidEvent { problem: :unknown_topic, .. }
+test "an event's topic has to be in the policy" {
+  expect history([
+    each(sign_up(1, "ann", "News"), unsubscribe(1, "ann", "news/weakly")),
+  ]) fails InvalidEvent { problem: :unknown_topic, .. }
+}
 
 test "a confirmation has to name a sign-up of the same address" {
   confirmation = each(confirm(2, "ann", 0), confirm(2, "bob", 1), Event {

@@ -39,6 +39,10 @@ pub fn sign_up(on: Int, name: Str, path: Str) -> Event {
   event("sign_up", on, name, :sign_up(Choice { topic: topic(path) }))
 }
 
+pub fn unsubscribe(on: Int, name: Str, path: Str) -> Event {
+  event("unsubscribe", on, name, :unsubscribe(Choice { topic: topic(path) }))
+}
+
 pub fn confirm(on: Int, name: Str, signed_up_on: Int) -> Event {
   event("confirm", on, name, :confirm(Confirmation { sign_up: "sign_up {signed_up_on}" }))
 }

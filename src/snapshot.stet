@@ -10,7 +10,8 @@ import ./topics { Topic }
 pub type Snapshot {
   policy: read Policy,
   at: Moment,
-  consents: Map<Address, List<Consent>>,  // oldest first
+  consents: Map<Address, List<Consent>>,         // oldest first
+  unsubscribes: Map<Address, List<read Event>>,  // oldest first
 }
 
 pub data UnknownTopic { topic: Topic }
@@ -23,21 +24,52 @@ pub fn Snapshot.new(history: History, at: Moment) -> Snapshot {
   events = history.until(at)
   consents = consents.collect(events, history.policy.confirm_within)
     .group_by(consent => consent.event.address)
-  Snapshot { policy: history.policy, at, consents }
+  Snapshot { policy: history.policy, at, consents, unsubscribes: group_unsubscribes(events) }
+}
+
+fn group_unsubscribes(events: [Event]) -> Map<Address, List<read Event>> {
+  var groups = Map<Address, List<read Event>>()
+  for event in events {
+    if event.action is :unsubscribe(_) { groups.get_or_insert(event.address, []).push(event) }
+  }
+
+  groups
 }
 
 pub fn Snapshot.decide(self, address: Address, topic: Topic) -> Decision {
   if not @policy.has(topic) { fail UnknownTopic { topic } }
 
-  held = @consents.get(address) else return Decision { reason: :no_consent }
+  var consents = @consents_for(address, topic)
+  unsubscribes = @unsubscribes_for(address, topic)
+  standing = unsubscribes.last_where(left => not consents.any(consent => lifts(consent, left)))
+  if standing is some(event) { return Decision { reason: :unsubscribed, event } }
+
+  // Opting in again starts afresh, and doesn't revive what was given before the person left.
+  if unsubscribes.max_by(left => left.at) is some(last_left) {
+    consents.retain(consent => consent.is_sign_up_after(last_left))
+  }
+
   for status in Status.all {
-    newest = held.last_where(
-      consent => consent.topic.covers(topic) and consent.status(@policy, topic, @at) == status
-    )
+    newest = consents.last_where(consent => consent.status(@policy, topic, @at) == status)
     if newest is some(consent) { return Decision.citing(reason_for(status), consent) }
   }
 
   Decision { reason: :no_consent }
+}
+
+fn Snapshot.consents_for(self, address: Address, topic: Topic) -> List<Consent> {
+  held = @consents.get(address) else return []
+  held.filter(consent => consent.topic.covers(topic))
+}
+
+fn Snapshot.unsubscribes_for(self, address: Address, topic: Topic) -> List<read Event> {
+  recorded = @unsubscribes.get(address) else return []
+  recorded.filter(event => event.leaves(topic))
+}
+
+// Returns whether this consent is the person opting in again, which ends the unsubscribe.
+fn lifts(consent: Consent, unsubscribe: Event) -> Bool {
+  consent.confirmed is not none and consent.is_sign_up_after(unsubscribe)
 }
 
 table reason_for(status: Status) -> Reason {

@@ -1,4 +1,4 @@
-import ./samples { address, confirm, day, sample_policy, sign_up, topic }
+import ./samples { address, confirm, day, sample_policy, sign_up, topic, unsubscribe }
 
 fn decide_at(events: [Event], name: Str, path: Str, at: Moment) -> Decision {
   history = History(sample_policy(), events)
@@ -72,3 +72,44 @@ test "a new sign-up renews consent only once it's confirmed" {
 }
 
 expect answer([], "ann", "sport") fails UnknownTopic { .. }
+
+test "leaving a topic leaves everything beneath it, and forbids asking" {
+  events = opt_in(1, "ann", each("*", "offers/partners/travel")) + [unsubscribe(3, "ann", "offers")]
+  expect answer(events, "ann", each("offers", "offers/partners/travel"))
+    == "unsubscribed: unsubscribe 3"
+  expect not decide_at(events, "ann", "offers", day(100_000)).may_ask()
+}
+
+test "leaving a topic keeps its parent, its siblings and other people" {
+  events =
+    opt_in(1, "ann", "news") + opt_in(2, "bob", "news") + [unsubscribe(4, "ann", "news/weekly")]
+  expect answer(events, "ann", each("news", "news/alerts")) == "consented: sign_up 1"
+  expect answer(events, "bob", "news/weekly") == "consented: sign_up 2"
+}
+
+test "a narrow opt-in ends a broad unsubscribe only for its own topic" {
+  events = opt_in(1, "ann", "news") + [unsubscribe(3, "ann", "*")] + opt_in(4, "ann", "news/weekly")
+  expect answer(events, "ann", "news/weekly") == "consented: sign_up 4"
+  expect answer(events, "ann", each("news", "news/alerts", "offers"))
+    == "unsubscribed: unsubscribe 3"
+}
+
+test "a broad opt-in ends a narrow unsubscribe" {
+  events = [unsubscribe(1, "ann", "news/weekly")] + opt_in(2, "ann", "news")
+  expect answer(events, "ann", "news/weekly") == "consented: sign_up 2"
+}
+
+test "an unsubscribe stands against a tie, an old confirmation link and an unconfirmed sign-up" {
+  others = each(
+    opt_in(3, "ann", "news"),
+    [sign_up(2, "ann", "news"), confirm(4, "ann", 2)],
+    [sign_up(19, "ann", "news")],
+  )
+  expect answer(others + [unsubscribe(3, "ann", "news")], "ann", "news")
+    == "unsubscribed: unsubscribe 3"
+}
+
+test "opting in again doesn't revive an older consent that would have lasted longer" {
+  events = opt_in(1, "ann", "news/alerts") + [unsubscribe(3, "ann", "*")] + opt_in(4, "ann", "news")
+  expect answer(events, "ann", "news/alerts", on: 150) == "expired: sign_up 4"
+}
