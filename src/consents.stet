@@ -5,11 +5,12 @@ import ./topics { Topic }
 
 pub data Consent { event: read Event, topic: read Topic, confirmed: Confirmed? }
 
+// An import is its own confirmation, if it says when the person confirmed.
 pub data Confirmed { at: Moment, by: read Event }
 
 pub type Status = live | pending | expired | unconfirmed
 
-// Returns a consent for each sign-up, in the order of the events.
+// Returns a consent for each sign-up and import, in the order of the events.
 pub fn collect(events: [Event], confirm_within: Duration) -> List<Consent> {
   var confirmations = Map<Str, List<read Event>>()
   for event in events {
@@ -20,13 +21,23 @@ pub fn collect(events: [Event], confirm_within: Duration) -> List<Consent> {
 
   var consents = List<Consent>()
   for event in events {
-    :sign_up(choice) = event.action else continue
+    match event.action {
+      :sign_up(choice) => {
+        // Only the first confirmation counts, so following the link again doesn't renew anything.
+        by = confirmations.get(event.id)?.first_where(reply => {
+          reply.confirms(event) and 0s <= reply.at - event.at < confirm_within
+        })
 
-    // Only the first confirmation counts, so following the link again doesn't renew the consent.
-    by = confirmations.get(event.id)
-      ?.first_where(reply => reply.confirms(event) and 0s <= reply.at - event.at < confirm_within)
-    confirmed = by.map(reply => Confirmed { at: reply.at, by: reply })
-    consents.push(Consent { event, topic: choice.topic, confirmed })
+        confirmed = by.map(reply => Confirmed { at: reply.at, by: reply })
+        consents.push(Consent { event, topic: choice.topic, confirmed })
+      }
+      :imported(record) => {
+        // The lifetime runs from the original confirmation, so an import can't renew it.
+        confirmed = record.confirmed_at.map(at => Confirmed { at, by: event })
+        consents.push(Consent { event, topic: record.topic, confirmed })
+      }
+      else => {}
+    }
   }
 
   consents
@@ -36,7 +47,8 @@ pub fn collect(events: [Event], confirm_within: Duration) -> List<Consent> {
 // of the two lifetimes applies, so a broad consent can't outlast a strict topic's limit or its own.
 pub fn Consent.status(self, policy: Policy, topic: Topic, now: Moment) -> Status {
   confirmed = @confirmed else {
-    return if now - @event.at < policy.confirm_within { :pending } else { :unconfirmed }
+    can_be_confirmed = @event.action is :sign_up(_) and now - @event.at < policy.confirm_within
+    return if can_be_confirmed { :pending } else { :unconfirmed }
   }
 
   lifetime = min(policy.lifetime(@topic), policy.lifetime(topic))

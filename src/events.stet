@@ -11,12 +11,17 @@ pub data Event { id: EventId, at: Moment, address: Address, action: Action }
 pub type Action =
   | sign_up(Choice)  // counts only once it's confirmed
   | confirm(Confirmation)
+  | imported(Import)  // a consent that another system collected
   | unsubscribe(Choice)
 
 pub data Choice { topic: Topic }
 pub data Confirmation { sign_up: EventId }
+pub data Import { topic: Topic, confirmed_at: Moment? = none }
 
-pub Action is Json { tag = :member("type") }
+pub Action is Json {
+  tag = :member("type")
+  imported as "import"
+}
 
 // In JSON, the action's fields stand beside the event's own.
 pub data FlatEvent is Json {
@@ -42,6 +47,7 @@ pub fn Event.from_json(source: [u8]) -> Event { json.decode_strict<Event>(source
 pub fn Event.topic(self) -> read Topic? {
   match @action {
     :sign_up(choice) | :unsubscribe(choice) => choice.topic
+    :imported(record) => record.topic
     :confirm(_) => none
   }
 }

@@ -1,4 +1,4 @@
-import ./samples { confirm, sign_up, unsubscribe }
+import ./samples { confirm, imported, sign_up, unsubscribe }
 
 // Reads an event of Ann's on day 1 that has these other fields.
 fn read(fields: Str) -> Event {
@@ -8,6 +8,9 @@ fn read(fields: Str) -> Event {
 test "each kind of event is read" {
   expect read(`"id":"sign_up 1","type":"sign_up","topic":"news"`) == sign_up(1, "ann", "news")
   expect read(`"id":"confirm 1","type":"confirm","sign_up":"sign_up 0"`) == confirm(1, "ann", 0)
+  expect read(`"id":"import 1","type":"import","topic":"news"`) == imported(1, "ann", "news", none)
+  expect read(`"id":"import 1","type":"import","topic":"*","confirmed_at":"1970-01-01T00:00:00Z"`)
+    == imported(1, "ann", "*", confirmed_on: 0)
   expect read(`"id":"unsubscribe 1","type":"unsubscribe","topic":"*"`) == unsubscribe(1, "ann", "*")
 }
 

@@ -14,6 +14,7 @@ pub table Problem | message: Str {
   reused_id       | "a different event has the same id"
   unknown_topic   | "its topic isn't in the policy"
   unknown_sign_up | "it confirms no recorded sign-up of its address"
+  confirmed_later | "its confirmed_at is after the import itself"
 }
 
 pub InvalidEvent is Shown {
@@ -56,6 +57,10 @@ fn validate(policy: Policy, events: [Event]) {
     if event.action is :confirm(confirmation)
         and not (positions.get(confirmation.sign_up) is some(at) and event.confirms(events[at])) {
       fail InvalidEvent { id: event.id, problem: :unknown_sign_up }
+    }
+
+    if event.action is :imported(record) and record.confirmed_at is some(at) and at > event.at {
+      fail InvalidEvent { id: event.id, problem: :confirmed_later }
     }
   }
 }

@@ -1,4 +1,4 @@
-import ./samples { confirm, sample_policy, sign_up, unsubscribe }
+import ./samples { confirm, imported, sample_policy, sign_up, unsubscribe }
 
 fn history(take events: List<Event>) -> History { History(sample_policy(), events) }
 
@@ -30,6 +30,14 @@ test "a confirmation has to name a sign-up of the same address" {
 
   expect history([sign_up(1, "ann", "news"), confirmation]) fails InvalidEvent {
     problem: :unknown_sign_up,
+    ..,
+  }
+}
+
+test "an import can't vouch for a confirmation that's still to come" {
+  expect history([imported(1, "ann", "news", confirmed_on: 1)]).events.size == 1
+  expect history([imported(1, "ann", "news", confirmed_on: 2)]) fails InvalidEvent {
+    problem: :confirmed_later,
     ..,
   }
 }

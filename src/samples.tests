@@ -1,6 +1,6 @@
 // Short ways to write the values that tests need.
 import ./addresses { Address }
-import ./events { Action, Choice, Confirmation, Event }
+import ./events { Action, Choice, Confirmation, Event, Import }
 import ./policy { Policy }
 import ./topics { Topic }
 
@@ -45,4 +45,9 @@ pub fn unsubscribe(on: Int, name: Str, path: Str) -> Event {
 
 pub fn confirm(on: Int, name: Str, signed_up_on: Int) -> Event {
   event("confirm", on, name, :confirm(Confirmation { sign_up: "sign_up {signed_up_on}" }))
+}
+
+pub fn imported(on: Int, name: Str, path: Str, confirmed_on: Int?) -> Event {
+  confirmed_at = confirmed_on.map(number => day(number))
+  event("import", on, name, :imported(Import { topic: topic(path), confirmed_at }))
 }

@@ -1,4 +1,4 @@
-import ./samples { address, confirm, day, sample_policy, sign_up, topic, unsubscribe }
+import ./samples { address, confirm, day, imported, sample_policy, sign_up, topic, unsubscribe }
 
 fn decide_at(events: [Event], name: Str, path: Str, at: Moment) -> Decision {
   history = History(sample_policy(), events)
@@ -112,4 +112,33 @@ test "an unsubscribe stands against a tie, an old confirmation link and an uncon
 test "opting in again doesn't revive an older consent that would have lasted longer" {
   events = opt_in(1, "ann", "news/alerts") + [unsubscribe(3, "ann", "*")] + opt_in(4, "ann", "news")
   expect answer(events, "ann", "news/alerts", on: 150) == "expired: sign_up 4"
+}
+
+test "an imported consent counts from the import, and ages from its confirmation" {
+  events = [imported(10, "ann", "news", confirmed_on: -50)]
+  expect answer(events, "ann", "news", on: 9) == "no_consent"
+  expect answer(events, "ann", "news", on: 49) == "consented: import 10"
+  expect answer(events, "ann", "news", on: 50) == "expired: import 10"
+}
+
+test "an import with no confirmation only allows asking" {
+  events = [imported(20, "ann", "news", confirmed_on: none)]
+  expect answer(events, "ann", "news") == "unconfirmed: import 20"
+  expect decide_at(events, "ann", "news", day(20)).may_ask()
+}
+
+test "an import never overrides an unsubscribe, whatever date it gives" {
+  events = [
+    unsubscribe(3, "ann", "news"),
+    imported(9, "ann", each("*", "news/weekly"), confirmed_on: each(1, 8)),
+  ]
+  expect answer(events, "ann", "news/weekly") == "unsubscribed: unsubscribe 3"
+}
+
+test "someone who once left is only mailed on their own sign-up" {
+  events = [unsubscribe(1, "ann", "news")]
+    + opt_in(2, "ann", "news")
+    + [imported(90, "ann", "news", confirmed_on: 90)]
+  expect answer(events, "ann", "news", on: 100) == "consented: sign_up 2"
+  expect answer(events, "ann", "news", on: 110) == "expired: sign_up 2"
 }
