@@ -60,3 +60,8 @@ pub fn Consent.status(self, policy: Policy, topic: Topic, now: Moment) -> Status
 pub fn Consent.is_sign_up_after(self, other: Event) -> Bool {
   @event.action is :sign_up(_) and @event.at > other.at
 }
+
+// Returns whether the person signed up after the other event, and confirmed.
+pub fn Consent.is_opt_in_after(self, other: Event) -> Bool {
+  @confirmed is not none and @is_sign_up_after(other)
+}

@@ -5,6 +5,7 @@ import ./events { Event }
 pub table Reason        | may_send: Bool | may_ask: Bool {
   consented             | true           | false
   unsubscribed          | false          | false
+  bounced               | false          | false
   awaiting_confirmation | false          | false
   expired               | false          | true
   unconfirmed           | false          | true

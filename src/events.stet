@@ -13,6 +13,8 @@ pub type Action =
   | confirm(Confirmation)
   | imported(Import)  // a consent that another system collected
   | unsubscribe(Choice)
+  | hard_bounce  // the mailbox doesn't exist, or refuses mail for good
+  | soft_bounce  // a passing failure, which changes no answer
 
 pub data Choice { topic: Topic }
 pub data Confirmation { sign_up: EventId }
@@ -48,7 +50,7 @@ pub fn Event.topic(self) -> read Topic? {
   match @action {
     :sign_up(choice) | :unsubscribe(choice) => choice.topic
     :imported(record) => record.topic
-    :confirm(_) => none
+    :confirm(_) | :hard_bounce | :soft_bounce => none
   }
 }
 

@@ -1,4 +1,4 @@
-import ./samples { confirm, imported, sign_up, unsubscribe }
+import ./samples { confirm, hard_bounce, imported, sign_up, soft_bounce, unsubscribe }
 
 // Reads an event of Ann's on day 1 that has these other fields.
 fn read(fields: Str) -> Event {
@@ -12,6 +12,8 @@ test "each kind of event is read" {
   expect read(`"id":"import 1","type":"import","topic":"*","confirmed_at":"1970-01-01T00:00:00Z"`)
     == imported(1, "ann", "*", confirmed_on: 0)
   expect read(`"id":"unsubscribe 1","type":"unsubscribe","topic":"*"`) == unsubscribe(1, "ann", "*")
+  expect read(`"id":"hard_bounce 1","type":"hard_bounce"`) == hard_bounce(1, "ann")
+  expect read(`"id":"soft_bounce 1","type":"soft_bounce"`) == soft_bounce(1, "ann")
 }
 
 test "an event is written as one flat object" {

@@ -51,3 +51,6 @@ pub fn imported(on: Int, name: Str, path: Str, confirmed_on: Int?) -> Event {
   confirmed_at = confirmed_on.map(number => day(number))
   event("import", on, name, :imported(Import { topic: topic(path), confirmed_at }))
 }
+
+pub fn hard_bounce(on: Int, name: Str) -> Event { event("hard_bounce", on, name, :hard_bounce) }
+pub fn soft_bounce(on: Int, name: Str) -> Event { event("soft_bounce", on, name, :soft_bounce) }

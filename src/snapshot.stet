@@ -1,5 +1,6 @@
 // Folds a history up to one moment, and then answers for any address and topic.
 import ./addresses { Address }
+import ./bounces
 import ./consents { Consent, Status }
 import ./decisions { Decision, Reason }
 import ./events { Event }
@@ -12,6 +13,7 @@ pub type Snapshot {
   at: Moment,
   consents: Map<Address, List<Consent>>,         // oldest first
   unsubscribes: Map<Address, List<read Event>>,  // oldest first
+  bounces: Map<Address, read Event>,
 }
 
 pub data UnknownTopic { topic: Topic }
@@ -23,8 +25,13 @@ pub UnknownTopic is Shown {
 pub fn Snapshot.new(history: History, at: Moment) -> Snapshot {
   events = history.until(at)
   consents = consents.collect(events, history.policy.confirm_within)
-    .group_by(consent => consent.event.address)
-  Snapshot { policy: history.policy, at, consents, unsubscribes: group_unsubscribes(events) }
+  Snapshot {
+    policy: history.policy,
+    at,
+    consents: consents.group_by(consent => consent.event.address),
+    unsubscribes: group_unsubscribes(events),
+    bounces: bounces.standing(events, consents),
+  }
 }
 
 fn group_unsubscribes(events: [Event]) -> Map<Address, List<read Event>> {
@@ -41,8 +48,11 @@ pub fn Snapshot.decide(self, address: Address, topic: Topic) -> Decision {
 
   var consents = @consents_for(address, topic)
   unsubscribes = @unsubscribes_for(address, topic)
-  standing = unsubscribes.last_where(left => not consents.any(consent => lifts(consent, left)))
+  standing =
+    unsubscribes.last_where(left => not consents.any(consent => consent.is_opt_in_after(left)))
   if standing is some(event) { return Decision { reason: :unsubscribed, event } }
+
+  if @bounces.get(address) is some(event) { return Decision { reason: :bounced, event } }
 
   // Opting in again starts afresh, and doesn't revive what was given before the person left.
   if unsubscribes.max_by(left => left.at) is some(last_left) {
@@ -65,11 +75,6 @@ fn Snapshot.consents_for(self, address: Address, topic: Topic) -> List<Consent> 
 fn Snapshot.unsubscribes_for(self, address: Address, topic: Topic) -> List<read Event> {
   recorded = @unsubscribes.get(address) else return []
   recorded.filter(event => event.leaves(topic))
-}
-
-// Returns whether this consent is the person opting in again, which ends the unsubscribe.
-fn lifts(consent: Consent, unsubscribe: Event) -> Bool {
-  consent.confirmed is not none and consent.is_sign_up_after(unsubscribe)
 }
 
 table reason_for(status: Status) -> Reason {

@@ -1,4 +1,7 @@
-import ./samples { address, confirm, day, imported, sample_policy, sign_up, topic, unsubscribe }
+import ./samples {
+  address, confirm, day, hard_bounce, imported, sample_policy, sign_up, soft_bounce, topic,
+  unsubscribe,
+}
 
 fn decide_at(events: [Event], name: Str, path: Str, at: Moment) -> Decision {
   history = History(sample_policy(), events)
@@ -141,4 +144,23 @@ test "someone who once left is only mailed on their own sign-up" {
     + [imported(90, "ann", "news", confirmed_on: 90)]
   expect answer(events, "ann", "news", on: 100) == "consented: sign_up 2"
   expect answer(events, "ann", "news", on: 110) == "expired: sign_up 2"
+}
+
+test "a hard bounce stops all mail and all asking, and a soft one doesn't" {
+  events = opt_in(1, "ann", "news") + [soft_bounce(3, "ann"), hard_bounce(5, "ann")]
+  expect answer(events, "ann", "news", on: 4) == "consented: sign_up 1"
+  expect answer(events, "ann", each("news", "offers")) == "bounced: hard_bounce 5"
+  expect not decide_at(events, "ann", "offers", day(20)).may_ask()
+}
+
+test "only a later sign-up that's confirmed shows that the mailbox works" {
+  events = opt_in(1, "ann", "news") + [hard_bounce(5, "ann")]
+  too_little = each([sign_up(6, "ann", "news")], opt_in(5, "ann", "news"), [
+    imported(7, "ann", "news", confirmed_on: 6),
+  ])
+  expect answer(events + too_little, "ann", "news") == "bounced: hard_bounce 5"
+
+  recovered = events + opt_in(6, "ann", "offers")
+  expect answer(recovered, "ann", "news") == "consented: sign_up 1"
+  expect answer(recovered + [hard_bounce(8, "ann")], "ann", "news") == "bounced: hard_bounce 8"
 }
