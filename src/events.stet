@@ -15,10 +15,12 @@ pub type Action =
   | unsubscribe(Choice)
   | hard_bounce  // the mailbox doesn't exist, or refuses mail for good
   | soft_bounce  // a passing failure, which changes no answer
+  | change_address(NewAddress)
 
 pub data Choice { topic: Topic }
 pub data Confirmation { sign_up: EventId }
 pub data Import { topic: Topic, confirmed_at: Moment? = none }
+pub data NewAddress { to: Address }
 
 pub Action is Json {
   tag = :member("type")
@@ -50,7 +52,7 @@ pub fn Event.topic(self) -> read Topic? {
   match @action {
     :sign_up(choice) | :unsubscribe(choice) => choice.topic
     :imported(record) => record.topic
-    :confirm(_) | :hard_bounce | :soft_bounce => none
+    :confirm(_) | :hard_bounce | :soft_bounce | :change_address(_) => none
   }
 }
 
@@ -65,4 +67,9 @@ pub fn Event.confirms(self, other: Event) -> Bool {
 // Returns whether this event is an unsubscribe from `topic`, or from a topic above it.
 pub fn Event.leaves(self, topic: Topic) -> Bool {
   @action is :unsubscribe(choice) and choice.topic.covers(topic)
+}
+
+// Returns the second address that this event says belongs to the same person.
+pub fn Event.other_address(self) -> read Address? {
+  if @action is :change_address(change) { change.to } else { none }
 }

@@ -1,4 +1,6 @@
-import ./samples { confirm, hard_bounce, imported, sign_up, soft_bounce, unsubscribe }
+import ./samples {
+  change_address, confirm, hard_bounce, imported, sign_up, soft_bounce, unsubscribe,
+}
 
 // Reads an event of Ann's on day 1 that has these other fields.
 fn read(fields: Str) -> Event {
@@ -14,6 +16,8 @@ test "each kind of event is read" {
   expect read(`"id":"unsubscribe 1","type":"unsubscribe","topic":"*"`) == unsubscribe(1, "ann", "*")
   expect read(`"id":"hard_bounce 1","type":"hard_bounce"`) == hard_bounce(1, "ann")
   expect read(`"id":"soft_bounce 1","type":"soft_bounce"`) == soft_bounce(1, "ann")
+  expect read(`"id":"change_address 1","type":"change_address","to":"bob@example.com"`)
+    == change_address(1, "ann", to: "bob")
 }
 
 test "an event is written as one flat object" {

@@ -38,7 +38,11 @@ pub fn History.until(self, at: Moment) -> [Event] {
 // Returns each address that the events up to this moment name, in alphabetical order.
 pub fn History.addresses(self, at: Moment) -> List<Address> {
   var named = Set<Address>()
-  for event in @until(at) { named.add(event.address) }
+  for event in @until(at) {
+    named.add(event.address)
+    if event.other_address() is some(other) { named.add(other) }
+  }
+
   named.keys().sorted()
 }
 

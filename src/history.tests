@@ -1,4 +1,6 @@
-import ./samples { confirm, imported, sample_policy, sign_up, unsubscribe }
+import ./samples {
+  address, change_address, confirm, day, imported, sample_policy, sign_up, unsubscribe,
+}
 
 fn history(take events: List<Event>) -> History { History(sample_policy(), events) }
 
@@ -40,4 +42,13 @@ test "an import can't vouch for a confirmation that's still to come" {
     problem: :confirmed_later,
     ..,
   }
+}
+
+test "the addresses so far include those that people moved to" {
+  events = [
+    change_address(1, "zoe", to: "ann"),
+    sign_up(2, "zoe", "news"),
+    sign_up(3, "bob", "news"),
+  ]
+  expect history(events).addresses(day(2)) == [address("ann"), address("zoe")]
 }

@@ -1,6 +1,6 @@
 // Short ways to write the values that tests need.
 import ./addresses { Address }
-import ./events { Action, Choice, Confirmation, Event, Import }
+import ./events { Action, Choice, Confirmation, Event, Import, NewAddress }
 import ./policy { Policy }
 import ./topics { Topic }
 
@@ -54,3 +54,7 @@ pub fn imported(on: Int, name: Str, path: Str, confirmed_on: Int?) -> Event {
 
 pub fn hard_bounce(on: Int, name: Str) -> Event { event("hard_bounce", on, name, :hard_bounce) }
 pub fn soft_bounce(on: Int, name: Str) -> Event { event("soft_bounce", on, name, :soft_bounce) }
+
+pub fn change_address(on: Int, name: Str, to: Str) -> Event {
+  event("change_address", on, name, :change_address(NewAddress { to: address(to) }))
+}

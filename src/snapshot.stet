@@ -2,6 +2,7 @@
 import ./addresses { Address }
 import ./bounces
 import ./consents { Consent, Status }
+import ./contacts { Contacts }
 import ./decisions { Decision, Reason }
 import ./events { Event }
 import ./history { History }
@@ -11,8 +12,9 @@ import ./topics { Topic }
 pub type Snapshot {
   policy: read Policy,
   at: Moment,
+  contacts: Contacts,
   consents: Map<Address, List<Consent>>,         // oldest first
-  unsubscribes: Map<Address, List<read Event>>,  // oldest first
+  unsubscribes: Map<Address, List<read Event>>,  // by their contact's key, oldest first
   bounces: Map<Address, read Event>,
 }
 
@@ -25,19 +27,26 @@ pub UnknownTopic is Shown {
 pub fn Snapshot.new(history: History, at: Moment) -> Snapshot {
   events = history.until(at)
   consents = consents.collect(events, history.policy.confirm_within)
+  contacts = Contacts(events)
   Snapshot {
     policy: history.policy,
     at,
     consents: consents.group_by(consent => consent.event.address),
-    unsubscribes: group_unsubscribes(events),
+    unsubscribes: group_unsubscribes(events, contacts),
     bounces: bounces.standing(events, consents),
+    contacts,
   }
 }
 
-fn group_unsubscribes(events: [Event]) -> Map<Address, List<read Event>> {
+// An unsubscribe reaches all of a person's addresses, even if it came from a link in an old mail.
+fn group_unsubscribes(events: [Event], contacts: Contacts) -> Map<Address, List<read Event>> {
+  from events
+
   var groups = Map<Address, List<read Event>>()
   for event in events {
-    if event.action is :unsubscribe(_) { groups.get_or_insert(event.address, []).push(event) }
+    if event.action is :unsubscribe(_) {
+      groups.get_or_insert(contacts.key(event.address), []).push(event)
+    }
   }
 
   groups
@@ -48,8 +57,7 @@ pub fn Snapshot.decide(self, address: Address, topic: Topic) -> Decision {
 
   var consents = @consents_for(address, topic)
   unsubscribes = @unsubscribes_for(address, topic)
-  standing =
-    unsubscribes.last_where(left => not consents.any(consent => consent.is_opt_in_after(left)))
+  standing = unsubscribes.last_where(left => not consents.any(consent => @lifts(consent, left)))
   if standing is some(event) { return Decision { reason: :unsubscribed, event } }
 
   if @bounces.get(address) is some(event) { return Decision { reason: :bounced, event } }
@@ -73,8 +81,15 @@ fn Snapshot.consents_for(self, address: Address, topic: Topic) -> List<Consent> 
 }
 
 fn Snapshot.unsubscribes_for(self, address: Address, topic: Topic) -> List<read Event> {
-  recorded = @unsubscribes.get(address) else return []
+  recorded = @unsubscribes.get(@contacts.key(address)) else return []
   recorded.filter(event => event.leaves(topic))
+}
+
+// Returns whether this consent is the person opting in again, which ends the unsubscribe. If the
+// two addresses were only joined afterward, it would be the joining that ended it, so it stands.
+fn Snapshot.lifts(self, consent: Consent, unsubscribe: Event) -> Bool {
+  consent.is_opt_in_after(unsubscribe)
+    and @contacts.were_one_before(consent.event.address, unsubscribe.address, consent.event.at)
 }
 
 table reason_for(status: Status) -> Reason {

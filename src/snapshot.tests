@@ -1,6 +1,6 @@
 import ./samples {
-  address, confirm, day, hard_bounce, imported, sample_policy, sign_up, soft_bounce, topic,
-  unsubscribe,
+  address, change_address, confirm, day, hard_bounce, imported, sample_policy, sign_up, soft_bounce,
+  topic, unsubscribe,
 }
 
 fn decide_at(events: [Event], name: Str, path: Str, at: Moment) -> Decision {
@@ -163,4 +163,19 @@ test "only a later sign-up that's confirmed shows that the mailbox works" {
   recovered = events + opt_in(6, "ann", "offers")
   expect answer(recovered, "ann", "news") == "consented: sign_up 1"
   expect answer(recovered + [hard_bounce(8, "ann")], "ann", "news") == "bounced: hard_bounce 8"
+}
+
+test "an unsubscribe reaches a new address, even from a link in an old mail" {
+  events = opt_in(1, "new", "news") + [change_address(5, "old", to: "new")]
+  expect answer(events + [unsubscribe(4, "old", "*")], "new", "news")
+    == "unsubscribed: unsubscribe 4"
+  expect answer(events + [unsubscribe(6, "old", "*")], "new", "news")
+    == "unsubscribed: unsubscribe 6"
+}
+
+test "a new address can opt in again once it's known to be the same person" {
+  events = [unsubscribe(1, "old", "news"), change_address(5, "old", to: "new")]
+  expect answer(events + opt_in(6, "new", "news"), "new", "news") == "consented: sign_up 6"
+  expect answer(events + opt_in(each(3, 5), "new", "news"), "new", "news")
+    == "unsubscribed: unsubscribe 1"
 }
