@@ -65,3 +65,8 @@ pub fn Consent.is_sign_up_after(self, other: Event) -> Bool {
 pub fn Consent.is_opt_in_after(self, other: Event) -> Bool {
   @confirmed is not none and @is_sign_up_after(other)
 }
+
+// Returns when the person gave the consent, as far as the record shows.
+pub fn Consent.given_at(self) -> Moment {
+  if @event.action is :imported(record) { record.confirmed_at else @event.at } else { @event.at }
+}

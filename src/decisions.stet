@@ -6,6 +6,7 @@ pub table Reason        | may_send: Bool | may_ask: Bool {
   consented             | true           | false
   unsubscribed          | false          | false
   bounced               | false          | false
+  moved                 | false          | false
   awaiting_confirmation | false          | false
   expired               | false          | true
   unconfirmed           | false          | true

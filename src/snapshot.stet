@@ -6,6 +6,7 @@ import ./contacts { Contacts }
 import ./decisions { Decision, Reason }
 import ./events { Event }
 import ./history { History }
+import ./moves { Moves }
 import ./policy { Policy }
 import ./topics { Topic }
 
@@ -13,7 +14,8 @@ pub type Snapshot {
   policy: read Policy,
   at: Moment,
   contacts: Contacts,
-  consents: Map<Address, List<Consent>>,         // oldest first
+  moves: Moves,
+  consents: Map<Address, List<Consent>>,         // by the address that holds them now, oldest first
   unsubscribes: Map<Address, List<read Event>>,  // by their contact's key, oldest first
   bounces: Map<Address, read Event>,
 }
@@ -28,13 +30,15 @@ pub fn Snapshot.new(history: History, at: Moment) -> Snapshot {
   events = history.until(at)
   consents = consents.collect(events, history.policy.confirm_within)
   contacts = Contacts(events)
+  moves = Moves(events, consents)
   Snapshot {
     policy: history.policy,
     at,
-    consents: consents.group_by(consent => consent.event.address),
+    consents: consents.group_by(consent => moves.follow(consent.event.address, consent.given_at())),
     unsubscribes: group_unsubscribes(events, contacts),
     bounces: bounces.standing(events, consents),
     contacts,
+    moves,
   }
 }
 
@@ -54,6 +58,7 @@ fn group_unsubscribes(events: [Event], contacts: Contacts) -> Map<Address, List<
 
 pub fn Snapshot.decide(self, address: Address, topic: Topic) -> Decision {
   if not @policy.has(topic) { fail UnknownTopic { topic } }
+  if @moves.vacated_by(address) is some(event) { return Decision { reason: :moved, event } }
 
   var consents = @consents_for(address, topic)
   unsubscribes = @unsubscribes_for(address, topic)

@@ -179,3 +179,49 @@ test "a new address can opt in again once it's known to be the same person" {
   expect answer(events + opt_in(each(3, 5), "new", "news"), "new", "news")
     == "unsubscribed: unsubscribe 1"
 }
+
+test "consent moves with the person, and keeps its age" {
+  events =
+    opt_in(1, "a", "news") + [change_address(5, "a", to: "b"), change_address(6, "b", to: "c")]
+  expect answer(events, "c", "news") == "consented: sign_up 1"
+  expect answer(events, "c", "news", on: 102) == "expired: sign_up 1"
+  expect answer(events, "a", "news") == "moved: change_address 5"
+  expect answer(events, "b", "offers") == "moved: change_address 6"
+  expect not decide_at(events, "b", "offers", day(20)).may_ask()
+}
+
+test "a person can move back, or only change the spelling" {
+  events = opt_in(1, "a", "news") + [
+    change_address(5, "a", to: "b"),
+    change_address(6, "b", to: "a"),
+    change_address(7, "a", to: "A"),
+  ]
+  expect answer(events, "a", "news", on: each(6, 7)) == "consented: sign_up 1"
+}
+
+test "a bounce stays behind" {
+  events = opt_in(1, "old", "news") + [hard_bounce(3, "old"), change_address(5, "old", to: "new")]
+  expect answer(events, "new", "news") == "consented: sign_up 1"
+  expect answer(events + [change_address(6, "new", to: "old")], "old", "news")
+    == "bounced: hard_bounce 3"
+}
+
+test "an import from an old list follows the move, and never revives the old address" {
+  events = [
+    change_address(5, "old", to: "new"),
+    imported(9, "old", "news", confirmed_on: 1),
+    imported(10, "old", "offers", confirmed_on: 8),
+  ]
+  expect answer(events, "new", "news") == "consented: import 9"
+  expect answer(events, "new", "offers") == "no_consent"
+  expect answer(events, "old", each("news", "offers")) == "moved: change_address 5"
+}
+
+test "a sign-up at an address that was given up is that address's own" {
+  events = opt_in(1, "old", "news")
+    + [change_address(5, "old", to: "new"), unsubscribe(6, "new", "offers")]
+    + opt_in(7, "old", "offers")
+  expect answer(events, "old", "offers") == "consented: sign_up 7"
+  expect answer(events, "old", "news") == "no_consent"
+  expect answer(events, "new", "offers") == "unsubscribed: unsubscribe 6"
+}

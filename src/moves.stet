@@ -1,0 +1,69 @@
+// Where each address's mail has gone.
+import ./addresses { Address }
+import ./consents { Consent }
+import ./events { Event }
+
+pub type Moves {
+  vacated: Map<Address, Move>,                // the addresses that are out of use
+  departures: Map<Address, List<Departure>>,  // newest first
+}
+
+data Move { event: read Event, source: Address, target: Address }
+
+// What left an address at this time is now at `destination`, perhaps after more moves.
+data Departure { at: Moment, destination: Address }
+
+// The events have to be in order of time.
+pub fn Moves.new(events: [Event], consents: [Consent]) -> Moves {
+  from events
+
+  var confirmed = Set<Str>()
+  for consent in consents {
+    if consent.confirmed is not none { confirmed.add(consent.event.id) }
+  }
+
+  var moves = List<Move>(), vacated = Map<Address, Move>()
+  for event in events {
+    // An address is in use again once somebody opts in with it, or moves to it.
+    if event.action is :sign_up(_)
+        and confirmed.has(event.id)
+        and vacated.get(event.address) is some(left)
+        and event.at > left.event.at {
+      _ = vacated.swap_remove(event.address)
+    }
+
+    move = move_for(event) else continue
+    if move.source == move.target { continue }
+    _ = vacated.swap_remove(move.target)
+    vacated[move.source] = move
+    moves.push(move)
+  }
+
+  Moves { vacated, departures: departures(moves) }
+}
+
+fn move_for(event: Event) -> Move? {
+  :change_address(change) = event.action else return none
+  Move { event, source: event.address, target: change.to }
+}
+
+// Works backward, so that each move's destination follows from that of the next one.
+fn departures(moves: [Move]) -> Map<Address, List<Departure>> {
+  var found = Map<Address, List<Departure>>()
+  for move in reverse moves {
+    destination = copy (found.get(move.target)?.last()?.destination else move.target)
+    found.get_or_insert(move.source, []).push(Departure { at: move.event.at, destination })
+  }
+
+  found
+}
+
+// Returns the address of whoever had this one at that time. Earlier moves don't count, since an
+// address that was given up may be used again, even by somebody else.
+pub fn Moves.follow(self, address: Address, since: Moment) -> Address {
+  next = @departures.get(address)?.last_where(departure => departure.at >= since)
+  next?.destination else address
+}
+
+// Returns the event by which this address was given up, or none if it's in use.
+pub fn Moves.vacated_by(self, address: Address) -> read Event? { @vacated.get(address)?.event }
