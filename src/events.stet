@@ -16,11 +16,13 @@ pub type Action =
   | hard_bounce  // the mailbox doesn't exist, or refuses mail for good
   | soft_bounce  // a passing failure, which changes no answer
   | change_address(NewAddress)
+  | merge(Survivor)  // this address's contact is a duplicate of another
 
 pub data Choice { topic: Topic }
 pub data Confirmation { sign_up: EventId }
 pub data Import { topic: Topic, confirmed_at: Moment? = none }
 pub data NewAddress { to: Address }
+pub data Survivor { into: Address }
 
 pub Action is Json {
   tag = :member("type")
@@ -52,7 +54,7 @@ pub fn Event.topic(self) -> read Topic? {
   match @action {
     :sign_up(choice) | :unsubscribe(choice) => choice.topic
     :imported(record) => record.topic
-    :confirm(_) | :hard_bounce | :soft_bounce | :change_address(_) => none
+    :confirm(_) | :hard_bounce | :soft_bounce | :change_address(_) | :merge(_) => none
   }
 }
 
@@ -71,5 +73,9 @@ pub fn Event.leaves(self, topic: Topic) -> Bool {
 
 // Returns the second address that this event says belongs to the same person.
 pub fn Event.other_address(self) -> read Address? {
-  if @action is :change_address(change) { change.to } else { none }
+  match @action {
+    :change_address(change) => change.to
+    :merge(survivor) => survivor.into
+    else => none
+  }
 }

@@ -1,5 +1,5 @@
 import ./samples {
-  change_address, confirm, hard_bounce, imported, sign_up, soft_bounce, unsubscribe,
+  change_address, confirm, hard_bounce, imported, merge, sign_up, soft_bounce, unsubscribe,
 }
 
 // Reads an event of Ann's on day 1 that has these other fields.
@@ -18,6 +18,8 @@ test "each kind of event is read" {
   expect read(`"id":"soft_bounce 1","type":"soft_bounce"`) == soft_bounce(1, "ann")
   expect read(`"id":"change_address 1","type":"change_address","to":"bob@example.com"`)
     == change_address(1, "ann", to: "bob")
+  expect read(`"id":"merge 1","type":"merge","into":"bob@example.com"`)
+    == merge(1, "ann", into: "bob")
 }
 
 test "an event is written as one flat object" {

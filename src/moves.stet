@@ -32,7 +32,7 @@ pub fn Moves.new(events: [Event], consents: [Consent]) -> Moves {
       _ = vacated.swap_remove(event.address)
     }
 
-    move = move_for(event) else continue
+    move = move_for(event, vacated) else continue
     if move.source == move.target { continue }
     _ = vacated.swap_remove(move.target)
     vacated[move.source] = move
@@ -42,9 +42,27 @@ pub fn Moves.new(events: [Event], consents: [Consent]) -> Moves {
   Moves { vacated, departures: departures(moves) }
 }
 
-fn move_for(event: Event) -> Move? {
-  :change_address(change) = event.action else return none
-  Move { event, source: event.address, target: change.to }
+// A change of address names two mailboxes. A merge names two contacts, each by any address that it
+// has had, so it never brings an old address back into use.
+fn move_for(event: Event, vacated: Map<Address, Move>) -> Move? {
+  from event
+
+  match event.action {
+    :change_address(change) => Move { event, source: event.address, target: change.to }
+    :merge(survivor) => Move {
+      event,
+      source: current(event.address, vacated),
+      target: current(survivor.into, vacated),
+    }
+    else => none
+  }
+}
+
+// This ends, because a move's target is always put in use, and so the moves can't form a loop.
+fn current(address: Address, vacated: Map<Address, Move>) -> Address {
+  var latest = address
+  while vacated.get(latest) is some(move) { latest = move.target }
+  latest
 }
 
 // Works backward, so that each move's destination follows from that of the next one.

@@ -1,6 +1,6 @@
 // Short ways to write the values that tests need.
 import ./addresses { Address }
-import ./events { Action, Choice, Confirmation, Event, Import, NewAddress }
+import ./events { Action, Choice, Confirmation, Event, Import, NewAddress, Survivor }
 import ./policy { Policy }
 import ./topics { Topic }
 
@@ -57,4 +57,8 @@ pub fn soft_bounce(on: Int, name: Str) -> Event { event("soft_bounce", on, name,
 
 pub fn change_address(on: Int, name: Str, to: Str) -> Event {
   event("change_address", on, name, :change_address(NewAddress { to: address(to) }))
+}
+
+pub fn merge(on: Int, name: Str, into: Str) -> Event {
+  event("merge", on, name, :merge(Survivor { into: address(into) }))
 }

@@ -1,6 +1,6 @@
 import ./samples {
-  address, change_address, confirm, day, hard_bounce, imported, sample_policy, sign_up, soft_bounce,
-  topic, unsubscribe,
+  address, change_address, confirm, day, hard_bounce, imported, merge, sample_policy, sign_up,
+  soft_bounce, topic, unsubscribe,
 }
 
 fn decide_at(events: [Event], name: Str, path: Str, at: Moment) -> Decision {
@@ -224,4 +224,48 @@ test "a sign-up at an address that was given up is that address's own" {
   expect answer(events, "old", "offers") == "consented: sign_up 7"
   expect answer(events, "old", "news") == "no_consent"
   expect answer(events, "new", "offers") == "unsubscribed: unsubscribe 6"
+}
+
+test "the surviving contact gets the consent of both, and the mail goes out once" {
+  events = opt_in(1, "a", "news") + opt_in(2, "b", "offers") + [merge(5, "a", into: "b")]
+  expect answer(events, "b", "news") == "consented: sign_up 1"
+  expect answer(events, "b", "offers") == "consented: sign_up 2"
+  expect answer(events, "a", "news") == "moved: merge 5"
+}
+
+test "a merge never overrides an unsubscribe, on either side, even with a newer consent" {
+  (left, stayed) = each(("a", "b"), ("b", "a"))
+  events =
+    [unsubscribe(3, left, "news"), merge(9, "a", into: "b")] + opt_in(each(1, 5), stayed, "news")
+  expect answer(events, "b", "news") == "unsubscribed: unsubscribe 3"
+  expect answer(events + opt_in(10, "b", "news"), "b", "news") == "consented: sign_up 10"
+}
+
+test "a merge doesn't bring back unsubscribes that the person had ended" {
+  events = [unsubscribe(1, "a", "news"), unsubscribe(2, "b", "news"), merge(9, "a", into: "b")]
+    + opt_in(3, "a", "news")
+    + opt_in(5, "b", "news")
+  expect answer(events, "b", "news") == "consented: sign_up 5"
+}
+
+test "a merge may name a contact by an old address" {
+  events = opt_in(1, "a", "news")
+    + [change_address(3, "a", to: "b"), change_address(4, "c", to: "d"), merge(5, "a", into: "c")]
+  expect answer(events, "d", "news") == "consented: sign_up 1"
+  expect answer(events, "b", "news") == "moved: merge 5"
+  expect answer(events, "c", "news") == "moved: change_address 4"
+}
+
+test "merging the same two again changes nothing" {
+  events = opt_in(1, "a", "news") + [merge(5, "a", into: "b"), merge(6, "b", into: "a")]
+  expect answer(events, "b", "news") == "consented: sign_up 1"
+}
+
+test "merging an address that's in use again leaves its earlier holder alone" {
+  events = opt_in(1, "a", "news")
+    + [change_address(3, "a", to: "b"), merge(9, "a", into: "c")]
+    + opt_in(5, "a", "offers")
+  expect answer(events, "b", "news") == "consented: sign_up 1"
+  expect answer(events, "c", "news") == "no_consent"
+  expect answer(events, "c", "offers") == "consented: sign_up 5"
 }
