@@ -1,0 +1,237 @@
+// Compares the library with a slow model, on histories of a few addresses. The model counts in
+// whole days, searches the whole log for each question, and calls nothing of the library's.
+import random
+import ./events { Action, Choice, Confirmation, Event, Import, NewAddress, Survivor }
+import ./history { History }
+import ./samples { address, day, sample_policy, topic }
+import ./snapshot { Snapshot }
+
+type Name = a | b | c | d
+
+// These are some of the sample policy's topics. `within` has the topic and those above it.
+table Subject | path: Str         | days: Int | within: Str {
+  everything  | "*"               | 100       | "everything"
+  news        | "news"            | 100       | "everything news"
+  alerts      | "news/alerts"     | 200       | "everything news alerts"
+  partners    | "offers/partners" | 30        | "everything partners"
+}
+
+const days_to_confirm = 7
+
+type Fact =
+  | sign_up(Subject)
+  | confirm(sign_up: Int)
+  | imported(Subject, confirmed_on: Int?)
+  | unsubscribe(Subject)
+  | hard_bounce
+  | soft_bounce
+  | change_address(Name)
+  | merge(Name)
+
+// A log is in order of time, and an entry's id is its position.
+data Entry { id: Int, on: Int, name: Name, fact: Fact }
+
+data Verdict { reason: Text, event: Int? = none, confirmation: Int? = none }
+
+fn includes(broad: Subject, narrow: Subject) -> Bool { narrow.within.words().has(broad.name) }
+
+fn subject_of(entry: Entry) -> Subject? {
+  if entry.fact is :sign_up(subject) | :imported(subject, _) { subject } else { none }
+}
+
+// Returns the day on which a consent was confirmed, and the id of the entry that says so.
+fn confirmed(log: [Entry], consent: Entry) -> (Int, Int)? {
+  if consent.fact is :imported(_, on) { return (try on, consent.id) }
+  reply = try log.first_where(entry => {
+    entry.fact == :confirm(consent.id) and consent.on <= entry.on < consent.on + days_to_confirm
+  })
+
+  (reply.on, reply.id)
+}
+
+fn opts_in_after(log: [Entry], entry: Entry, on: Int) -> Bool {
+  entry.fact is :sign_up(_) and entry.on > on and confirmed(log, entry) is not none
+}
+
+fn same_person(log: [Entry], one: Name, other: Name, before: Int) -> Bool {
+  var names = Set.of([one])
+  for _ in Name.all {
+    for entry in log {
+      if entry.on < before
+          and entry.fact is :change_address(to) | :merge(to)
+          and (names.has(entry.name) or names.has(to)) {
+        names.extend([entry.name, to])
+      }
+    }
+  }
+
+  names.has(other)
+}
+
+// Who holds each entry's consent, and for each address that was given up, how and for which other.
+data Whereabouts { holders: List<Name>, gone: Map<Name, (Entry, Name)> = Map() }
+
+fn Whereabouts.now_at(self, name: Name) -> Name {
+  if @gone.get(name) is some((_, next)) { @now_at(next) } else { name }
+}
+
+fn whereabouts(log: [Entry]) -> Whereabouts {
+  var state = Whereabouts { holders: log.map(entry => entry.name) }
+  for entry in log {
+    if state.gone.get(entry.name) is some((left, _)) and opts_in_after(log, entry, left.on) {
+      _ = state.gone.swap_remove(entry.name)
+    }
+
+    (source, target) = match entry.fact {
+      :change_address(to) => (entry.name, to)
+      :merge(into) => (state.now_at(entry.name), state.now_at(into))
+      else => continue
+    }
+
+    if source == target { continue }
+    state.gone[source] = (entry, target)
+    _ = state.gone.swap_remove(target)
+    for consent in log {
+      given_on = if consent.fact is :imported(_, some(on)) { on } else { consent.on }
+      if given_on <= entry.on and state.holders[consent.id] == source {
+        state.holders[consent.id] = target
+      }
+    }
+  }
+
+  state
+}
+
+fn model(log: [Entry], name: Name, subject: Subject, today: Int) -> Verdict {
+  state = whereabouts(log)
+  if state.gone.get(name) is some((left, _)) { return Verdict { reason: "moved", event: left.id } }
+
+  var held = log.filter(entry => {
+    state.holders[entry.id] == name
+      and subject_of(entry) is some(chosen)
+      and includes(chosen, subject)
+  })
+
+  exits = log.filter(entry => {
+    entry.fact is :unsubscribe(left)
+      and includes(left, subject)
+      and same_person(log, entry.name, name, today + 1)
+  })
+
+  for exit in reverse exits {
+    came_back = held.any(entry => {
+      opts_in_after(log, entry, exit.on) and same_person(log, entry.name, exit.name, entry.on)
+    })
+
+    if not came_back { return Verdict { reason: "unsubscribed", event: exit.id } }
+  }
+
+  for bounce in reverse log {
+    if bounce.fact is :hard_bounce
+        and bounce.name == name
+        and not log.any(entry => entry.name == name and opts_in_after(log, entry, bounce.on)) {
+      return Verdict { reason: "bounced", event: bounce.id }
+    }
+  }
+
+  held.retain(entry => exits.all(exit => entry.fact is :sign_up(_) and entry.on > exit.on))
+  verdicts = held.map(entry => judge(log, entry, subject, today))
+  for reason in ["consented", "awaiting_confirmation", "expired", "unconfirmed"] {
+    if verdicts.last_where(verdict => verdict.reason == reason) is some(verdict) { return verdict }
+  }
+
+  Verdict { reason: "no_consent" }
+}
+
+fn judge(log: [Entry], consent: Entry, subject: Subject, today: Int) -> Verdict {
+  (on, by) = confirmed(log, consent) else {
+    is_open = consent.fact is :sign_up(_) and today < consent.on + days_to_confirm
+    return Verdict {
+      reason: if is_open { "awaiting_confirmation" } else { "unconfirmed" },
+      event: consent.id,
+    }
+  }
+
+  chosen = subject_of(consent) else panic("a consent has a subject")
+  is_fresh = today < on + subject.days and today < on + chosen.days
+  Verdict {
+    reason: if is_fresh { "consented" } else { "expired" },
+    event: consent.id,
+    confirmation: by,
+  }
+}
+
+// The gaps often make ties, and often land on the edge of the window or of a lifetime.
+const gaps = [0, 0, 0, 1, 1, 1, 1, 6, 7, 23, 30, 70]
+
+fn pick<T: Copy + Owned>(edit rng: random.Rng, choices: [T]) -> T {
+  choices[rng.below(choices.size)]
+}
+
+fn random_log(edit rng: random.Rng) -> List<Entry> {
+  var log = List<Entry>(), on = 0
+  for id in 0..rng.below(25) {
+    on += pick(edit rng, gaps)
+    sign_ups = log.filter(entry => entry.fact is :sign_up(_)).last_items(2).map(entry => entry)
+    if not sign_ups.is_empty() and rng.below(3) == 0 {
+      request = pick(edit rng, sign_ups)
+      log.push(Entry { id, on, name: request.name, fact: :confirm(request.id) })
+      continue
+    }
+
+    subject = pick(edit rng, Subject.all)
+    fact: Fact = match rng.below(14) {
+      0..=4 => :sign_up(subject)
+      5 | 6 => :unsubscribe(subject)
+      7 | 8 => :imported(subject, on - pick(edit rng, gaps))
+      9 => :imported(subject, none)
+      10 => if rng.below(2) == 0 { :hard_bounce } else { :soft_bounce }
+      11 => :change_address(pick(edit rng, Name.all))
+      else => :merge(pick(edit rng, Name.all))
+    }
+
+    log.push(Entry { id, on, name: pick(edit rng, Name.all), fact })
+  }
+
+  log
+}
+
+fn to_event(entry: Entry) -> Event {
+  action: Action = match entry.fact {
+    :sign_up(subject) => :sign_up(Choice { topic: topic(subject.path) })
+    :confirm(id) => :confirm(Confirmation { sign_up: id.zero_pad(2) })
+    :imported(subject, on) =>
+      :imported(Import { topic: topic(subject.path), confirmed_at: on.map(n => day(n)) })
+    :unsubscribe(subject) => :unsubscribe(Choice { topic: topic(subject.path) })
+    :hard_bounce => :hard_bounce
+    :soft_bounce => :soft_bounce
+    :change_address(to) => :change_address(NewAddress { to: address(to.name) })
+    :merge(into) => :merge(Survivor { into: address(into.name) })
+  }
+
+  Event { id: entry.id.zero_pad(2), at: day(entry.on), address: address(entry.name.name), action }
+}
+
+// The library gets every event, shuffled. The model gets only those up to the day asked about.
+test "the library agrees with the model" {
+  var rng = random.new(each(0..1500))
+  log = random_log(edit rng)
+  var events = log.map(to_event)
+  rng.shuffle(edit events)
+  history = History(sample_policy(), events)
+
+  last_day = log.last()?.on else 0
+  for today in [rng.below(last_day + 1), last_day + pick(edit rng, gaps)] {
+    snapshot = Snapshot(history, day(today))
+    past = log.filter(entry => entry.on <= today)
+    for name in Name.all {
+      for subject in Subject.all {
+        decision = snapshot.decide(address(name.name), topic(subject.path))
+        verdict = model(past, name, subject, today)
+        expect decision.reason.name == verdict.reason
+        expect decision.event == verdict.event.map(id => to_event(log[id]))
+        expect decision.confirmation == verdict.confirmation.map(id => to_event(log[id]))
+      }
+    }
+  }
+}
