@@ -68,11 +68,12 @@ fn same_person(log: [Entry], one: Name, other: Name, before: Int) -> Bool {
   names.has(other)
 }
 
-// Who holds each entry's consent, and for each address that was given up, how and for which other.
+// Who holds each entry's consent, and for each address that was given up, how, and where its last
+// holder is now.
 data Whereabouts { holders: List<Name>, gone: Map<Name, (Entry, Name)> = Map() }
 
 fn Whereabouts.now_at(self, name: Name) -> Name {
-  if @gone.get(name) is some((_, next)) { @now_at(next) } else { name }
+  if @gone.get(name) is some((_, next)) { next } else { name }
 }
 
 fn whereabouts(log: [Entry]) -> Whereabouts {
@@ -91,6 +92,10 @@ fn whereabouts(log: [Entry]) -> Whereabouts {
     if source == target { continue }
     state.gone[source] = (entry, target)
     _ = state.gone.swap_remove(target)
+    for name in Name.all {
+      if edit state.gone.get(name) is some(record) and record.1 == source { record.1 = target }
+    }
+
     for consent in log {
       given_on = if consent.fact is :imported(_, some(on)) { on } else { consent.on }
       if given_on <= entry.on and state.holders[consent.id] == source {

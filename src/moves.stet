@@ -1,17 +1,18 @@
-// Where each address's mail has gone.
+// Where each address's mail has gone. An address that was given up may be used again, even by
+// somebody else, so a move joins one period of an address's use to a period of another's.
 import ./addresses { Address }
 import ./consents { Consent }
 import ./events { Event }
 
 pub type Moves {
-  vacated: Map<Address, Move>,                // the addresses that are out of use
-  departures: Map<Address, List<Departure>>,  // newest first
+  periods: List<Period> = [],
+  by_address: Map<Address, List<PeriodId>> = Map(),  // oldest first; only the last may be open
 }
 
-data Move { event: read Event, source: Address, target: Address }
+type PeriodId = index of Moves.periods
 
-// What left an address at this time is now at `destination`, perhaps after more moves.
-data Departure { at: Moment, destination: Address }
+// `next` is a later period of the same person's. Following it always leads to an open one.
+data Period { address: Address, ended_by: read Event? = none, next: PeriodId? = none }
 
 // The events have to be in order of time.
 pub fn Moves.new(events: [Event], consents: [Consent]) -> Moves {
@@ -22,66 +23,84 @@ pub fn Moves.new(events: [Event], consents: [Consent]) -> Moves {
     if consent.confirmed is not none { confirmed.add(consent.event.id) }
   }
 
-  var moves = List<Move>(), vacated = Map<Address, Move>()
+  var moves = Moves {}
   for event in events {
-    // An address is in use again once somebody opts in with it, or moves to it.
-    if event.action is :sign_up(_)
-        and confirmed.has(event.id)
-        and vacated.get(event.address) is some(left)
-        and event.at > left.event.at {
-      _ = vacated.swap_remove(event.address)
-    }
+    match event.action {
+      // An address is in use again once somebody opts in with it, or moves to it.
+      :sign_up(_) => if confirmed.has(event.id)
+          and moves.vacated_by(event.address) is some(left)
+          and event.at > left.at {
+        _ = moves.open_period(event.address)
+      }
+      :change_address(change) => if change.to != event.address {
+        source = moves.open_period(event.address)
+        target = moves.open_period(change.to)
+        moves.close(source, target, event)
+      }
 
-    move = move_for(event, vacated) else continue
-    if move.source == move.target { continue }
-    _ = vacated.swap_remove(move.target)
-    vacated[move.source] = move
-    moves.push(move)
+      // A merge names each contact by any address that it has had, and never revives an old one.
+      :merge(survivor) => {
+        source = moves.contact_period(event.address)
+        target = moves.contact_period(survivor.into)
+        if source != target { moves.close(source, target, event) }
+      }
+      else => {}
+    }
   }
 
-  Moves { vacated, departures: departures(moves) }
+  for at in 0..moves.periods.size { _ = moves.shorten_path(PeriodId.at(moves.periods, at)) }
+  moves
 }
 
-// A change of address names two mailboxes. A merge names two contacts, each by any address that it
-// has had, so it never brings an old address back into use.
-fn move_for(event: Event, vacated: Map<Address, Move>) -> Move? {
+// Returns the address's open period, and begins one if it has none.
+fn Moves.open_period(edit self, address: Address) -> PeriodId {
+  if @last_period(address) is some(id) and @periods[id].next is none { return id }
+  @periods.push(Period { address })
+  id = PeriodId.at(@periods, @periods.size - 1)
+  @by_address.get_or_insert(address, []).push(id)
+  id
+}
+
+// Returns the open period of whoever last had this address.
+fn Moves.contact_period(edit self, address: Address) -> PeriodId {
+  if @last_period(address) is some(id) { @shorten_path(id) } else { @open_period(address) }
+}
+
+fn Moves.close(edit self, id: PeriodId, next: PeriodId, event: read Event) {
   from event
 
-  match event.action {
-    :change_address(change) => Move { event, source: event.address, target: change.to }
-    :merge(survivor) => Move {
-      event,
-      source: current(event.address, vacated),
-      target: current(survivor.into, vacated),
-    }
-    else => none
-  }
+  @periods[id].ended_by = event
+  @periods[id].next = next
 }
 
-// This ends, because a move's target is always put in use, and so the moves can't form a loop.
-fn current(address: Address, vacated: Map<Address, Move>) -> Address {
-  var latest = address
-  while vacated.get(latest) is some(move) { latest = move.target }
-  latest
-}
-
-// Works backward, so that each move's destination follows from that of the next one.
-fn departures(moves: [Move]) -> Map<Address, List<Departure>> {
-  var found = Map<Address, List<Departure>>()
-  for move in reverse moves {
-    destination = copy (found.get(move.target)?.last()?.destination else move.target)
-    found.get_or_insert(move.source, []).push(Departure { at: move.event.at, destination })
+// Returns the open period that this one leads to, and points each period on the way straight at it.
+fn Moves.shorten_path(edit self, start: PeriodId) -> PeriodId {
+  open = @destination(start)
+  var id = start
+  while @periods[id].next is some(next) {
+    @periods[id].next = open
+    id = next
   }
 
-  found
+  open
 }
 
-// Returns the address of whoever had this one at that time. Earlier moves don't count, since an
-// address that was given up may be used again, even by somebody else.
+fn Moves.destination(self, start: PeriodId) -> PeriodId {
+  var id = start
+  while @periods[id].next is some(next) { id = next }
+  id
+}
+
+fn Moves.last_period(self, address: Address) -> PeriodId? { @by_address.get(address)?.last() }
+
+// Returns the address of whoever had this one at that time.
 pub fn Moves.follow(self, address: Address, since: Moment) -> Address {
-  next = @departures.get(address)?.last_where(departure => departure.at >= since)
-  next?.destination else address
+  ids = @by_address.get(address) else return address
+  earlier = ids.partition_point(id => @periods[id].ended_by is some(end) and end.at < since)
+  if ids.get(earlier) is some(id) { @periods[@destination(id)].address } else { address }
 }
 
 // Returns the event by which this address was given up, or none if it's in use.
-pub fn Moves.vacated_by(self, address: Address) -> read Event? { @vacated.get(address)?.event }
+pub fn Moves.vacated_by(self, address: Address) -> read Event? {
+  @periods[try @last_period(address)].ended_by
+}

@@ -269,3 +269,14 @@ test "merging an address that's in use again leaves its earlier holder alone" {
   expect answer(events, "c", "news") == "no_consent"
   expect answer(events, "c", "offers") == "consented: sign_up 5"
 }
+
+test "a merge follows the person, and not an address that somebody else has since taken" {
+  events = opt_in(1, "duplicate", "news") + [
+    change_address(3, "first", to: "second"),
+    change_address(4, "second", to: "third"),
+    change_address(5, "stranger", to: "second"),
+    merge(6, "duplicate", into: "first"),
+  ]
+  expect answer(events, "third", "news") == "consented: sign_up 1"
+  expect answer(events, "second", "news") == "no_consent"
+}
