@@ -62,8 +62,9 @@ pub fn Snapshot.decide(self, address: Address, topic: Topic) -> Decision {
 
   var consents = @consents_for(address, topic)
   unsubscribes = @unsubscribes_for(address, topic)
-  standing = unsubscribes.last_where(left => not consents.any(consent => @lifts(consent, left)))
-  if standing is some(event) { return Decision { reason: :unsubscribed, event } }
+  if @standing(unsubscribes, consents) is some(event) {
+    return Decision { reason: :unsubscribed, event }
+  }
 
   if @bounces.get(address) is some(event) { return Decision { reason: :bounced, event } }
 
@@ -88,6 +89,13 @@ fn Snapshot.consents_for(self, address: Address, topic: Topic) -> List<Consent> 
 fn Snapshot.unsubscribes_for(self, address: Address, topic: Topic) -> List<read Event> {
   recorded = @unsubscribes.get(@contacts.key(address)) else return []
   recorded.filter(event => event.leaves(topic))
+}
+
+// Returns the latest unsubscribe that none of the consents has ended.
+fn Snapshot.standing(self, unsubscribes: [read Event], consents: [Consent]) -> read Event? {
+  // The newest confirmed consent nearly always settles it, so searching those first stays linear.
+  confirmed = consents.filter(consent => consent.confirmed is not none)
+  unsubscribes.last_where(left => confirmed.last_where(consent => @lifts(consent, left)) is none)
 }
 
 // Returns whether this consent is the person opting in again, which ends the unsubscribe. If the

@@ -1,0 +1,52 @@
+#!/bin/sh
+# Runs the built program, $PROGRAM, on a large list and on the shapes that could make it quadratic.
+set -eu
+
+count=${COUNT:-50000}
+echo '{"confirm_within_days": 7, "lifetime_days": 365, "topics": {"news": {}, "news/weekly": {}}}' \
+  > policy.json
+
+# Runs the given awk statements for each i, and decides on the events that they print. Each event
+# is a second later than the one before.
+decide() {
+  awk -v count="$count" '
+    function event(name, type, rest) {
+      n++
+      printf "{\"id\":\"%d\",\"at\":\"2026-%02d-%02dT%02d:%02d:%02dZ\",", n,
+        1 + int(n / 86400 / 28), 1 + int(n / 86400) % 28, int(n / 3600) % 24, int(n / 60) % 60, n % 60
+      printf "\"address\":\"%s@example.com\",\"type\":\"%s\",%s}\n", name, type, rest
+    }
+    function opt_in(name) {
+      event(name, "sign_up", "\"topic\":\"news\"")
+      event(name, "confirm", "\"sign_up\":\"" n "\"")
+    }
+    function leave(name) { event(name, "unsubscribe", "\"topic\":\"news/weekly\"") }
+    function move(name, to) { event(name, "change_address", "\"to\":\"" to "@example.com\"") }
+    function merge(name, into) { event(name, "merge", "\"into\":\"" into "@example.com\"") }
+    BEGIN { for (i = 0; i < count; i++) { '"$1"' } }' > events.jsonl
+  "$PROGRAM" policy.json events.jsonl --at 2026-12-01T00:00:00Z > out
+}
+
+expect_count() {
+  found=$(grep -cF "\"reason\":\"$1\"" out || true)
+  [ "$found" = "$2" ] || { echo "expected $2 answers of $1, but got $found"; exit 1; }
+}
+
+# Everyone signs up and moves, and every other one then leaves a topic by a link in an old mail.
+decide 'opt_in("old" i); move("old" i, "new" i); if (i % 2) leave("old" i)'
+expect_count consented $((count * 3 / 2))
+expect_count unsubscribed $((count / 2))
+expect_count moved $((count * 2))
+
+# One address, such as a monitor's, leaves and comes back over and over.
+decide 'leave("bot"); opt_in("bot")'
+expect_count consented 2
+
+# One person's consent passes through a long chain of addresses.
+decide 'opt_in("a" i); move("a" i, "a" (i + 1))'
+expect_count consented 2
+
+# A whole list is merged by mistake, each time into a contact that's named by its first address.
+decide 'opt_in("a" i); leave("a" i); merge("a0", "a" i)'
+expect_count consented 1
+expect_count unsubscribed 1
