@@ -1,6 +1,7 @@
 // A consent is a recorded wish to get a topic, together with whatever confirmed it.
 import ./events { Event }
 import ./policy { Policy }
+import ./promises { confirmed_at, wanted_topic }
 import ./topics { Topic }
 
 pub data Consent { event: read Event, topic: read Topic, confirmed: Confirmed? }
@@ -10,17 +11,25 @@ pub data Confirmed { at: Moment, by: read Event }
 
 pub type Status = live | pending | expired | unconfirmed
 
+// Everything that the consent says is borne out by these events.
+pub spec fn Consent.is_recorded(self, events: [Event], confirm_within: Duration) -> Bool {
+  events.has(@event)
+    and wanted_topic(@event) == @topic
+    and (if @confirmed is some(confirmed) {
+      events.has(confirmed.by)
+        and confirmed_at(@event, confirmed.by, confirm_within) == confirmed.at
+    })
+}
+
 // Returns a consent for each sign-up and import, in the order of the events.
 pub fn collect(events: [Event], confirm_within: Duration) -> List<Consent> {
-  var confirmations = Map<Str, List<read Event>>()
-  for event in events {
-    if event.action is :confirm(confirmation) {
-      confirmations.get_or_insert(confirmation.sign_up, []).push(event)
-    }
-  }
+  claim every consent in result { consent.is_recorded(events, confirm_within) }
 
+  confirmations = group_confirmations(events)
   var consents = List<Consent>()
   for event in events {
+    invariant every consent in consents { consent.is_recorded(events, confirm_within) }
+
     match event.action {
       :sign_up(choice) => {
         // Only the first confirmation counts, so following the link again doesn't renew anything.
@@ -41,6 +50,22 @@ pub fn collect(events: [Event], confirm_within: Duration) -> List<Consent> {
   }
 
   consents
+}
+
+// Groups the confirmations by the id of their sign-up.
+fn group_confirmations(events: [Event]) -> Map<Str, List<read Event>> {
+  claim every _, replies in result {
+    every reply in replies { events.has(reply) }
+  }
+
+  var groups = Map<Str, List<read Event>>()
+  for event in events {
+    if event.action is :confirm(confirmation) {
+      groups.get_or_insert(confirmation.sign_up, []).push(event)
+    }
+  }
+
+  groups
 }
 
 // Returns the consent's status for `topic`, which is its own topic or one beneath that. The shorter

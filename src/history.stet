@@ -7,6 +7,17 @@ pub type History {
   pub readonly policy: Policy,
   pub readonly events: List<Event>,  // in order of time, and then of id
 }
+  claim every i in 0..@events.size {
+    every j in i..@events.size { @events[i].at <= @events[j].at }
+  }
+  claim every event in @events { fits(event, @policy) }
+
+pub spec fn fits(event: Event, policy: Policy) -> Bool {
+  (if event.topic() is some(topic) { policy.has(topic) })
+    and (if event.action is :imported(record) and record.confirmed_at is some(at) {
+      at <= event.at
+    })
+}
 
 pub data InvalidEvent { id: EventId, problem: Problem }
 
@@ -32,6 +43,11 @@ pub fn History.new(take policy: Policy, take events: List<Event>) -> History {
 
 // Returns the events up to and including this moment.
 pub fn History.until(self, at: Moment) -> [Event] {
+  claim every event in result { event.at <= at and @events.has(event) }
+  claim every event in @events {
+    if event.at <= at { result.has(event) }
+  }
+
   @events[..@events.partition_point(event => event.at <= at)]
 }
 
@@ -47,6 +63,10 @@ pub fn History.addresses(self, at: Moment) -> List<Address> {
 }
 
 fn validate(policy: Policy, events: [Event]) {
+  claim if succeeds {
+    every event in events { fits(event, policy) }
+  }
+
   var positions = Map<Str, Size>()
   for position, event in events {
     if positions.has(event.id) { fail InvalidEvent { id: event.id, problem: :reused_id } }

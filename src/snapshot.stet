@@ -5,20 +5,26 @@ import ./consents { Consent, Status }
 import ./contacts { Contacts }
 import ./decisions { Decision, Reason }
 import ./events { Event }
-import ./history { History }
+import ./history { History, fits }
 import ./moves { Moves }
 import ./policy { Policy }
+import ./promises { is_in_force }
 import ./topics { Topic }
 
 pub type Snapshot {
-  policy: read Policy,
-  at: Moment,
+  pub readonly policy: read Policy,
+  pub readonly at: Moment,
+  pub readonly events: [Event],  // all that happened up to that moment
   contacts: Contacts,
   moves: Moves,
   consents: Map<Address, List<Consent>>,         // by the address that holds them now, oldest first
   unsubscribes: Map<Address, List<read Event>>,  // by their contact's key, oldest first
   bounces: Map<Address, read Event>,
 }
+  claim every event in @events { event.at <= @at and fits(event, @policy) }
+  claim every _, held in @consents {
+    every consent in held { consent.is_recorded(@events, @policy.confirm_within) }
+  }
 
 pub data UnknownTopic { topic: Topic }
 
@@ -27,6 +33,12 @@ pub UnknownTopic is Shown {
 }
 
 pub fn Snapshot.new(history: History, at: Moment) -> Snapshot {
+  claim result.at == at and identical(result.policy, history.policy)
+  claim every event in result.events { history.events.has(event) }
+  claim every event in history.events {
+    if event.at <= at { result.events.has(event) }
+  }
+
   events = history.until(at)
   consents = consents.collect(events, history.policy.confirm_within)
   contacts = Contacts(events)
@@ -34,6 +46,7 @@ pub fn Snapshot.new(history: History, at: Moment) -> Snapshot {
   Snapshot {
     policy: history.policy,
     at,
+    events,
     consents: consents.group_by(consent => moves.follow(consent.event.address, consent.given_at())),
     unsubscribes: group_unsubscribes(events, contacts),
     bounces: bounces.standing(events, consents),
@@ -57,6 +70,17 @@ fn group_unsubscribes(events: [Event], contacts: Contacts) -> Map<Address, List<
 }
 
 pub fn Snapshot.decide(self, address: Address, topic: Topic) -> Decision {
+  claim succeeds == @policy.has(topic)
+
+  // Every yes cites one recorded consent that was confirmed and unexpired at the time asked about.
+  claim if succeeds and result.may_send() {
+    result.event is some(consent)
+      and @events.has(consent)
+      and result.confirmation is some(by)
+      and @events.has(by)
+      and is_in_force(consent, by, @policy, topic, @at)
+  }
+
   if not @policy.has(topic) { fail UnknownTopic { topic } }
   if @moves.vacated_by(address) is some(event) { return Decision { reason: :moved, event } }
 

@@ -1,0 +1,47 @@
+// The terms in which the claims about decisions are stated. They speak only of recorded events,
+// and are kept apart from the code that they judge.
+import ./events { Event }
+import ./policy { Policy }
+import ./topics { Topic }
+
+pub spec fn elapsed(start: Moment, end: Moment) -> Int { end.micros() - start.micros() }
+
+// Returns the topic that a sign-up or an import asks for.
+pub spec fn wanted_topic(consent: Event) -> Topic? {
+  match consent.action {
+    :sign_up(choice) => choice.topic
+    :imported(record) => record.topic
+    else => none
+  }
+}
+
+// Returns when the consent was confirmed, if the event `by` shows that it was.
+pub spec fn confirmed_at(consent: Event, by: Event, window: Duration) -> Moment? {
+  match consent.action {
+    :sign_up(_) => {
+      :confirm(reply) = by.action else return none
+      is_its_own = reply.sign_up == consent.id and by.address == consent.address
+      if is_its_own and 0 <= elapsed(consent.at, by.at) < window.micros() { by.at } else { none }
+    }
+    :imported(record) => if by == consent { record.confirmed_at } else { none }
+    else => none
+  }
+}
+
+// The consent covers the topic, was confirmed, and has outlived neither topic's lifetime.
+pub spec fn is_in_force(
+  consent: Event,
+  by: Event,
+  policy: Policy,
+  topic: Topic,
+  now: Moment,
+) -> Bool {
+  wanted_topic(consent) is some(wanted)
+    and wanted.covers(topic)
+    and confirmed_at(consent, by, policy.confirm_within) is some(start)
+    and policy.has(topic)
+    and policy.has(wanted)
+    and 0
+      <= elapsed(start, now)
+      < min(policy.lifetime(topic).micros(), policy.lifetime(wanted).micros())
+}
