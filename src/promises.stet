@@ -45,3 +45,10 @@ pub spec fn is_in_force(
       <= elapsed(start, now)
       < min(policy.lifetime(topic).micros(), policy.lifetime(wanted).micros())
 }
+
+// The event is a sign-up that came after `earlier`, and one of these events confirmed it in time.
+pub spec fn opts_in_after(event: Event, earlier: Event, events: [Event], window: Duration) -> Bool {
+  event.action is :sign_up(_)
+    and event.at > earlier.at
+    and any by in events { confirmed_at(event, by, window) is not none }
+}

@@ -8,14 +8,14 @@ import ./events { Event }
 import ./history { History, fits }
 import ./moves { Moves }
 import ./policy { Policy }
-import ./promises { is_in_force }
+import ./promises { is_in_force, opts_in_after, wanted_topic }
 import ./topics { Topic }
 
 pub type Snapshot {
   pub readonly policy: read Policy,
   pub readonly at: Moment,
   pub readonly events: [Event],  // all that happened up to that moment
-  contacts: Contacts,
+  pub readonly contacts: Contacts,
   moves: Moves,
   consents: Map<Address, List<Consent>>,         // by the address that holds them now, oldest first
   unsubscribes: Map<Address, List<read Event>>,  // by their contact's key, oldest first
@@ -25,6 +25,36 @@ pub type Snapshot {
   claim every _, held in @consents {
     every consent in held { consent.is_recorded(@events, @policy.confirm_within) }
   }
+  claim are_all_filed(@events, @contacts, @unsubscribes)
+
+spec fn are_all_filed(
+  events: [Event],
+  contacts: Contacts,
+  groups: Map<Address, List<read Event>>,
+) -> Bool {
+  every event in events {
+    if event.action is :unsubscribe(_) {
+      groups.get(contacts.key(event.address)) is some(group) and group.has(event)
+    }
+  }
+}
+
+// The event is this address's person leaving this topic, or one above it.
+pub spec fn Snapshot.is_exit(self, event: Event, address: Address, topic: Topic) -> Bool {
+  event.action is :unsubscribe(choice)
+    and choice.topic.covers(topic)
+    and @contacts.key(event.address) == @contacts.key(address)
+}
+
+// After the exit, the person opted in to the topic from an address already known to be theirs.
+pub spec fn Snapshot.came_back(self, exit: Event, topic: Topic) -> Bool {
+  any event in @events {
+    opts_in_after(event, exit, @events, @policy.confirm_within)
+      and wanted_topic(event) is some(wanted)
+      and wanted.covers(topic)
+      and @contacts.were_one_before(event.address, exit.address, event.at)
+  }
+}
 
 pub data UnknownTopic { topic: Topic }
 
@@ -58,6 +88,7 @@ pub fn Snapshot.new(history: History, at: Moment) -> Snapshot {
 // An unsubscribe reaches all of a person's addresses, even if it came from a link in an old mail.
 fn group_unsubscribes(events: [Event], contacts: Contacts) -> Map<Address, List<read Event>> {
   from events
+  claim are_all_filed(events, contacts, result)
 
   var groups = Map<Address, List<read Event>>()
   for event in events {
@@ -81,22 +112,30 @@ pub fn Snapshot.decide(self, address: Address, topic: Topic) -> Decision {
       and is_in_force(consent, by, @policy, topic, @at)
   }
 
+  // Whoever left is neither mailed nor asked, unless they came back.
+  claim if succeeds and (result.may_send() or result.may_ask()) {
+    every exit in @events {
+      if @is_exit(exit, address, topic) { @came_back(exit, topic) }
+    }
+  }
+
+  // Their yes never rests on an import, or on anything from before they left.
+  claim if succeeds and result.may_send() and result.event is some(consent) {
+    every exit in @events {
+      if @is_exit(exit, address, topic) { consent.action is :sign_up(_) and consent.at > exit.at }
+    }
+  }
+
   if not @policy.has(topic) { fail UnknownTopic { topic } }
   if @moves.vacated_by(address) is some(event) { return Decision { reason: :moved, event } }
 
-  var consents = @consents_for(address, topic)
-  unsubscribes = @unsubscribes_for(address, topic)
-  if @standing(unsubscribes, consents) is some(event) {
+  if @standing_unsubscribe(address, topic) is some(event) {
     return Decision { reason: :unsubscribed, event }
   }
 
   if @bounces.get(address) is some(event) { return Decision { reason: :bounced, event } }
 
-  // Opting in again starts afresh, and doesn't revive what was given before the person left.
-  if unsubscribes.max_by(left => left.at) is some(last_left) {
-    consents.retain(consent => consent.is_sign_up_after(last_left))
-  }
-
+  consents = @usable_consents(address, topic)
   for status in Status.all {
     newest = consents.last_where(consent => consent.status(@policy, topic, @at) == status)
     if newest is some(consent) { return Decision.citing(reason_for(status), consent) }
@@ -105,21 +144,59 @@ pub fn Snapshot.decide(self, address: Address, topic: Topic) -> Decision {
   Decision { reason: :no_consent }
 }
 
+// Returns the latest unsubscribe that the person hasn't ended.
+fn Snapshot.standing_unsubscribe(self, address: Address, topic: Topic) -> read Event? {
+  from self
+  claim if result is none {
+    every exit in @events {
+      if @is_exit(exit, address, topic) { @came_back(exit, topic) }
+    }
+  }
+
+  // The newest confirmed consent nearly always settles it, so searching those first stays linear.
+  confirmed = @consents_for(address, topic).filter(consent => consent.confirmed is not none)
+  @unsubscribes_for(address, topic)
+    .last_where(exit => confirmed.last_where(consent => @lifts(consent, exit)) is none)
+}
+
+// Opting in again starts afresh, and doesn't revive what was given before the person left.
+fn Snapshot.usable_consents(self, address: Address, topic: Topic) -> List<Consent> {
+  from self
+  claim every consent in result { @supports(consent, topic) }
+  claim every consent in result {
+    every exit in @events {
+      if @is_exit(exit, address, topic) { consent.is_sign_up_after(exit) }
+    }
+  }
+
+  var consents = @consents_for(address, topic)
+  if @unsubscribes_for(address, topic).max_by(exit => exit.at) is some(last_exit) {
+    consents.retain(consent => consent.is_sign_up_after(last_exit))
+  }
+
+  consents
+}
+
 fn Snapshot.consents_for(self, address: Address, topic: Topic) -> List<Consent> {
+  from self
+  claim every consent in result { @supports(consent, topic) }
+
   held = @consents.get(address) else return []
   held.filter(consent => consent.topic.covers(topic))
 }
 
-fn Snapshot.unsubscribes_for(self, address: Address, topic: Topic) -> List<read Event> {
-  recorded = @unsubscribes.get(@contacts.key(address)) else return []
-  recorded.filter(event => event.leaves(topic))
+spec fn Snapshot.supports(self, consent: Consent, topic: Topic) -> Bool {
+  consent.is_recorded(@events, @policy.confirm_within) and consent.topic.covers(topic)
 }
 
-// Returns the latest unsubscribe that none of the consents has ended.
-fn Snapshot.standing(self, unsubscribes: [read Event], consents: [Consent]) -> read Event? {
-  // The newest confirmed consent nearly always settles it, so searching those first stays linear.
-  confirmed = consents.filter(consent => consent.confirmed is not none)
-  unsubscribes.last_where(left => confirmed.last_where(consent => @lifts(consent, left)) is none)
+fn Snapshot.unsubscribes_for(self, address: Address, topic: Topic) -> List<read Event> {
+  from self
+  claim every exit in @events {
+    if @is_exit(exit, address, topic) { result.has(exit) }
+  }
+
+  recorded = @unsubscribes.get(@contacts.key(address)) else return []
+  recorded.filter(event => event.leaves(topic))
 }
 
 // Returns whether this consent is the person opting in again, which ends the unsubscribe. If the
