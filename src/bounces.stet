@@ -7,17 +7,37 @@ import ./events { Event }
 // sign-up for any topic shows that, once it's confirmed.
 pub fn standing(events: [Event], consents: [Consent]) -> Map<Address, read Event> {
   from events
-
-  var latest = Map<Address, read Event>()
-  for event in events {
-    if event.action is :hard_bounce { latest[event.address] = event }
+  claim every bounce in events {
+    if bounce.action is :hard_bounce and not result.has(bounce.address) {
+      any consent in consents {
+        consent.event.address == bounce.address and consent.is_opt_in_after(bounce)
+      }
+    }
   }
 
+  var latest = latest_hard_bounces(events)
   for consent in consents {
     address = consent.event.address
     if latest.get(address) is some(bounce) and consent.is_opt_in_after(bounce) {
       _ = latest.swap_remove(address)
     }
+  }
+
+  latest
+}
+
+fn latest_hard_bounces(events: [Event]) -> Map<Address, read Event> {
+  claim every bounce in events {
+    if bounce.action is :hard_bounce {
+      result.get(bounce.address) is some(last) and last.at >= bounce.at
+    }
+  }
+
+  var latest = Map<Address, read Event>()
+  for event in events {
+    if event.action is not :hard_bounce { continue }
+    if latest.get(event.address) is some(other) and other.at > event.at { continue }
+    latest[event.address] = event
   }
 
   latest

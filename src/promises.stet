@@ -52,3 +52,10 @@ pub spec fn opts_in_after(event: Event, earlier: Event, events: [Event], window:
     and event.at > earlier.at
     and any by in events { confirmed_at(event, by, window) is not none }
 }
+
+// After the bounce, the same address signed up, and confirmed.
+pub spec fn has_recovered(bounce: Event, events: [Event], window: Duration) -> Bool {
+  any event in events {
+    event.address == bounce.address and opts_in_after(event, bounce, events, window)
+  }
+}

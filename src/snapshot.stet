@@ -8,7 +8,7 @@ import ./events { Event }
 import ./history { History, fits }
 import ./moves { Moves }
 import ./policy { Policy }
-import ./promises { is_in_force, opts_in_after, wanted_topic }
+import ./promises { has_recovered, is_in_force, opts_in_after, wanted_topic }
 import ./topics { Topic }
 
 pub type Snapshot {
@@ -26,6 +26,11 @@ pub type Snapshot {
     every consent in held { consent.is_recorded(@events, @policy.confirm_within) }
   }
   claim are_all_filed(@events, @contacts, @unsubscribes)
+  claim every bounce in @events {
+    if bounce.action is :hard_bounce and not @bounces.has(bounce.address) {
+      has_recovered(bounce, @events, @policy.confirm_within)
+    }
+  }
 
 spec fn are_all_filed(
   events: [Event],
@@ -123,6 +128,15 @@ pub fn Snapshot.decide(self, address: Address, topic: Topic) -> Decision {
   claim if succeeds and result.may_send() and result.event is some(consent) {
     every exit in @events {
       if @is_exit(exit, address, topic) { consent.action is :sign_up(_) and consent.at > exit.at }
+    }
+  }
+
+  // Nothing goes to an address that bounced for good, unless it has been shown to work since.
+  claim if succeeds and (result.may_send() or result.may_ask()) {
+    every bounce in @events {
+      if bounce.action is :hard_bounce and bounce.address == address {
+        has_recovered(bounce, @events, @policy.confirm_within)
+      }
     }
   }
 
