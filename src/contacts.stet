@@ -5,13 +5,66 @@ import ./events { Event }
 // A union-find whose paths are never shortened, so that it can also answer for an earlier time.
 // The smaller tree always goes beneath the larger, which keeps the paths logarithmic.
 pub type Contacts { parents: Map<Address, Parent> = Map(), sizes: Map<Address, Int> = Map() }
+  // A parent always got its own parent later, so a path can't loop.
+  claim every _, parent in @parents {
+    parent.order < @parents.size
+      and (if @parents.get(parent.address) is some(above) { parent.order < above.order })
+  }
 
-data Parent { address: Address, since: Moment }
+data Parent { address: Address, since: Moment, order: Size }
+
+// Both addresses of each merge and each change of address have one key.
+pub spec fn Contacts.joins_all(self, events: [Event]) -> Bool {
+  every event in events {
+    if event.action is :change_address(change) { @root(event.address) == @root(change.to) }
+  }
+    and every event in events {
+      if event.action is :merge(survivor) { @root(event.address) == @root(survivor.into) }
+    }
+}
+
+pub spec fn Contacts.root(self, address: Address) -> Address {
+  decreases @steps_left(address)
+  claim not @parents.has(result)
+
+  if @parents.get(address) is some(parent) { @root(parent.address) } else { address }
+}
+
+spec fn Contacts.steps_left(self, address: Address) -> Int {
+  if @parents.get(address) is some(parent) { @parents.size - parent.order } else { 0 }
+}
+
+// Putting one root beneath another changes the root of just that tree's addresses.
+proof fn roots_after_link(
+  before: Contacts,
+  after: Contacts,
+  child: Address,
+  top: Address,
+  address: Address,
+) {
+  require child != top, not before.parents.has(child), not before.parents.has(top)
+  require after.parents.get(child) is some(parent) and parent.address == top
+  require every other: Address {
+    other == child or after.parents.get(other) == before.parents.get(other)
+  }
+
+  decreases before.steps_left(address)
+  claim after.root(address)
+    == if before.root(address) == child { top } else { before.root(address) }
+
+  if before.parents.get(address) is some(parent) {
+    roots_after_link(before, after, child, top, parent.address)
+  }
+}
 
 // The events have to be in order of time.
 pub fn Contacts.new(events: [Event]) -> Contacts {
+  claim result.joins_all(events)
+
   var contacts = Contacts {}
-  for event in events {
+  for done, event in events {
+    invariant contacts.joins_all(events[..done])
+
     if event.other_address() is some(other) { contacts.join(event.address, other, event.at) }
   }
 
@@ -19,17 +72,32 @@ pub fn Contacts.new(events: [Event]) -> Contacts {
 }
 
 fn Contacts.join(edit self, one: Address, other: Address, at: Moment) {
+  claim @root(one) == @root(other)
+  claim every a: Address, b: Address {
+    if (old self).root(a) == (old self).root(b) { @root(a) == @root(b) }
+  }
+
   var smaller = @key(one), larger = @key(other)
   if smaller == larger { return }
   if @size(smaller) > @size(larger) { swap(edit smaller, edit larger) }
+
+  spec child = smaller
+  spec top = larger
   @sizes[larger] = @size(smaller) + @size(larger)
-  @parents[smaller] = Parent { address: larger, since: at }
+  @parents[smaller] = Parent { address: larger, since: at, order: @parents.size }
+  prove every address: Address {
+    @root(address) == if (old self).root(address) == child { top } else { (old self).root(address) }
+  } by {
+    roots_after_link(old self, self, child, top, address)
+  }
 }
 
 fn Contacts.size(self, key: Address) -> Int { @sizes.get(key) else 1 }
 
 // Returns the one address that stands for all of this person's addresses.
 pub fn Contacts.key(self, address: Address) -> Address {
+  claim result == @root(address)
+
   if @parents.get(address) is some(parent) { @key(parent.address) } else { address }
 }
 

@@ -25,6 +25,7 @@ pub type Snapshot {
   claim every _, held in @consents {
     every consent in held { consent.is_recorded(@events, @policy.confirm_within) }
   }
+  claim @contacts.joins_all(@events)
   claim are_all_filed(@events, @contacts, @unsubscribes)
   claim every bounce in @events {
     if bounce.action is :hard_bounce and not @bounces.has(bounce.address) {
@@ -39,7 +40,7 @@ spec fn are_all_filed(
 ) -> Bool {
   every event in events {
     if event.action is :unsubscribe(_) {
-      groups.get(contacts.key(event.address)) is some(group) and group.has(event)
+      groups.get(contacts.root(event.address)) is some(group) and group.has(event)
     }
   }
 }
@@ -48,7 +49,7 @@ spec fn are_all_filed(
 pub spec fn Snapshot.is_exit(self, event: Event, address: Address, topic: Topic) -> Bool {
   event.action is :unsubscribe(choice)
     and choice.topic.covers(topic)
-    and @contacts.key(event.address) == @contacts.key(address)
+    and @contacts.root(event.address) == @contacts.root(address)
 }
 
 // After the exit, the person opted in to the topic from an address already known to be theirs.
