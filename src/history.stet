@@ -35,6 +35,17 @@ pub InvalidEvent is Shown {
 // The events may come in any order, and one that was delivered twice counts once. A bad event is
 // refused and never skipped, since it may be somebody's unsubscribe.
 pub fn History.new(take policy: Policy, take events: List<Event>) -> History {
+  // No event is lost, and none is made up.
+  claim if succeeds {
+    every event in old events { result.events.has(event) }
+  }
+
+  claim if succeeds {
+    every event in result.events { (old events).has(event) }
+  }
+
+  claim if succeeds { identical(result.policy, old policy) }
+
   events.sort_by(event => (event.at, event.id[..]))
   events.dedup()
   validate(policy, events)
