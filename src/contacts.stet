@@ -1,4 +1,6 @@
 // Which addresses belong to one person, and since when that has been known.
+part proofs/contacts
+
 import ./addresses { Address }
 import ./events { Event }
 
@@ -16,11 +18,12 @@ data Parent { address: Address, since: Moment, order: Size }
 // Both addresses of each merge and each change of address have one key.
 pub spec fn Contacts.joins_all(self, events: [Event]) -> Bool {
   every event in events {
-    if event.action is :change_address(change) { @root(event.address) == @root(change.to) }
-  }
-    and every event in events {
-      if event.action is :merge(survivor) { @root(event.address) == @root(survivor.into) }
+    match event.action {
+      :change_address(change) => @root(event.address) == @root(change.to)
+      :merge(survivor) => @root(event.address) == @root(survivor.into)
+      else => true
     }
+  }
 }
 
 pub spec fn Contacts.root(self, address: Address) -> Address {
@@ -30,41 +33,12 @@ pub spec fn Contacts.root(self, address: Address) -> Address {
   if @parents.get(address) is some(parent) { @root(parent.address) } else { address }
 }
 
-spec fn Contacts.steps_left(self, address: Address) -> Int {
-  if @parents.get(address) is some(parent) { @parents.size - parent.order } else { 0 }
-}
-
-// Putting one root beneath another changes the root of just that tree's addresses.
-proof fn roots_after_link(
-  before: Contacts,
-  after: Contacts,
-  child: Address,
-  top: Address,
-  address: Address,
-) {
-  require child != top, not before.parents.has(child), not before.parents.has(top)
-  require after.parents.get(child) is some(parent) and parent.address == top
-  require every other: Address {
-    other == child or after.parents.get(other) == before.parents.get(other)
-  }
-
-  decreases before.steps_left(address)
-  claim after.root(address)
-    == if before.root(address) == child { top } else { before.root(address) }
-
-  if before.parents.get(address) is some(parent) {
-    roots_after_link(before, after, child, top, parent.address)
-  }
-}
-
 // The events have to be in order of time.
 pub fn Contacts.new(events: [Event]) -> Contacts {
   claim result.joins_all(events)
 
   var contacts = Contacts {}
-  for done, event in events {
-    invariant contacts.joins_all(events[..done])
-
+  for event in events {
     if event.other_address() is some(other) { contacts.join(event.address, other, event.at) }
   }
 
