@@ -280,3 +280,13 @@ test "a merge follows the person, and not an address that somebody else has sinc
   expect answer(events, "third", "news") == "consented: sign_up 1"
   expect answer(events, "second", "news") == "no_consent"
 }
+
+test "opting in at a known old address counts for the new one only once they're merged again" {
+  events = [
+    change_address(1, "old", to: "new"),
+    unsubscribe(2, "new", "news"),
+    merge(9, "old", into: "new"),
+  ] + opt_in(3, "old", "news")
+  expect answer(events, "new", "news", on: 8) == "unsubscribed: unsubscribe 2"
+  expect answer(events, "new", "news", on: 9) == "consented: sign_up 3"
+}
