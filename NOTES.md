@@ -20,3 +20,29 @@
 5. If I have consented, and nothing stands against it, I get the mail, at my newest address.
 6. An answer depends only on the events up to the time asked about, and not on the order in which
    they're supplied.
+
+## Other rules
+- Addresses are compared without case, surrounding space or a final dot, and are printed that way.
+  Tags and dots before the @ count, and a domain's `xn--` form differs from its Unicode form.
+- A lifetime runs from the first confirmation that came in time, or from an import's `confirmed_at`.
+  A day is 24 hours, and a window or a lifetime is over at the instant that it ends.
+- For a topic beneath the one consented to, the shorter of the two lifetimes applies.
+- A confirmation that's late, or dated before its sign-up, is accepted and counts for nothing.
+- To end an unsubscribe or a bounce, the sign-up itself has to be later, and a tie isn't.
+- Leaving a narrow topic doesn't stop mail on the topic above it.
+- Once someone has left a topic, imports and older consents never count for it again, even after
+  they opt in anew. Ending a bounce, by contrast, lets the older consents count again.
+- A change of address or a merge is trusted: the new address doesn't have to confirm.
+- A move carries the consent that was given up to that time, even if it's imported later. A bounce
+  stays behind.
+- An address that was given up is in use again once somebody moves to it, or signs up with it and
+  confirms. It then has its own consents, but still shares unsubscribes with its earlier holder. If
+  it's merged into that holder again, an opt-in made there counts as the person opting in again.
+- A merge may name either contact by an old address. A change of address means exactly the two
+  addresses that it names.
+- Moves at the same instant are applied in the text order of their ids. Of several events that
+  could be cited, the last in order of time and id is.
+- An event that's supplied twice counts once. One bad event refuses the whole history, even if it's
+  later than the time asked about: a reused id, an unknown topic or field, a confirmation of no
+  known sign-up, or an import confirmed after its own time. So a retired topic stays in the policy.
+- The command answers once for each recipient and topic, even if one is listed twice.
