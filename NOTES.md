@@ -40,8 +40,11 @@
   it's merged into that holder again, an opt-in made there counts as the person opting in again.
 - A merge may name either contact by an old address. A change of address means exactly the two
   addresses that it names.
-- Moves at the same instant are applied in the text order of their ids. Of several events that
-  could be cited, the last in order of time and id is.
+- Events at the same instant are applied in the text order of their ids, in which "10" is before
+  "9". Of several events that could be cited, the last in order of time and id is.
+- That order also settles a tie between a merge that names an address that was given up, and a
+  confirmed sign-up there. If the merge is first it means the earlier holder, and otherwise the new
+  one.
 - An event that's supplied twice counts once. One bad event refuses the whole history, even if it's
   later than the time asked about: a reused id, an unknown topic or field, a confirmation of no
   known sign-up, or an import confirmed after its own time. So a retired topic stays in the policy.

@@ -7,10 +7,26 @@ pub type History {
   pub readonly policy: Policy,
   pub readonly events: List<Event>,  // in order of time, and then of id
 }
-  claim every i in 0..@events.size {
-    every j in i..@events.size { @events[i].at <= @events[j].at }
-  }
+  claim is_in_order(@events)
+  claim have_distinct_ids(@events)
   claim every event in @events { fits(event, @policy) }
+
+// Ids are compared as text, so "10" is before "9".
+pub spec fn precedes(one: Event, other: Event) -> Bool {
+  one.at < other.at or (one.at == other.at and one.id < other.id)
+}
+
+pub spec fn is_in_order(events: [Event]) -> Bool {
+  every j in 0..events.size {
+    every i in 0..j { precedes(events[i], events[j]) }
+  }
+}
+
+pub spec fn have_distinct_ids(events: [Event]) -> Bool {
+  every j in 0..events.size {
+    every i in 0..j { events[i].id != events[j].id }
+  }
+}
 
 pub spec fn fits(event: Event, policy: Policy) -> Bool {
   (if event.topic() is some(topic) { policy.has(topic) })
@@ -77,6 +93,8 @@ fn validate(policy: Policy, events: [Event]) {
   claim if succeeds {
     every event in events { fits(event, policy) }
   }
+
+  claim if succeeds { have_distinct_ids(events) }
 
   var positions = Map<Str, Size>()
   for position, event in events {

@@ -10,6 +10,12 @@ test "events are put in order, and a repeated delivery counts once" {
   expect history([second, first, second]).events == [first, second]
 }
 
+test "events at one instant are in the text order of their ids" {
+  ids: List<Text> = ["09", "1", "10", "100", "9", "B", "a"]
+  events = ids.map(id => Event { ..sign_up(1, "ann", "news"), id })
+  expect history(events.reversed()).events == events
+}
+
 test "two different events can't share an id" {
   other = Event { ..sign_up(each(1, 2), "bob", "news"), id: "sign_up 1" }
   expect history([sign_up(1, "ann", "news"), other]) fails InvalidEvent {

@@ -201,10 +201,14 @@ fn random_log(edit rng: random.Rng) -> List<Entry> {
   log
 }
 
+// Each entry's id as an event. They're in text order, and not in order of value or of length.
+const event_ids: List<Text> =
+  "1 10 100 11 2 20 200 21 3 30 300 31 4 40 400 41 5 50 500 51 6 60 600 61".words().map(id => id)
+
 fn to_event(entry: Entry) -> Event {
   action: Action = match entry.fact {
     :sign_up(subject) => :sign_up(Choice { topic: topic(subject.path) })
-    :confirm(id) => :confirm(Confirmation { sign_up: id.zero_pad(2) })
+    :confirm(id) => :confirm(Confirmation { sign_up: event_ids[id] })
     :imported(subject, on) =>
       :imported(Import { topic: topic(subject.path), confirmed_at: on.map(n => day(n)) })
     :unsubscribe(subject) => :unsubscribe(Choice { topic: topic(subject.path) })
@@ -214,7 +218,7 @@ fn to_event(entry: Entry) -> Event {
     :merge(into) => :merge(Survivor { into: address(into.name) })
   }
 
-  Event { id: entry.id.zero_pad(2), at: day(entry.on), address: address(entry.name.name), action }
+  Event { id: event_ids[entry.id], at: day(entry.on), address: address(entry.name.name), action }
 }
 
 // The library gets every event, shuffled. The model gets only those up to the day asked about.

@@ -290,3 +290,52 @@ test "opting in at a known old address counts for the new one only once they're 
   expect answer(events, "new", "news", on: 8) == "unsubscribed: unsubscribe 2"
   expect answer(events, "new", "news", on: 9) == "consented: sign_up 3"
 }
+
+fn with_id(id: Str, event: Event) -> Event { Event { ..event, id } }
+
+test "moves at the same instant go by the text order of their ids" {
+  events = opt_in(1, "a", "news") + [
+    with_id("9", change_address(5, "a", to: "b")),
+    with_id("10", change_address(5, "a", to: "c")),
+  ]
+  expect answer(events, "c", "news") == "consented: sign_up 1"
+  expect answer(events, "b", "news") == "no_consent"
+  expect answer(events, "a", "news") == "moved: 9"
+}
+
+test "of two events at the same instant, the one whose id is last as text is cited" {
+  (event, reason) = each(
+    (imported(5, "ann", "news", confirmed_on: 5), "consented"),
+    (unsubscribe(5, "ann", "news"), "unsubscribed"),
+    (hard_bounce(5, "ann"), "bounced"),
+  )
+  expect answer([with_id("9", event), with_id("10", event)], "ann", "news") == "{reason}: 9"
+}
+
+// Somebody has moved from a to b. On day 5, a signs up anew, with the id "sign_up 5".
+fn reused_address() -> List<Event> {
+  opt_in(1, "a", "news") + [change_address(3, "a", to: "b")] + opt_in(5, "a", "offers")
+}
+
+test "a merge that ties with a sign-up at an old address, and sorts first, means the old holder" {
+  events = reused_address() + [with_id("sign_up 40", merge(5, "a", into: "c"))]
+  expect answer(events, "a", "offers") == "consented: sign_up 5"
+  expect answer(events, "b", "news") == "moved: sign_up 40"
+  expect answer(events, "c", "news") == "consented: sign_up 1"
+  expect answer(events, "c", "offers") == "no_consent"
+}
+
+test "a merge that ties with a sign-up at an old address, and sorts last, means the new holder" {
+  events = reused_address() + [with_id("sign_up 6", merge(5, "a", into: "c"))]
+  expect answer(events, "a", "offers") == "moved: sign_up 6"
+  expect answer(events, "b", "news") == "consented: sign_up 1"
+  expect answer(events, "c", "news") == "no_consent"
+  expect answer(events, "c", "offers") == "consented: sign_up 5"
+}
+
+test "the ids also decide such a tie if the old address names the survivor" {
+  (id, survivor, other) = each(("sign_up 40", "b", "a"), ("sign_up 6", "a", "b"))
+  events = reused_address() + opt_in(2, "c", "*") + [with_id(id, merge(5, "c", into: "a"))]
+  expect answer(events, survivor, "*") == "consented: sign_up 2"
+  expect answer(events, other, "*") == "no_consent"
+}
