@@ -84,9 +84,12 @@ pub fn Consent.is_sign_up_after(self, other: Event) -> Bool {
   @event.action is :sign_up(_) and @event.at > other.at
 }
 
+// Returns whether the person signed up, and confirmed.
+pub fn Consent.is_opt_in(self) -> Bool { @event.action is :sign_up(_) and @confirmed is not none }
+
 // Returns whether the person signed up after the other event, and confirmed.
 pub fn Consent.is_opt_in_after(self, other: Event) -> Bool {
-  @confirmed is not none and @is_sign_up_after(other)
+  @is_opt_in() and @is_sign_up_after(other)
 }
 
 // Returns when the person gave the consent, as far as the record shows.

@@ -75,12 +75,18 @@ pub fn Contacts.key(self, address: Address) -> Address {
   if @parents.get(address) is some(parent) { @key(parent.address) } else { address }
 }
 
+// Returns every key that this address has had, starting with itself.
+pub fn Contacts.keys(self, address: Address) -> List<Address> {
+  if @parents.get(address) is some(parent) { [address] + @keys(parent.address) } else { [address] }
+}
+
 // Returns whether the events before this moment already showed the two to be one person.
 pub fn Contacts.were_one_before(self, one: Address, other: Address, at: Moment) -> Bool {
   @key_before(one, at) == @key_before(other, at)
 }
 
-fn Contacts.key_before(self, address: Address, at: Moment) -> Address {
+// Returns the key that this address had just before this moment.
+pub fn Contacts.key_before(self, address: Address, at: Moment) -> Address {
   if @parents.get(address) is some(parent) and parent.since < at {
     @key_before(parent.address, at)
   } else {

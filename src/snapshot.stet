@@ -168,10 +168,32 @@ fn Snapshot.standing_unsubscribe(self, address: Address, topic: Topic) -> read E
     }
   }
 
-  // The newest confirmed consent nearly always settles it, so searching those first stays linear.
-  confirmed = @consents_for(address, topic).filter(consent => consent.confirmed is not none)
-  @unsubscribes_for(address, topic)
-    .last_where(exit => confirmed.last_where(consent => @lifts(consent, exit)) is none)
+  exits = @unsubscribes_for(address, topic)
+  if exits.is_empty() { return none }
+
+  // Only an opt-in that was made under one of the exit's own keys can lift it.
+  newest = newest_opt_ins(@consents_for(address, topic), @contacts)
+  exits.last_where(exit => {
+    keys = @contacts.keys(exit.address)
+    not keys.any(key => newest.get(key) is some(consent) and @lifts(consent, exit))
+  })
+}
+
+// Returns the newest confirmed sign-up for each key that a contact had when it signed up. That one
+// lifts whatever the older ones do.
+fn newest_opt_ins(consents: [Consent], contacts: Contacts) -> Map<Address, Consent> {
+  from consents
+  claim every _, consent in result { consents.has(consent) }
+
+  var newest = Map<Address, Consent>()
+  for consent in consents {
+    if not consent.is_opt_in() { continue }
+    key = contacts.key_before(consent.event.address, consent.event.at)
+    if newest.get(key) is some(other) and other.event.at > consent.event.at { continue }
+    newest[key] = consent
+  }
+
+  newest
 }
 
 // Opting in again starts afresh, and doesn't revive what was given before the person left.

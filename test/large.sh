@@ -7,7 +7,8 @@ echo '{"confirm_within_days": 7, "lifetime_days": 365, "topics": {"news": {}, "n
   > policy.json
 
 # Runs the given awk statements for each i, and decides on the events that they print. Each event
-# is a second later than the one before.
+# is a second later than the one before. A run takes under a second of CPU time, and one that's
+# quadratic takes about a minute, so the limit tells them apart even on a slow machine.
 decide() {
   awk -v count="$count" '
     function event(name, type, rest) {
@@ -24,7 +25,7 @@ decide() {
     function move(name, to) { event(name, "change_address", "\"to\":\"" to "@example.com\"") }
     function merge(name, into) { event(name, "merge", "\"into\":\"" into "@example.com\"") }
     BEGIN { for (i = 0; i < count; i++) { '"$1"' } }' > events.jsonl
-  "$PROGRAM" policy.json events.jsonl --at 2026-12-01T00:00:00Z > out
+  (ulimit -t 20 && "$PROGRAM" policy.json events.jsonl --at 2026-12-01T00:00:00Z > out)
 }
 
 expect_count() {
@@ -50,3 +51,7 @@ expect_count consented 2
 decide 'opt_in("a" i); leave("a" i); merge("a0", "a" i)'
 expect_count consented 1
 expect_count unsubscribed 1
+
+# One contact is merged from many records, each of which had left and come back.
+decide 'leave("a" i); opt_in("a" i); merge("a" i, "all")'
+expect_count consented 2
