@@ -37,7 +37,7 @@ pub spec fn is_in_force(
   now: Moment,
 ) -> Bool {
   wanted_topic(consent) is some(wanted)
-    and wanted.covers(topic)
+    and topic.lies_within(wanted)
     and confirmed_at(consent, by, policy.confirm_within) is some(start)
     and policy.has(topic)
     and policy.has(wanted)

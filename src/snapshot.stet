@@ -48,7 +48,7 @@ spec fn are_all_filed(
 // The event is this address's person leaving this topic, or one above it.
 pub spec fn Snapshot.is_exit(self, event: Event, address: Address, topic: Topic) -> Bool {
   event.action is :unsubscribe(choice)
-    and choice.topic.covers(topic)
+    and topic.lies_within(choice.topic)
     and @contacts.root(event.address) == @contacts.root(address)
 }
 
@@ -57,7 +57,7 @@ pub spec fn Snapshot.came_back(self, exit: Event, topic: Topic) -> Bool {
   any event in @events {
     opts_in_after(event, exit, @events, @policy.confirm_within)
       and wanted_topic(event) is some(wanted)
-      and wanted.covers(topic)
+      and topic.lies_within(wanted)
       and @contacts.were_one_before(event.address, exit.address, event.at)
   }
 }
@@ -223,7 +223,7 @@ fn Snapshot.consents_for(self, address: Address, topic: Topic) -> List<Consent> 
 }
 
 spec fn Snapshot.supports(self, consent: Consent, topic: Topic) -> Bool {
-  consent.is_recorded(@events, @policy.confirm_within) and consent.topic.covers(topic)
+  consent.is_recorded(@events, @policy.confirm_within) and topic.lies_within(consent.topic)
 }
 
 fn Snapshot.unsubscribes_for(self, address: Address, topic: Topic) -> List<read Event> {
