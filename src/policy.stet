@@ -14,7 +14,30 @@ pub data Settings is Json {
 // A topic with no lifetime of its own has its parent's.
 pub data TopicSettings { lifetime_days: Days? = none }
 
-pub type Policy { pub readonly confirm_within: Duration, lifetimes: Map<Topic, Duration> }
+pub spec fn Settings.lists(self, topic: Topic) -> Bool {
+  topic.above() is none or @topics.has(topic)
+}
+
+// A topic's lifetime is that of the nearest one at or above it that sets any.
+pub spec fn Settings.days_for(self, topic: Topic) -> Int {
+  decreases topic.steps_left()
+
+  parent = topic.above() else return @lifetime_days
+  @topics.get(topic)?.lifetime_days else @days_for(parent)
+}
+
+pub spec fn days_in_micros(days: Int) -> Int { days * 24 * 60 * 60 * 1_000_000 }
+
+pub type Policy {
+  pub readonly settings: ProofOnly<Settings>,  // what the team wrote, which the claims go by
+  pub readonly confirm_within: Duration,
+  lifetimes: Map<Topic, Duration>,
+}
+  claim @confirm_within.micros() == days_in_micros(@settings.confirm_within_days)
+  claim every topic: Topic { @lifetimes.has(topic) == @settings.lists(topic) }
+  claim every topic, lifetime in @lifetimes {
+    lifetime.micros() == days_in_micros(@settings.days_for(topic))
+  }
 
 pub type PolicyError = root_is_listed | parent_is_missing(Topic)
 
@@ -28,22 +51,34 @@ pub PolicyError is Shown {
 }
 
 pub fn Policy.new(settings: Settings) -> Policy {
+  claim if succeeds { identical(result.settings, settings) }
+
   var lifetimes = Map.of_pairs([(Topic.root(), 24h * settings.lifetime_days)])
 
   // A parent sorts before its children, so its lifetime is known by the time that they need it.
-  for topic in settings.topics.keys().sorted() {
+  listed = settings.topics.keys().sorted()
+  for done, topic in listed {
+    invariant every other: Topic {
+      lifetimes.has(other) == (other.above() is none or listed[..done].has(other))
+    }
+
     parent = topic.parent() else fail PolicyError.root_is_listed
     inherited = lifetimes.get(parent) else fail PolicyError.parent_is_missing(topic)
     lifetimes[topic] = settings.topics[topic].lifetime_days.map(days => 24h * days) else inherited
   }
 
-  Policy { confirm_within: 24h * settings.confirm_within_days, lifetimes }
+  confirm_within = 24h * settings.confirm_within_days
+  Policy { settings: proof_only(settings), confirm_within, lifetimes }
 }
 
 // Refuses unknown names, since a misspelled lifetime would let consent last too long.
 pub fn Policy.from_json(source: [u8]) -> Policy { Policy(json.decode_strict<Settings>(source)) }
 
-pub fn Policy.has(self, topic: Topic) -> Bool { @lifetimes.has(topic) }
+pub fn Policy.has(self, topic: Topic) -> Bool {
+  claim result == @settings.lists(topic)
+
+  @lifetimes.has(topic)
+}
 
 // Returns the listed topics in alphabetical order, without the root.
 pub fn Policy.topics(self) -> List<Topic> {
@@ -52,6 +87,7 @@ pub fn Policy.topics(self) -> List<Topic> {
 
 pub fn Policy.lifetime(self, topic: Topic) -> Duration {
   require @has(topic)
+  claim result.micros() == days_in_micros(@settings.days_for(topic))
 
   @lifetimes[topic]
 }

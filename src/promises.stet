@@ -1,7 +1,7 @@
 // The terms in which the claims about decisions are stated. They speak only of recorded events,
 // and are kept apart from the code that they judge.
 import ./events { Event }
-import ./policy { Policy }
+import ./policy { Policy, days_in_micros }
 import ./topics { Topic }
 
 pub spec fn elapsed(start: Moment, end: Moment) -> Int { end.micros() - start.micros() }
@@ -39,11 +39,9 @@ pub spec fn is_in_force(
   wanted_topic(consent) is some(wanted)
     and topic.lies_within(wanted)
     and confirmed_at(consent, by, policy.confirm_within) is some(start)
-    and policy.has(topic)
-    and policy.has(wanted)
-    and 0
-      <= elapsed(start, now)
-      < min(policy.lifetime(topic).micros(), policy.lifetime(wanted).micros())
+    and 0 <= elapsed(start, now)
+    and elapsed(start, now) < days_in_micros(policy.settings.days_for(topic))
+    and elapsed(start, now) < days_in_micros(policy.settings.days_for(wanted))
 }
 
 // The event is a sign-up that came after `earlier`, and one of these events confirmed it in time.

@@ -1,6 +1,6 @@
 part of topics
 
-spec fn Topic.steps_left(self) -> Int {
+pub spec fn Topic.steps_left(self) -> Int {
   if @path == "*" { 0 } else { @path.size + 1 }
 }
 
