@@ -3,6 +3,8 @@ part proofs/contacts
 
 import ./addresses { Address }
 import ./events { Event }
+import ./history { is_in_order }
+import ./people { are_one_person, were_one_person }
 
 // A union-find whose paths are never shortened, so that it can also answer for an earlier time.
 // The smaller tree always goes beneath the larger, which keeps the paths logarithmic.
@@ -15,15 +17,14 @@ pub type Contacts { parents: Map<Address, Parent> = Map(), sizes: Map<Address, I
 
 data Parent { address: Address, since: Moment, order: Size }
 
-// Both addresses of each merge and each change of address have one key.
-pub spec fn Contacts.joins_all(self, events: [Event]) -> Bool {
-  every event in events {
-    match event.action {
-      :change_address(change) => @root(event.address) == @root(change.to)
-      :merge(survivor) => @root(event.address) == @root(survivor.into)
-      else => true
+// Two addresses have one key just if these events join them, both now and at each earlier time.
+pub spec fn Contacts.agrees_with(self, events: [Event]) -> Bool {
+  (every one: Address, other: Address {
+    (@root(one) == @root(other)) == are_one_person(events, one, other)
+  })
+    and every one: Address, other: Address, at: Moment {
+      (@root_before(one, at) == @root_before(other, at)) == were_one_person(events, one, other, at)
     }
-  }
 }
 
 pub spec fn Contacts.root(self, address: Address) -> Address {
@@ -33,23 +34,39 @@ pub spec fn Contacts.root(self, address: Address) -> Address {
   if @parents.get(address) is some(parent) { @root(parent.address) } else { address }
 }
 
-// The events have to be in order of time.
+pub spec fn Contacts.root_before(self, address: Address, at: Moment) -> Address {
+  decreases @steps_left(address)
+
+  if @parents.get(address) is some(parent) and parent.since < at {
+    @root_before(parent.address, at)
+  } else {
+    address
+  }
+}
+
 pub fn Contacts.new(events: [Event]) -> Contacts {
-  claim result.joins_all(events)
+  proved require is_in_order(events)
+  claim result.agrees_with(events)
 
   var contacts = Contacts {}
-  for event in events {
+  for done, event in events {
+    invariant contacts.agrees_with(events[..done])
+    invariant every later in events[done..] { contacts.is_no_later_than(later.at) }
+
+    spec before = contacts
     if event.other_address() is some(other) { contacts.join(event.address, other, event.at) }
+    proof agreement_is_kept(before, contacts, events[..done], event)
+    prove events[..done + 1] == events[..done] + [event]
   }
 
   contacts
 }
 
 fn Contacts.join(edit self, one: Address, other: Address, at: Moment) {
-  claim @root(one) == @root(other)
-  claim every a: Address, b: Address {
-    if (old self).root(a) == (old self).root(b) { @root(a) == @root(b) }
-  }
+  proved require @is_no_later_than(at)
+  claim @is_no_later_than(at)
+  claim @joins_just(old self, one, other)
+  claim @has_same_past(old self, at)
 
   var smaller = @key(one), larger = @key(other)
   if smaller == larger { return }
@@ -63,6 +80,14 @@ fn Contacts.join(edit self, one: Address, other: Address, at: Moment) {
     @root(address) == if (old self).root(address) == child { top } else { (old self).root(address) }
   } by {
     roots_after_link(old self, self, child, top, address)
+  }
+
+  prove every address: Address, past: Moment {
+    if past <= at {
+      @root_before(address, past) == (old self).root_before(address, past)
+    }
+  } by {
+    past_after_link(old self, self, child, address, past)
   }
 }
 
@@ -82,11 +107,15 @@ pub fn Contacts.keys(self, address: Address) -> List<Address> {
 
 // Returns whether the events before this moment already showed the two to be one person.
 pub fn Contacts.were_one_before(self, one: Address, other: Address, at: Moment) -> Bool {
+  claim result == (@root_before(one, at) == @root_before(other, at))
+
   @key_before(one, at) == @key_before(other, at)
 }
 
 // Returns the key that this address had just before this moment.
 pub fn Contacts.key_before(self, address: Address, at: Moment) -> Address {
+  claim result == @root_before(address, at)
+
   if @parents.get(address) is some(parent) and parent.since < at {
     @key_before(parent.address, at)
   } else {

@@ -7,6 +7,7 @@ import ./decisions { Decision, Reason }
 import ./events { Event }
 import ./history { History, fits }
 import ./moves { Moves }
+import ./people { are_one_person, were_one_person }
 import ./policy { Policy }
 import ./promises { has_recovered, is_in_force, opts_in_after, wanted_topic }
 import ./topics { Topic }
@@ -15,7 +16,7 @@ pub type Snapshot {
   pub readonly policy: read Policy,
   pub readonly at: Moment,
   pub readonly events: [Event],  // all that happened up to that moment
-  pub readonly contacts: Contacts,
+  contacts: Contacts,
   moves: Moves,
   consents: Map<Address, List<Consent>>,         // by the address that holds them now, oldest first
   unsubscribes: Map<Address, List<read Event>>,  // by their contact's key, oldest first
@@ -25,7 +26,7 @@ pub type Snapshot {
   claim every _, held in @consents {
     every consent in held { consent.is_recorded(@events, @policy.confirm_within) }
   }
-  claim @contacts.joins_all(@events)
+  claim @contacts.agrees_with(@events)
   claim are_all_filed(@events, @contacts, @unsubscribes)
   claim every bounce in @events {
     if bounce.action is :hard_bounce and not @bounces.has(bounce.address) {
@@ -49,7 +50,7 @@ spec fn are_all_filed(
 pub spec fn Snapshot.is_exit(self, event: Event, address: Address, topic: Topic) -> Bool {
   event.action is :unsubscribe(choice)
     and topic.lies_within(choice.topic)
-    and @contacts.root(event.address) == @contacts.root(address)
+    and are_one_person(@events, event.address, address)
 }
 
 // After the exit, the person opted in to the topic from an address already known to be theirs.
@@ -58,7 +59,7 @@ pub spec fn Snapshot.came_back(self, exit: Event, topic: Topic) -> Bool {
     opts_in_after(event, exit, @events, @policy.confirm_within)
       and wanted_topic(event) is some(wanted)
       and topic.lies_within(wanted)
-      and @contacts.were_one_before(event.address, exit.address, event.at)
+      and were_one_person(@events, event.address, exit.address, event.at)
   }
 }
 

@@ -26,3 +26,87 @@ proof fn roots_after_link(
     roots_after_link(before, after, child, top, parent.address)
   }
 }
+
+spec fn Contacts.is_no_later_than(self, at: Moment) -> Bool {
+  every _, parent in @parents { parent.since <= at }
+}
+
+// These two addresses' people have become one, and nobody else is affected.
+spec fn Contacts.joins_just(self, before: Contacts, one: Address, other: Address) -> Bool {
+  every a: Address, b: Address {
+    (@root(a) == @root(b))
+      == (before.root(a) == before.root(b)
+        or (before.root(a) == before.root(one) and before.root(other) == before.root(b))
+        or (before.root(a) == before.root(other) and before.root(one) == before.root(b)))
+  }
+}
+
+spec fn Contacts.has_same_past(self, before: Contacts, at: Moment) -> Bool {
+  every address: Address, past: Moment {
+    if past <= at {
+      @root_before(address, past) == before.root_before(address, past)
+    }
+  }
+}
+
+// A new link changes nothing about the times up to its own.
+proof fn past_after_link(
+  before: Contacts,
+  after: Contacts,
+  child: Address,
+  address: Address,
+  past: Moment,
+) {
+  require not before.parents.has(child)
+  require after.parents.get(child) is some(parent) and past <= parent.since
+  require every other: Address {
+    other == child or after.parents.get(other) == before.parents.get(other)
+  }
+
+  decreases before.steps_left(address)
+  claim after.root_before(address, past) == before.root_before(address, past)
+
+  if before.parents.get(address) is some(parent) {
+    past_after_link(before, after, child, parent.address, past)
+  }
+}
+
+proof fn roots_after_last_link(contacts: Contacts, last: Moment, address: Address, at: Moment) {
+  require contacts.is_no_later_than(last), last < at
+  decreases contacts.steps_left(address)
+  claim contacts.root_before(address, at) == contacts.root(address)
+
+  if contacts.parents.get(address) is some(parent) {
+    roots_after_last_link(contacts, last, parent.address, at)
+  }
+}
+
+proof fn agreement_is_kept(before: Contacts, after: Contacts, earlier: [Event], event: Event) {
+  require before.agrees_with(earlier), every other in earlier { other.at <= event.at }
+  require after.is_no_later_than(event.at), after.has_same_past(before, event.at)
+  require match people.joined_address(event) {
+    some(other) => after.joins_just(before, event.address, other)
+    none => identical(after, before)
+  }
+
+  claim after.agrees_with(earlier + [event])
+
+  events = earlier + [event]
+  prove events[..events.size - 1] == earlier
+  prove every one: Address, other: Address {
+    (after.root(one) == after.root(other)) == are_one_person(events, one, other)
+  }
+
+  prove every one: Address, other: Address, at: Moment {
+    (after.root_before(one, at) == after.root_before(other, at))
+      == were_one_person(events, one, other, at)
+  } by {
+    if event.at < at {
+      roots_after_last_link(after, event.at, one, at)
+      roots_after_last_link(after, event.at, other, at)
+      prove events.filter(each => each.at < at) == events
+    } else {
+      prove events.filter(each => each.at < at) == earlier.filter(each => each.at < at)
+    }
+  }
+}

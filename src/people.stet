@@ -1,0 +1,48 @@
+// Which addresses are one person's, as the claims see it. This speaks only of recorded events, and
+// is kept apart from the union-find in contacts.stet that it judges.
+import ./addresses { Address }
+import ./events { Event }
+
+// Returns the address that a change of address or a merge joins to its own.
+pub spec fn joined_address(event: Event) -> Address? {
+  match event.action {
+    :change_address(change) => change.to
+    :merge(survivor) => survivor.into
+    else => none
+  }
+}
+
+// A chain of these events' merges and changes of address, in either direction, links the two.
+pub spec fn are_one_person(events: [Event], one: Address, other: Address) -> Bool {
+  claim if one == other { result }
+
+  last = events.last() else return one == other
+  earlier = events[..events.size - 1]
+  if are_one_person(earlier, one, other) { return true }
+
+  joined = joined_address(last) else return false
+  (are_one_person(earlier, one, last.address) and are_one_person(earlier, joined, other))
+    or (are_one_person(earlier, one, joined) and are_one_person(earlier, last.address, other))
+}
+
+pub spec fn were_one_person(events: [Event], one: Address, other: Address, before: Moment) -> Bool {
+  are_one_person(events.filter(event => event.at < before), one, other)
+}
+
+// No merge or change of address is overlooked.
+pub proof fn every_move_joins(events: [Event], move: Event) {
+  require events.has(move)
+  claim if joined_address(move) is some(joined) { are_one_person(events, move.address, joined) }
+
+  earlier = events[..events.size - 1]
+  if earlier.has(move) { every_move_joins(earlier, move) }
+}
+
+// If no move leads into or out of a group of addresses, nobody outside is taken for one of them.
+pub proof fn only_moves_join(events: [Event], group: [Address], one: Address, other: Address) {
+  require every move in events {
+    if joined_address(move) is some(joined) { group.has(move.address) == group.has(joined) }
+  }
+
+  claim if are_one_person(events, one, other) { group.has(one) == group.has(other) }
+}
