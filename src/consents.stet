@@ -1,7 +1,8 @@
 // A consent is a recorded wish to get a topic, together with whatever confirmed it.
 import ./events { Event }
+import ./history { is_in_order }
 import ./policy { Policy }
-import ./promises { confirmed_at, wanted_topic }
+import ./promises { confirmed_at, is_confirmed, is_unconfirmed_before, wanted_topic }
 import ./topics { Topic }
 
 pub data Consent { event: read Event, topic: read Topic, confirmed: Confirmed? }
@@ -11,19 +12,30 @@ pub data Confirmed { at: Moment, by: read Event }
 
 pub type Status = live | pending | expired | unconfirmed
 
-// Everything that the consent says is borne out by these events.
+// Everything that the consent says is borne out by these events, and it overlooks no confirmation.
 pub spec fn Consent.is_recorded(self, events: [Event], confirm_within: Duration) -> Bool {
-  events.has(@event)
-    and wanted_topic(@event) == @topic
-    and (if @confirmed is some(confirmed) {
-      events.has(confirmed.by)
-        and confirmed_at(@event, confirmed.by, confirm_within) == confirmed.at
-    })
+  events.has(@event) and wanted_topic(@event) == @topic and match @confirmed {
+    some(confirmed) => events.has(confirmed.by)
+      and confirmed_at(@event, confirmed.by, confirm_within) == confirmed.at
+      and is_unconfirmed_before(@event, confirmed.at, events, confirm_within)
+    none => not is_confirmed(@event, events, confirm_within)
+  }
+}
+
+// There's a consent for each sign-up and import, and for nothing else.
+pub spec fn are_all_of(consents: [Consent], events: [Event], confirm_within: Duration) -> Bool {
+  (every consent in consents { consent.is_recorded(events, confirm_within) })
+    and every event in events {
+      if wanted_topic(event) is not none {
+        any consent in consents { consent.event == event }
+      }
+    }
 }
 
 // Returns a consent for each sign-up and import, in the order of the events.
 pub fn collect(events: [Event], confirm_within: Duration) -> List<Consent> {
-  claim every consent in result { consent.is_recorded(events, confirm_within) }
+  proved require is_in_order(events)
+  claim are_all_of(result, events, confirm_within)
 
   confirmations = group_confirmations(events)
   var consents = List<Consent>()
@@ -52,8 +64,21 @@ pub fn collect(events: [Event], confirm_within: Duration) -> List<Consent> {
 
 // Groups the confirmations by the id of their sign-up.
 fn group_confirmations(events: [Event]) -> Map<Str, List<read Event>> {
+  proved require is_in_order(events)
   claim every _, replies in result {
     every reply in replies { events.has(reply) }
+  }
+
+  claim every _, replies in result {
+    every j in 0..replies.size {
+      every i in 0..j { replies[i].at <= replies[j].at }
+    }
+  }
+
+  claim every event in events {
+    if event.action is :confirm(confirmation) {
+      result.get(confirmation.sign_up) is some(replies) and replies.has(event)
+    }
   }
 
   var groups = Map<Str, List<read Event>>()

@@ -28,10 +28,28 @@ pub spec fn confirmed_at(consent: Event, by: Event, window: Duration) -> Moment?
   }
 }
 
-// The consent covers the topic, was confirmed, and has outlived neither topic's lifetime.
+// None of these events confirmed the consent before `start`.
+pub spec fn is_unconfirmed_before(
+  consent: Event,
+  start: Moment,
+  events: [Event],
+  window: Duration,
+) -> Bool {
+  every by in events {
+    if confirmed_at(consent, by, window) is some(at) { start <= at }
+  }
+}
+
+pub spec fn is_confirmed(consent: Event, events: [Event], window: Duration) -> Bool {
+  any by in events { confirmed_at(consent, by, window) is not none }
+}
+
+// The consent covers the topic, and has outlived neither topic's lifetime since it was first
+// confirmed, which `by` shows.
 pub spec fn is_in_force(
   consent: Event,
   by: Event,
+  events: [Event],
   policy: Policy,
   topic: Topic,
   now: Moment,
@@ -39,6 +57,7 @@ pub spec fn is_in_force(
   wanted_topic(consent) is some(wanted)
     and topic.lies_within(wanted)
     and confirmed_at(consent, by, policy.confirm_within) is some(start)
+    and is_unconfirmed_before(consent, start, events, policy.confirm_within)
     and 0 <= elapsed(start, now)
     and elapsed(start, now) < days_in_micros(policy.settings.days_for(topic))
     and elapsed(start, now) < days_in_micros(policy.settings.days_for(wanted))
@@ -46,9 +65,7 @@ pub spec fn is_in_force(
 
 // The event is a sign-up that came after `earlier`, and one of these events confirmed it in time.
 pub spec fn opts_in_after(event: Event, earlier: Event, events: [Event], window: Duration) -> Bool {
-  event.action is :sign_up(_)
-    and event.at > earlier.at
-    and any by in events { confirmed_at(event, by, window) is not none }
+  event.action is :sign_up(_) and event.at > earlier.at and is_confirmed(event, events, window)
 }
 
 // After the bounce, the same address signed up, and confirmed.

@@ -116,7 +116,7 @@ pub fn Snapshot.decide(self, address: Address, topic: Topic) -> Decision {
       and @events.has(consent)
       and result.confirmation is some(by)
       and @events.has(by)
-      and is_in_force(consent, by, @policy, topic, @at)
+      and is_in_force(consent, by, @events, @policy, topic, @at)
   }
 
   // Whoever left is neither mailed nor asked, unless they came back.
