@@ -70,7 +70,7 @@ pub fn History.new(take policy: Policy, take events: List<Event>) -> History {
 
 // Returns the events up to and including this moment.
 pub fn History.until(self, at: Moment) -> [Event] {
-  claim is_in_order(result)
+  claim is_in_order(result) and have_distinct_ids(result)
   claim every event in result { event.at <= at and @events.has(event) }
   claim every event in @events {
     if event.at <= at { result.has(event) }

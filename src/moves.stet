@@ -1,36 +1,69 @@
 // Where each address's mail has gone. An address that was given up may be used again, even by
 // somebody else, so a move joins one period of an address's use to a period of another's.
+part proofs/moves
+
 import ./addresses { Address }
-import ./consents { Consent }
+import ./consents { Consent, are_all_of }
 import ./events { Event }
+import ./history { have_distinct_ids, is_in_order }
+import ./promises { is_confirmed }
+import ./whereabouts { Replay }
 
 pub type Moves {
   periods: List<Period> = [],
   by_address: Map<Address, List<PeriodId>> = Map(),  // oldest first; only the last may be open
+  homes: ProofOnly<List<Address>> = proof_only([]),  // the address that each period leads to
 }
+  claim @is_well_linked()
+  claim @is_well_listed()
 
 type PeriodId = index of Moves.periods
 
 // `next` is a later period of the same person's. Following it always leads to an open one.
 data Period { address: Address, ended_by: read Event? = none, next: PeriodId? = none }
 
-// The events have to be in order of time.
-pub fn Moves.new(events: [Event], consents: [Consent]) -> Moves {
+pub spec fn Moves.given_up_by(self, address: Address) -> Event? {
+  last = @by_address.get(address)?.last() else return none
+  @periods.get(Int(last))?.ended_by
+}
+
+pub spec fn Moves.holder(self, address: Address, since: Moment) -> Address {
+  ids = @by_address.get(address) else return address
+  position = ids.find_where(id => not @ended_before(id, since)) else return address
+  @homes.get(Int(ids[position])) else address
+}
+
+// Addresses were given up, and consents were carried, just as the first `count` events say.
+pub spec fn Moves.agrees_with(self, replay: Replay, count: Int) -> Bool {
+  (every address: Address { @given_up_by(address) == replay.given_up_by(address, count) })
+    and (every address: Address { @now_at(address) == replay.now_at(address, count) })
+    and every address: Address, since: Moment {
+      @holder(address, since) == replay.holder(address, since, count)
+    }
+}
+
+pub fn Moves.new(events: [Event], consents: [Consent], replay: ProofOnly<Replay>) -> Moves {
   from events
+  proved require replay.events == events, is_in_order(events), have_distinct_ids(events)
+  proved require are_all_of(consents, events, replay.confirm_within)
+  claim result.agrees_with(replay, events.size)
 
-  var confirmed = Set<Str>()
-  for consent in consents {
-    if consent.confirmed is not none { confirmed.add(consent.event.id) }
-  }
-
+  confirmed = confirmed_ids(consents)
   var moves = Moves {}
-  for event in events {
+  for done, event in events {
+    invariant moves.agrees_with(replay, done)
+    invariant every later in events[done..] { moves.is_no_later_than(later.at) }
+
+    spec before = moves
     match event.action {
       // An address is in use again once somebody opts in with it, or moves to it.
-      :sign_up(_) => if confirmed.has(event.id)
-          and moves.vacated_by(event.address) is some(left)
-          and event.at > left.at {
-        _ = moves.open_period(event.address)
+      :sign_up(_) => {
+        prove confirmed.has(event.id) == is_confirmed(event, events, replay.confirm_within)
+        if confirmed.has(event.id)
+            and moves.vacated_by(event.address) is some(left)
+            and event.at > left.at {
+          _ = moves.open_period(event.address)
+        }
       }
       :change_address(change) => if change.to != event.address {
         source = moves.open_period(event.address)
@@ -46,16 +79,67 @@ pub fn Moves.new(events: [Event], consents: [Consent]) -> Moves {
       }
       else => {}
     }
+
+    prove every address: Address {
+      moves.given_up_by(address) == replay.given_up_by(address, done + 1)
+    }
+
+    prove every address: Address { moves.now_at(address) == replay.now_at(address, done + 1) }
+    prove every address: Address, since: Moment {
+      moves.holder(address, since) == replay.holder(address, since, done + 1)
+    }
   }
 
-  for at in 0..moves.periods.size { _ = moves.shorten_path(PeriodId.at(moves.periods, at)) }
+  for at in 0..moves.periods.size {
+    invariant moves.agrees_with(replay, events.size)
+
+    _ = moves.shorten_path(PeriodId.at(moves.periods, at))
+  }
+
   moves
+}
+
+fn confirmed_ids(consents: [Consent]) -> Set<Str> {
+  from consents
+  claim every consent in consents {
+    if consent.confirmed is not none { result.has(consent.event.id) }
+  }
+
+  claim every id in result {
+    any consent in consents { consent.confirmed is not none and consent.event.id == id }
+  }
+
+  var confirmed = Set<Str>()
+  for consent in consents {
+    if consent.confirmed is not none { confirmed.add(consent.event.id) }
+  }
+
+  confirmed
 }
 
 // Returns the address's open period, and begins one if it has none.
 fn Moves.open_period(edit self, address: Address) -> PeriodId {
+  claim @is_open(result) and @periods[result].address == address
+  claim @periods.size >= old @periods.size and @periods[..old @periods.size] == old @periods
+  claim every at: Moment {
+    if (old self).is_no_later_than(at) { @is_no_later_than(at) }
+  }
+
+  claim every other: Address {
+    @given_up_by(other) == if other == address { none } else { (old self).given_up_by(other) }
+  }
+
+  claim every other: Address {
+    @now_at(other) == if other == address { address } else { (old self).now_at(other) }
+  }
+
+  claim every other: Address, since: Moment {
+    @holder(other, since) == (old self).holder(other, since)
+  }
+
   if @last_period(address) is some(id) and @periods[id].next is none { return id }
   @periods.push(Period { address })
+  @homes = proof_only(@homes + [address])
   id = PeriodId.at(@periods, @periods.size - 1)
   @by_address.get_or_insert(address, []).push(id)
   id
@@ -63,21 +147,52 @@ fn Moves.open_period(edit self, address: Address) -> PeriodId {
 
 // Returns the open period of whoever last had this address.
 fn Moves.contact_period(edit self, address: Address) -> PeriodId {
+  claim @is_open(result) and @periods[result].address == (old self).now_at(address)
+  claim @keeps_open_periods(old self) and @answers_as(old self)
+  claim every at: Moment {
+    if (old self).is_no_later_than(at) { @is_no_later_than(at) }
+  }
+
   if @last_period(address) is some(id) { @shorten_path(id) } else { @open_period(address) }
 }
 
 fn Moves.close(edit self, id: PeriodId, next: PeriodId, event: read Event) {
   from event
+  proved require id != next, @is_open(id), @is_open(next), @is_no_later_than(event.at)
+  spec source = old @periods[id].address
+  spec target = old @periods[next].address
+  claim @is_no_later_than(event.at)
+  claim every address: Address {
+    @given_up_by(address) == if address == source { event } else { (old self).given_up_by(address) }
+  }
 
+  claim every address: Address {
+    before = (old self).now_at(address)
+    @now_at(address) == if before == source { target } else { before }
+  }
+
+  claim every address: Address, since: Moment {
+    before = (old self).holder(address, since)
+    @holder(address, since) == if before == source and since <= event.at { target } else { before }
+  }
+
+  @homes = proof_only(@homes.map(home => if home == source { target } else { home }))
   @periods[id].ended_by = event
   @periods[id].next = next
 }
 
 // Returns the open period that this one leads to, and points each period on the way straight at it.
 fn Moves.shorten_path(edit self, start: PeriodId) -> PeriodId {
+  claim @is_open(result) and @periods[result].address == @homes[Int(start)]
+  claim @is_same_as(old self)
+  claim @answers_as(old self)
+
   open = @destination(start)
   var id = start
   while @periods[id].next is some(next) {
+    invariant @is_well_linked() and @is_same_as(old self)
+    invariant Int(id) < @homes.size and @homes[Int(id)] == @homes[Int(open)]
+
     @periods[id].next = open
     id = next
   }
@@ -86,6 +201,8 @@ fn Moves.shorten_path(edit self, start: PeriodId) -> PeriodId {
 }
 
 fn Moves.destination(self, start: PeriodId) -> PeriodId {
+  claim @is_open(result) and @periods[result].address == @homes[Int(start)]
+
   var id = start
   while @periods[id].next is some(next) { id = next }
   id
@@ -95,6 +212,8 @@ fn Moves.last_period(self, address: Address) -> PeriodId? { @by_address.get(addr
 
 // Returns the address of whoever had this one at that time.
 pub fn Moves.follow(self, address: Address, since: Moment) -> Address {
+  claim result == @holder(address, since)
+
   ids = @by_address.get(address) else return address
   earlier = ids.partition_point(id => @periods[id].ended_by is some(end) and end.at < since)
   if ids.get(earlier) is some(id) { @periods[@destination(id)].address } else { address }
@@ -102,5 +221,7 @@ pub fn Moves.follow(self, address: Address, since: Moment) -> Address {
 
 // Returns the event by which this address was given up, or none if it's in use.
 pub fn Moves.vacated_by(self, address: Address) -> read Event? {
+  claim result == @given_up_by(address)
+
   @periods[try @last_period(address)].ended_by
 }

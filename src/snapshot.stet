@@ -11,6 +11,7 @@ import ./people { are_one_person, were_one_person }
 import ./policy { Policy }
 import ./promises { has_recovered, is_in_force, opts_in_after, wanted_topic }
 import ./topics { Topic }
+import ./whereabouts { Replay }
 
 pub type Snapshot {
   pub readonly policy: read Policy,
@@ -27,6 +28,10 @@ pub type Snapshot {
     every consent in held { consent.is_recorded(@events, @policy.confirm_within) }
   }
   claim @contacts.agrees_with(@events)
+  claim @moves.agrees_with(
+    Replay { events: @events, confirm_within: @policy.confirm_within },
+    @events.size,
+  )
   claim are_all_filed(@events, @contacts, @unsubscribes)
   claim every bounce in @events {
     if bounce.action is :hard_bounce and not @bounces.has(bounce.address) {
@@ -44,6 +49,14 @@ spec fn are_all_filed(
       groups.get(contacts.root(event.address)) is some(group) and group.has(event)
     }
   }
+}
+
+pub spec fn Snapshot.replay(self) -> Replay {
+  Replay { events: @events, confirm_within: @policy.confirm_within }
+}
+
+pub spec fn Snapshot.given_up_by(self, address: Address) -> Event? {
+  @replay().given_up_by(address, @events.size)
 }
 
 // The event is this address's person leaving this topic, or one above it.
@@ -79,7 +92,8 @@ pub fn Snapshot.new(history: History, at: Moment) -> Snapshot {
   events = history.until(at)
   consents = consents.collect(events, history.policy.confirm_within)
   contacts = Contacts(events)
-  moves = Moves(events, consents)
+  spec replay = Replay { events, confirm_within: history.policy.confirm_within }
+  moves = Moves(events, consents, proof_only(replay))
   Snapshot {
     policy: history.policy,
     at,
@@ -118,6 +132,9 @@ pub fn Snapshot.decide(self, address: Address, topic: Topic) -> Decision {
       and @events.has(by)
       and is_in_force(consent, by, @events, @policy, topic, @at)
   }
+
+  // An address that was given up is neither mailed nor asked.
+  claim if succeeds and (result.may_send() or result.may_ask()) { @given_up_by(address) is none }
 
   // Whoever left is neither mailed nor asked, unless they came back.
   claim if succeeds and (result.may_send() or result.may_ask()) {
