@@ -46,3 +46,17 @@ pub proof fn only_moves_join(events: [Event], group: [Address], one: Address, ot
 
   claim if are_one_person(events, one, other) { group.has(one) == group.has(other) }
 }
+
+pub proof fn one_person_is_an_equivalence(events: [Event]) {
+  claim every a: Address, b: Address {
+    are_one_person(events, a, b) == are_one_person(events, b, a)
+  }
+
+  claim every a: Address, b: Address, c: Address {
+    if are_one_person(events, a, b) and are_one_person(events, b, c) {
+      are_one_person(events, a, c)
+    }
+  }
+
+  if events.size > 0 { one_person_is_an_equivalence(events[..events.size - 1]) }
+}

@@ -15,6 +15,15 @@ pub spec fn wanted_topic(consent: Event) -> Topic? {
   }
 }
 
+// An import was given when it says that it was confirmed, and anything else when it was recorded.
+pub spec fn given_at(consent: Event) -> Moment {
+  if consent.action is :imported(record) and record.confirmed_at is some(at) {
+    at
+  } else {
+    consent.at
+  }
+}
+
 // Returns when the consent was confirmed, if the event `by` shows that it was.
 pub spec fn confirmed_at(consent: Event, by: Event, window: Duration) -> Moment? {
   match consent.action {

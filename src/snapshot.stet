@@ -9,7 +9,7 @@ import ./history { History, fits }
 import ./moves { Moves }
 import ./people { are_one_person, were_one_person }
 import ./policy { Policy }
-import ./promises { has_recovered, is_in_force, opts_in_after, wanted_topic }
+import ./promises { given_at, has_recovered, is_in_force, opts_in_after, wanted_topic }
 import ./topics { Topic }
 import ./whereabouts { Replay }
 
@@ -24,8 +24,11 @@ pub type Snapshot {
   bounces: Map<Address, read Event>,
 }
   claim every event in @events { event.at <= @at and fits(event, @policy) }
-  claim every _, held in @consents {
-    every consent in held { consent.is_recorded(@events, @policy.confirm_within) }
+  claim every address, held in @consents {
+    every consent in held {
+      consent.is_recorded(@events, @policy.confirm_within)
+        and @moves.holder(consent.event.address, given_at(consent.event)) == address
+    }
   }
   claim @contacts.agrees_with(@events)
   claim @moves.agrees_with(
@@ -59,6 +62,15 @@ pub spec fn Snapshot.given_up_by(self, address: Address) -> Event? {
   @replay().given_up_by(address, @events.size)
 }
 
+// The consent was given at this address and is still there, or moves have carried it there.
+pub spec fn Snapshot.holds(self, address: Address, consent: Event) -> Bool {
+  claim if result { are_one_person(@events, consent.address, address) } by {
+    whereabouts.consent_stays_with_its_person(@replay(), consent.address, given_at(consent))
+  }
+
+  @replay().holder(consent.address, given_at(consent), @events.size) == address
+}
+
 // The event is this address's person leaving this topic, or one above it.
 pub spec fn Snapshot.is_exit(self, event: Event, address: Address, topic: Topic) -> Bool {
   event.action is :unsubscribe(choice)
@@ -66,10 +78,12 @@ pub spec fn Snapshot.is_exit(self, event: Event, address: Address, topic: Topic)
     and are_one_person(@events, event.address, address)
 }
 
-// After the exit, the person opted in to the topic from an address already known to be theirs.
-pub spec fn Snapshot.came_back(self, exit: Event, topic: Topic) -> Bool {
+// After the exit, the person opted in to the topic from an address already known to be theirs, and
+// this address holds that consent.
+pub spec fn Snapshot.came_back(self, exit: Event, address: Address, topic: Topic) -> Bool {
   any event in @events {
     opts_in_after(event, exit, @events, @policy.confirm_within)
+      and @holds(address, event)
       and wanted_topic(event) is some(wanted)
       and topic.lies_within(wanted)
       and were_one_person(@events, event.address, exit.address, event.at)
@@ -133,13 +147,18 @@ pub fn Snapshot.decide(self, address: Address, topic: Topic) -> Decision {
       and is_in_force(consent, by, @events, @policy, topic, @at)
   }
 
+  // That consent is this address's, and never a stranger's.
+  claim if succeeds and result.may_send() and result.event is some(consent) {
+    @holds(address, consent) and are_one_person(@events, consent.address, address)
+  }
+
   // An address that was given up is neither mailed nor asked.
   claim if succeeds and (result.may_send() or result.may_ask()) { @given_up_by(address) is none }
 
   // Whoever left is neither mailed nor asked, unless they came back.
   claim if succeeds and (result.may_send() or result.may_ask()) {
     every exit in @events {
-      if @is_exit(exit, address, topic) { @came_back(exit, topic) }
+      if @is_exit(exit, address, topic) { @came_back(exit, address, topic) }
     }
   }
 
@@ -182,7 +201,7 @@ fn Snapshot.standing_unsubscribe(self, address: Address, topic: Topic) -> read E
   from self
   claim if result is none {
     every exit in @events {
-      if @is_exit(exit, address, topic) { @came_back(exit, topic) }
+      if @is_exit(exit, address, topic) { @came_back(exit, address, topic) }
     }
   }
 
@@ -217,7 +236,7 @@ fn newest_opt_ins(consents: [Consent], contacts: Contacts) -> Map<Address, Conse
 // Opting in again starts afresh, and doesn't revive what was given before the person left.
 fn Snapshot.usable_consents(self, address: Address, topic: Topic) -> List<Consent> {
   from self
-  claim every consent in result { @supports(consent, topic) }
+  claim every consent in result { @supports(consent, address, topic) }
   claim every consent in result {
     every exit in @events {
       if @is_exit(exit, address, topic) { consent.is_sign_up_after(exit) }
@@ -234,14 +253,16 @@ fn Snapshot.usable_consents(self, address: Address, topic: Topic) -> List<Consen
 
 fn Snapshot.consents_for(self, address: Address, topic: Topic) -> List<Consent> {
   from self
-  claim every consent in result { @supports(consent, topic) }
+  claim every consent in result { @supports(consent, address, topic) }
 
   held = @consents.get(address) else return []
   held.filter(consent => consent.topic.covers(topic))
 }
 
-spec fn Snapshot.supports(self, consent: Consent, topic: Topic) -> Bool {
-  consent.is_recorded(@events, @policy.confirm_within) and topic.lies_within(consent.topic)
+spec fn Snapshot.supports(self, consent: Consent, address: Address, topic: Topic) -> Bool {
+  consent.is_recorded(@events, @policy.confirm_within)
+    and @holds(address, consent.event)
+    and topic.lies_within(consent.topic)
 }
 
 fn Snapshot.unsubscribes_for(self, address: Address, topic: Topic) -> List<read Event> {

@@ -1,7 +1,10 @@
 // Where people and their consents are, as the claims see it. This replays the recorded events one
 // at a time, and is kept apart from the periods and links in moves.stet that it judges.
+part proofs/whereabouts
+
 import ./addresses { Address }
 import ./events { Event }
+import ./people { are_one_person, joined_address }
 import ./promises { opts_in_after }
 
 // The events are in order. Each question is about the state after the first `count` of them.
@@ -60,4 +63,52 @@ pub spec fn Replay.holder(self, address: Address, given_at: Moment, count: Int) 
   before = @holder(address, given_at, count - 1)
   route = @route(count - 1) else return before
   if route.source == before and given_at <= last.at { route.target } else { before }
+}
+
+// A consent is never carried to a stranger.
+pub proof fn consent_stays_with_its_person(replay: Replay, address: Address, given_at: Moment) {
+  claim are_one_person(replay.events, address, replay.holder(address, given_at, replay.events.size))
+
+  holder_is_same_person(replay, address, given_at, replay.events.size)
+}
+
+// Once I change my address, the old one stays given up until somebody signs up with it or changes
+// to it. No import or merge revives it.
+pub proof fn old_address_stays_given_up(replay: Replay, position: Int, count: Int) {
+  require 0 <= position < count <= replay.events.size
+
+  spec old_address = replay.events[position].address
+
+  require replay.events[position].action is :change_address(change) and change.to != old_address
+  require every later in replay.events[position + 1..count] {
+    not (later.action is :sign_up(_) and later.address == old_address)
+      and not (later.action is :change_address(back) and back.to == old_address)
+  }
+
+  decreases count
+
+  claim replay.given_up_by(old_address, count) is not none
+
+  if count > position + 1 {
+    old_address_stays_given_up(replay, position, count - 1)
+    if joined_address(replay.events[count - 1]) is some(into) {
+      present_address_is_in_use(replay, into, count - 1)
+    }
+  }
+}
+
+// If no move names my address, other people's moves never take it or its consents away.
+pub proof fn unmoved_address_is_left_alone(replay: Replay, address: Address, count: Int) {
+  require every event in replay.events {
+    if joined_address(event) is some(joined) { event.address != address and joined != address }
+  }
+
+  decreases max(count, 0)
+  claim replay.given_up_by(address, count) is none
+  claim every given_at: Moment { replay.holder(address, given_at, count) == address }
+  claim every other: Address {
+    (replay.now_at(other, count) == address) == (other == address)
+  }
+
+  if count > 0 { unmoved_address_is_left_alone(replay, address, count - 1) }
 }
