@@ -102,6 +102,8 @@ pub fn Contacts.key(self, address: Address) -> Address {
 
 // Returns every key that this address has had, starting with itself.
 pub fn Contacts.keys(self, address: Address) -> List<Address> {
+  claim every at: Moment { result.has(@root_before(address, at)) }
+
   if @parents.get(address) is some(parent) { [address] + @keys(parent.address) } else { [address] }
 }
 

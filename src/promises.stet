@@ -15,6 +15,11 @@ pub spec fn wanted_topic(consent: Event) -> Topic? {
   }
 }
 
+// The event is a sign-up or an import for this topic, or for one above it.
+pub spec fn wants(consent: Event, topic: Topic) -> Bool {
+  wanted_topic(consent) is some(wanted) and topic.lies_within(wanted)
+}
+
 // An import was given when it says that it was confirmed, and anything else when it was recorded.
 pub spec fn given_at(consent: Event) -> Moment {
   if consent.action is :imported(record) and record.confirmed_at is some(at) {

@@ -9,8 +9,9 @@ import ./history { History, fits }
 import ./moves { Moves }
 import ./people { are_one_person, were_one_person }
 import ./policy { Policy }
-import ./promises { given_at, has_recovered, is_in_force, opts_in_after, wanted_topic }
+import ./promises { given_at, has_recovered, is_in_force, opts_in_after, wanted_topic, wants }
 import ./topics { Topic }
+import ./unsubscribes
 import ./whereabouts { Replay }
 
 pub type Snapshot {
@@ -24,12 +25,7 @@ pub type Snapshot {
   bounces: Map<Address, read Event>,
 }
   claim every event in @events { event.at <= @at and fits(event, @policy) }
-  claim every address, held in @consents {
-    every consent in held {
-      consent.is_recorded(@events, @policy.confirm_within)
-        and @moves.holder(consent.event.address, given_at(consent.event)) == address
-    }
-  }
+  claim are_all_held(@events, @policy.confirm_within, @moves, @consents)
   claim @contacts.agrees_with(@events)
   claim @moves.agrees_with(
     Replay { events: @events, confirm_within: @policy.confirm_within },
@@ -42,16 +38,42 @@ pub type Snapshot {
     }
   }
 
+spec fn are_all_held(
+  events: [Event],
+  window: Duration,
+  moves: Moves,
+  groups: Map<Address, List<Consent>>,
+) -> Bool {
+  (every address, group in groups {
+    every consent in group {
+      consent.is_recorded(events, window) and holder_of(consent.event, moves) == address
+    }
+  })
+    and every event in events {
+      if wanted_topic(event) is not none {
+        groups.get(holder_of(event, moves)) is some(group)
+          and any consent in group { consent.event == event }
+      }
+    }
+}
+
+spec fn holder_of(consent: Event, moves: Moves) -> Address {
+  moves.holder(consent.address, given_at(consent))
+}
+
 spec fn are_all_filed(
   events: [Event],
   contacts: Contacts,
   groups: Map<Address, List<read Event>>,
 ) -> Bool {
-  every event in events {
+  (every event in events {
     if event.action is :unsubscribe(_) {
       groups.get(contacts.root(event.address)) is some(group) and group.has(event)
     }
-  }
+  })
+    and every key, group in groups {
+      every event in group { events.has(event) and contacts.root(event.address) == key }
+    }
 }
 
 pub spec fn Snapshot.replay(self) -> Replay {
@@ -84,8 +106,7 @@ pub spec fn Snapshot.came_back(self, exit: Event, address: Address, topic: Topic
   any event in @events {
     opts_in_after(event, exit, @events, @policy.confirm_within)
       and @holds(address, event)
-      and wanted_topic(event) is some(wanted)
-      and topic.lies_within(wanted)
+      and wants(event, topic)
       and were_one_person(@events, event.address, exit.address, event.at)
   }
 }
@@ -112,12 +133,33 @@ pub fn Snapshot.new(history: History, at: Moment) -> Snapshot {
     policy: history.policy,
     at,
     events,
-    consents: consents.group_by(consent => moves.follow(consent.event.address, consent.given_at())),
     unsubscribes: group_unsubscribes(events, contacts),
     bounces: bounces.standing(events, consents),
+    consents: group_consents(consents, moves),
     contacts,
     moves,
   }
+}
+
+fn group_consents(take consents: List<Consent>, moves: Moves) -> Map<Address, List<Consent>> {
+  from consents
+  claim every address, group in result {
+    every consent in group {
+      consents.has(consent) and holder_of(consent.event, moves) == address
+    }
+  }
+
+  claim every consent in consents {
+    result.get(holder_of(consent.event, moves)) is some(group) and group.has(consent)
+  }
+
+  var groups = Map<Address, List<Consent>>()
+  for consent in consents {
+    holder = moves.follow(consent.event.address, consent.given_at())
+    groups.get_or_insert(holder, []).push(consent)
+  }
+
+  groups
 }
 
 // An unsubscribe reaches all of a person's addresses, even if it came from a link in an old mail.
@@ -169,6 +211,14 @@ pub fn Snapshot.decide(self, address: Address, topic: Topic) -> Decision {
     }
   }
 
+  // Nobody is said to have left unless they did, and haven't come back.
+  claim if succeeds and result.reason is :unsubscribed {
+    result.event is some(exit)
+      and @events.has(exit)
+      and @is_exit(exit, address, topic)
+      and not @came_back(exit, address, topic)
+  }
+
   // Nothing goes to an address that bounced for good, unless it has been shown to work since.
   claim if succeeds and (result.may_send() or result.may_ask()) {
     every bounce in @events {
@@ -199,6 +249,10 @@ pub fn Snapshot.decide(self, address: Address, topic: Topic) -> Decision {
 // Returns the latest unsubscribe that the person hasn't ended.
 fn Snapshot.standing_unsubscribe(self, address: Address, topic: Topic) -> read Event? {
   from self
+  claim if result is some(exit) {
+    @events.has(exit) and @is_exit(exit, address, topic) and not @came_back(exit, address, topic)
+  }
+
   claim if result is none {
     every exit in @events {
       if @is_exit(exit, address, topic) { @came_back(exit, address, topic) }
@@ -207,30 +261,7 @@ fn Snapshot.standing_unsubscribe(self, address: Address, topic: Topic) -> read E
 
   exits = @unsubscribes_for(address, topic)
   if exits.is_empty() { return none }
-
-  // Only an opt-in that was made under one of the exit's own keys can lift it.
-  newest = newest_opt_ins(@consents_for(address, topic), @contacts)
-  exits.last_where(exit => {
-    keys = @contacts.keys(exit.address)
-    not keys.any(key => newest.get(key) is some(consent) and @lifts(consent, exit))
-  })
-}
-
-// Returns the newest confirmed sign-up for each key that a contact had when it signed up. That one
-// lifts whatever the older ones do.
-fn newest_opt_ins(consents: [Consent], contacts: Contacts) -> Map<Address, Consent> {
-  from consents
-  claim every _, consent in result { consents.has(consent) }
-
-  var newest = Map<Address, Consent>()
-  for consent in consents {
-    if not consent.is_opt_in() { continue }
-    key = contacts.key_before(consent.event.address, consent.event.at)
-    if newest.get(key) is some(other) and other.event.at > consent.event.at { continue }
-    newest[key] = consent
-  }
-
-  newest
+  unsubscribes.last_standing(exits, @consents_for(address, topic), @contacts)
 }
 
 // Opting in again starts afresh, and doesn't revive what was given before the person left.
@@ -254,6 +285,11 @@ fn Snapshot.usable_consents(self, address: Address, topic: Topic) -> List<Consen
 fn Snapshot.consents_for(self, address: Address, topic: Topic) -> List<Consent> {
   from self
   claim every consent in result { @supports(consent, address, topic) }
+  claim every event in @events {
+    if wants(event, topic) and @holds(address, event) {
+      any consent in result { consent.event == event }
+    }
+  }
 
   held = @consents.get(address) else return []
   held.filter(consent => consent.topic.covers(topic))
@@ -271,15 +307,10 @@ fn Snapshot.unsubscribes_for(self, address: Address, topic: Topic) -> List<read 
     if @is_exit(exit, address, topic) { result.has(exit) }
   }
 
+  claim every exit in result { @events.has(exit) and @is_exit(exit, address, topic) }
+
   recorded = @unsubscribes.get(@contacts.key(address)) else return []
   recorded.filter(event => event.leaves(topic))
-}
-
-// Returns whether this consent is the person opting in again, which ends the unsubscribe. If the
-// two addresses were only joined afterward, it would be the joining that ended it, so it stands.
-fn Snapshot.lifts(self, consent: Consent, unsubscribe: Event) -> Bool {
-  consent.is_opt_in_after(unsubscribe)
-    and @contacts.were_one_before(consent.event.address, unsubscribe.address, consent.event.at)
 }
 
 table reason_for(status: Status) -> Reason {

@@ -110,3 +110,12 @@ proof fn agreement_is_kept(before: Contacts, after: Contacts, earlier: [Event], 
     }
   }
 }
+
+// An address's earlier key has the same later key as the address, so one person never becomes two.
+pub proof fn Contacts.keys_catch_up(self, address: Address, earlier: Moment, later: Moment) {
+  require earlier <= later
+  decreases @steps_left(address)
+  claim @root_before(@root_before(address, earlier), later) == @root_before(address, later)
+
+  if @parents.get(address) is some(parent) { @keys_catch_up(parent.address, earlier, later) }
+}
