@@ -15,6 +15,15 @@ pub fn standing(events: [Event], consents: [Consent]) -> Map<Address, read Event
     }
   }
 
+  claim every address, bounce in result {
+    events.has(bounce)
+      and bounce.action is :hard_bounce
+      and bounce.address == address
+      and every consent in consents {
+        not (consent.event.address == address and consent.is_opt_in_after(bounce))
+      }
+  }
+
   var latest = latest_hard_bounces(events)
   for consent in consents {
     address = consent.event.address
@@ -31,6 +40,10 @@ fn latest_hard_bounces(events: [Event]) -> Map<Address, read Event> {
     if bounce.action is :hard_bounce {
       result.get(bounce.address) is some(last) and last.at >= bounce.at
     }
+  }
+
+  claim every address, bounce in result {
+    events.has(bounce) and bounce.action is :hard_bounce and bounce.address == address
   }
 
   var latest = Map<Address, read Event>()

@@ -3,6 +3,7 @@
 import ./events { Event }
 import ./policy { Policy, days_in_micros }
 import ./topics { Topic }
+import ./addresses { Address }
 
 pub spec fn elapsed(start: Moment, end: Moment) -> Int { end.micros() - start.micros() }
 
@@ -77,6 +78,13 @@ pub spec fn is_in_force(
     and elapsed(start, now) < days_in_micros(policy.settings.days_for(wanted))
 }
 
+// The event is a sign-up that hasn't been confirmed, and still can be.
+pub spec fn is_awaited(consent: Event, events: [Event], window: Duration, now: Moment) -> Bool {
+  consent.action is :sign_up(_)
+    and not is_confirmed(consent, events, window)
+    and elapsed(consent.at, now) < window.micros()
+}
+
 // The event is a sign-up that came after `earlier`, and one of these events confirmed it in time.
 pub spec fn opts_in_after(event: Event, earlier: Event, events: [Event], window: Duration) -> Bool {
   event.action is :sign_up(_) and event.at > earlier.at and is_confirmed(event, events, window)
@@ -87,4 +95,15 @@ pub spec fn has_recovered(bounce: Event, events: [Event], window: Duration) -> B
   any event in events {
     event.address == bounce.address and opts_in_after(event, bounce, events, window)
   }
+}
+
+pub spec fn is_standing_bounce(
+  event: Event,
+  address: Address,
+  events: [Event],
+  window: Duration,
+) -> Bool {
+  event.action is :hard_bounce
+    and event.address == address
+    and not has_recovered(event, events, window)
 }

@@ -9,7 +9,10 @@ import ./history { History, fits }
 import ./moves { Moves }
 import ./people { are_one_person, were_one_person }
 import ./policy { Policy }
-import ./promises { given_at, has_recovered, is_in_force, opts_in_after, wanted_topic, wants }
+import ./promises {
+  given_at, has_recovered, is_awaited, is_in_force, is_standing_bounce, opts_in_after, wanted_topic,
+  wants,
+}
 import ./topics { Topic }
 import ./unsubscribes
 import ./whereabouts { Replay }
@@ -36,6 +39,9 @@ pub type Snapshot {
     if bounce.action is :hard_bounce and not @bounces.has(bounce.address) {
       has_recovered(bounce, @events, @policy.confirm_within)
     }
+  }
+  claim every address, bounce in @bounces {
+    @events.has(bounce) and is_standing_bounce(bounce, address, @events, @policy.confirm_within)
   }
 
 spec fn are_all_held(
@@ -111,6 +117,37 @@ pub spec fn Snapshot.came_back(self, exit: Event, address: Address, topic: Topic
   }
 }
 
+// The address was given up, or an unsubscribe or a bounce stands.
+pub spec fn Snapshot.is_barred(self, address: Address, topic: Topic) -> Bool {
+  @given_up_by(address) is not none
+    or (any exit in @events {
+      @is_exit(exit, address, topic) and not @came_back(exit, address, topic)
+    })
+    or any bounce in @events {
+      is_standing_bounce(bounce, address, @events, @policy.confirm_within)
+    }
+}
+
+// The address holds this consent to the topic. If the person ever left, it's a later sign-up.
+pub spec fn Snapshot.counts(self, consent: Event, address: Address, topic: Topic) -> Bool {
+  wants(consent, topic) and @holds(address, consent) and every exit in @events {
+    if @is_exit(exit, address, topic) { consent.action is :sign_up(_) and consent.at > exit.at }
+  }
+}
+
+pub spec fn Snapshot.has_consented(self, address: Address, topic: Topic) -> Bool {
+  any consent in @events {
+    @counts(consent, address, topic)
+      and any by in @events { is_in_force(consent, by, @events, @policy, topic, @at) }
+  }
+}
+
+pub spec fn Snapshot.awaits_confirmation(self, address: Address, topic: Topic) -> Bool {
+  any consent in @events {
+    @counts(consent, address, topic) and is_awaited(consent, @events, @policy.confirm_within, @at)
+  }
+}
+
 pub data UnknownTopic { topic: Topic }
 
 pub UnknownTopic is Shown {
@@ -180,6 +217,20 @@ fn group_unsubscribes(events: [Event], contacts: Contacts) -> Map<Address, List<
 pub fn Snapshot.decide(self, address: Address, topic: Topic) -> Decision {
   claim succeeds == @policy.has(topic)
 
+  // Whoever has consented gets the mail, unless something stands against it, and nobody else does.
+  claim if succeeds {
+    result.may_send() == (@has_consented(address, topic) and not @is_barred(address, topic))
+  }
+
+  // Asking is allowed just when consent has lapsed or was never given, and nothing stands against
+  // it.
+  claim if succeeds {
+    result.may_ask()
+      == not (@has_consented(address, topic)
+        or @awaits_confirmation(address, topic)
+        or @is_barred(address, topic))
+  }
+
   // Every yes cites one recorded consent that was confirmed and unexpired at the time asked about.
   claim if succeeds and result.may_send() {
     result.event is some(consent)
@@ -228,6 +279,17 @@ pub fn Snapshot.decide(self, address: Address, topic: Topic) -> Decision {
     }
   }
 
+  // A move or a bounce is only cited while it stands.
+  claim if succeeds and result.reason is :moved {
+    result.event is some(move) and @given_up_by(address) == move
+  }
+
+  claim if succeeds and result.reason is :bounced {
+    result.event is some(bounce)
+      and @events.has(bounce)
+      and is_standing_bounce(bounce, address, @events, @policy.confirm_within)
+  }
+
   if not @policy.has(topic) { fail UnknownTopic { topic } }
   if @moves.vacated_by(address) is some(event) { return Decision { reason: :moved, event } }
 
@@ -237,7 +299,30 @@ pub fn Snapshot.decide(self, address: Address, topic: Topic) -> Decision {
 
   if @bounces.get(address) is some(event) { return Decision { reason: :bounced, event } }
 
+  @decide_by_consent(address, topic)
+}
+
+// Cites the newest of the consents that have the best status.
+fn Snapshot.decide_by_consent(self, address: Address, topic: Topic) -> Decision {
+  proved require @policy.has(topic)
+  claim result.reason is not :moved | :unsubscribed | :bounced
+  claim result.may_send() == @has_consented(address, topic)
+  claim result.may_ask()
+    == not (@has_consented(address, topic) or @awaits_confirmation(address, topic))
+  claim if result.may_send() {
+    result.event is some(consent)
+      and @events.has(consent)
+      and @counts(consent, address, topic)
+      and result.confirmation is some(by)
+      and @events.has(by)
+      and is_in_force(consent, by, @events, @policy, topic, @at)
+  }
+
   consents = @usable_consents(address, topic)
+  prove @has_consented(address, topic)
+    == any consent in consents { consent.status(@policy, topic, @at) == :live }
+  prove @awaits_confirmation(address, topic)
+    == any consent in consents { consent.status(@policy, topic, @at) == :pending }
   for status in Status.all {
     newest = consents.last_where(consent => consent.status(@policy, topic, @at) == status)
     if newest is some(consent) { return Decision.citing(reason_for(status), consent) }
@@ -268,9 +353,10 @@ fn Snapshot.standing_unsubscribe(self, address: Address, topic: Topic) -> read E
 fn Snapshot.usable_consents(self, address: Address, topic: Topic) -> List<Consent> {
   from self
   claim every consent in result { @supports(consent, address, topic) }
-  claim every consent in result {
-    every exit in @events {
-      if @is_exit(exit, address, topic) { consent.is_sign_up_after(exit) }
+  claim every consent in result { @counts(consent.event, address, topic) }
+  claim every event in @events {
+    if @counts(event, address, topic) {
+      any consent in result { consent.event == event }
     }
   }
 
