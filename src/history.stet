@@ -1,4 +1,6 @@
 // A policy and a set of events that have been checked against it and against each other.
+part proofs/history
+
 import ./addresses { Address }
 import ./events { Event, EventId }
 import ./policy { Policy }
@@ -35,6 +37,22 @@ pub spec fn fits(event: Event, policy: Policy) -> Bool {
     })
 }
 
+// This doesn't depend on the events' order, or on how often one is repeated.
+pub spec fn is_acceptable(events: [Event], policy: Policy) -> Bool {
+  every event in events {
+    fits(event, policy)
+      and has_its_sign_up(event, events)
+      and every other in events { other.id != event.id or other == event }
+  }
+}
+
+pub spec fn has_its_sign_up(event: Event, events: [Event]) -> Bool {
+  :confirm(reply) = event.action else return true
+  any other in events {
+    other.action is :sign_up(_) and other.id == reply.sign_up and other.address == event.address
+  }
+}
+
 pub data InvalidEvent { id: EventId, problem: Problem }
 
 pub table Problem | message: Str {
@@ -51,6 +69,8 @@ pub InvalidEvent is Shown {
 // The events may come in any order, and one that was delivered twice counts once. A bad event is
 // refused and never skipped, since it may be somebody's unsubscribe.
 pub fn History.new(take policy: Policy, take events: List<Event>) -> History {
+  claim succeeds == is_acceptable(old events, old policy)
+
   // No event is lost, and none is made up.
   claim if succeeds {
     every event in old events { result.events.has(event) }
@@ -62,8 +82,9 @@ pub fn History.new(take policy: Policy, take events: List<Event>) -> History {
 
   claim if succeeds { identical(result.policy, old policy) }
 
-  events.sort_by(event => (event.at, event.id[..]))
-  events.dedup()
+  spec given = events
+  put_in_order(edit events)
+  proof repeats_change_nothing(given, events, policy)
   validate(policy, events)
   History { policy, events }
 }
@@ -90,15 +111,22 @@ pub fn History.addresses(self, at: Moment) -> List<Address> {
   named.keys().sorted()
 }
 
-fn validate(policy: Policy, events: [Event]) {
-  claim if succeeds {
-    every event in events { fits(event, policy) }
-  }
+fn put_in_order(edit events: List<Event>) {
+  claim have_same_events(old events, events)
+  claim is_sorted_without_repeats(events)
 
-  claim if succeeds { have_distinct_ids(events) }
+  events.sort_by(event => (event.at, event.id[..]))
+  events.dedup()
+}
+
+fn validate(policy: Policy, events: [Event]) {
+  claim succeeds == is_valid(events, policy)
 
   var positions = Map<Str, Size>()
   for position, event in events {
+    invariant every i in 0..position { positions.get(events[i].id) == i }
+    invariant every id, at in positions { at < position and events[at].id == id }
+
     if positions.has(event.id) { fail InvalidEvent { id: event.id, problem: :reused_id } }
     positions[event.id] = position
   }

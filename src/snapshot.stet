@@ -1,11 +1,13 @@
 // Folds a history up to one moment, and then answers for any address and topic.
+part proofs/snapshot
+
 import ./addresses { Address }
 import ./bounces
 import ./consents { Consent, Status }
 import ./contacts { Contacts }
 import ./decisions { Decision, Reason }
 import ./events { Event }
-import ./history { History, fits }
+import ./history { History, fits, have_distinct_ids, is_in_order }
 import ./moves { Moves }
 import ./people { are_one_person, were_one_person }
 import ./policy { Policy }
@@ -161,13 +163,21 @@ pub fn Snapshot.new(history: History, at: Moment) -> Snapshot {
     if event.at <= at { result.events.has(event) }
   }
 
-  events = history.until(at)
-  consents = consents.collect(events, history.policy.confirm_within)
+  Snapshot.fold(history.policy, history.until(at), at)
+}
+
+// This never sees the later events, so no answer can depend on them.
+fn Snapshot.fold(policy: Policy, events: [Event], at: Moment) -> Snapshot {
+  proved require is_in_order(events), have_distinct_ids(events)
+  proved require every event in events { event.at <= at and fits(event, policy) }
+  claim result.at == at and identical(result.policy, policy) and result.events == events
+
+  consents = consents.collect(events, policy.confirm_within)
   contacts = Contacts(events)
-  spec replay = Replay { events, confirm_within: history.policy.confirm_within }
+  spec replay = Replay { events, confirm_within: policy.confirm_within }
   moves = Moves(events, consents, proof_only(replay))
   Snapshot {
-    policy: history.policy,
+    policy,
     at,
     events,
     unsubscribes: group_unsubscribes(events, contacts),
