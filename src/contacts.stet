@@ -50,13 +50,13 @@ pub fn Contacts.new(events: [Event]) -> Contacts {
 
   var contacts = Contacts {}
   for done, event in events {
+    // The keys are right for the events so far, and no link is later than an event to come.
     invariant contacts.agrees_with(events[..done])
     invariant every later in events[done..] { contacts.is_no_later_than(later.at) }
 
     spec before = contacts
     if event.other_address() is some(other) { contacts.join(event.address, other, event.at) }
     proof agreement_is_kept(before, contacts, events[..done], event)
-    prove events[..done + 1] == events[..done] + [event]
   }
 
   contacts

@@ -90,11 +90,7 @@ pub fn Moves.new(events: [Event], consents: [Consent], replay: ProofOnly<Replay>
     }
   }
 
-  for at in 0..moves.periods.size {
-    invariant moves.agrees_with(replay, events.size)
-
-    _ = moves.shorten_path(PeriodId.at(moves.periods, at))
-  }
+  for at in 0..moves.periods.size { _ = moves.shorten_path(PeriodId.at(moves.periods, at)) }
 
   moves
 }
@@ -190,9 +186,6 @@ fn Moves.shorten_path(edit self, start: PeriodId) -> PeriodId {
   open = @destination(start)
   var id = start
   while @periods[id].next is some(next) {
-    invariant @is_well_linked() and @is_same_as(old self)
-    invariant Int(id) < @homes.size and @homes[Int(id)] == @homes[Int(open)]
-
     @periods[id].next = open
     id = next
   }

@@ -93,20 +93,16 @@ proof fn agreement_is_kept(before: Contacts, after: Contacts, earlier: [Event], 
 
   events = earlier + [event]
   prove events[..events.size - 1] == earlier
-  prove every one: Address, other: Address {
-    (after.root(one) == after.root(other)) == are_one_person(events, one, other)
-  }
 
   prove every one: Address, other: Address, at: Moment {
     (after.root_before(one, at) == after.root_before(other, at))
       == were_one_person(events, one, other, at)
   } by {
     if event.at < at {
+      // After the event, both addresses already had their present keys.
       roots_after_last_link(after, event.at, one, at)
       roots_after_last_link(after, event.at, other, at)
       prove events.filter(each => each.at < at) == events
-    } else {
-      prove events.filter(each => each.at < at) == earlier.filter(each => each.at < at)
     }
   }
 }

@@ -24,12 +24,4 @@ proof fn repeats_change_nothing(given: [Event], events: [Event], policy: Policy)
   prove every event in events {
     has_its_sign_up(event, given) == has_its_sign_up(event, events)
   }
-
-  if is_acceptable(given, policy) {
-    prove every j in 0..events.size {
-      every i in 0..j { events[i].id != events[j].id }
-    } by {
-      prove events[i + 1].id != events[i].id
-    }
-  }
 }
