@@ -42,6 +42,7 @@ pub spec fn Moves.agrees_with(self, replay: Replay, count: Int) -> Bool {
     }
 }
 
+// `replay` is only for the proof, which also needs to know the window for confirming.
 pub fn Moves.new(events: [Event], consents: [Consent], replay: ProofOnly<Replay>) -> Moves {
   from events
   proved require replay.events == events, is_in_order(events), have_distinct_ids(events)
@@ -54,7 +55,6 @@ pub fn Moves.new(events: [Event], consents: [Consent], replay: ProofOnly<Replay>
     invariant moves.agrees_with(replay, done)
     invariant every later in events[done..] { moves.is_no_later_than(later.at) }
 
-    spec before = moves
     match event.action {
       // An address is in use again once somebody opts in with it, or moves to it.
       :sign_up(_) => {
@@ -91,7 +91,6 @@ pub fn Moves.new(events: [Event], consents: [Consent], replay: ProofOnly<Replay>
   }
 
   for at in 0..moves.periods.size { _ = moves.shorten_path(PeriodId.at(moves.periods, at)) }
-
   moves
 }
 

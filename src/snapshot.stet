@@ -29,6 +29,7 @@ pub type Snapshot {
   unsubscribes: Map<Address, List<read Event>>,  // by their contact's key, oldest first
   bounces: Map<Address, read Event>,
 }
+  claim is_in_order(@events)
   claim every event in @events { event.at <= @at and fits(event, @policy) }
   claim are_all_held(@events, @policy.confirm_within, @moves, @consents)
   claim @contacts.agrees_with(@events)
@@ -45,44 +46,6 @@ pub type Snapshot {
   claim every address, bounce in @bounces {
     @events.has(bounce) and is_standing_bounce(bounce, address, @events, @policy.confirm_within)
   }
-
-spec fn are_all_held(
-  events: [Event],
-  window: Duration,
-  moves: Moves,
-  groups: Map<Address, List<Consent>>,
-) -> Bool {
-  (every address, group in groups {
-    every consent in group {
-      consent.is_recorded(events, window) and holder_of(consent.event, moves) == address
-    }
-  })
-    and every event in events {
-      if wanted_topic(event) is not none {
-        groups.get(holder_of(event, moves)) is some(group)
-          and any consent in group { consent.event == event }
-      }
-    }
-}
-
-spec fn holder_of(consent: Event, moves: Moves) -> Address {
-  moves.holder(consent.address, given_at(consent))
-}
-
-spec fn are_all_filed(
-  events: [Event],
-  contacts: Contacts,
-  groups: Map<Address, List<read Event>>,
-) -> Bool {
-  (every event in events {
-    if event.action is :unsubscribe(_) {
-      groups.get(contacts.root(event.address)) is some(group) and group.has(event)
-    }
-  })
-    and every key, group in groups {
-      every event in group { events.has(event) and contacts.root(event.address) == key }
-    }
-}
 
 pub spec fn Snapshot.replay(self) -> Replay {
   Replay { events: @events, confirm_within: @policy.confirm_within }
@@ -232,8 +195,7 @@ pub fn Snapshot.decide(self, address: Address, topic: Topic) -> Decision {
     result.may_send() == (@has_consented(address, topic) and not @is_barred(address, topic))
   }
 
-  // Asking is allowed just when consent has lapsed or was never given, and nothing stands against
-  // it.
+  // Asking is allowed just when consent has lapsed or was never given, and nothing bars it.
   claim if succeeds {
     result.may_ask()
       == not (@has_consented(address, topic)
@@ -389,12 +351,6 @@ fn Snapshot.consents_for(self, address: Address, topic: Topic) -> List<Consent> 
 
   held = @consents.get(address) else return []
   held.filter(consent => consent.topic.covers(topic))
-}
-
-spec fn Snapshot.supports(self, consent: Consent, address: Address, topic: Topic) -> Bool {
-  consent.is_recorded(@events, @policy.confirm_within)
-    and @holds(address, consent.event)
-    and topic.lies_within(consent.topic)
 }
 
 fn Snapshot.unsubscribes_for(self, address: Address, topic: Topic) -> List<read Event> {
