@@ -3,6 +3,7 @@ part proofs/history
 
 import ./addresses { Address }
 import ./events { Event, EventId }
+import ./people { joined_address }
 import ./policy { Policy }
 
 pub type History {
@@ -102,8 +103,20 @@ pub fn History.until(self, at: Moment) -> [Event] {
 
 // Returns each address that the events up to this moment name, in alphabetical order.
 pub fn History.addresses(self, at: Moment) -> List<Address> {
+  claim every event in @events {
+    if event.at <= at {
+      result.has(event.address) and if joined_address(event) is some(joined) { result.has(joined) }
+    }
+  }
+
   var named = Set<Address>()
-  for event in @until(at) {
+  past = @until(at)
+  for done, event in past {
+    invariant every earlier in past[..done] {
+      named.has(earlier.address)
+        and if joined_address(earlier) is some(joined) { named.has(joined) }
+    }
+
     named.add(event.address)
     if event.other_address() is some(other) { named.add(other) }
   }

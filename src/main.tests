@@ -41,6 +41,20 @@ test "it answers for every address and topic" with scenarios {
   })
 }
 
+test "whoever left is printed as neither to be mailed nor asked" with scenarios {
+  ann_leaves = `{"type":"unsubscribe","id":"3","at":"2001-01-03T00:00:00.000Z",`
+    + `"address":"ann@example.com","topic":"*"}`
+  no = `{"address":"ann@example.com","topic":"news","may_send":false,"may_ask":false,`
+    + `"reason":"unsubscribed","event":`
+    + ann_leaves
+    + "}\n"
+  with_tool(() => {
+    write_file("events", "{ann_leaves.replace("ann@", "ANN@")}\n{ann_signs_up}\n{ann_confirms}")
+    expect run_command("policy events --topic news --at 2001-02-01T00:00:00Z")
+      == CommandResult { stdout: no }
+  })
+}
+
 test "the time is now unless one is given" with scenarios {
   with_tool(() => {
     expect run_command("policy events --topic news").stdout.contains(`"reason":"expired"`)
