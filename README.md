@@ -24,6 +24,10 @@ It exits with 1 for a mistake in a file, 2 for a wrong option or an unreadable f
 was lost. All input is checked before anything is printed. It works in memory: 3.5 million events
 and 4 million answers took about 10 seconds and 1.6 GB.
 
+Each answer reads all of that person's unsubscribes. That's only slow if thousands of addresses that
+are still in use count as one person: 32,000 of them, sharing 32,000 unsubscribes, took 12 seconds
+for one topic.
+
 ## The library
 
 ```stet
@@ -83,21 +87,48 @@ The first reason that applies is given:
 
 These are proved of the library's decisions, for every history that it accepts:
 
-- Every yes cites a recorded consent that covers the topic, and the record that confirmed it in
-  time. At the time asked about, both had happened and the consent hadn't expired.
-- After an unsubscribe from a topic or one above it, the person is neither mailed nor asked, unless
-  they later signed up for it and confirmed. This holds at every address that merges and changes
-  have joined to the one that unsubscribed.
+- **A yes is given just when it's due:** the address holds a confirmed, unexpired consent to the
+  topic or one above it, and no move, unsubscribe or bounce stands against it. Asking is allowed
+  just when none of those stands, there's no such consent, and no confirmation is awaited.
+- Every yes cites such a consent, and the record that first confirmed it in time. At the time asked
+  about, both had happened and the consent hadn't expired.
+- The cited consent was given at this address, or moves carried it there. It's never one from an
+  address that no chain of merges and changes links to this one.
+- After an unsubscribe from a topic or one above it, the person is neither mailed nor asked, at any
+  address that merges and changes have joined to the one that unsubscribed. Only a later, confirmed
+  sign-up ends that. It has to be held by the address asked about, and made at one that was already
+  joined to the one that unsubscribed.
 - Such a person's yes always cites a sign-up made after the unsubscribe, and never an import.
 - An address that bounced for good is neither mailed nor asked, unless it later signed up and
   confirmed.
+- An address that was given up is neither mailed nor asked. After a change of address, no import or
+  merge brings the old one back into use. An address that no move names is never given up.
+- A no for a move, an unsubscribe or a bounce cites one that still stands.
+- Two lists that have the same events up to the time asked about give the same decision, with the
+  same citations, whatever their order, their repeats and their later events.
+
+These are proved of what the decisions rest on:
+
+- A list of events is accepted just when no two different ones share an id, every topic is in the
+  policy, every confirmation names a sign-up of its address, and no import is confirmed after its
+  own time. The history then has exactly those events, in order of time and then of id as text.
+- A topic covers just itself and what's beneath it. Its lifetime is the one that the settings give
+  it, or else the nearest topic above it.
+- `History.addresses` leaves out no address that the events so far name.
+
+**Where the proofs stop.** They start from `Settings`, `Event`, `Address` and `Topic` values and end
+at a `Decision`. They cover calls that return, so they don't rule out a panic or a slow run. Indexes
+and arithmetic that aren't proved safe are checked at run time. The claims' terms, such as "given
+up", "holds" and "one person", are defined from the events alone, in
+[promises](src/promises.stet), [people](src/people.stet), [whereabouts](src/whereabouts.stet) and
+the top of [snapshot](src/snapshot.stet). Whether those say what a team wants is for a reader to
+judge.
 
 These are only tested, by examples and against a slow model on shuffled histories:
 
-- That a yes is given whenever it's due, and which reason and event a no gives.
-- Which address holds a consent after moves and merges, and so that a yes cites the right person's.
-- That a sign-up only ends another address's unsubscribe if the two were already joined.
-- That the order of the input doesn't matter.
+- Which reason is given, and which event is cited, when several could be.
+- Whether a lapsed consent is called `expired`, `unconfirmed` or `no_consent`, and what it or an
+  awaited confirmation cites.
 
-These are only tested by examples: the spelling of addresses, which topic lies beneath which,
-inherited lifetimes, the refusal of bad input, JSON and the command.
+These are only tested by examples: the spelling of addresses and topics, which policies are
+accepted, the wording of a refusal, JSON, the command, and speed on large inputs.
