@@ -281,14 +281,24 @@ test "a merge follows the person, and not an address that somebody else has sinc
   expect answer(events, "second", "news") == "no_consent"
 }
 
-test "opting in at a known old address counts for the new one only once they're merged again" {
+test "merging an old address again doesn't end an unsubscribe with an opt-in that was made there" {
   events = [
     change_address(1, "old", to: "new"),
     unsubscribe(2, "new", "news"),
     merge(9, "old", into: "new"),
   ] + opt_in(3, "old", "news")
-  expect answer(events, "new", "news", on: 8) == "unsubscribed: unsubscribe 2"
-  expect answer(events, "new", "news", on: 9) == "consented: sign_up 3"
+  expect answer(events, "new", "news", on: each(8, 9)) == "unsubscribed: unsubscribe 2"
+  expect answer(events + opt_in(10, "new", "news"), "new", "news") == "consented: sign_up 10"
+}
+
+test "a merge doesn't end an unsubscribe just because both contacts once had the same address" {
+  events = [
+    change_address(1, "desk", to: "ann"),
+    change_address(2, "desk", to: "bob"),
+    unsubscribe(3, "ann", "news"),
+    merge(9, "bob", into: "ann"),
+  ] + opt_in(4, "bob", "news")
+  expect answer(events, "ann", "news", on: each(8, 9)) == "unsubscribed: unsubscribe 3"
 }
 
 fn with_id(id: Str, event: Event) -> Event { Event { ..event, id } }
