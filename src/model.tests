@@ -3,7 +3,10 @@
 import random
 import ./events { Action, Choice, Confirmation, Event, Import, NewAddress, Survivor }
 import ./history { History }
-import ./samples { address, day, sample_policy, topic }
+import ./samples {
+  address, change_address, confirm, day, imported, merge, sample_policy, sign_up, topic,
+  unsubscribe,
+}
 import ./snapshot { Snapshot }
 
 type Name = a | b | c | d
@@ -243,4 +246,43 @@ test "the library agrees with the model" {
       }
     }
   }
+}
+
+fn opt_in(on: Int, name: Name, subject: Subject) -> List<Event> {
+  [sign_up(on, name.name, subject.path), confirm(on, name.name, on)]
+}
+
+// This doesn't use the model, so it can't share a mistake in the rules.
+test "whatever came before, no move or import undoes my unsubscribe, and my own opt-in does" {
+  var rng = random.new(each(0..1500))
+  log = random_log(edit rng)
+  start = log.last()?.on else 0
+  subject = pick(edit rng, Subject.all)
+  first = pick(edit rng, Name.all)
+  mine = pick(edit rng, Name.all)
+  theirs = pick(edit rng, Name.all.filter(name => name != mine))
+
+  // I may have moved, and may leave by a link in an old mail. Somebody else then opts in.
+  var events = log.map(to_event) + opt_in(start + 1, first, subject)
+  events.push(change_address(start + 2, first.name, to: mine.name))
+  if rng.below(2) == 0 { events += opt_in(start + 3, theirs, subject) }
+  events.push(unsubscribe(start + 4, pick(edit rng, [first, mine]).name, subject.path))
+  events += opt_in(start + 5, theirs, subject)
+  events.push(imported(start + 6, mine.name, subject.path, confirmed_on: start + 6))
+
+  (source, target) = pick(edit rng, [(mine, theirs), (theirs, mine)])
+  events.push(pick(edit rng, [
+    merge(start + 7, source.name, into: target.name),
+    change_address(start + 7, source.name, to: target.name),
+  ]))
+
+  history = History(sample_policy(), events + opt_in(start + 8, target, subject))
+  for name in [mine, theirs] {
+    decision = Snapshot(history, day(start + 7)).decide(address(name.name), topic(subject.path))
+    expect not decision.may_send() and not decision.may_ask()
+  }
+
+  expect Snapshot(history, day(start + 8))
+    .decide(address(target.name), topic(subject.path))
+    .may_send()
 }

@@ -71,6 +71,10 @@ pub spec fn Snapshot.is_exit(self, event: Event, address: Address, topic: Topic)
     and are_one_person(@events, event.address, address)
 }
 
+pub spec fn Snapshot.is_bound_by(self, exit: Event, address: Address, topic: Topic) -> Bool {
+  @replay().is_bound_by(exit, address, topic, @events.size)
+}
+
 // After the exit, the person opted in to the topic from an address already known to be theirs, and
 // this address holds that consent.
 pub spec fn Snapshot.came_back(self, exit: Event, address: Address, topic: Topic) -> Bool {
@@ -224,6 +228,13 @@ pub fn Snapshot.decide(self, address: Address, topic: Topic) -> Decision {
   claim if succeeds and (result.may_send() or result.may_ask()) {
     every exit in @events {
       if @is_exit(exit, address, topic) { @came_back(exit, address, topic) }
+    }
+  }
+
+  // It has to be their own opt-in, and never one that a move brought them from another contact.
+  claim if succeeds and (result.may_send() or result.may_ask()) {
+    every exit in @events {
+      if @is_exit(exit, address, topic) { not @is_bound_by(exit, address, topic) }
     }
   }
 

@@ -5,7 +5,8 @@ part proofs/whereabouts
 import ./addresses { Address }
 import ./events { Event }
 import ./people { are_one_person, joined_address }
-import ./promises { opts_in_after }
+import ./promises { opts_in_after, wants }
+import ./topics { Topic }
 
 // The events are in order. Each question is about the state after the first `count` of them.
 pub spec data Replay { events: [Event], confirm_within: Duration }
@@ -63,6 +64,35 @@ pub spec fn Replay.holder(self, address: Address, given_at: Moment, count: Int) 
   before = @holder(address, given_at, count - 1)
   route = @route(count - 1) else return before
   if route.source == before and given_at <= last.at { route.target } else { before }
+}
+
+// Whoever has this address could have made that unsubscribe, since they had its address then or
+// earlier, and they haven't opted in to the topic since. A move carries this along, and unlike an
+// opt-in, it ends nothing: if either of its two contacts was bound, the one that's left is.
+pub spec fn Replay.is_bound_by(
+  self,
+  exit: Event,
+  address: Address,
+  topic: Topic,
+  count: Int,
+) -> Bool {
+  decreases max(count, 0)
+
+  last = @events.get(count - 1) else return address == exit.address
+  if address == exit.address and last.at <= exit.at and @given_up_by(address, count) is none {
+    return true
+  }
+
+  before = @is_bound_by(exit, address, topic, count - 1)
+  if @route(count - 1) is some(route) {
+    if address == route.source { return false }
+    return before or (address == route.target and @is_bound_by(exit, route.source, topic, count - 1))
+  }
+
+  before
+    and not (opts_in_after(last, exit, @events, @confirm_within)
+      and wants(last, topic)
+      and @now_at(last.address, count) == address)
 }
 
 // A consent is never carried to a stranger.
