@@ -36,8 +36,10 @@
 - A move carries the consent that was given up to that time, even if it's imported later. A bounce
   stays behind.
 - An address that was given up is in use again once somebody moves to it, or signs up with it and
-  confirms. It then has its own consents, but still shares unsubscribes with its earlier holder. If
-  it's merged into that holder again, an opt-in made there counts as the person opting in again.
+  confirms. It then has its own consents, but still shares unsubscribes with its earlier holder.
+- An unsubscribe could be from anyone who had its address then or earlier, since old mails have
+  links too. Each of them has to opt in again for themselves. If two contacts are joined, and one of
+  them hasn't, the unsubscribe stands.
 - A merge may name either contact by an old address. A change of address means exactly the two
   addresses that it names.
 - Events at the same instant are applied in the text order of their ids, in which "10" is before

@@ -22,7 +22,7 @@ with a newer imported consent was merged into him:
 
 It exits with 1 for a mistake in a file, 2 for a wrong option or an unreadable file, and 3 if output
 was lost. All input is checked before anything is printed. It works in memory: 3.5 million events
-and 4 million answers took about 10 seconds and 1.6 GB.
+and 4 million answers took about 12 seconds and 2 GB.
 
 Each answer reads all of that person's unsubscribes. That's only slow if thousands of addresses that
 are still in use count as one person: 32,000 of them, sharing 32,000 unsubscribes, took 12 seconds
@@ -98,6 +98,8 @@ These are proved of the library's decisions, for every history that it accepts:
   address that merges and changes have joined to the one that unsubscribed. Only a later, confirmed
   sign-up ends that. It has to be held by the address asked about, and made at one that was already
   joined to the one that unsubscribed.
+- Whoever had the address that unsubscribed, then or earlier, has to make that sign-up themselves.
+  One that a merge or a change of address brings them from another contact doesn't end it.
 - Such a person's yes always cites a sign-up made after the unsubscribe, and never an import.
 - An address that bounced for good is neither mailed nor asked, unless it later signed up and
   confirmed.

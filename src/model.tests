@@ -72,18 +72,43 @@ fn same_person(log: [Entry], one: Name, other: Name, before: Int) -> Bool {
 }
 
 // Who holds each entry's consent, and for each address that was given up, how, and where its last
-// holder is now.
-data Whereabouts { holders: List<Name>, gone: Map<Name, (Entry, Name)> = Map() }
+// holder is now. Each unsubscribe's id is in `bound` with whoever could have made it, until they
+// opt in to the subject.
+data Whereabouts {
+  holders: List<Name>,
+  gone: Map<Name, (Entry, Name)> = Map(),
+  bound: List<(Int, Name)>,
+}
 
 fn Whereabouts.now_at(self, name: Name) -> Name {
   if @gone.get(name) is some((_, next)) { next } else { name }
 }
 
-fn whereabouts(log: [Entry]) -> Whereabouts {
-  var state = Whereabouts { holders: log.map(entry => entry.name) }
+// Whoever takes an address could make any unsubscribe there from that day on.
+fn Whereabouts.bind(edit self, exits: [Entry], name: Name, on: Int) {
+  for exit in exits {
+    if exit.name == name and exit.on >= on { @bound.push((exit.id, name)) }
+  }
+}
+
+fn whereabouts(log: [Entry], subject: Subject) -> Whereabouts {
+  exits = log.filter(entry => entry.fact is :unsubscribe(_))
+  var state = Whereabouts {
+    holders: log.map(entry => entry.name),
+    bound: exits.map(exit => (exit.id, exit.name)),
+  }
+
   for entry in log {
     if state.gone.get(entry.name) is some((left, _)) and opts_in_after(log, entry, left.on) {
       _ = state.gone.swap_remove(entry.name)
+      state.bind(exits, entry.name, entry.on)
+    }
+
+    if subject_of(entry) is some(chosen) and includes(chosen, subject) {
+      author = state.now_at(entry.name)
+      state.bound.retain(
+        ((id, name)) => name != author or not opts_in_after(log, entry, log[id].on)
+      )
     }
 
     (source, target) = match entry.fact {
@@ -95,6 +120,8 @@ fn whereabouts(log: [Entry]) -> Whereabouts {
     if source == target { continue }
     state.gone[source] = (entry, target)
     _ = state.gone.swap_remove(target)
+    state.bound = state.bound.map(((id, name)) => (id, if name == source { target } else { name }))
+    state.bind(exits, target, entry.on)
     for name in Name.all {
       if edit state.gone.get(name) is some(record) and record.1 == source { record.1 = target }
     }
@@ -111,7 +138,7 @@ fn whereabouts(log: [Entry]) -> Whereabouts {
 }
 
 fn model(log: [Entry], name: Name, subject: Subject, today: Int) -> Verdict {
-  state = whereabouts(log)
+  state = whereabouts(log, subject)
   if state.gone.get(name) is some((left, _)) { return Verdict { reason: "moved", event: left.id } }
 
   var held = log.filter(entry => {
@@ -131,7 +158,9 @@ fn model(log: [Entry], name: Name, subject: Subject, today: Int) -> Verdict {
       opts_in_after(log, entry, exit.on) and same_person(log, entry.name, exit.name, entry.on)
     })
 
-    if not came_back { return Verdict { reason: "unsubscribed", event: exit.id } }
+    if not came_back or state.bound.has((exit.id, name)) {
+      return Verdict { reason: "unsubscribed", event: exit.id }
+    }
   }
 
   for bounce in reverse log {

@@ -7,6 +7,7 @@ import ./consents { Consent, are_all_of }
 import ./events { Event }
 import ./history { have_distinct_ids, is_in_order }
 import ./promises { is_confirmed }
+import ./trails { Trails }
 import ./whereabouts { Replay }
 
 pub type Moves {
@@ -43,31 +44,35 @@ pub spec fn Moves.agrees_with(self, replay: Replay, count: Int) -> Bool {
 }
 
 // `replay` is only for the proof, which also needs to know the window for confirming.
-pub fn Moves.new(events: [Event], consents: [Consent], replay: ProofOnly<Replay>) -> Moves {
+pub fn fold(events: [Event], consents: [Consent], replay: ProofOnly<Replay>) -> (Moves, Trails) {
   from events
   proved require replay.events == events, is_in_order(events), have_distinct_ids(events)
   proved require are_all_of(consents, events, replay.confirm_within)
-  claim result.agrees_with(replay, events.size)
+  claim result.0.agrees_with(replay, events.size) and result.1.agrees_with(replay, events.size)
 
   confirmed = confirmed_ids(consents)
-  var moves = Moves {}
+  var moves = Moves {}, trails = Trails()
   for done, event in events {
     invariant moves.agrees_with(replay, done)
+    invariant trails.agrees_with(replay, done)
     invariant every later in events[done..] { moves.is_no_later_than(later.at) }
 
     match event.action {
       // An address is in use again once somebody opts in with it, or moves to it.
       :sign_up(_) => {
         prove confirmed.has(event.id) == is_confirmed(event, events, replay.confirm_within)
-        if confirmed.has(event.id)
-            and moves.vacated_by(event.address) is some(left)
-            and event.at > left.at {
-          _ = moves.open_period(event.address)
+        if confirmed.has(event.id) {
+          if moves.vacated_by(event.address) is some(left) and event.at > left.at {
+            _ = moves.open_period(event.address)
+          }
+
+          trails.add_opt_in(done + 1, event, moves.present_address(event.address))
         }
       }
       :change_address(change) => if change.to != event.address {
         source = moves.open_period(event.address)
         target = moves.open_period(change.to)
+        trails.add_move(done + 1, event, event.address, change.to)
         moves.close(source, target, event)
       }
 
@@ -75,7 +80,15 @@ pub fn Moves.new(events: [Event], consents: [Consent], replay: ProofOnly<Replay>
       :merge(survivor) => {
         source = moves.contact_period(event.address)
         target = moves.contact_period(survivor.into)
-        if source != target { moves.close(source, target, event) }
+        if source != target {
+          trails.add_move(
+            done + 1,
+            event,
+            moves.periods[source].address,
+            moves.periods[target].address,
+          )
+          moves.close(source, target, event)
+        }
       }
       else => {}
     }
@@ -91,7 +104,7 @@ pub fn Moves.new(events: [Event], consents: [Consent], replay: ProofOnly<Replay>
   }
 
   for at in 0..moves.periods.size { _ = moves.shorten_path(PeriodId.at(moves.periods, at)) }
-  moves
+  (moves, trails)
 }
 
 fn confirmed_ids(consents: [Consent]) -> Set<Str> {
@@ -149,6 +162,16 @@ fn Moves.contact_period(edit self, address: Address) -> PeriodId {
   }
 
   if @last_period(address) is some(id) { @shorten_path(id) } else { @open_period(address) }
+}
+
+// Returns the address of whoever last had this one.
+fn Moves.present_address(edit self, address: Address) -> Address {
+  claim result == (old self).now_at(address)
+  claim @is_same_as(old self) and @answers_as(old self)
+
+  last = @last_period(address) else return address
+  open = @shorten_path(last)
+  @periods[open].address
 }
 
 fn Moves.close(edit self, id: PeriodId, next: PeriodId, event: read Event) {

@@ -16,6 +16,7 @@ import ./promises {
   wants,
 }
 import ./topics { Topic }
+import ./trails { Trails }
 import ./unsubscribes
 import ./whereabouts { Replay }
 
@@ -25,6 +26,7 @@ pub type Snapshot {
   pub readonly events: [Event],  // all that happened up to that moment
   contacts: Contacts,
   moves: Moves,
+  trails: Trails,
   consents: Map<Address, List<Consent>>,         // by the address that holds them now, oldest first
   unsubscribes: Map<Address, List<read Event>>,  // by their contact's key, oldest first
   bounces: Map<Address, read Event>,
@@ -34,6 +36,10 @@ pub type Snapshot {
   claim are_all_held(@events, @policy.confirm_within, @moves, @consents)
   claim @contacts.agrees_with(@events)
   claim @moves.agrees_with(
+    Replay { events: @events, confirm_within: @policy.confirm_within },
+    @events.size,
+  )
+  claim @trails.agrees_with(
     Replay { events: @events, confirm_within: @policy.confirm_within },
     @events.size,
   )
@@ -76,9 +82,9 @@ pub spec fn Snapshot.is_bound_by(self, exit: Event, address: Address, topic: Top
 }
 
 // After the exit, the person opted in to the topic from an address already known to be theirs, and
-// this address holds that consent.
+// this address holds that consent. If the exit could have been their own, so was an opt-in.
 pub spec fn Snapshot.came_back(self, exit: Event, address: Address, topic: Topic) -> Bool {
-  any event in @events {
+  not @is_bound_by(exit, address, topic) and any event in @events {
     opts_in_after(event, exit, @events, @policy.confirm_within)
       and @holds(address, event)
       and wants(event, topic)
@@ -142,7 +148,7 @@ fn Snapshot.fold(policy: Policy, events: [Event], at: Moment) -> Snapshot {
   consents = consents.collect(events, policy.confirm_within)
   contacts = Contacts(events)
   spec replay = Replay { events, confirm_within: policy.confirm_within }
-  moves = Moves(events, consents, proof_only(replay))
+  (moves, trails) = moves.fold(events, consents, proof_only(replay))
   Snapshot {
     policy,
     at,
@@ -152,6 +158,7 @@ fn Snapshot.fold(policy: Policy, events: [Event], at: Moment) -> Snapshot {
     consents: group_consents(consents, moves),
     contacts,
     moves,
+    trails,
   }
 }
 
@@ -329,7 +336,8 @@ fn Snapshot.standing_unsubscribe(self, address: Address, topic: Topic) -> read E
 
   exits = @unsubscribes_for(address, topic)
   if exits.is_empty() { return none }
-  unsubscribes.last_standing(exits, @consents_for(address, topic), @contacts)
+  bonds = @trails.bonds(address, topic, proof_only(@replay()))
+  unsubscribes.last_standing(exits, @consents_for(address, topic), @contacts, bonds)
 }
 
 // Opting in again starts afresh, and doesn't revive what was given before the person left.

@@ -301,6 +301,34 @@ test "a merge doesn't end an unsubscribe just because both contacts once had the
   expect answer(events, "ann", "news", on: each(8, 9)) == "unsubscribed: unsubscribe 3"
 }
 
+test "a link in an old mail may be mine, so the address's next holder can't opt in for me" {
+  events = [change_address(1, "old", to: "new"), unsubscribe(4, "old", "news")]
+    + opt_in(2, "old", "news")
+    + opt_in(5, "old", "news")
+    + [merge(9, "old", into: "new")]
+  expect answer(events, "old", "news", on: 8) == "consented: sign_up 5"
+  expect answer(events, "new", "news", on: each(8, 9)) == "unsubscribed: unsubscribe 4"
+  expect answer(events + opt_in(7, "new", "news"), "new", "news") == "consented: sign_up 7"
+}
+
+test "merging an old address again doesn't bring back an unsubscribe that I had ended" {
+  (on, left_at, back_at) = each((1, "old", "old"), (4, "old", "new"), (4, "new", "new"))
+  (duplicate, survivor) = each(("old", "new"), ("new", "old"))
+  events = [unsubscribe(on, left_at, "news"), change_address(3, "old", to: "new")]
+    + opt_in(on + 1, back_at, "news")
+    + opt_in(7, "old", "offers")
+    + [merge(9, duplicate, into: survivor)]
+  expect answer(events, survivor, "news") == "consented: sign_up {on + 1}"
+}
+
+test "an opt-in that ties with a change of address is the person's own, whichever sorts first" {
+  events = [
+    unsubscribe(1, "old", "news"),
+    with_id(each("a", "z"), change_address(3, "old", to: "new")),
+  ] + opt_in(3, "old", "news")
+  expect answer(events, "new", "news") == "consented: sign_up 3"
+}
+
 fn with_id(id: Str, event: Event) -> Event { Event { ..event, id } }
 
 test "moves at the same instant go by the text order of their ids" {

@@ -5,6 +5,7 @@ import ./addresses { Address }
 import ./consents { Consent }
 import ./contacts { Contacts }
 import ./events { Event }
+import ./trails { Bonds }
 
 pub spec fn key_of(consent: Consent, contacts: Contacts) -> Address {
   contacts.root_before(consent.event.address, consent.event.at)
@@ -20,16 +21,26 @@ pub spec fn is_lifted(exit: Event, consents: [Consent], contacts: Contacts) -> B
   any consent in consents { is_lifted_by(exit, consent, contacts) }
 }
 
-// Returns the last of these unsubscribes that none of the consents has ended.
-pub fn last_standing(exits: [read Event], consents: [Consent], contacts: Contacts) -> read Event? {
+// Returns the last of these unsubscribes that still binds, or that none of the consents has ended.
+pub fn last_standing(
+  exits: [read Event],
+  consents: [Consent],
+  contacts: Contacts,
+  bonds: Bonds,
+) -> read Event? {
   from exits
-  claim if result is some(exit) { exits.has(exit) and not is_lifted(exit, consents, contacts) }
+  claim if result is some(exit) {
+    exits.has(exit) and (bonds.has(exit) or not is_lifted(exit, consents, contacts))
+  }
+
   claim if result is none {
-    every exit in exits { is_lifted(exit, consents, contacts) }
+    every exit in exits { not bonds.has(exit) and is_lifted(exit, consents, contacts) }
   }
 
   newest = newest_opt_ins(consents, contacts)
   for exit in reverse exits {
+    if bonds.has(exit) { return exit }
+
     // Only an opt-in that was made under one of the exit's own keys can lift it, and those are few.
     keys = contacts.keys(exit.address)
     has_ended = keys.any(key => newest.get(key) is some(consent) and lifts(consent, exit, contacts))

@@ -4,6 +4,7 @@ part proofs/whereabouts
 
 import ./addresses { Address }
 import ./events { Event }
+import ./history
 import ./people { are_one_person, joined_address }
 import ./promises { opts_in_after, wants }
 import ./topics { Topic }
@@ -86,7 +87,8 @@ pub spec fn Replay.is_bound_by(
   before = @is_bound_by(exit, address, topic, count - 1)
   if @route(count - 1) is some(route) {
     if address == route.source { return false }
-    return before or (address == route.target and @is_bound_by(exit, route.source, topic, count - 1))
+    return before
+      or (address == route.target and @is_bound_by(exit, route.source, topic, count - 1))
   }
 
   before

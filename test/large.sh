@@ -55,3 +55,8 @@ expect_count unsubscribed 1
 # One contact is merged from many records, each of which had left and come back.
 decide 'leave("a" i); opt_in("a" i); merge("a" i, "all")'
 expect_count consented 2
+
+# One person leaves, and their old address is signed up and merged into them over and over.
+decide 'if (!i) { move("old", "new"); leave("new") } opt_in("old"); merge("old", "new")'
+expect_count consented 1
+expect_count unsubscribed 1

@@ -1,6 +1,43 @@
 part of whereabouts
 
-proof fn present_address_is_in_use(replay: Replay, address: Address, count: Int) {
+// The event with this number, counting from 1, is a move or an opt-in.
+pub spec fn Replay.is_step(self, number: Int) -> Bool {
+  @events.get(number - 1) is some(event)
+    and (@route(number - 1) is not none
+      or (event.action is :sign_up(_) and promises.is_confirmed(event, @events, @confirm_within)))
+}
+
+pub spec fn Replay.is_step_at(self, address: Address, number: Int) -> Bool {
+  @is_step(number) and match @route(number - 1) {
+    some(route) => address == route.source or address == route.target
+    none => @now_at(@events[number - 1].address, number) == address
+  }
+}
+
+// Returns the number of the address's last step among the first `count` events, or else 0.
+pub spec fn Replay.last_step(self, address: Address, count: Int) -> Int {
+  decreases max(count, 0)
+  claim result == 0 or (0 < result <= count and @is_step_at(address, result))
+
+  if count <= 0 { return 0 }
+  if @is_step_at(address, count) { count } else { @last_step(address, count - 1) }
+}
+
+// Between an address's steps, the same unsubscribes bind it.
+pub proof fn Replay.only_steps_change_bonds(self, address: Address, topic: Topic, count: Int) {
+  require history.is_in_order(@events), 0 <= count <= @events.size
+  decreases count
+  claim every exit: Event {
+    @is_bound_by(exit, address, topic, count)
+      == @is_bound_by(exit, address, topic, @last_step(address, count))
+  }
+
+  if count > 0 and not @is_step_at(address, count) {
+    @only_steps_change_bonds(address, topic, count - 1)
+  }
+}
+
+pub proof fn present_address_is_in_use(replay: Replay, address: Address, count: Int) {
   require count <= replay.events.size
   decreases max(count, 0)
   claim replay.given_up_by(replay.now_at(address, count), count) is none
