@@ -1,3 +1,5 @@
+import random
+
 fn spelled(text: Str) -> Text? { "{try Address.read(text)}" }
 
 test "spellings of one address are equal" {
@@ -46,4 +48,51 @@ test "what isn't a bare address is refused" {
 test "an address reads back as itself" (mailbox: Text, domain: Text) {
   address = Address.read("{mailbox}@{domain}") else return
   expect Address.read("{address}") == address
+}
+
+// Parts of a domain, each with the form by which mail is delivered (RFC 3492).
+const labels: List<(Text, Text)> = [
+  ("example", "example"),
+  ("mail-2", "mail-2"),
+  ("bücher", "xn--bcher-kva"),
+  ("straße", "xn--strae-oqa"),
+  ("βόλος", "xn--nxasmm1c"),
+  ("βόλοσ", "xn--nxasmq6b"),
+  ("例え", "xn--r8jz45g"),
+  ("пример", "xn--e1afmkfd"),
+]
+
+const dots: List<Text> = [".", "\u{3002}", "\u{ff0e}", "\u{ff61}"]
+
+// Writes each character in one of the ways that a keyboard or another system might.
+fn retyped(edit rng: random.Rng, text: Str, is_domain: Bool) -> Text {
+  var typed = ""
+  for character in text.chars {
+    typed.add(match rng.below(4) {
+      // A capital sigma stands for the ordinary one, and never for the final one.
+      0 if character != 'ς' => "{unicode.upper_char(character)}"
+      1 => unicode.nfd("{character}")
+      2 if is_domain and character is '!'..='~' =>
+        "{Char.of(u32(Int(character) + 0xfee0)) else panic("ASCII has full-width forms")}"
+      else => "{character}"
+    })
+  }
+
+  if rng.below(2) == 0 { unicode.nfc(typed) } else { typed }
+}
+
+test "however an address is typed, it's read as the mailbox that mail would reach" {
+  var rng = random.new(each(0..1000))
+  mailbox = each("ann", "rené", "i\u{307}pek")
+  var typed = retyped(edit rng, mailbox, is_domain: false) + "@"
+  var delivered = List<Text>()
+  for position in 0..=rng.below(3) {
+    if position > 0 { typed.add(dots[rng.below(dots.size)]) }
+    (label, ascii) = labels[rng.below(labels.size)]
+    typed.add(retyped(edit rng, if rng.below(2) == 0 { label } else { ascii }, is_domain: true))
+    delivered.push(ascii)
+  }
+
+  if rng.below(2) == 0 { typed.add(dots[rng.below(dots.size)]) }
+  expect spelled(typed) == "{mailbox}@{delivered.join(".")}"
 }
