@@ -23,9 +23,11 @@ test "an address is the same however its domain or its accents are written" {
 expect spelled("ann@βόλος.gr") != spelled("ann@βόλοσ.gr")
 
 test "addresses that may be different mailboxes stay apart" {
-  typed = each("a.nn@example.com", "ann+news@example.com", "o'neil@example.com", "ann@straße.de")
+  typed = each("a.nn@example.com", "ann+news@example.com", "o'neil@example.com")
   expect spelled(typed) == typed
 }
+
+expect spelled("ann@straße.de") == "ann@xn--strae-oqa.de"
 
 test "what isn't a bare address is refused" {
   typed = each(
@@ -41,6 +43,9 @@ test "what isn't a bare address is refused" {
     "mailto:ann@example.com",
     "ann\u{200b}@example.com",
     "ann\u{1b}@example.com",
+    "ann@bü\u{ad}cher.example",
+    "ann@bob\u{ff20}example.com",
+    "ann@☃.example",
   )
   expect Address.read(typed) is none
 }
