@@ -89,6 +89,17 @@ test "a mistake in a file is reported, and nothing is printed" with scenarios {
   })
 }
 
+test "a line that isn't UTF-8 is a mistake in its file" with scenarios {
+  with_tool(() => {
+    write_file("bad", concat(["{ann_signs_up}\n\n", [0xe9], "\n"]))
+    expect run_command("policy bad") == refusal(1, "bad: line 3: must be text in UTF-8")
+
+    write_file("bad", concat(["ann@example.com\r\nren", [0xe9], "@example.com\r\n"]))
+    expect run_command("policy events --recipients bad")
+      == refusal(1, "bad: line 2: must be text in UTF-8")
+  })
+}
+
 test "a mistake on the command line exits with 2" with scenarios {
   with_tool(() => {
     expect run_command("policy events --topic news --topic sport")
