@@ -63,9 +63,10 @@ NotAnAddress is Shown {
 
 // Parses each line that isn't blank.
 fn read_lines<T: Owned, E: Shown>(file: cli.File, parse: fn(Str) -> T fails E) -> List<T> {
-  text = io.read_text(file.path()) catch e { fail unusable("{e}") }
+  source = io.read(file.path()) catch e { fail unusable("{e}") }
   var items = List<T>()
-  for index, line in text.trim_prefix("\u{feff}").lines() {
+  for index, bytes in (source.strip_prefix("\u{feff}") else source[..]).lines() {
+    line = bytes.utf8() else fail invalid("{file.path()}: line {index + 1}: must be text in UTF-8")
     if line.is_blank() { continue }
     items.push(parse(line) catch e { fail invalid("{file.path()}: line {index + 1}: {e}") })
   }
