@@ -30,13 +30,10 @@ for one topic.
 
 ## The library
 
+Add it to your project with `stet add PATH team/consent`, under a scope of your own.
+
 ```stet
-import ./addresses { Address }
-import ./events { Event }
-import ./history { History }
-import ./policy { Policy }
-import ./snapshot { Snapshot }
-import ./topics { Topic }
+import team/consent { Address, Event, History, Policy, Snapshot, Topic }
 
 fn audience(policy: Policy, events: [Event], topic: Topic, at: Moment) -> List<Address> {
   history = History(policy, events)  // Checks the events, which may be in any order.
@@ -45,9 +42,9 @@ fn audience(policy: Policy, events: [Event], topic: Topic, at: Moment) -> List<A
 }
 ```
 
-The modules are in src/. Make the values with `Policy.from_json`, `Event.from_json`, `Topic.read`
-and `Address.read`, or build the records yourself. A `Decision` has `may_send()`, `may_ask()`,
-`reason`, `event` and, for a confirmed consent, `confirmation`.
+[consent.stet](consent.stet) lists the types. Make the values with `Policy.from_json`,
+`Event.from_json`, `Topic.read` and `Address.read`, or build the records yourself. A `Decision` has
+`may_send()`, `may_ask()`, `reason`, `event` and, for a confirmed consent, `confirmation`.
 
 ## Policy and events
 

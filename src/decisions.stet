@@ -19,7 +19,7 @@ pub data Decision {
   confirmation: Event? = none,  // what confirmed that event, if it's a confirmed consent
 }
 
-pub fn Decision.citing(reason: Reason, consent: Consent) -> Decision {
+internal fn Decision.citing(reason: Reason, consent: Consent) -> Decision {
   Decision { reason, event: consent.event, confirmation: consent.confirmed?.by }
 }
 

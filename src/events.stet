@@ -48,7 +48,7 @@ pub Event is StandIn {
 }
 
 // Refuses unknown names, so that nothing that a record says is silently ignored.
-pub fn Event.from_json(source: [u8]) -> Event { json.decode_strict<Event>(source) }
+pub fn Event.from_json(source: [u8]) -> Event fails json.Error { json.decode_strict<Event>(source) }
 
 pub fn Event.topic(self) -> read Topic? {
   match @action {

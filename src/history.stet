@@ -69,7 +69,7 @@ pub InvalidEvent is Shown {
 
 // The events may come in any order, and one that was delivered twice counts once. A bad event is
 // refused and never skipped, since it may be somebody's unsubscribe.
-pub fn History.new(take policy: Policy, take events: List<Event>) -> History {
+pub fn History.new(take policy: Policy, take events: List<Event>) -> History fails InvalidEvent {
   claim succeeds == is_acceptable(old events, old policy)
 
   // No event is lost, and none is made up.

@@ -50,7 +50,7 @@ pub PolicyError is Shown {
   }
 }
 
-pub fn Policy.new(settings: Settings) -> Policy {
+pub fn Policy.new(settings: Settings) -> Policy fails PolicyError {
   claim if succeeds { identical(result.settings, settings) }
 
   var lifetimes = Map.of_pairs([(Topic.root(), 24h * settings.lifetime_days)])
@@ -72,7 +72,9 @@ pub fn Policy.new(settings: Settings) -> Policy {
 }
 
 // Refuses unknown names, since a misspelled lifetime would let consent last too long.
-pub fn Policy.from_json(source: [u8]) -> Policy { Policy(json.decode_strict<Settings>(source)) }
+pub fn Policy.from_json(source: [u8]) -> Policy fails PolicyError | json.Error {
+  Policy(json.decode_strict<Settings>(source))
+}
 
 pub fn Policy.has(self, topic: Topic) -> Bool {
   claim result == @settings.lists(topic)

@@ -53,7 +53,7 @@ pub type Snapshot {
     @events.has(bounce) and is_standing_bounce(bounce, address, @events, @policy.confirm_within)
   }
 
-pub spec fn Snapshot.replay(self) -> Replay {
+internal spec fn Snapshot.replay(self) -> Replay {
   Replay { events: @events, confirm_within: @policy.confirm_within }
 }
 
@@ -198,7 +198,7 @@ fn group_unsubscribes(events: [Event], contacts: Contacts) -> Map<Address, List<
   groups
 }
 
-pub fn Snapshot.decide(self, address: Address, topic: Topic) -> Decision {
+pub fn Snapshot.decide(self, address: Address, topic: Topic) -> Decision fails UnknownTopic {
   claim succeeds == @policy.has(topic)
 
   // Whoever has consented gets the mail, unless something stands against it, and nobody else does.
