@@ -55,6 +55,19 @@ test "whoever left is printed as neither to be mailed nor asked" with scenarios 
   })
 }
 
+test "an unsubscribe with stray text after its address is refused, and not lost" with scenarios {
+  typed = each("'ann@example.com'", "ann@example.com&list=news", "ann@example.com/")
+  ann_leaves = `{"type":"unsubscribe","id":"3","at":"2001-01-03T00:00:00.000Z",`
+    + `"address":"`
+    + typed
+    + `","topic":"*"}`
+  with_tool(() => {
+    write_file("bad", "{ann_signs_up}\n{ann_confirms}\n{ann_leaves}")
+    expect run_command("policy bad --topic news --at 2001-02-01T00:00:00Z")
+      == refusal(1, `bad: line 3: "address": must be an email address`)
+  })
+}
+
 test "the time is now unless one is given" with scenarios {
   with_tool(() => {
     expect run_command("policy events --topic news").stdout.contains(`"reason":"expired"`)
