@@ -25,7 +25,8 @@
 - Addresses are compared without case, surrounding space or a final dot, and are printed that way.
   Tags and dots before the @ count.
 - A domain is compared and printed in its ASCII form, as in `xn--bcher-kva.example` for
-  `bücher.example`. An address is refused if its domain has no such form, as with an emoji.
+  `bücher.example`. An address is refused if its domain has no such form, as with an emoji, or with
+  stray text such as a closing quote or `&list=news`.
 - A lifetime runs from the first confirmation that came in time, or from an import's `confirmed_at`.
   A day is 24 hours, and a window or a lifetime is over at the instant that it ends.
 - For a topic beneath the one consented to, the shorter of the two lifetimes applies.

@@ -20,7 +20,7 @@ pub Address is FromText {
     (typed_mailbox, some(typed_domain)) = unicode.trim(text).cut('@') else return none
     mailbox = unicode.nfc(unicode.fold_simple(unicode.nfd(typed_mailbox)))
     domain = try ascii_domain(typed_domain)
-    if mailbox.is_empty() or domain.has('@') or domain.split('.').has("") { return none }
+    if mailbox.is_empty() { return none }
     spelling = "{mailbox}@{domain}"
     if spelling.chars.any(is_forbidden) { return none }
     Address { spelling }
@@ -33,9 +33,8 @@ fn ascii_domain(typed: Str) -> Text? {
   // This makes full-width letters and dots into plain ones.
   normal = unicode.nfkc(typed).replace("\u{3002}", ".")
   domain = normal.trim_suffix(".")
-  if domain.is_ascii() { return domain.lower_ascii() }
 
-  // smtp only converts a whole address, and only if the part before the @ is ASCII.
+  // smtp only checks and converts a whole address, whose part before the @ has to be ASCII.
   converted = (try smtp.Address.parse_international("x@{domain}")).with_ascii_domain()
   ascii = converted.as_str().trim_prefix("x@")
   if ascii.is_ascii() { ascii.lower_ascii() } else { none }

@@ -38,6 +38,8 @@ test "what isn't a bare address is refused" {
     "ann@bob@example.com",
     "ann@example..com",
     "ann@example.com..",
+    "ann@bücher..example",
+    "ann@example.com-",
     "<ann@example.com>",
     "Ann ann@example.com",
     "mailto:ann@example.com",
@@ -48,6 +50,19 @@ test "what isn't a bare address is refused" {
     "ann@☃.example",
   )
   expect Address.read(typed) is none
+}
+
+test "a domain has only letters, digits, hyphens and dots, and underscores if it's in ASCII" {
+  character = Char(u8(each(0..128)))
+  label = each("example", "bücher")
+  is_allowed = character is 'a'..='z' | 'A'..='Z' | '0'..='9' | '-' | '.'
+    or (character == '_' and label.is_ascii())
+  expect (Address.read("ann@{label}.c{character}m") is not none) == is_allowed
+}
+
+test "an unusual domain that mail can reach is accepted" {
+  typed = each("ann@localhost", "ann@163.com", "ann@a--b.example", "ann@[192.0.2.1]")
+  expect spelled(typed) == typed
 }
 
 test "an address reads back as itself" (mailbox: Text, domain: Text) {
