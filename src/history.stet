@@ -32,10 +32,12 @@ pub spec fn have_distinct_ids(events: [Event]) -> Bool {
 }
 
 pub spec fn fits(event: Event, policy: Policy) -> Bool {
-  (if event.topic() is some(topic) { policy.has(topic) })
-    and (if event.action is :imported(record) and record.confirmed_at is some(at) {
-      at <= event.at
-    })
+  match event.action {
+    :sign_up(choice) | :unsubscribe(choice) => policy.has(choice.topic)
+    :imported(record) =>
+      policy.has(record.topic) and (if record.confirmed_at is some(at) { at <= event.at })
+    :confirm(_) | :hard_bounce | :soft_bounce | :change_address(_) | :merge(_) => true
+  }
 }
 
 // This doesn't depend on the events' order, or on how often one is repeated.
