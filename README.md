@@ -111,6 +111,8 @@ These are proved of what the decisions rest on:
 - A list of events is accepted just when no two different ones share an id, every topic is in the
   policy, every confirmation names a sign-up of its address, and no import is confirmed after its
   own time. The history then has exactly those events, in order of time and then of id as text.
+- A policy's settings are accepted just when `*` isn't listed, and each topic's parent is listed or
+  is `*`.
 - A topic covers just itself and what's beneath it. Its lifetime is the one that the settings give
   it, or else the nearest topic above it.
 - `History.addresses` leaves out no address that the events so far name.
@@ -129,5 +131,5 @@ These are only tested, by examples and against a slow model on shuffled historie
 - Whether a lapsed consent is called `expired`, `unconfirmed` or `no_consent`, and what it or an
   awaited confirmation cites.
 
-These are only tested by examples: the spelling of addresses and topics, which policies are
-accepted, the wording of a refusal, JSON, the command, and speed on large inputs.
+These are only tested by examples: the spelling of addresses and topics, the wording of a refusal,
+JSON, the command, and speed on large inputs.

@@ -18,6 +18,10 @@ pub spec fn Settings.lists(self, topic: Topic) -> Bool {
   topic.above() is none or @topics.has(topic)
 }
 
+pub spec fn Settings.forms_a_tree(self) -> Bool {
+  every topic, _ in @topics { topic.above() is some(parent) and @lists(parent) }
+}
+
 // A topic's lifetime is that of the nearest one at or above it that sets any.
 pub spec fn Settings.days_for(self, topic: Topic) -> Int {
   decreases topic.steps_left()
@@ -51,6 +55,7 @@ pub PolicyError is Shown {
 }
 
 pub fn Policy.new(settings: Settings) -> Policy fails PolicyError {
+  claim succeeds == settings.forms_a_tree()
   claim if succeeds { identical(result.settings, settings) }
 
   var lifetimes = Map.of_pairs([(Topic.root(), 24h * settings.lifetime_days)])
@@ -62,7 +67,14 @@ pub fn Policy.new(settings: Settings) -> Policy fails PolicyError {
       lifetimes.has(other) == (other.above() is none or listed[..done].has(other))
     }
 
+    invariant every earlier in listed[..done] {
+      earlier.above() is some(above) and settings.lists(above)
+    }
+
     parent = topic.parent() else fail PolicyError.root_is_listed
+    prove not listed[done..].has(parent) or parent == Topic.root()
+    prove settings.topics.has(topic)
+    prove lifetimes.has(parent) == settings.lists(parent)
     inherited = lifetimes.get(parent) else fail PolicyError.parent_is_missing(topic)
     lifetimes[topic] = settings.topics[topic].lifetime_days.map(days => 24h * days) else inherited
   }

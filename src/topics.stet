@@ -23,6 +23,7 @@ pub fn Topic.root() -> Topic { Topic { path: "*" } }
 // Returns none for the root.
 pub fn Topic.parent(self) -> Topic? {
   claim result == @above()
+  claim if result is some(parent) { parent == Topic.root() or parent < self }
 
   if self == Topic.root() { return none }
   (above, name) = @path.cut_last('/')
