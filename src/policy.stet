@@ -73,7 +73,6 @@ pub fn Policy.new(settings: Settings) -> Policy fails PolicyError {
 
     parent = topic.parent() else fail PolicyError.root_is_listed
     prove not listed[done..].has(parent) or parent == Topic.root()
-    prove settings.topics.has(topic)
     prove lifetimes.has(parent) == settings.lists(parent)
     inherited = lifetimes.get(parent) else fail PolicyError.parent_is_missing(topic)
     lifetimes[topic] = settings.topics[topic].lifetime_days.map(days => 24h * days) else inherited
