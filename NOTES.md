@@ -9,6 +9,23 @@
 - **When is asking again allowed?** Here, when consent has lapsed or was never given. It isn't after
   an unsubscribe or a hard bounce, at an address that was given up, or while a confirmation is
   awaited. Requests aren't events, so nothing limits how often a team asks.
+- **Are people who once shared an address one person?** Here they are, for good. If a placeholder
+  such as `none@example.com` is changed to Ann's address, and then to Bob's, his unsubscribe stops
+  her mail too. If it's merged into each, Ann's address is given up and Bob gets her consent. With
+  thousands of such contacts it's also slow. The alternative is to refuse a second move from an
+  address that was given up, or to keep its holders apart.
+- **Whose is an import at an address that has changed hands?** Here it goes to whoever had the
+  address at its `confirmed_at`. So if Bob takes over Ann's old address, and his older consent is
+  imported under it, Ann gets the yes. The alternative is to count it for neither.
+- **Should an opt-in after a hard bounce revive older consents?** Here it does. If the mailbox has a
+  new owner, who signs up for `offers`, they also get the last owner's `news`. The alternative is to
+  start afresh, as after an unsubscribe.
+- **Does a new address have to confirm?** Not here, so a mistyped change of address sends the mail
+  to a stranger. The alternative is to hold the consent until it does.
+- **Should ids settle the order of moves at one instant?** Here they do, as text. If `a` to `b` has
+  the id 9, and `b` to `c` has 10, the mail goes to `b`. The alternative is to refuse such a tie.
+- **Should an answer give the address as it was typed?** Here it's the form that's compared, so
+  `Ann@` is printed as `ann@`, and `νίκος@` as `νίκοσ@`. A mail server may tell those apart.
 
 ## Rules that must always hold
 1. Every yes cites one recorded consent that covers the topic, and that was confirmed and unexpired

@@ -25,8 +25,8 @@ was lost. All input is checked before anything is printed. It works in memory: 3
 and 4 million answers took about 12 seconds and 2 GB.
 
 Each answer reads all of that person's unsubscribes. That's only slow if thousands of addresses that
-are still in use count as one person: 32,000 of them, sharing 32,000 unsubscribes, took 12 seconds
-for one topic.
+are still in use count as one person: 32,000 of them, sharing 32,000 unsubscribes, took up to 24
+seconds for one topic, and that grows with the product of the two counts.
 
 ## The library
 
@@ -123,7 +123,9 @@ and arithmetic that aren't proved safe are checked at run time. The claims' term
 up", "holds" and "one person", are defined from the events alone, in
 [promises](src/promises.stet), [people](src/people.stet), [whereabouts](src/whereabouts.stet) and
 the top of [snapshot](src/snapshot.stet). Whether those say what a team wants is for a reader to
-judge.
+judge. Above all, "one person" means any addresses that recorded moves link, even if two people only
+shared an old address or a placeholder. One of them can then be stopped by the other's unsubscribe,
+or be mailed on the other's consent.
 
 These are only tested, by examples and against a slow model on shuffled histories:
 
