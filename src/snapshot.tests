@@ -256,6 +256,39 @@ test "a merge may name a contact by an old address" {
   expect answer(events, "c", "news") == "moved: change_address 4"
 }
 
+test "a second merge of a placeholder doesn't give my consent to somebody else" {
+  events = opt_in(1, "ann", "*") + [merge(6, "none", into: "ann"), merge(7, "none", into: "bob")]
+  expect answer(events, "ann", "news") == "consented: sign_up 1"
+  expect answer(events, "bob", "news") == "no_consent"
+  expect answer(events, "none", "news") == "moved: merge 6"
+}
+
+test "a merge of an address that was given up shares unsubscribes, and no consent" {
+  events = [
+    unsubscribe(2, "ann", "news"),
+    imported(4, "bob", "*", confirmed_on: 3),
+    change_address(6, "old", to: "ann"),
+    merge(7, "old", into: "bob"),
+  ]
+  expect answer(events, each("ann", "bob"), "news") == "unsubscribed: unsubscribe 2"
+  expect answer(events, "ann", "offers") == "no_consent"
+  expect answer(events, "bob", "offers") == "consented: import 4"
+  expect answer(events, "old", each("news", "offers")) == "moved: change_address 6"
+}
+
+test "an old address may name a merge's survivor, and can be merged once it's in use again" {
+  events = [
+    imported(2, "duplicate", "news", confirmed_on: 1),
+    change_address(3, "old", to: "new"),
+    merge(4, "duplicate", into: "old"),
+    merge(13, "old", into: "o'brien"),
+  ] + opt_in(11, "old", "news")
+  expect answer(events, "duplicate", "news") == "moved: merge 4"
+  expect answer(events, "new", "news") == "consented: import 2"
+  expect answer(events, "o'brien", "news") == "consented: sign_up 11"
+  expect answer(events, "old", "news") == "moved: merge 13"
+}
+
 test "merging the same two again changes nothing" {
   events = opt_in(1, "a", "news") + [merge(5, "a", into: "b"), merge(6, "b", into: "a")]
   expect answer(events, "b", "news") == "consented: sign_up 1"
