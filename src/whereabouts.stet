@@ -129,6 +129,33 @@ pub proof fn old_address_stays_given_up(replay: Replay, position: Int, count: In
   }
 }
 
+// No event takes my address, or a consent that it holds, unless it's that event's own `address`.
+pub proof fn event_takes_only_from_its_own_address(replay: Replay, position: Int, mine: Address) {
+  require 0 <= position < replay.events.size, replay.events[position].address != mine
+  claim if replay.given_up_by(mine, position) is none {
+    replay.given_up_by(mine, position + 1) is none
+  }
+
+  claim every origin: Address, given_at: Moment {
+    if replay.holder(origin, given_at, position) == mine {
+      replay.holder(origin, given_at, position + 1) == mine
+    }
+  }
+}
+
+// A merge of an address that's given up leaves every address and every consent as it was.
+pub proof fn merge_of_old_address_moves_nothing(replay: Replay, position: Int) {
+  require 0 <= position < replay.events.size, replay.events[position].action is :merge(_)
+  require replay.given_up_by(replay.events[position].address, position) is not none
+  claim every address: Address {
+    replay.given_up_by(address, position + 1) == replay.given_up_by(address, position)
+  }
+
+  claim every origin: Address, given_at: Moment {
+    replay.holder(origin, given_at, position + 1) == replay.holder(origin, given_at, position)
+  }
+}
+
 // If no move names my address, other people's moves never take it or its consents away.
 pub proof fn unmoved_address_is_left_alone(replay: Replay, address: Address, count: Int) {
   require every event in replay.events {
