@@ -11,8 +11,7 @@
   awaited. Requests aren't events, so nothing limits how often a team asks.
 - **Are people who once shared an address one person?** Here they are, for good. If a placeholder
   such as `none@example.com` is changed to Ann's address, and then to Bob's, his unsubscribe stops
-  her mail too. If it's merged into each, Ann's address is given up and Bob gets her consent. With
-  thousands of such contacts it's also slow. The alternative is to refuse a second move from an
+  her mail too. With thousands of such contacts it's also slow. The alternative is to refuse a second move from an
   address that was given up, or to keep its holders apart.
 - **Whose is an import at an address that has changed hands?** Here it goes to whoever had the
   address at its `confirmed_at`. So if Bob takes over Ann's old address, and his older consent is
@@ -37,6 +36,7 @@
 5. If I have consented, and nothing stands against it, I get the mail, at my newest address.
 6. An answer depends only on the events up to the time asked about, and not on the order in which
    they're supplied.
+7. A merge of an address that I've given up never takes away my present address or my consent.
 
 ## Other rules
 - Addresses are compared without case, surrounding space or a final dot, and are printed that way.
@@ -60,13 +60,15 @@
 - An unsubscribe could be from anyone who had its address then or earlier, since old mails have
   links too. Each of them has to opt in again for themselves. If two contacts are joined, and one of
   them hasn't, the unsubscribe stands.
-- A merge may name either contact by an old address. A change of address means exactly the two
-  addresses that it names.
+- A merge whose `address` is given up when its turn comes moves no consent and gives up no address.
+  It still makes its addresses one person for unsubscribes.
+- A merge's `into` may name a contact by an old address, and then means whoever last had it. A
+  change of address means exactly the two addresses that it names.
 - Events at the same instant are applied in the text order of their ids, in which "10" is before
   "9". Of several events that could be cited, the last in order of time and id is.
 - That order also settles a tie between a merge that names an address that was given up, and a
-  confirmed sign-up there. If the merge is first it means the earlier holder, and otherwise the new
-  one.
+  confirmed sign-up there. If the merge is first the address is still given up, and otherwise it's
+  the new holder's.
 - An event that's supplied twice counts once. One bad event refuses the whole history, even if it's
   later than the time asked about: a reused id, an unknown topic or field, a confirmation of no
   known sign-up, or an import confirmed after its own time. So a retired topic stays in the policy.

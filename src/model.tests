@@ -113,7 +113,7 @@ fn whereabouts(log: [Entry], subject: Subject) -> Whereabouts {
 
     (source, target) = match entry.fact {
       :change_address(to) => (entry.name, to)
-      :merge(into) => (state.now_at(entry.name), state.now_at(into))
+      :merge(into) if not state.gone.has(entry.name) => (entry.name, state.now_at(into))
       else => continue
     }
 

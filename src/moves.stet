@@ -76,17 +76,13 @@ pub fn fold(events: [Event], consents: [Consent], replay: ProofOnly<Replay>) -> 
         moves.close(source, target, event)
       }
 
-      // A merge names each contact by any address that it has had, and never revives an old one.
-      :merge(survivor) => {
-        source = moves.contact_period(event.address)
+      // A merge never revives an old address. One may name the survivor, but not the duplicate,
+      // since its last holder may be somebody else, as with a placeholder.
+      :merge(survivor) => if moves.vacated_by(event.address) is none {
+        source = moves.open_period(event.address)
         target = moves.contact_period(survivor.into)
         if source != target {
-          trails.add_move(
-            done + 1,
-            event,
-            moves.periods[source].address,
-            moves.periods[target].address,
-          )
+          trails.add_move(done + 1, event, event.address, moves.periods[target].address)
           moves.close(source, target, event)
         }
       }

@@ -248,11 +248,11 @@ test "a merge doesn't bring back unsubscribes that the person had ended" {
   expect answer(events, "b", "news") == "consented: sign_up 5"
 }
 
-test "a merge may name a contact by an old address" {
+test "a merge of one old address into another leaves both contacts where they are" {
   events = opt_in(1, "a", "news")
     + [change_address(3, "a", to: "b"), change_address(4, "c", to: "d"), merge(5, "a", into: "c")]
-  expect answer(events, "d", "news") == "consented: sign_up 1"
-  expect answer(events, "b", "news") == "moved: merge 5"
+  expect answer(events, "d", "news") == "no_consent"
+  expect answer(events, "b", "news") == "consented: sign_up 1"
   expect answer(events, "c", "news") == "moved: change_address 4"
 }
 
@@ -388,11 +388,11 @@ fn reused_address() -> List<Event> {
   opt_in(1, "a", "news") + [change_address(3, "a", to: "b")] + opt_in(5, "a", "offers")
 }
 
-test "a merge that ties with a sign-up at an old address, and sorts first, means the old holder" {
+test "a merge that ties with a sign-up at an old address, and sorts first, moves nothing" {
   events = reused_address() + [with_id("sign_up 40", merge(5, "a", into: "c"))]
   expect answer(events, "a", "offers") == "consented: sign_up 5"
-  expect answer(events, "b", "news") == "moved: sign_up 40"
-  expect answer(events, "c", "news") == "consented: sign_up 1"
+  expect answer(events, "b", "news") == "consented: sign_up 1"
+  expect answer(events, "c", "news") == "no_consent"
   expect answer(events, "c", "offers") == "no_consent"
 }
 

@@ -19,16 +19,14 @@ pub spec fn Replay.route(self, position: Int) -> Route? {
   decreases (max(position, 0), 2)
 
   event = @events.get(position) else return none
-  route = match event.action {
-    :change_address(change) => Route { source: event.address, target: change.to }
-    :merge(survivor) => Route {
-      source: @now_at(event.address, position),
-      target: @now_at(survivor.into, position),
-    }
+  target = match event.action {
+    :change_address(change) => change.to
+    :merge(survivor) if @given_up_by(event.address, position) is none =>
+      @now_at(survivor.into, position)
     else => return none
   }
 
-  if route.source == route.target { none } else { route }
+  if target == event.address { none } else { Route { source: event.address, target } }
 }
 
 // Returns the move by which this address was given up, or none if it's in use.

@@ -48,9 +48,15 @@ decide 'opt_in("a" i); move("a" i, "a" (i + 1))'
 expect_count consented 2
 
 # A whole list is merged by mistake, each time into a contact that's named by its first address.
-decide 'opt_in("a" i); leave("a" i); merge("a0", "a" i)'
+decide 'opt_in("b" i); leave("b" i); move("a" i, "a" (i + 1)); merge("b" i, "a0")'
 expect_count consented 1
 expect_count unsubscribed 1
+
+# A placeholder is merged into every contact, and only every other one has signed up.
+decide 'if (i % 2) opt_in("a" i); merge("none", "a" i)'
+expect_count consented "$count"
+expect_count no_consent "$count"
+expect_count moved 2
 
 # One contact is merged from many records, each of which had left and come back.
 decide 'leave("a" i); opt_in("a" i); merge("a" i, "all")'
@@ -60,3 +66,11 @@ expect_count consented 2
 decide 'if (!i) { move("old", "new"); leave("new") } opt_in("old"); merge("old", "new")'
 expect_count consented 1
 expect_count unsubscribed 1
+
+# One address is merged into a whole list, which then shares all of its unsubscribes. That's known
+# to be quadratic, so this list is shorter.
+count=2000
+decide 'opt_in("a" i); leave("a" i); merge("a0", "a" i)'
+expect_count consented $((count - 1))
+expect_count unsubscribed $((count - 1))
+expect_count moved 2

@@ -57,8 +57,7 @@ proof fn route_is_same_person(replay: Replay, position: Int) {
   if joined_address(move) is some(joined) {
     people.every_move_joins(replay.events, move)
 
-    // A merge's route runs between the present addresses of the two that it names.
-    present_address_is_same_person(replay, move.address, position)
+    // A merge's route ends at the survivor's present address.
     present_address_is_same_person(replay, joined, position)
     people.one_person_is_an_equivalence(replay.events)
   }
