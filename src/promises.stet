@@ -107,3 +107,10 @@ pub spec fn is_standing_bounce(
     and event.address == address
     and not has_recovered(event, events, window)
 }
+
+// The consent was given after each of this address's hard bounces. A tie isn't after.
+pub spec fn follows_every_bounce(consent: Event, address: Address, events: [Event]) -> Bool {
+  every bounce in events {
+    if bounce.action is :hard_bounce and bounce.address == address { given_at(consent) > bounce.at }
+  }
+}

@@ -12,8 +12,8 @@ import ./moves { Moves }
 import ./people { are_one_person, were_one_person }
 import ./policy { Policy }
 import ./promises {
-  given_at, has_recovered, is_awaited, is_in_force, is_standing_bounce, opts_in_after, wanted_topic,
-  wants,
+  follows_every_bounce, given_at, has_recovered, is_awaited, is_in_force, is_standing_bounce,
+  opts_in_after, wanted_topic, wants,
 }
 import ./topics { Topic }
 import ./trails { Trails }
@@ -267,6 +267,11 @@ pub fn Snapshot.decide(self, address: Address, topic: Topic) -> Decision fails U
         has_recovered(bounce, @events, @policy.confirm_within)
       }
     }
+  }
+
+  // The mailbox may have a new owner by then, so neither a yes nor a no cites an earlier consent.
+  claim if succeeds and result.reason is not :moved | :unsubscribed | :bounced {
+    if result.event is some(consent) { follows_every_bounce(consent, address, @events) }
   }
 
   // A move or a bounce is only cited while it stands.
