@@ -16,9 +16,6 @@
 - **Whose is an import at an address that has changed hands?** Here it goes to whoever had the
   address at its `confirmed_at`. So if Bob takes over Ann's old address, and his older consent is
   imported under it, Ann gets the yes. The alternative is to count it for neither.
-- **Should an opt-in after a hard bounce revive older consents?** Here it does. If the mailbox has a
-  new owner, who signs up for `offers`, they also get the last owner's `news`. The alternative is to
-  start afresh, as after an unsubscribe.
 - **Does a new address have to confirm?** Not here, so a mistyped change of address sends the mail
   to a stranger. The alternative is to hold the consent until it does.
 - **Should ids settle the order of moves at one instant?** Here they do, as text. If `a` to `b` has
@@ -37,6 +34,8 @@
 6. An answer depends only on the events up to the time asked about, and not on the order in which
    they're supplied.
 7. A merge of an address that I've given up never takes away my present address or my consent.
+8. A yes at an address that has hard-bounced always cites a consent given after its latest hard
+   bounce.
 
 ## Other rules
 - Addresses are compared without case, surrounding space or a final dot, and are printed that way.
@@ -51,7 +50,12 @@
 - To end an unsubscribe or a bounce, the sign-up itself has to be later, and a tie isn't.
 - Leaving a narrow topic doesn't stop mail on the topic above it.
 - Once someone has left a topic, imports and older consents never count for it again, even after
-  they opt in anew. Ending a bounce, by contrast, lets the older consents count again.
+  they opt in anew.
+- A sign-up is given at its own time. An import is given at its `confirmed_at`, or at its own time
+  if it has none.
+- Only consent given after an address's latest hard bounce counts or is cited there, even once the
+  bounce has ended, and even if a move brought it. A tie isn't after. An unsubscribe that an earlier
+  consent ended stays ended, and that consent still moves, and can count at the new address.
 - A change of address or a merge is trusted: the new address doesn't have to confirm.
 - A move carries the consent that was given up to that time, even if it's imported later. A bounce
   stays behind.

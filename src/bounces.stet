@@ -3,54 +3,49 @@ import ./addresses { Address }
 import ./consents { Consent }
 import ./events { Event }
 
-// Returns the latest hard bounce of each address that hasn't been shown to work since. A later
-// sign-up for any topic shows that, once it's confirmed.
-pub fn standing(events: [Event], consents: [Consent]) -> Map<Address, read Event> {
-  from events
-  claim every bounce in events {
-    if bounce.action is :hard_bounce and not result.has(bounce.address) {
-      any consent in consents {
-        consent.event.address == bounce.address and consent.is_opt_in_after(bounce)
-      }
-    }
-  }
+// A later sign-up for any topic ends a bounce, once it's confirmed, since the mailbox works again.
+pub data Bounce { event: read Event, has_ended: Bool = false }
 
+// Each address that has hard-bounced is here with its latest bounce, and no other address is.
+pub spec fn are_latest(bounces: Map<Address, Bounce>, events: [Event]) -> Bool {
+  (every event in events {
+    if event.action is :hard_bounce {
+      bounces.get(event.address) is some(last) and last.event.at >= event.at
+    }
+  })
+    and every address, last in bounces {
+      events.has(last.event) and last.event.action is :hard_bounce and last.event.address == address
+    }
+}
+
+// Returns each address's latest hard bounce, and whether it has ended.
+pub fn collect(events: [Event], consents: [Consent]) -> Map<Address, Bounce> {
+  from events
+  claim are_latest(result, events)
   claim every address, bounce in result {
-    events.has(bounce)
-      and bounce.action is :hard_bounce
-      and bounce.address == address
-      and every consent in consents {
-        not (consent.event.address == address and consent.is_opt_in_after(bounce))
-      }
+    bounce.has_ended == any consent in consents {
+      consent.event.address == address and consent.is_opt_in_after(bounce.event)
+    }
   }
 
   var latest = latest_hard_bounces(events)
   for consent in consents {
-    address = consent.event.address
-    if latest.get(address) is some(bounce) and consent.is_opt_in_after(bounce) {
-      _ = latest.swap_remove(address)
-    }
+    edit bounce = latest.get(consent.event.address) else continue
+    if consent.is_opt_in_after(bounce.event) { bounce.has_ended = true }
   }
 
   latest
 }
 
-fn latest_hard_bounces(events: [Event]) -> Map<Address, read Event> {
-  claim every bounce in events {
-    if bounce.action is :hard_bounce {
-      result.get(bounce.address) is some(last) and last.at >= bounce.at
-    }
-  }
+fn latest_hard_bounces(events: [Event]) -> Map<Address, Bounce> {
+  claim are_latest(result, events)
+  claim every _, bounce in result { not bounce.has_ended }
 
-  claim every address, bounce in result {
-    events.has(bounce) and bounce.action is :hard_bounce and bounce.address == address
-  }
-
-  var latest = Map<Address, read Event>()
+  var latest = Map<Address, Bounce>()
   for event in events {
     if event.action is not :hard_bounce { continue }
-    if latest.get(event.address) is some(other) and other.at > event.at { continue }
-    latest[event.address] = event
+    if latest.get(event.address) is some(other) and other.event.at > event.at { continue }
+    latest[event.address] = Bounce { event }
   }
 
   latest

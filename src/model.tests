@@ -42,6 +42,10 @@ fn subject_of(entry: Entry) -> Subject? {
   if entry.fact is :sign_up(subject) | :imported(subject, _) { subject } else { none }
 }
 
+fn given_on(consent: Entry) -> Int {
+  if consent.fact is :imported(_, some(on)) { on } else { consent.on }
+}
+
 // Returns the day on which a consent was confirmed, and the id of the entry that says so.
 fn confirmed(log: [Entry], consent: Entry) -> (Int, Int)? {
   if consent.fact is :imported(_, on) { return (try on, consent.id) }
@@ -127,8 +131,7 @@ fn whereabouts(log: [Entry], subject: Subject) -> Whereabouts {
     }
 
     for consent in log {
-      given_on = if consent.fact is :imported(_, some(on)) { on } else { consent.on }
-      if given_on <= entry.on and state.holders[consent.id] == source {
+      if given_on(consent) <= entry.on and state.holders[consent.id] == source {
         state.holders[consent.id] = target
       }
     }
@@ -163,15 +166,15 @@ fn model(log: [Entry], name: Name, subject: Subject, today: Int) -> Verdict {
     }
   }
 
-  for bounce in reverse log {
-    if bounce.fact is :hard_bounce
-        and bounce.name == name
-        and not log.any(entry => entry.name == name and opts_in_after(log, entry, bounce.on)) {
+  bounces = log.filter(entry => entry.fact is :hard_bounce and entry.name == name)
+  for bounce in reverse bounces {
+    if not log.any(entry => entry.name == name and opts_in_after(log, entry, bounce.on)) {
       return Verdict { reason: "bounced", event: bounce.id }
     }
   }
 
   held.retain(entry => exits.all(exit => entry.fact is :sign_up(_) and entry.on > exit.on))
+  held.retain(entry => bounces.all(bounce => given_on(entry) > bounce.on))
   verdicts = held.map(entry => judge(log, entry, subject, today))
   for reason in ["consented", "awaiting_confirmation", "expired", "unconfirmed"] {
     if verdicts.last_where(verdict => verdict.reason == reason) is some(verdict) { return verdict }

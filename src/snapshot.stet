@@ -2,7 +2,7 @@
 part proofs/snapshot
 
 import ./addresses { Address }
-import ./bounces
+import ./bounces { Bounce }
 import ./consents { Consent, Status }
 import ./contacts { Contacts }
 import ./decisions { Decision, Reason }
@@ -29,7 +29,7 @@ pub type Snapshot {
   trails: Trails,
   consents: Map<Address, List<Consent>>,         // by the address that holds them now, oldest first
   unsubscribes: Map<Address, List<read Event>>,  // by their contact's key, oldest first
-  bounces: Map<Address, read Event>,
+  bounces: Map<Address, Bounce>,                 // each address's latest hard bounce
 }
   claim is_in_order(@events)
   claim every event in @events { event.at <= @at and fits(event, @policy) }
@@ -44,13 +44,9 @@ pub type Snapshot {
     @events.size,
   )
   claim are_all_filed(@events, @contacts, @unsubscribes)
-  claim every bounce in @events {
-    if bounce.action is :hard_bounce and not @bounces.has(bounce.address) {
-      has_recovered(bounce, @events, @policy.confirm_within)
-    }
-  }
-  claim every address, bounce in @bounces {
-    @events.has(bounce) and is_standing_bounce(bounce, address, @events, @policy.confirm_within)
+  claim bounces.are_latest(@bounces, @events)
+  claim every _, bounce in @bounces {
+    bounce.has_ended == has_recovered(bounce.event, @events, @policy.confirm_within)
   }
 
 internal spec fn Snapshot.replay(self) -> Replay {
@@ -103,11 +99,15 @@ pub spec fn Snapshot.is_barred(self, address: Address, topic: Topic) -> Bool {
     }
 }
 
-// The address holds this consent to the topic. If the person ever left, it's a later sign-up.
+// The address holds this consent to the topic, and hasn't bounced since it was given. If the person
+// ever left, it's a later sign-up.
 pub spec fn Snapshot.counts(self, consent: Event, address: Address, topic: Topic) -> Bool {
-  wants(consent, topic) and @holds(address, consent) and every exit in @events {
-    if @is_exit(exit, address, topic) { consent.action is :sign_up(_) and consent.at > exit.at }
-  }
+  wants(consent, topic)
+    and @holds(address, consent)
+    and follows_every_bounce(consent, address, @events)
+    and every exit in @events {
+      if @is_exit(exit, address, topic) { consent.action is :sign_up(_) and consent.at > exit.at }
+    }
 }
 
 pub spec fn Snapshot.has_consented(self, address: Address, topic: Topic) -> Bool {
@@ -154,7 +154,7 @@ fn Snapshot.fold(policy: Policy, events: [Event], at: Moment) -> Snapshot {
     at,
     events,
     unsubscribes: group_unsubscribes(events, contacts),
-    bounces: bounces.standing(events, consents),
+    bounces: bounces.collect(events, consents),
     consents: group_consents(consents, moves),
     contacts,
     moves,
@@ -292,7 +292,9 @@ pub fn Snapshot.decide(self, address: Address, topic: Topic) -> Decision fails U
     return Decision { reason: :unsubscribed, event }
   }
 
-  if @bounces.get(address) is some(event) { return Decision { reason: :bounced, event } }
+  if @bounces.get(address) is some(bounce) and not bounce.has_ended {
+    return Decision { reason: :bounced, event: bounce.event }
+  }
 
   @decide_by_consent(address, topic)
 }
@@ -304,10 +306,10 @@ fn Snapshot.decide_by_consent(self, address: Address, topic: Topic) -> Decision 
   claim result.may_send() == @has_consented(address, topic)
   claim result.may_ask()
     == not (@has_consented(address, topic) or @awaits_confirmation(address, topic))
+  claim if result.event is some(consent) { @counts(consent, address, topic) }
   claim if result.may_send() {
     result.event is some(consent)
       and @events.has(consent)
-      and @counts(consent, address, topic)
       and result.confirmation is some(by)
       and @events.has(by)
       and is_in_force(consent, by, @events, @policy, topic, @at)
@@ -345,7 +347,8 @@ fn Snapshot.standing_unsubscribe(self, address: Address, topic: Topic) -> read E
   unsubscribes.last_standing(exits, @consents_for(address, topic), @contacts, bonds)
 }
 
-// Opting in again starts afresh, and doesn't revive what was given before the person left.
+// Opting in again starts afresh, and doesn't revive what was given before the person left, or
+// before the address bounced.
 fn Snapshot.usable_consents(self, address: Address, topic: Topic) -> List<Consent> {
   from self
   claim every consent in result { @supports(consent, address, topic) }
@@ -359,6 +362,10 @@ fn Snapshot.usable_consents(self, address: Address, topic: Topic) -> List<Consen
   var consents = @consents_for(address, topic)
   if @unsubscribes_for(address, topic).max_by(exit => exit.at) is some(last_exit) {
     consents.retain(consent => consent.is_sign_up_after(last_exit))
+  }
+
+  if @bounces.get(address) is some(bounce) {
+    consents.retain(consent => consent.given_at() > bounce.event.at)
   }
 
   consents

@@ -161,7 +161,8 @@ test "only a later sign-up that's confirmed shows that the mailbox works" {
   expect answer(events + too_little, "ann", "news") == "bounced: hard_bounce 5"
 
   recovered = events + opt_in(6, "ann", "offers")
-  expect answer(recovered, "ann", "news") == "consented: sign_up 1"
+  expect answer(recovered, "ann", "offers") == "consented: sign_up 6"
+  expect answer(recovered, "ann", "news") == "no_consent"
   expect answer(recovered + [hard_bounce(8, "ann")], "ann", "news") == "bounced: hard_bounce 8"
 }
 

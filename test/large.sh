@@ -15,7 +15,7 @@ decide() {
       n++
       printf "{\"id\":\"%d\",\"at\":\"2026-%02d-%02dT%02d:%02d:%02dZ\",", n,
         1 + int(n / 86400 / 28), 1 + int(n / 86400) % 28, int(n / 3600) % 24, int(n / 60) % 60, n % 60
-      printf "\"address\":\"%s@example.com\",\"type\":\"%s\",%s}\n", name, type, rest
+      printf "\"address\":\"%s@example.com\",\"type\":\"%s\"%s}\n", name, type, (rest ? "," rest : "")
     }
     function opt_in(name) {
       event(name, "sign_up", "\"topic\":\"news\"")
@@ -41,6 +41,10 @@ expect_count moved $((count * 2))
 
 # One address, such as a monitor's, leaves and comes back over and over.
 decide 'leave("bot"); opt_in("bot")'
+expect_count consented 2
+
+# One address bounces and comes back over and over.
+decide 'event("bot", "hard_bounce"); opt_in("bot")'
 expect_count consented 2
 
 # One person's consent passes through a long chain of addresses.
