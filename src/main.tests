@@ -55,8 +55,9 @@ test "whoever left is printed as neither to be mailed nor asked" with scenarios 
   })
 }
 
-test "an unsubscribe with stray text after its address is refused, and not lost" with scenarios {
-  typed = each("'ann@example.com'", "ann@example.com&list=news", "ann@example.com/")
+test "an unsubscribe with stray text around its address is refused, and not lost" with scenarios {
+  typed =
+    each("'ann@example.com", "'ann@example.com'", "ann@example.com&list=news", "ann@example.com/")
   ann_leaves = `{"type":"unsubscribe","id":"3","at":"2001-01-03T00:00:00.000Z",`
     + `"address":"`
     + typed
@@ -65,6 +66,22 @@ test "an unsubscribe with stray text after its address is refused, and not lost"
     write_file("bad", "{ann_signs_up}\n{ann_confirms}\n{ann_leaves}")
     expect run_command("policy bad --topic news --at 2001-02-01T00:00:00Z")
       == refusal(1, `bad: line 3: "address": must be an email address`)
+  })
+}
+
+test "an opening quote is refused in a move and in a list of recipients too" with scenarios {
+  (kind, field) = each(("change_address", "to"), ("merge", "into"))
+  move = ann_signs_up
+    .replace("sign_up", kind)
+    .replace(`"topic":"news"`, "\"{field}\":\"‘bob@example.com\"")
+  with_tool(() => {
+    write_file("bad", move)
+    expect run_command("policy bad")
+      == refusal(1, "bad: line 1: \"{field}\": must be an email address")
+
+    write_file("bad", "o'brien@example.com\n 'ann@example.com\n")
+    expect run_command("policy events --recipients bad")
+      == refusal(1, "bad: line 2: must be an email address")
   })
 }
 
