@@ -52,6 +52,22 @@ test "what isn't a bare address is refused" {
   expect Address.read(typed) is none
 }
 
+// The last is the Greek varia, which Unicode counts as another way to type a backtick.
+const quotes = "'`‘’“”\u{1fef}"
+
+test "after any space, an address may begin with whatever a mailbox may hold, except a quote" {
+  space = each("", " \t\u{a0}")
+  for code in 0..0x10000 {
+    character = Char.of(u32(code)) else continue
+    if character.is_space() { continue }
+    is_quote = quotes.contains("{character}")
+    may_hold = Address.read("a{character}nn@example.com") is not none
+    may_begin = Address.read("{space}{character}ann@example.com") is not none
+    expect may_begin == (may_hold and not is_quote)
+    if is_quote { expect may_hold }
+  }
+}
+
 test "a domain has only letters, digits, hyphens and dots, and underscores if it's in ASCII" {
   character = Char(u8(each(0..128)))
   label = each("example", "bücher")
