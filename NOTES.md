@@ -43,6 +43,9 @@
 - A domain is compared and printed in its ASCII form, as in `xn--bcher-kva.example` for
   `bücher.example`. An address is refused if its domain has no such form, as with an emoji, or with
   stray text such as a closing quote or `&list=news`.
+- Wherever an address is read, it's refused if it begins, after any space, with an apostrophe, a
+  backtick (also typed as U+1FEF), or one of ‘ ’ “ ”. Those may come later, as in `o'brien@`, and
+  other stray text before the @, such as `email=`, is accepted.
 - A lifetime runs from the first confirmation that came in time, or from an import's `confirmed_at`.
   A day is 24 hours, and a window or a lifetime is over at the instant that it ends.
 - For a topic beneath the one consented to, the shorter of the two lifetimes applies.

@@ -20,7 +20,7 @@ pub Address is FromText {
     (typed_mailbox, some(typed_domain)) = unicode.trim(text).cut('@') else return none
     mailbox = unicode.nfc(unicode.fold_simple(unicode.nfd(typed_mailbox)))
     domain = try ascii_domain(typed_domain)
-    if mailbox.is_empty() { return none }
+    if mailbox.is_empty() or begins_with_quote(mailbox) { return none }
     spelling = "{mailbox}@{domain}"
     if spelling.chars.any(is_forbidden) { return none }
     Address { spelling }
@@ -38,6 +38,11 @@ fn ascii_domain(typed: Str) -> Text? {
   converted = (try smtp.Address.parse_international("x@{domain}")).with_ascii_domain()
   ascii = converted.as_str().trim_prefix("x@")
   if ascii.is_ascii() { ascii.lower_ascii() } else { none }
+}
+
+// A spreadsheet may put one in front of an address, which would then pass for somebody else's.
+fn begins_with_quote(mailbox: Str) -> Bool {
+  ["'", "`", "‘", "’", "“", "”"].any(quote => mailbox.starts_with(quote))
 }
 
 // With one of these, as in "<ann@example.com>", a second spelling would reach the same mailbox.
