@@ -119,6 +119,20 @@ test "a mistake in a file is reported, and nothing is printed" with scenarios {
   })
 }
 
+test "an unknown field is reported with just its line in the file" with scenarios {
+  misspelled = `{"type":"import","id":"3","at":"2001-01-03T00:00:00.000Z",`
+    + `"address":"bob@example.com","topic":"news","confirmed":"2001-01-01T00:00:00.000Z"}`
+  with_tool(() => {
+    write_file("bad", "{ann_signs_up}\n{ann_confirms}\n{misspelled}\n")
+    expect run_command("policy bad")
+      == refusal(1, "bad: line 3: confirmed isn't allowed here. Did you mean confirmed_at?")
+
+    write_file("bad", policy_file.replace("topics", "topic"))
+    expect run_command("bad events")
+      == refusal(1, "bad: line 1: topic isn't allowed here. Did you mean topics?")
+  })
+}
+
 test "a line that isn't UTF-8 is a mistake in its file" with scenarios {
   with_tool(() => {
     write_file("bad", concat(["{ann_signs_up}\n\n", [0xe9], "\n"]))
