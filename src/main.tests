@@ -133,6 +133,22 @@ test "an unknown field is reported with just its line in the file" with scenario
   })
 }
 
+test "however an event is damaged, its error has one line number and all its words" with scenarios {
+  typo = each("", "x", "\"", "\r")
+  with_tool(() => {
+    for at in 0..ann_signs_up.size {
+      damaged = "{ann_signs_up[..at]}{typo}{ann_signs_up[at + 1..]}"
+      _ = Event.from_json(damaged) catch e {
+        write_file("bad", "\n".repeat(at) + damaged)
+        report = run_command("policy bad").stderr
+        words = report.trim_prefix("consent: bad: line {at + 1}: ").trim_end()
+        expect not words.contains("line ")
+        expect "{e}" == words or "{e}" == "line 1: {words}"
+      }
+    }
+  })
+}
+
 test "a line that isn't UTF-8 is a mistake in its file" with scenarios {
   with_tool(() => {
     write_file("bad", concat(["{ann_signs_up}\n\n", [0xe9], "\n"]))
