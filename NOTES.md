@@ -79,4 +79,5 @@
 - An event that's supplied twice counts once. One bad event refuses the whole history, even if it's
   later than the time asked about: a reused id, an unknown topic or field, a confirmation of no
   known sign-up, or an import confirmed after its own time. So a retired topic stays in the policy.
+- An error in reading an event gives one line number, which is its line in the file.
 - The command answers once for each recipient and topic, even if one is listed twice.

@@ -68,7 +68,13 @@ fn read_lines<T: Owned, E: Shown>(file: cli.File, parse: fn(Str) -> T fails E) -
   for index, bytes in (source.strip_prefix("\u{feff}") else source[..]).lines() {
     line = bytes.utf8() else fail invalid("{file.path()}: line {index + 1}: must be text in UTF-8")
     if line.is_blank() { continue }
-    items.push(parse(line) catch e { fail invalid("{file.path()}: line {index + 1}: {e}") })
+    item = parse(line) catch e {
+      // The parser sees only this line, so if it names a line, it calls this one the first.
+      problem = "{e}"
+      fail invalid("{file.path()}: line {index + 1}: {problem.trim_prefix("line 1: ")}")
+    }
+
+    items.push(item)
   }
 
   items
