@@ -1,27 +1,7 @@
 # Notes
 
 ## Open questions about the spec
-- **Does a broad opt-in end an earlier narrow unsubscribe?** Here it does: someone who left
-  `news/weekly` and later signs up for `news`, and confirms, gets `news/weekly` again.
-- **Does an opt-in count if it was made before two addresses were known to be one person?** Not
-  against the other address's unsubscribe. The merge or address change would then be what put the
-  person back on the list, so both addresses get a no until they sign up again.
-- **When is asking again allowed?** Here, when consent has lapsed or was never given. It isn't after
-  an unsubscribe or a hard bounce, at an address that was given up, or while a confirmation is
-  awaited. Requests aren't events, so nothing limits how often a team asks.
-- **Are people who once shared an address one person?** Here they are, for good. If a placeholder
-  such as `none@example.com` is changed to Ann's address, and then to Bob's, his unsubscribe stops
-  her mail too. With thousands of such contacts it's also slow. The alternative is to refuse a second move from an
-  address that was given up, or to keep its holders apart.
-- **Whose is an import at an address that has changed hands?** Here it goes to whoever had the
-  address at its `confirmed_at`. So if Bob takes over Ann's old address, and his older consent is
-  imported under it, Ann gets the yes. The alternative is to count it for neither.
-- **Does a new address have to confirm?** Not here, so a mistyped change of address sends the mail
-  to a stranger. The alternative is to hold the consent until it does.
-- **Should ids settle the order of moves at one instant?** Here they do, as text. If `a` to `b` has
-  the id 9, and `b` to `c` has 10, the mail goes to `b`. The alternative is to refuse such a tie.
-- **Should an answer give the address as it was typed?** Here it's the form that's compared, so
-  `Ann@` is printed as `ann@`, and `νίκος@` as `νίκοσ@`. A mail server may tell those apart.
+None.
 
 ## Rules that must always hold
 1. Every yes cites one recorded consent that covers the topic, and that was confirmed and unexpired
@@ -38,8 +18,9 @@
    bounce.
 
 ## Other rules
-- Addresses are compared without case, surrounding space or a final dot, and are printed that way.
-  Tags and dots before the @ count.
+- Addresses are compared without case, surrounding space or a final dot. Tags and dots before the @
+  count.
+- An address is printed in the form that's compared, so `Ann@` as `ann@`, and `νίκος@` as `νίκοσ@`.
 - A domain is compared and printed in its ASCII form, as in `xn--bcher-kva.example` for
   `bücher.example`. An address is refused if its domain has no such form, as with an emoji, or with
   stray text such as a closing quote or `&list=news`.
@@ -52,6 +33,10 @@
 - A confirmation that's late, or dated before its sign-up, is accepted and counts for nothing.
 - To end an unsubscribe or a bounce, the sign-up itself has to be later, and a tie isn't.
 - Leaving a narrow topic doesn't stop mail on the topic above it.
+- A later, confirmed opt-in to a broad topic ends an unsubscribe from one beneath it.
+- An opt-in from before two addresses were joined doesn't end the other's unsubscribe.
+- Asking is allowed when consent has lapsed or was never given. Requests aren't events, so nothing
+  limits how often a team asks.
 - Once someone has left a topic, imports and older consents never count for it again, even after
   they opt in anew.
 - A sign-up is given at its own time. An import is given at its `confirmed_at`, or at its own time
@@ -62,13 +47,16 @@
 - A change of address or a merge is trusted: the new address doesn't have to confirm.
 - A move carries the consent that was given up to that time, even if it's imported later. A bounce
   stays behind.
+- An import goes to whoever had its address at its `confirmed_at`.
+- People who once shared an address, even a placeholder, share unsubscribes for good. The slowness
+  with thousands of them, which README.md measures, is accepted.
 - An address that was given up is in use again once somebody moves to it, or signs up with it and
   confirms. It then has its own consents, but still shares unsubscribes with its earlier holder.
 - An unsubscribe could be from anyone who had its address then or earlier, since old mails have
   links too. Each of them has to opt in again for themselves. If two contacts are joined, and one of
   them hasn't, the unsubscribe stands.
 - A merge whose `address` is given up when its turn comes moves no consent and gives up no address.
-  It still makes its addresses one person for unsubscribes.
+  It still makes its addresses one person for unsubscribes, so either's can stop the other's mail.
 - A merge's `into` may name a contact by an old address, and then means whoever last had it. A
   change of address means exactly the two addresses that it names.
 - Events at the same instant are applied in the text order of their ids, in which "10" is before

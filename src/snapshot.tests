@@ -258,6 +258,30 @@ test "an import from an old list follows the move, and never revives the old add
   expect answer(events, "old", each("news", "offers")) == "moved: change_address 5"
 }
 
+test "an import at an address that has changed hands goes to whoever had it at confirmed_at" {
+  (confirmed_on, holder, other) = each((2, "ann", "desk"), (6, "desk", "ann"))
+  events = [
+    change_address(3, "desk", to: "ann"),
+    change_address(5, "bob", to: "desk"),
+    imported(9, "desk", "news", confirmed_on),
+  ]
+  expect answer(events, holder, "news") == "consented: import 9"
+  expect answer(events, other, "news") == "no_consent"
+}
+
+test "people who shared a placeholder share unsubscribes, and each opts in again for themselves" {
+  moves = each(
+    [change_address(3, "none", to: "ann"), change_address(4, "none", to: "bob")],
+    [merge(3, "none", into: "ann"), merge(4, "none", into: "bob")],
+  )
+  events =
+    opt_in(1, "ann", "news") + moves + [unsubscribe(5, "bob", "news")] + opt_in(7, "ann", "news")
+  expect answer(events, "ann", "news", on: 6) == "unsubscribed: unsubscribe 5"
+  expect answer(events, "ann", "news") == "consented: sign_up 7"
+  expect answer(events + each([], [merge(9, each("none", "ann"), into: "bob")]), "bob", "news")
+    == "unsubscribed: unsubscribe 5"
+}
+
 test "a sign-up at an address that was given up is that address's own" {
   events = opt_in(1, "old", "news")
     + [change_address(5, "old", to: "new"), unsubscribe(6, "new", "offers")]
