@@ -60,10 +60,10 @@ Each [event](demo/events.jsonl) has an `id`, a time `at`, an `address` and a `ty
 | `confirm` | `sign_up`, an id | Confirms that sign-up, from the same address. |
 | `import` | `topic`, optional `confirmed_at` | Consent from another system. With no date it's unconfirmed. |
 | `unsubscribe` | `topic` | Leaves the topic and all beneath it, at all the person's addresses. |
-| `hard_bounce` | | Stops mail to this address, until it signs up and confirms again. |
+| `hard_bounce` | | Stops mail to this address, until it signs up and confirms again. Earlier consent never counts there again. |
 | `soft_bounce` | | Changes nothing. |
 | `change_address` | `to` | Moves the person's consent to a new address. |
-| `merge` | `into` | Moves a duplicate contact's consent to the surviving one. |
+| `merge` | `into` | Moves a duplicate contact's consent to the surviving one. If `address` is already given up, the two only share unsubscribes. |
 
 The first reason that applies is given:
 
@@ -78,7 +78,27 @@ The first reason that applies is given:
 | `unconfirmed` | no | **yes** | the sign-up that lapsed, or the import |
 | `no_consent` | no | **yes** | none |
 
-[NOTES.md](NOTES.md) has the finer rules, and the open questions.
+[NOTES.md](NOTES.md) has the finer rules.
+
+## What to check in your own records
+
+The program believes its events. It can't tell these mistakes from true records, so it accepts them
+with no warning. Look for them before you send.
+
+- **Moves from a placeholder,** such as `none@example.com`. Everyone that it's changed to or merged
+  into counts as one person, so one's unsubscribe stops the others' mail. Any consent that the
+  placeholder holds goes with its next move, whoever gave it. Remove those events, and any that move
+  a contact to a placeholder.
+- **Stray text before the @.** `email=ann@example.com` could be a real mailbox, so an unsubscribe
+  that's recorded under it misses Ann, who keeps her yes. An opening quote is refused, but correct
+  any other such text yourself.
+- **A mistyped new address.** The address in `to` or `into` doesn't have to confirm, so a typo sends
+  the mail to a stranger. Verify it before you record the move.
+- **Imports or moves at an address that has changed hands.** An import goes to whoever had its
+  address at `confirmed_at`. So if Bob takes over Ann's old address, and his older consent is
+  imported under it, Ann gets the yes. A move means whoever has the address at the move's own time,
+  so one that was meant for Ann would move Bob and his consent, or give him somebody else's. Check
+  whom each such event is about, and its dates.
 
 ## What's proved, and what's tested
 
@@ -86,7 +106,9 @@ These are proved of the library's decisions, for every history that it accepts:
 
 - **A yes is given just when it's due:** the address holds a confirmed, unexpired consent to the
   topic or one above it, and no move, unsubscribe or bounce stands against it. Asking is allowed
-  just when none of those stands, there's no such consent, and no confirmation is awaited.
+  just when none of those stands, there's no such consent, and no confirmation is awaited. Both go
+  only by what was given after the address's hard bounces and, if the person ever left the topic,
+  by their later sign-ups.
 - Every yes cites such a consent, and the record that first confirmed it in time. At the time asked
   about, both had happened and the consent hadn't expired.
 - The cited consent was given at this address, or moves carried it there. It's never one from an
@@ -99,7 +121,10 @@ These are proved of the library's decisions, for every history that it accepts:
   One that a merge or a change of address brings them from another contact doesn't end it.
 - Such a person's yes always cites a sign-up made after the unsubscribe, and never an import.
 - An address that bounced for good is neither mailed nor asked, unless it later signed up and
-  confirmed.
+  confirmed. Even then, no answer there cites a consent given at or before its latest hard bounce.
+- An event gives up no address but its own `address`, and takes consent from no other. A merge of
+  one that's already given up leaves every address and consent where it was. It still joins its two
+  addresses for unsubscribes, which can turn a yes into a no.
 - An address that was given up is neither mailed nor asked. After a change of address, no import or
   merge brings the old one back into use. An address that no move names is never given up.
 - A no for a move, an unsubscribe or a bounce cites one that still stands.
@@ -124,8 +149,8 @@ up", "holds" and "one person", are defined from the events alone, in
 [promises](src/promises.stet), [people](src/people.stet), [whereabouts](src/whereabouts.stet) and
 the top of [snapshot](src/snapshot.stet). Whether those say what a team wants is for a reader to
 judge. Above all, "one person" means any addresses that recorded moves link, even if two people only
-shared an old address or a placeholder. One of them can then be stopped by the other's unsubscribe,
-or be mailed on the other's consent.
+shared an old address or a placeholder. One of them can then be stopped by the other's unsubscribe.
+Nor can a proof tell whether [your records](#what-to-check-in-your-own-records) are true.
 
 These are only tested, by examples and against a slow model on shuffled histories:
 
