@@ -52,6 +52,7 @@ None.
   with thousands of them, which README.md measures, is accepted.
 - An address that was given up is in use again once somebody moves to it, or signs up with it and
   confirms. It then has its own consents, but still shares unsubscribes with its earlier holder.
+  Once it's confirmed, it counts as in use from the sign-up, even for a merge between the two.
 - An unsubscribe could be from anyone who had its address then or earlier, since old mails have
   links too. Each of them has to opt in again for themselves. If two contacts are joined, and one of
   them hasn't, the unsubscribe stands.

@@ -122,8 +122,8 @@ These are proved of the library's decisions, for every history that it accepts:
 - Such a person's yes always cites a sign-up made after the unsubscribe, and never an import.
 - An address that bounced for good is neither mailed nor asked, unless it later signed up and
   confirmed. Even then, no answer there cites a consent given at or before its latest hard bounce.
-- An event gives up no address but its own `address`, and takes consent from no other. A merge of
-  one that's already given up leaves every address and consent where it was. It still joins its two
+- A move gives up no address but its own `address`, and takes consent from no other. A merge of one
+  that's already given up leaves every address and consent where it was. It still joins its two
   addresses for unsubscribes, which can turn a yes into a no.
 - An address that was given up is neither mailed nor asked. After a change of address, no import or
   merge brings the old one back into use. An address that no move names is never given up.
