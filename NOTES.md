@@ -16,6 +16,12 @@ None.
 7. A merge of an address that I've given up never takes away my present address or my consent.
 8. A yes at an address that has hard-bounced always cites a consent given after its latest hard
    bounce.
+9. With `asking` set, I'm not asked at any of my addresses until `wait_days` after my latest
+   request, nor about a topic on which I've left `max_unanswered` requests unanswered.
+10. No request or `asking` setting changes whether I get mail, the reason, or the event and
+    confirmation that justify it.
+11. I'm never asked about a topic that I've left, or at an address that's given up or whose bounce
+    stands.
 
 ## Other rules
 - Addresses are compared without case, surrounding space or a final dot. Tags and dots before the @
@@ -35,8 +41,18 @@ None.
 - Leaving a narrow topic doesn't stop mail on the topic above it.
 - A later, confirmed opt-in to a broad topic ends an unsubscribe from one beneath it.
 - An opt-in from before two addresses were joined doesn't end the other's unsubscribe.
-- Asking is allowed when consent has lapsed or was never given. Requests aren't events, so nothing
-  limits how often a team asks.
+- Asking is allowed when consent has lapsed or was never given, or when a yes has at most
+  `renew_within_days` left, but never while a sign-up that counts awaits confirmation. Without
+  `asking`, there are no renewals and requests hold nobody back. `"asking": null` is the same.
+- A yes expires with the longest-lasting consent that counts, which needn't be the cited one.
+- A request counts at every address that moves have joined to its own, before or since, even if it
+  shouldn't have been sent. It puts no old address back in use.
+- A request is answered, for one address and topic, only by a confirmed sign-up that counts there,
+  even an expired one. The sign-up itself has to be later, and a tie isn't. One that a move brought
+  answers it too, even if it was made before the two addresses were joined.
+- A request is unanswered again if a hard bounce rules out the sign-up that answered it.
+- The command leaves out an `expires_at` or a `wait_until` that's past the year 9999, but still
+  decides by it. The library returns it.
 - Once someone has left a topic, imports and older consents never count for it again, even after
   they opt in anew.
 - A sign-up is given at its own time. An import is given at its `confirmed_at`, or at its own time
