@@ -91,16 +91,21 @@ fn group_confirmations(events: [Event]) -> Map<Str, List<read Event>> {
   groups
 }
 
-// Returns the consent's status for `topic`, which is its own topic or one beneath that. The shorter
-// of the two lifetimes applies, so a broad consent can't outlast a strict topic's limit or its own.
+// Returns the consent's status for `topic`, which is its own topic or one beneath that.
 pub fn Consent.status(self, policy: Policy, topic: Topic, now: Moment) -> Status {
-  confirmed = @confirmed else {
+  time_left = @time_left(policy, topic, now) else {
     can_be_confirmed = @event.action is :sign_up(_) and now - @event.at < policy.confirm_within
     return if can_be_confirmed { :pending } else { :unconfirmed }
   }
 
-  lifetime = min(policy.lifetime(@topic), policy.lifetime(topic))
-  if now - confirmed.at < lifetime { :live } else { :expired }
+  if time_left > 0s { :live } else { :expired }
+}
+
+// Returns how long the consent still lasts for `topic`, or none if it isn't confirmed. The shorter
+// of the two lifetimes applies, so a broad consent can't outlast a strict topic's limit or its own.
+pub fn Consent.time_left(self, policy: Policy, topic: Topic, now: Moment) -> Duration? {
+  confirmed = try @confirmed
+  min(policy.lifetime(@topic), policy.lifetime(topic)) - (now - confirmed.at)
 }
 
 // It's the sign-up that has to be later, and not just its confirmation, since a mail scanner may

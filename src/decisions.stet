@@ -17,6 +17,7 @@ pub data Decision {
   reason: Reason,
   event: Event? = none,         // what justifies the answer; only no_consent has none
   confirmation: Event? = none,  // what confirmed that event, if it's a confirmed consent
+  expires_at: Moment? = none,   // when a yes would turn into a no, if nothing more happened
 }
 
 internal fn Decision.citing(reason: Reason, consent: Consent) -> Decision {

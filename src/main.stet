@@ -36,6 +36,14 @@ data Answer is Json {
   reason: Reason,
   event: Event?,
   confirmation: Event?,
+  expires_at: Moment?,
+}
+
+const start_of_year_10000 = Moment.from_seconds(253_402_300_800)
+
+// A timestamp can't name a time past the year 9999, and JSON would write an earlier one for it.
+fn if_writable(time: Moment?) -> Moment? {
+  if (try time) < start_of_year_10000 { time } else { none }
 }
 
 fn Answer.new(address: Address, topic: Topic, take decision: Decision) -> Answer {
@@ -47,6 +55,7 @@ fn Answer.new(address: Address, topic: Topic, take decision: Decision) -> Answer
     reason: decision.reason,
     event: decision.event,
     confirmation: decision.confirmation,
+    expires_at: if_writable(decision.expires_at),
   }
 }
 

@@ -33,11 +33,26 @@ test "it answers for every address and topic" with scenarios {
     + ann_signs_up
     + `,"confirmation":`
     + ann_confirms
+    + `,"expires_at":"2001-04-12T00:00:00.000Z"`
     + "}\n"
   with_tool(() => {
     expect run_command("policy events --at 2001-02-01T00:00:00Z")
       == CommandResult { stdout: yes + no_consent("ann", "offers") }
     expect run_command("policy events --at 2000-01-01T00:00:00Z") == CommandResult {}
+  })
+}
+
+test "an expiry is written to the microsecond, and left out past the year 9999" with scenarios {
+  (at, ending) = each(
+    ("9999-09-22T23:59:59.999999Z", `},"expires_at":"9999-12-31T23:59:59.999999Z"}`),
+    ("9999-09-23T00:00:00Z", `"sign_up":"1"}}`),
+  )
+  events = "{ann_signs_up}\n{ann_confirms}"
+    .replace("2001-01-01T00:00:00.000Z", at)
+    .replace("2001-01-02T00:00:00.000Z", at)
+  with_tool(() => {
+    write_file("events", events)
+    expect run_command("policy events --topic news --at {at}").stdout.ends_with("{ending}\n")
   })
 }
 

@@ -201,6 +201,12 @@ fn judge(log: [Entry], consent: Entry, subject: Subject, today: Int) -> Verdict 
   }
 }
 
+// Returns the first day on which there's no yes, if nothing more happens.
+fn first_no(log: [Entry], name: Name, subject: Subject, today: Int) -> Int {
+  days = List.filled_by(subject.days + 1, ahead => today + ahead)
+  days[days.partition_point(on => model(log, name, subject, on).reason == "consented")]
+}
+
 // The gaps often make ties, and often land on the edge of the window or of a lifetime.
 const gaps = [0, 0, 0, 1, 1, 1, 1, 6, 7, 23, 30, 70]
 
@@ -275,6 +281,10 @@ test "the library agrees with the model" {
         expect decision.reason.name == verdict.reason
         expect decision.event == verdict.event.map(id => to_event(log[id]))
         expect decision.confirmation == verdict.confirmation.map(id => to_event(log[id]))
+
+        is_yes = verdict.reason == "consented"
+        expires_on = if is_yes { first_no(past, name, subject, today) } else { none }
+        expect decision.expires_at == expires_on.map(on => day(on))
       }
     }
   }

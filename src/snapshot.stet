@@ -299,7 +299,6 @@ pub fn Snapshot.decide(self, address: Address, topic: Topic) -> Decision fails U
   @decide_by_consent(address, topic)
 }
 
-// Cites the newest of the consents that have the best status.
 fn Snapshot.decide_by_consent(self, address: Address, topic: Topic) -> Decision {
   proved require @policy.has(topic)
   claim result.reason is not :moved | :unsubscribed | :bounced
@@ -320,6 +319,26 @@ fn Snapshot.decide_by_consent(self, address: Address, topic: Topic) -> Decision 
     == any consent in consents { consent.status(@policy, topic, @at) == :live }
   prove @awaits_confirmation(address, topic)
     == any consent in consents { consent.status(@policy, topic, @at) == :pending }
+  var decision = @cite_best(consents, topic)
+  if decision.may_send() {
+    decision.expires_at = @at + @longest_time_left(consents, topic)
+  }
+
+  decision
+}
+
+// Returns how long it is until none of these consents is live.
+fn Snapshot.longest_time_left(self, consents: [Consent], topic: Topic) -> Duration {
+  var longest = 0s
+  for consent in consents {
+    if consent.time_left(@policy, topic, @at) is some(left) { longest = max(longest, left) }
+  }
+
+  longest
+}
+
+// Cites the newest of the consents that have the best status.
+fn Snapshot.cite_best(self, consents: [Consent], topic: Topic) -> Decision {
   for status in Status.all {
     newest = consents.last_where(consent => consent.status(@policy, topic, @at) == status)
     if newest is some(consent) { return Decision.citing(reason_for(status), consent) }

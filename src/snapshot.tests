@@ -74,6 +74,24 @@ test "a new sign-up renews consent only once it's confirmed" {
   expect answer(events, "ann", "news", on: 104) == "consented: sign_up 100"
 }
 
+test "a yes says when it expires, and a no doesn't" {
+  events = opt_in(1, "ann", "*")
+  expect decide_at(events, "ann", "news", day(101)).expires_at == day(102)
+  expect decide_at(events, "ann", "offers/partners", day(2)).expires_at == day(32)
+  expect decide_at(events, "ann", "news", day(each(1, 102))).expires_at is none
+}
+
+test "a yes lasts as long as any consent that counts, and not just the cited one" {
+  (between, expires_on) = each(
+    (soft_bounce(25, "ann"), 210),
+    (hard_bounce(25, "ann"), 131),
+    (unsubscribe(25, "ann", "news/alerts"), 131),
+  )
+  events = [imported(20, "ann", "news/alerts", confirmed_on: 10), between] + opt_in(30, "ann", "*")
+  decision = decide_at(events, "ann", "news/alerts", day(40))
+  expect decision.event == sign_up(30, "ann", "*") and decision.expires_at == day(expires_on)
+}
+
 expect answer([], "ann", "sport") fails UnknownTopic { .. }
 
 test "leaving a topic leaves everything beneath it, and forbids asking" {
