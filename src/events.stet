@@ -17,6 +17,7 @@ pub type Action =
   | soft_bounce  // a passing failure, which changes no answer
   | change_address(NewAddress)
   | merge(Survivor)  // this address's contact is a duplicate of another
+  | request(Choice)  // the team asked this address to sign up
 
 pub data Choice { topic: Topic }
 pub data Confirmation { sign_up: EventId }
@@ -52,7 +53,7 @@ pub fn Event.from_json(source: [u8]) -> Event fails json.Error { json.decode_str
 
 pub fn Event.topic(self) -> read Topic? {
   match @action {
-    :sign_up(choice) | :unsubscribe(choice) => choice.topic
+    :sign_up(choice) | :unsubscribe(choice) | :request(choice) => choice.topic
     :imported(record) => record.topic
     :confirm(_) | :hard_bounce | :soft_bounce | :change_address(_) | :merge(_) => none
   }

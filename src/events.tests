@@ -1,5 +1,5 @@
 import ./samples {
-  change_address, confirm, hard_bounce, imported, merge, sign_up, soft_bounce, unsubscribe,
+  change_address, confirm, hard_bounce, imported, merge, request, sign_up, soft_bounce, unsubscribe,
 }
 
 // Reads an event of Ann's on day 1 that has these other fields.
@@ -20,6 +20,7 @@ test "each kind of event is read" {
     == change_address(1, "ann", to: "bob")
   expect read(`"id":"merge 1","type":"merge","into":"bob@example.com"`)
     == merge(1, "ann", into: "bob")
+  expect read(`"id":"request 1","type":"request","topic":"news"`) == request(1, "ann", "news")
 }
 
 test "an event is written as one flat object" {
@@ -33,6 +34,7 @@ test "a malformed event is refused" {
     `"id":"","type":"sign_up","topic":"news"`,
     `"id":"1","type":"signup","topic":"news"`,
     `"id":"1","type":"sign_up"`,
+    `"id":"1","type":"request"`,
     `"id":"1","type":"sign_up","topic":"news/"`,
     `"id":"1","type":"sign_up","topic":"news","confirmed":true`,
   )

@@ -33,7 +33,7 @@ pub spec fn have_distinct_ids(events: [Event]) -> Bool {
 
 pub spec fn fits(event: Event, policy: Policy) -> Bool {
   match event.action {
-    :sign_up(choice) | :unsubscribe(choice) => policy.has(choice.topic)
+    :sign_up(choice) | :unsubscribe(choice) | :request(choice) => policy.has(choice.topic)
     :imported(record) =>
       policy.has(record.topic) and (if record.confirmed_at is some(at) { at <= event.at })
     :confirm(_) | :hard_bounce | :soft_bounce | :change_address(_) | :merge(_) => true

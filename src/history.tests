@@ -1,5 +1,5 @@
 import ./samples {
-  address, change_address, confirm, day, imported, sample_policy, sign_up, unsubscribe,
+  address, change_address, confirm, day, imported, request, sample_policy, sign_up, unsubscribe,
 }
 
 fn history(take events: List<Event>) -> History { History(sample_policy(), events) }
@@ -26,7 +26,7 @@ test "two different events can't share an id" {
 
 test "an event's topic has to be in the policy" {
   expect history([
-    each(sign_up(1, "ann", "News"), unsubscribe(1, "ann", "news/weakly")),
+    each(sign_up(1, "ann", "News"), unsubscribe(1, "ann", "news/weakly"), request(1, "ann", "new")),
   ]) fails InvalidEvent { problem: :unknown_topic, .. }
 }
 

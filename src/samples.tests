@@ -43,6 +43,10 @@ pub fn unsubscribe(on: Int, name: Str, path: Str) -> Event {
   event("unsubscribe", on, name, :unsubscribe(Choice { topic: topic(path) }))
 }
 
+pub fn request(on: Int, name: Str, path: Str) -> Event {
+  event("request", on, name, :request(Choice { topic: topic(path) }))
+}
+
 pub fn confirm(on: Int, name: Str, signed_up_on: Int) -> Event {
   event("confirm", on, name, :confirm(Confirmation { sign_up: "sign_up {signed_up_on}" }))
 }

@@ -1,6 +1,6 @@
 import ./samples {
-  address, change_address, confirm, day, hard_bounce, imported, merge, sample_policy, sign_up,
-  soft_bounce, topic, unsubscribe,
+  address, change_address, confirm, day, hard_bounce, imported, merge, request, sample_policy,
+  sign_up, soft_bounce, topic, unsubscribe,
 }
 
 fn decide_at(events: [Event], name: Str, path: Str, at: Moment) -> Decision {
@@ -44,11 +44,11 @@ test "later events don't count" {
 }
 
 test "a sign-up lapses unless it's confirmed in time" {
-  request = sign_up(1, "ann", "news")
-  expect answer([request], "ann", "news", on: 7) == "awaiting_confirmation: sign_up 1"
-  expect answer([request], "ann", "news", on: 8) == "unconfirmed: sign_up 1"
-  expect answer([request, confirm(each(1, 7), "ann", 1)], "ann", "news") == "consented: sign_up 1"
-  expect answer([request, confirm(each(0, 8), "ann", 1)], "ann", "news") == "unconfirmed: sign_up 1"
+  form = sign_up(1, "ann", "news")
+  expect answer([form], "ann", "news", on: 7) == "awaiting_confirmation: sign_up 1"
+  expect answer([form], "ann", "news", on: 8) == "unconfirmed: sign_up 1"
+  expect answer([form, confirm(each(1, 7), "ann", 1)], "ann", "news") == "consented: sign_up 1"
+  expect answer([form, confirm(each(0, 8), "ann", 1)], "ann", "news") == "unconfirmed: sign_up 1"
 }
 
 test "consent expires exactly a lifetime after its first confirmation" {
@@ -274,6 +274,12 @@ test "an import from an old list follows the move, and never revives the old add
   expect answer(events, "new", "news") == "consented: import 9"
   expect answer(events, "new", "offers") == "no_consent"
   expect answer(events, "old", each("news", "offers")) == "moved: change_address 5"
+}
+
+test "a request gives no consent, and puts no old address back in use" {
+  events = [change_address(5, "old", to: "new"), request(6, each("old", "new"), "news")]
+  expect answer(events, "new", "news") == "no_consent"
+  expect answer(events, "old", "news") == "moved: change_address 5"
 }
 
 test "an import at an address that has changed hands goes to whoever had it at confirmed_at" {
