@@ -16,7 +16,10 @@ pub type Topic = topics.Topic
 pub type Policy = policy.Policy
 pub type Settings = policy.Settings
 pub type TopicSettings = policy.TopicSettings
+pub type Asking = policy.Asking
 pub type Days = policy.Days
+pub type DaysOrZero = policy.DaysOrZero
+pub type RequestLimit = policy.RequestLimit
 pub type PolicyError = policy.PolicyError
 
 pub type Event = events.Event

@@ -2,6 +2,7 @@
 import ./consents { Consent }
 import ./events { Event }
 
+// A policy's `asking` can overrule `may_ask` here either way, so go by Decision.may_ask.
 pub table Reason        | may_send: Bool | may_ask: Bool {
   consented             | true           | false
   unsubscribed          | false          | false
@@ -15,9 +16,10 @@ pub table Reason        | may_send: Bool | may_ask: Bool {
 
 pub data Decision {
   reason: Reason,
-  event: Event? = none,         // what justifies the answer; only no_consent has none
-  confirmation: Event? = none,  // what confirmed that event, if it's a confirmed consent
-  expires_at: Moment? = none,   // when a yes would turn into a no, if nothing more happened
+  event: Event? = none,          // what justifies the answer; only no_consent has none
+  confirmation: Event? = none,   // what confirmed that event, if it's a confirmed consent
+  expires_at: Moment? = none,    // when a yes would turn into a no, if nothing more happened
+  is_renewal_due: Bool = false,  // the yes ends soon, and no sign-up awaits confirmation
 }
 
 internal fn Decision.citing(reason: Reason, consent: Consent) -> Decision {
@@ -27,4 +29,4 @@ internal fn Decision.citing(reason: Reason, consent: Consent) -> Decision {
 pub fn Decision.may_send(self) -> Bool { @reason.may_send }
 
 // Returns whether the team may ask this address to sign up for this topic.
-pub fn Decision.may_ask(self) -> Bool { @reason.may_ask }
+pub fn Decision.may_ask(self) -> Bool { @reason.may_ask or @is_renewal_due }

@@ -2,13 +2,24 @@
 import json { Json }
 import ./topics { Topic }
 
-// The largest is the span of the years 0 to 9999, which is all that a timestamp can name.
-pub type Days = Int where 1 <= it <= 3_652_425
+// This many days span the years 0 to 9999, which is all that a timestamp can name.
+const max_setting = 3_652_425
+
+pub type Days = Int where 1 <= it <= max_setting
+pub type DaysOrZero = Int where 0 <= it <= max_setting
+pub type RequestLimit = Int where 1 <= it <= max_setting
 
 pub data Settings is Json {
   confirm_within_days: Days,  // how long a sign-up waits for its confirmation
   lifetime_days: Days,        // how long consent lasts, unless a topic says otherwise
   topics: Map<Topic, TopicSettings>,
+  asking: Asking? = none,  // without it, requests hold nobody back and there are no renewals
+}
+
+pub data Asking {
+  wait_days: Days,                // how long after a request the person isn't asked about anything
+  max_unanswered: RequestLimit,   // how many unanswered requests stop the asking on a topic
+  renew_within_days: DaysOrZero,  // how long before a yes expires the team may ask to renew it
 }
 
 // A topic with no lifetime of its own has its parent's.
@@ -35,8 +46,10 @@ pub spec fn days_in_micros(days: Int) -> Int { days * 24 * 60 * 60 * 1_000_000 }
 pub type Policy {
   pub readonly settings: ProofOnly<Settings>,  // what the team wrote, which the claims go by
   pub readonly confirm_within: Duration,
+  pub readonly asking: Asking?,
   lifetimes: Map<Topic, Duration>,
 }
+  claim @asking == @settings.asking
   claim @confirm_within.micros() == days_in_micros(@settings.confirm_within_days)
   claim every topic: Topic { @lifetimes.has(topic) == @settings.lists(topic) }
   claim every topic, lifetime in @lifetimes {
@@ -79,7 +92,7 @@ pub fn Policy.new(settings: Settings) -> Policy fails PolicyError {
   }
 
   confirm_within = 24h * settings.confirm_within_days
-  Policy { settings: proof_only(settings), confirm_within, lifetimes }
+  Policy { settings: proof_only(settings), confirm_within, asking: settings.asking, lifetimes }
 }
 
 // Refuses unknown names, since a misspelled lifetime would let consent last too long.
@@ -103,4 +116,9 @@ pub fn Policy.lifetime(self, topic: Topic) -> Duration {
   claim result.micros() == days_in_micros(@settings.days_for(topic))
 
   @lifetimes[topic]
+}
+
+// Returns whether a yes with this long to go is near enough to its end to be renewed.
+pub fn Policy.renews(self, time_left: Duration) -> Bool {
+  @asking is some(asking) and time_left <= 24h * asking.renew_within_days
 }

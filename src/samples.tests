@@ -1,12 +1,13 @@
 // Short ways to write the values that tests need.
+import json
 import ./addresses { Address }
 import ./events { Action, Choice, Confirmation, Event, Import, NewAddress, Survivor }
-import ./policy { Policy }
+import ./policy { Asking, Policy, Settings }
 import ./topics { Topic }
 
 pub fn topic(path: Str) -> Topic { Topic.read(path) else panic("a test names a valid topic") }
 
-pub fn sample_policy() -> Policy {
+pub fn sample_policy(asking: Asking? = none) -> Policy {
   source = """
     \{
       "confirm_within_days": 7,
@@ -21,7 +22,9 @@ pub fn sample_policy() -> Policy {
       }
     }
     """
-  Policy.from_json(source) catch _ { panic("the sample policy is valid") }
+  Policy(Settings { ..json.decode_strict<Settings>(source), asking }) catch _ {
+    panic("the sample policy is valid")
+  }
 }
 
 pub fn address(name: Str) -> Address {
@@ -49,6 +52,11 @@ pub fn request(on: Int, name: Str, path: Str) -> Event {
 
 pub fn confirm(on: Int, name: Str, signed_up_on: Int) -> Event {
   event("confirm", on, name, :confirm(Confirmation { sign_up: "sign_up {signed_up_on}" }))
+}
+
+// A sign-up that's confirmed the next day.
+pub fn opt_in(on: Int, name: Str, path: Str) -> List<Event> {
+  [sign_up(on, name, path), confirm(on + 1, name, on)]
 }
 
 pub fn imported(on: Int, name: Str, path: Str, confirmed_on: Int?) -> Event {

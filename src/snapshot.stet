@@ -321,7 +321,10 @@ fn Snapshot.decide_by_consent(self, address: Address, topic: Topic) -> Decision 
     == any consent in consents { consent.status(@policy, topic, @at) == :pending }
   var decision = @cite_best(consents, topic)
   if decision.may_send() {
-    decision.expires_at = @at + @longest_time_left(consents, topic)
+    time_left = @longest_time_left(consents, topic)
+    decision.expires_at = @at + time_left
+    decision.is_renewal_due = @policy.renews(time_left)
+      and not consents.any(consent => consent.status(@policy, topic, @at) == :pending)
   }
 
   decision

@@ -1,6 +1,6 @@
 import ./samples {
-  address, change_address, confirm, day, hard_bounce, imported, merge, request, sample_policy,
-  sign_up, soft_bounce, topic, unsubscribe,
+  address, change_address, confirm, day, hard_bounce, imported, merge, opt_in, request,
+  sample_policy, sign_up, soft_bounce, topic, unsubscribe,
 }
 
 fn decide_at(events: [Event], name: Str, path: Str, at: Moment) -> Decision {
@@ -16,11 +16,6 @@ fn answer(events: [Event], name: Str, path: Str, on: Int = 20) -> Text {
   } else {
     decision.reason.name
   }
-}
-
-// A sign-up that's confirmed the next day.
-fn opt_in(on: Int, name: Str, path: Str) -> List<Event> {
-  [sign_up(on, name, path), confirm(on + 1, name, on)]
 }
 
 test "a yes cites the sign-up and its confirmation" {
