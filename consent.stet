@@ -39,3 +39,4 @@ pub type Snapshot = snapshot.Snapshot
 pub type UnknownTopic = snapshot.UnknownTopic
 pub type Decision = decisions.Decision
 pub type Reason = decisions.Reason
+pub type HeldBack = decisions.HeldBack

@@ -4,7 +4,8 @@ import ./events { Event }
 import ./history { History }
 import ./policy { Asking }
 import ./samples {
-  address, day, hard_bounce, imported, opt_in, sample_policy, sign_up, topic, unsubscribe,
+  address, change_address, day, hard_bounce, imported, merge, opt_in, request, sample_policy,
+  sign_up, topic, unsubscribe,
 }
 import ./snapshot { Snapshot }
 
@@ -51,4 +52,50 @@ test "a renewal goes by the consent that lasts longest" {
   events = [imported(60, "ann", "news/alerts", confirmed_on: 50)] + opt_in(110, "ann", "*")
   expect not decide(events, "news/alerts", day(200)).may_ask()
   expect decide(events + [unsubscribe(70, "ann", "news")], "news/alerts", day(200)).may_ask()
+}
+
+// Returns "ask" or "don't ask", or else what holds Ann back and the id of the request behind it.
+fn advice(events: [Event], path: Str, asking: Asking? = usual) -> Text {
+  decision = decide(events, path, day(200), asking)
+  if decision.may_ask() { return "ask" }
+  held_back = decision.held_back else return "don't ask"
+  cited = decision.request else panic("whatever holds somebody back cites a request")
+  "{held_back.name}: {cited.id}"
+}
+
+test "a request on any topic holds me back for exactly wait_days" {
+  events = [request(186, "ann", each("news", "offers")), request(201, "ann", "news")]
+  expect advice(events, "news") == "ask"
+
+  decision = decide(events, each("news", "news/weekly"), day(200) - 1us)
+  expect not decision.may_ask() and decision.held_back == :too_soon
+  expect decision.request == events[0] and decision.wait_until == day(200)
+}
+
+test "a request holds back a renewal, even once it's answered" {
+  events = [request(190, "ann", "offers")] + opt_in(191, "ann", "offers")
+  expect advice(events, "offers/partners") == "too_soon: request 190"
+}
+
+test "the wait reaches all my addresses, and nobody else's" {
+  asked = request(190, "old", "news")
+  move = each(change_address(180, "old", to: "ann"), merge(195, "old", into: "ann"))
+  expect advice([asked], "news") == "ask"
+  expect advice([asked, move], "news") == "too_soon: request 190"
+}
+
+test "without asking, requests hold nobody back" {
+  expect advice([request(198, "ann", "*"), request(199, "ann", "*")], "news", none) == "ask"
+}
+
+test "nobody is said to be held back who couldn't be asked anyway" {
+  obstacle = each(
+    unsubscribe(196, "ann", "*"),
+    hard_bounce(195, "ann"),
+    change_address(190, "ann", to: "anna"),
+    sign_up(198, "ann", "news"),
+    imported(131, "ann", "news", confirmed_on: 131),
+  )
+  events = [request(194, "ann", each("news", "offers")), request(195, "ann", "news"), obstacle]
+  expect advice(events, "news") == "don't ask"
 }

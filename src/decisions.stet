@@ -14,12 +14,17 @@ pub table Reason        | may_send: Bool | may_ask: Bool {
   no_consent            | false          | true
 }
 
+pub type HeldBack = too_soon
+
 pub data Decision {
   reason: Reason,
   event: Event? = none,          // what justifies the answer; only no_consent has none
   confirmation: Event? = none,   // what confirmed that event, if it's a confirmed consent
   expires_at: Moment? = none,    // when a yes would turn into a no, if nothing more happened
   is_renewal_due: Bool = false,  // the yes ends soon, and no sign-up awaits confirmation
+  held_back: HeldBack? = none,   // what forbids asking, where it would otherwise be allowed
+  request: Event? = none,        // the request behind that
+  wait_until: Moment? = none,    // when it's no longer too soon
 }
 
 internal fn Decision.citing(reason: Reason, consent: Consent) -> Decision {
@@ -29,4 +34,6 @@ internal fn Decision.citing(reason: Reason, consent: Consent) -> Decision {
 pub fn Decision.may_send(self) -> Bool { @reason.may_send }
 
 // Returns whether the team may ask this address to sign up for this topic.
-pub fn Decision.may_ask(self) -> Bool { @reason.may_ask or @is_renewal_due }
+pub fn Decision.may_ask(self) -> Bool {
+  (@reason.may_ask or @is_renewal_due) and @held_back is none
+}

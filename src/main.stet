@@ -4,7 +4,7 @@ import io
 import json { Json }
 import system
 import ./addresses { Address }
-import ./decisions { Decision, Reason }
+import ./decisions { Decision, HeldBack, Reason }
 import ./events { Event }
 import ./history { History }
 import ./policy { Policy }
@@ -37,6 +37,9 @@ data Answer is Json {
   event: Event?,
   confirmation: Event?,
   expires_at: Moment?,
+  held_back: HeldBack?,
+  request: Event?,
+  wait_until: Moment?,
 }
 
 const start_of_year_10000 = Moment.from_seconds(253_402_300_800)
@@ -56,6 +59,9 @@ fn Answer.new(address: Address, topic: Topic, take decision: Decision) -> Answer
     event: decision.event,
     confirmation: decision.confirmation,
     expires_at: if_writable(decision.expires_at),
+    held_back: decision.held_back,
+    request: decision.request,
+    wait_until: if_writable(decision.wait_until),
   }
 }
 

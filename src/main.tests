@@ -56,6 +56,34 @@ test "an expiry is written to the microsecond, and left out past the year 9999" 
   })
 }
 
+const ann_is_asked = `{"type":"request","id":"3","at":"2001-04-01T00:00:00.000Z",`
+  + `"address":"ann@example.com","topic":"news"}`
+
+fn policy_with_asking(wait_days: Int, max_unanswered: Int) -> Text {
+  policy_file.trim_suffix("}")
+    + `,"asking":{"renew_within_days":30,`
+    + "\"wait_days\":{wait_days},\"max_unanswered\":{max_unanswered}}}"
+}
+
+test "a renewal is printed with whatever holds it back" with scenarios {
+  too_soon = `,"held_back":"too_soon","request":` + ann_is_asked
+  (wait_days, max_unanswered, may_ask, ending) = each(
+    (14, 2, false, too_soon + `,"wait_until":"2001-04-15T00:00:00.000Z"`),
+    (3652425, 2, false, too_soon),
+    (1, 2, true, ""),
+  )
+  yes = `{"address":"ann@example.com","topic":"news","may_send":true,`
+    + "\"may_ask\":{may_ask},\"reason\":\"consented\","
+    + "\"event\":{ann_signs_up},\"confirmation\":{ann_confirms},"
+    + `"expires_at":"2001-04-12T00:00:00.000Z"`
+  with_tool(() => {
+    write_file("policy", policy_with_asking(wait_days, max_unanswered))
+    write_file("events", "{ann_signs_up}\n{ann_confirms}\n{ann_is_asked}")
+    expect run_command("policy events --topic news --at 2001-04-02T00:00:00Z")
+      == CommandResult { stdout: yes + ending + "}\n" }
+  })
+}
+
 test "whoever left is printed as neither to be mailed nor asked" with scenarios {
   ann_leaves = `{"type":"unsubscribe","id":"3","at":"2001-01-03T00:00:00.000Z",`
     + `"address":"ann@example.com","topic":"*"}`
@@ -131,6 +159,10 @@ test "a mistake in a file is reported, and nothing is printed" with scenarios {
     write_file("bad", policy_file.replace("offers", "offers/partners"))
     expect run_command("bad events")
       == refusal(1, "bad: the topic offers/partners is listed, but its parent isn't")
+
+    write_file("bad", policy_with_asking(14, max_unanswered: 0))
+    expect run_command("bad events")
+      == refusal(1, `bad: "asking.max_unanswered": must be 1 to 3652425`)
   })
 }
 

@@ -15,6 +15,7 @@ import ./promises {
   follows_every_bounce, given_at, has_recovered, is_awaited, is_in_force, is_standing_bounce,
   opts_in_after, wanted_topic, wants,
 }
+import ./requests { Requests }
 import ./topics { Topic }
 import ./trails { Trails }
 import ./unsubscribes
@@ -30,6 +31,7 @@ pub type Snapshot {
   consents: Map<Address, List<Consent>>,         // by the address that holds them now, oldest first
   unsubscribes: Map<Address, List<read Event>>,  // by their contact's key, oldest first
   bounces: Map<Address, Bounce>,                 // each address's latest hard bounce
+  requests: Requests,
 }
   claim is_in_order(@events)
   claim every event in @events { event.at <= @at and fits(event, @policy) }
@@ -155,6 +157,7 @@ fn Snapshot.fold(policy: Policy, events: [Event], at: Moment) -> Snapshot {
     events,
     unsubscribes: group_unsubscribes(events, contacts),
     bounces: bounces.collect(events, consents),
+    requests: Requests(events, contacts),
     consents: group_consents(consents, moves),
     contacts,
     moves,
@@ -327,7 +330,21 @@ fn Snapshot.decide_by_consent(self, address: Address, topic: Topic) -> Decision 
       and not consents.any(consent => consent.status(@policy, topic, @at) == :pending)
   }
 
+  if decision.may_ask() { @hold_back(edit decision, address) }
   decision
+}
+
+// Forbids asking, if the person's requests call for that.
+fn Snapshot.hold_back(self, edit decision: Decision, address: Address) {
+  asking = @policy.asking else return
+  key = @contacts.key(address)
+  latest = @requests.latest_to(key) else return
+  wait = 24h * asking.wait_days
+  if @at - latest.at < wait {
+    decision.held_back = :too_soon
+    decision.request = latest
+    decision.wait_until = latest.at + wait
+  }
 }
 
 // Returns how long it is until none of these consents is live.
