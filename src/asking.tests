@@ -4,8 +4,8 @@ import ./events { Event }
 import ./history { History }
 import ./policy { Asking }
 import ./samples {
-  address, change_address, day, hard_bounce, imported, merge, opt_in, request, sample_policy,
-  sign_up, topic, unsubscribe,
+  address, change_address, confirm, day, hard_bounce, imported, merge, opt_in, request,
+  sample_policy, sign_up, topic, unsubscribe,
 }
 import ./snapshot { Snapshot }
 
@@ -98,4 +98,75 @@ test "nobody is said to be held back who couldn't be asked anyway" {
   )
   events = [request(194, "ann", each("news", "offers")), request(195, "ann", "news"), obstacle]
   expect advice(events, "news") == "don't ask"
+}
+
+// Ann is asked about all mail, on days 10 and 30.
+fn asked_twice() -> List<Event> { [request(10, "ann", "*"), request(30, "ann", "*")] }
+
+test "unanswered requests count for their topic and beneath it, and come before the wait" {
+  events = [
+    request(10, "ann", "*"),
+    request(40, "ann", "news/weekly"),
+    request(195, "ann", "offers/partners"),
+  ]
+  expect advice(events, each("news", "offers")) == "too_soon: request 195"
+  expect advice(events, "news/weekly") == "too_many: request 40"
+  expect decide(events, "news/weekly", day(200)).wait_until is none
+}
+
+test "unanswered requests never age out" {
+  expect decide(asked_twice(), "news", day(1_000_000)).held_back == :too_many
+}
+
+test "a sign-up answers requests only on the topics that it covers, even once it has expired" {
+  events = asked_twice() + opt_in(31, "ann", "news")
+  expect advice(events, each("news", "news/weekly")) == "ask"
+  expect advice(events, each("offers", "*")) == "too_many: request 30"
+}
+
+test "neither an import nor an unconfirmed sign-up answers a request" {
+  consent = each(imported(120, "ann", "news", confirmed_on: 110), sign_up(40, "ann", "news"))
+  expect advice(asked_twice() + [consent], "news") == "too_many: request 30"
+}
+
+test "it's the sign-up that has to follow the request, and a tie doesn't" {
+  on = each(9, 10)
+  events = [request(10, "ann", "news"), sign_up(on, "ann", "news"), confirm(11, "ann", on)]
+  expect advice(events, "news", Asking { ..usual, max_unanswered: 1 }) == "too_many: request 10"
+}
+
+test "a sign-up that a bounce rules out no longer answers anything" {
+  events =
+    asked_twice() + opt_in(31, "ann", "*") + [hard_bounce(40, "ann")] + opt_in(50, "ann", "offers")
+  expect advice(events, "news") == "too_many: request 30"
+  expect advice(events, "offers") == "ask"
+}
+
+test "requests add up across my addresses, from before and after they were joined" {
+  events = [
+    request(10, "duplicate", "news"),
+    merge(20, "duplicate", into: "old"),
+    change_address(30, "old", to: "ann"),
+    request(40, "old", "news"),
+  ]
+  expect advice(events, "news") == "too_many: request 40"
+}
+
+test "a sign-up answers requests only at the address that holds it" {
+  events = asked_twice() + opt_in(31, "old", "news")
+  expect advice(events + [change_address(50, "old", to: "ann")], "news") == "ask"
+  expect advice(events + [change_address(5, "old", to: "ann")], "news") == "too_many: request 30"
+}
+
+test "of two requests at the same instant, the one whose id is last as text is cited" {
+  events = [
+    Event { ..request(195, "ann", each("*", "news")), id: "9" },
+    Event { ..request(195, "ann", each("*", "news")), id: "10" },
+  ]
+  expect advice(events, "news") == "too_many: 9"
+  expect advice(events, "news", Asking { ..usual, max_unanswered: 3 }) == "too_soon: 9"
+}
+
+test "a request that's supplied twice counts once" {
+  expect advice([request(10, "ann", "*"), request(10, "ann", "*")], "news") == "ask"
 }

@@ -14,7 +14,7 @@ pub table Reason        | may_send: Bool | may_ask: Bool {
   no_consent            | false          | true
 }
 
-pub type HeldBack = too_soon
+pub type HeldBack = too_many | too_soon
 
 pub data Decision {
   reason: Reason,

@@ -70,6 +70,7 @@ test "a renewal is printed with whatever holds it back" with scenarios {
   (wait_days, max_unanswered, may_ask, ending) = each(
     (14, 2, false, too_soon + `,"wait_until":"2001-04-15T00:00:00.000Z"`),
     (3652425, 2, false, too_soon),
+    (14, 1, false, `,"held_back":"too_many","request":` + ann_is_asked),
     (1, 2, true, ""),
   )
   yes = `{"address":"ann@example.com","topic":"news","may_send":true,`

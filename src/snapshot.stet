@@ -330,17 +330,28 @@ fn Snapshot.decide_by_consent(self, address: Address, topic: Topic) -> Decision 
       and not consents.any(consent => consent.status(@policy, topic, @at) == :pending)
   }
 
-  if decision.may_ask() { @hold_back(edit decision, address) }
+  if decision.may_ask() { @hold_back(edit decision, address, topic, consents) }
   decision
 }
 
-// Forbids asking, if the person's requests call for that.
-fn Snapshot.hold_back(self, edit decision: Decision, address: Address) {
+// Forbids asking, if the person's requests call for that. The consents are those that count.
+fn Snapshot.hold_back(
+  self,
+  edit decision: Decision,
+  address: Address,
+  topic: Topic,
+  consents: [Consent],
+) {
   asking = @policy.asking else return
   key = @contacts.key(address)
   latest = @requests.latest_to(key) else return
+  last_opt_in = consents.last_where(consent => consent.is_opt_in())
+  unanswered = @requests.unanswered(key, topic, last_opt_in?.event.at)
   wait = 24h * asking.wait_days
-  if @at - latest.at < wait {
+  if unanswered.count >= asking.max_unanswered {
+    decision.held_back = :too_many
+    decision.request = unanswered.latest
+  } else if @at - latest.at < wait {
     decision.held_back = :too_soon
     decision.request = latest
     decision.wait_until = latest.at + wait
