@@ -3,8 +3,9 @@
 import random
 import ./events { Action, Choice, Confirmation, Event, Import, NewAddress, Survivor }
 import ./history { History }
+import ./policy { Asking }
 import ./samples {
-  address, change_address, confirm, day, imported, merge, sample_policy, sign_up, topic,
+  address, change_address, confirm, day, imported, merge, request, sample_policy, sign_up, topic,
   unsubscribe,
 }
 import ./snapshot { Snapshot }
@@ -30,11 +31,19 @@ type Fact =
   | soft_bounce
   | change_address(Name)
   | merge(Name)
+  | request(Subject)
 
 // A log is in order of time, and an entry's id is its position.
 data Entry { id: Int, on: Int, name: Name, fact: Fact }
 
 data Verdict { reason: Text, event: Int? = none, confirmation: Int? = none }
+
+data Advice {
+  may_ask: Bool = false,
+  held_back: Text? = none,
+  request: Int? = none,
+  until: Int? = none,
+}
 
 fn includes(broad: Subject, narrow: Subject) -> Bool { narrow.within.words().has(broad.name) }
 
@@ -140,11 +149,17 @@ fn whereabouts(log: [Entry], subject: Subject) -> Whereabouts {
   state
 }
 
-fn model(log: [Entry], name: Name, subject: Subject, today: Int) -> Verdict {
-  state = whereabouts(log, subject)
-  if state.gone.get(name) is some((left, _)) { return Verdict { reason: "moved", event: left.id } }
+// The consents, unsubscribes and hard bounces that bear on one address and subject.
+data Evidence { held: List<Entry>, exits: List<Entry>, bounces: List<Entry> }
 
-  var held = log.filter(entry => {
+fn evidence(
+  log: [Entry],
+  state: Whereabouts,
+  name: Name,
+  subject: Subject,
+  today: Int,
+) -> Evidence {
+  held = log.filter(entry => {
     state.holders[entry.id] == name
       and subject_of(entry) is some(chosen)
       and includes(chosen, subject)
@@ -156,8 +171,24 @@ fn model(log: [Entry], name: Name, subject: Subject, today: Int) -> Verdict {
       and same_person(log, entry.name, name, today + 1)
   })
 
-  for exit in reverse exits {
-    came_back = held.any(entry => {
+  bounces = log.filter(entry => entry.fact is :hard_bounce and entry.name == name)
+  Evidence { held, exits, bounces }
+}
+
+// Returns the consents that no unsubscribe or bounce rules out.
+fn Evidence.counting(self) -> List<Entry> {
+  @held
+    .filter(entry => @exits.all(exit => entry.fact is :sign_up(_) and entry.on > exit.on))
+    .filter(entry => @bounces.all(bounce => given_on(entry) > bounce.on))
+}
+
+fn model(log: [Entry], name: Name, subject: Subject, today: Int) -> Verdict {
+  state = whereabouts(log, subject)
+  if state.gone.get(name) is some((left, _)) { return Verdict { reason: "moved", event: left.id } }
+
+  found = evidence(log, state, name, subject, today)
+  for exit in reverse found.exits {
+    came_back = found.held.any(entry => {
       opts_in_after(log, entry, exit.on) and same_person(log, entry.name, exit.name, entry.on)
     })
 
@@ -166,16 +197,13 @@ fn model(log: [Entry], name: Name, subject: Subject, today: Int) -> Verdict {
     }
   }
 
-  bounces = log.filter(entry => entry.fact is :hard_bounce and entry.name == name)
-  for bounce in reverse bounces {
+  for bounce in reverse found.bounces {
     if not log.any(entry => entry.name == name and opts_in_after(log, entry, bounce.on)) {
       return Verdict { reason: "bounced", event: bounce.id }
     }
   }
 
-  held.retain(entry => exits.all(exit => entry.fact is :sign_up(_) and entry.on > exit.on))
-  held.retain(entry => bounces.all(bounce => given_on(entry) > bounce.on))
-  verdicts = held.map(entry => judge(log, entry, subject, today))
+  verdicts = found.counting().map(entry => judge(log, entry, subject, today))
   for reason in ["consented", "awaiting_confirmation", "expired", "unconfirmed"] {
     if verdicts.last_where(verdict => verdict.reason == reason) is some(verdict) { return verdict }
   }
@@ -207,6 +235,38 @@ fn first_no(log: [Entry], name: Name, subject: Subject, today: Int) -> Int {
   days[days.partition_point(on => model(log, name, subject, on).reason == "consented")]
 }
 
+fn advise(log: [Entry], name: Name, subject: Subject, today: Int, asking: Asking?) -> Advice {
+  reason = model(log, name, subject, today).reason
+  has_lapsed = reason is "expired" | "unconfirmed" | "no_consent"
+  limits = asking else return Advice { may_ask: has_lapsed }
+
+  consents = evidence(log, whereabouts(log, subject), name, subject, today).counting()
+  is_renewal = reason == "consented"
+    and model(log, name, subject, today + limits.renew_within_days).reason != "consented"
+    and consents.all(entry => judge(log, entry, subject, today).reason != "awaiting_confirmation")
+  if not has_lapsed and not is_renewal { return Advice {} }
+
+  requests = log.filter(entry => {
+    entry.fact is :request(_) and same_person(log, entry.name, name, today + 1)
+  })
+
+  unanswered = requests.filter(sent => {
+    sent.fact is :request(asked)
+      and includes(asked, subject)
+      and not consents.any(entry => opts_in_after(log, entry, sent.on))
+  })
+
+  if unanswered.size >= limits.max_unanswered {
+    return Advice { held_back: "too_many", request: unanswered.last()?.id }
+  }
+
+  if requests.last() is some(last) and today < last.on + limits.wait_days {
+    return Advice { held_back: "too_soon", request: last.id, until: last.on + limits.wait_days }
+  }
+
+  Advice { may_ask: true }
+}
+
 // The gaps often make ties, and often land on the edge of the window or of a lifetime.
 const gaps = [0, 0, 0, 1, 1, 1, 1, 6, 7, 23, 30, 70]
 
@@ -216,12 +276,18 @@ fn pick<T: Copy + Owned>(edit rng: random.Rng, choices: [T]) -> T {
 
 fn random_log(edit rng: random.Rng) -> List<Entry> {
   var log = List<Entry>(), on = 0
-  for id in 0..rng.below(25) {
+  for _ in 0..rng.below(25) {
     on += pick(edit rng, gaps)
+    if rng.below(3) == 0 {
+      asked = pick(edit rng, Subject.all)
+      log.push(Entry { id: log.size, on, name: pick(edit rng, Name.all), fact: :request(asked) })
+    }
+
+    id = log.size
     sign_ups = log.filter(entry => entry.fact is :sign_up(_)).last_items(2).map(entry => entry)
     if not sign_ups.is_empty() and rng.below(3) == 0 {
-      request = pick(edit rng, sign_ups)
-      log.push(Entry { id, on, name: request.name, fact: :confirm(request.id) })
+      form = pick(edit rng, sign_ups)
+      log.push(Entry { id, on, name: form.name, fact: :confirm(form.id) })
       continue
     }
 
@@ -242,9 +308,17 @@ fn random_log(edit rng: random.Rng) -> List<Entry> {
   log
 }
 
+fn random_asking(edit rng: random.Rng) -> Asking? {
+  if rng.below(5) == 0 { return none }
+  Asking {
+    wait_days: pick(edit rng, [1, 7, 30]),
+    max_unanswered: pick(edit rng, [1, 2, 3]),
+    renew_within_days: pick(edit rng, [0, 7, 30, 99, 200]),
+  }
+}
+
 // Each entry's id as an event. They're in text order, and not in order of value or of length.
-const event_ids: List<Text> =
-  "1 10 100 11 2 20 200 21 3 30 300 31 4 40 400 41 5 50 500 51 6 60 600 61".words().map(id => id)
+const event_ids: List<Text> = List.filled_by(48, n => "{n * n}").sorted()
 
 fn to_event(entry: Entry) -> Event {
   action: Action = match entry.fact {
@@ -257,6 +331,7 @@ fn to_event(entry: Entry) -> Event {
     :soft_bounce => :soft_bounce
     :change_address(to) => :change_address(NewAddress { to: address(to.name) })
     :merge(into) => :merge(Survivor { into: address(into.name) })
+    :request(subject) => :request(Choice { topic: topic(subject.path) })
   }
 
   Event { id: event_ids[entry.id], at: day(entry.on), address: address(entry.name.name), action }
@@ -268,7 +343,8 @@ test "the library agrees with the model" {
   log = random_log(edit rng)
   var events = log.map(to_event)
   rng.shuffle(edit events)
-  history = History(sample_policy(), events)
+  asking = random_asking(edit rng)
+  history = History(sample_policy(asking), events)
 
   last_day = log.last()?.on else 0
   for today in [rng.below(last_day + 1), last_day + pick(edit rng, gaps)] {
@@ -285,6 +361,12 @@ test "the library agrees with the model" {
         is_yes = verdict.reason == "consented"
         expires_on = if is_yes { first_no(past, name, subject, today) } else { none }
         expect decision.expires_at == expires_on.map(on => day(on))
+
+        advice = advise(past, name, subject, today, asking)
+        expect decision.may_ask() == advice.may_ask
+        expect decision.held_back.map(why => "{why.name}") == advice.held_back
+        expect decision.request == advice.request.map(id => to_event(log[id]))
+        expect decision.wait_until == advice.until.map(on => day(on))
       }
     }
   }
@@ -327,4 +409,41 @@ test "whatever came before, no move or import undoes my unsubscribe, and my own 
   expect Snapshot(history, day(start + 8))
     .decide(address(target.name), topic(subject.path))
     .may_send()
+}
+
+test "no request or setting for asking changes whether I get mail, or why" {
+  var rng = random.new(each(0..1500))
+  log = random_log(edit rng)
+  at = day((log.last()?.on else 0) + pick(edit rng, gaps))
+  events = log.map(to_event)
+  asked = History(sample_policy(random_asking(edit rng)), events)
+  unasked = History(sample_policy(), events.filter(event => event.action is not :request(_)))
+  (with_requests, without_requests) = (Snapshot(asked, at), Snapshot(unasked, at))
+  for name in Name.all {
+    for subject in Subject.all {
+      one = with_requests.decide(address(name.name), topic(subject.path))
+      other = without_requests.decide(address(name.name), topic(subject.path))
+      expect one.may_send() == other.may_send() and one.reason == other.reason
+      expect one.event == other.event and one.confirmation == other.confirmation
+      expect one.expires_at == other.expires_at
+    }
+  }
+}
+
+// This doesn't use the model either.
+test "a team that asks whenever it may leaves a gap each time, and soon stops if I never answer" {
+  var rng = random.new(each(0..300))
+  log = random_log(edit rng)
+  start = log.last()?.on else 0
+  (name, path) = (pick(edit rng, Name.all).name, pick(edit rng, Subject.all).path)
+  policy = sample_policy(Asking { wait_days: 14, max_unanswered: 3, renew_within_days: 30 })
+
+  var events = log.map(to_event), asked_on = List<Int>()
+  for on in start..start + 300 by 5 {
+    history = History(policy, events)
+    if not Snapshot(history, day(on)).decide(address(name), topic(path)).may_ask() { continue }
+    expect asked_on.size < 3 and asked_on.all(earlier => on - earlier >= 14)
+    events.push(request(on, name, path))
+    asked_on.push(on)
+  }
 }
