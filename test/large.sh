@@ -3,8 +3,14 @@
 set -eu
 
 count=${COUNT:-50000}
-echo '{"confirm_within_days": 7, "lifetime_days": 365, "topics": {"news": {}, "news/weekly": {}}}' \
-  > policy.json
+
+# Writes the policy, with any further settings and topics.
+write_policy() {
+  echo '{"confirm_within_days": 7, "lifetime_days": 365,'"${1:-}"'
+    "topics": {'"${2:-}"' "news": {}, "news/weekly": {}}}' > policy.json
+}
+
+write_policy
 
 # Runs the given awk statements for each i, and decides on the events that they print. Each event
 # is a second later than the one before. A run takes under a second of CPU time, and one that's
@@ -22,14 +28,16 @@ decide() {
       event(name, "confirm", "\"sign_up\":\"" n "\"")
     }
     function leave(name) { event(name, "unsubscribe", "\"topic\":\"news/weekly\"") }
+    function ask(name, topic) { event(name, "request", "\"topic\":\"" topic "\"") }
     function move(name, to) { event(name, "change_address", "\"to\":\"" to "@example.com\"") }
     function merge(name, into) { event(name, "merge", "\"into\":\"" into "@example.com\"") }
     BEGIN { for (i = 0; i < count; i++) { '"$1"' } }' > events.jsonl
   (ulimit -t 20 && "$PROGRAM" policy.json events.jsonl --at 2026-12-01T00:00:00Z > out)
 }
 
+# Counts the answers with this value as their reason, or in the field that's named last.
 expect_count() {
-  found=$(grep -cF "\"reason\":\"$1\"" out || true)
+  found=$(grep -cF "\"${3:-reason}\":\"$1\"" out || true)
   [ "$found" = "$2" ] || { echo "expected $2 answers of $1, but got $found"; exit 1; }
 }
 
@@ -71,9 +79,39 @@ decide 'if (!i) { move("old", "new"); leave("new") } opt_in("old"); merge("old",
 expect_count consented 1
 expect_count unsubscribed 1
 
+asking() {
+  echo '"asking": {"wait_days": 365, "max_unanswered": '"$1"', "renew_within_days": 365},'
+}
+
+# Everyone is due for a renewal, and has had a few requests.
+write_policy "$(asking 2)"
+decide 'ask("a" i, "*"); opt_in("a" i); ask("a" i, "news"); ask("a" i, "news/weekly")'
+expect_count consented $((count * 2))
+expect_count too_soon "$count" held_back
+expect_count too_many "$count" held_back
+
+# A placeholder is merged into a whole list, which then shares all of its requests.
+write_policy "$(asking $((count + 1)))"
+decide 'ask("a" i, "*"); ask("a" i, "news/weekly"); merge("none", "a" i)'
+expect_count too_soon "$count" held_back
+expect_count too_many "$count" held_back
+
+# One address is asked over and over, and there are as many topics to answer for.
+topics=$(awk -v count="$count" 'BEGIN { for (i = 0; i < count; i++) printf "\"t%d\": {},", i }')
+write_policy "$(asking $((count + 1)))" "$topics"
+decide 'ask("bot", "*"); ask("bot", "t" i)'
+expect_count too_soon 2 held_back
+expect_count too_many "$count" held_back
+
+# One address answers every one of its requests.
+write_policy "$(asking 1)"
+decide 'ask("bot", "news"); opt_in("bot")'
+expect_count too_soon 2 held_back
+
 # One address is merged into a whole list, which then shares all of its unsubscribes. That's known
 # to be quadratic, so this list is shorter.
 count=2000
+write_policy
 decide 'opt_in("a" i); leave("a" i); merge("a0", "a" i)'
 expect_count consented $((count - 1))
 expect_count unsubscribed $((count - 1))

@@ -30,6 +30,27 @@ test "a user can make events, and read a decision or a refusal" {
   expect decision.reason == Reason.expired and decision.event == request and decision.may_ask()
   expect History(policy, [reply]) fails consent.InvalidEvent { problem: :unknown_sign_up, .. }
 }
+
+test "a user can run a renewal campaign" {
+  asking = consent.Asking { wait_days: 3, max_unanswered: 2, renew_within_days: 10 }
+  settings = consent.Settings { confirm_within_days: 7, lifetime_days: 30, topics: Map(), asking }
+  address = Address.read("ann@example.com") else panic("it's valid")
+  topic = Topic.root()
+  start = Moment.epoch()
+  record = consent.Import { topic, confirmed_at: start }
+  imported = Event { id: "1", at: start, address, action: :imported(record) }
+
+  at = start + 24h * 20
+  before = History(Policy(settings), [imported])
+  due = Snapshot(before, at).decide(address, topic)
+  expect due.may_send() and due.may_ask() and due.expires_at == start + 24h * 30
+
+  request = Event { id: "2", at, address, action: :request(Choice { topic }) }
+  after = History(Policy(settings), [imported, request])
+  held = Snapshot(after, at).decide(address, topic)
+  expect not held.may_ask() and held.held_back == consent.HeldBack.too_soon
+  expect held.request == request and held.wait_until == at + 24h * 3
+}
 END
 
 stet test src/audience.stet
