@@ -27,6 +27,10 @@ pub data Decision {
   wait_until: Moment? = none,    // when it's no longer too soon
 }
 
+pub spec fn Decision.has_no_hold(self) -> Bool {
+  @held_back is none and @request is none and @wait_until is none
+}
+
 internal fn Decision.citing(reason: Reason, consent: Consent) -> Decision {
   Decision { reason, event: consent.event, confirmation: consent.confirmed?.by }
 }

@@ -36,6 +36,7 @@ pub spec fn Settings.forms_a_tree(self) -> Bool {
 // A topic's lifetime is that of the nearest one at or above it that sets any.
 pub spec fn Settings.days_for(self, topic: Topic) -> Int {
   decreases topic.steps_left()
+  claim 1 <= result <= max_setting
 
   parent = topic.above() else return @lifetime_days
   @topics.get(topic)?.lifetime_days else @days_for(parent)

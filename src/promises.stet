@@ -21,6 +21,11 @@ pub spec fn wants(consent: Event, topic: Topic) -> Bool {
   wanted_topic(consent) is some(wanted) and topic.lies_within(wanted)
 }
 
+// The event is a request to sign up for this topic, or for one above it.
+pub spec fn asks_about(request: Event, topic: Topic) -> Bool {
+  request.action is :request(choice) and topic.lies_within(choice.topic)
+}
+
 // An import was given when it says that it was confirmed, and anything else when it was recorded.
 pub spec fn given_at(consent: Event) -> Moment {
   if consent.action is :imported(record) and record.confirmed_at is some(at) {
@@ -77,6 +82,18 @@ pub spec fn is_in_force(
     and elapsed(start, now) < days_in_micros(policy.settings.days_for(topic))
     and elapsed(start, now) < days_in_micros(policy.settings.days_for(wanted))
 }
+
+// Neither topic's lifetime is over at `time`, counting from the confirmation `by`. The time is in
+// microseconds, since it may be later than any Moment.
+pub spec fn outlasts(consent: Event, by: Event, policy: Policy, topic: Topic, time: Int) -> Bool {
+  wanted_topic(consent) is some(wanted)
+    and confirmed_at(consent, by, policy.confirm_within) is some(start)
+    and time < start.micros() + days_in_micros(policy.settings.days_for(topic))
+    and time < start.micros() + days_in_micros(policy.settings.days_for(wanted))
+}
+
+// The last Moment, in microseconds. It's after the year 20000, and stands for any later time.
+pub const last_moment = 1 << 59
 
 // The event is a sign-up that hasn't been confirmed, and still can be.
 pub spec fn is_awaited(consent: Event, events: [Event], window: Duration, now: Moment) -> Bool {

@@ -7,15 +7,15 @@ import ./consents { Consent, Status }
 import ./contacts { Contacts }
 import ./decisions { Decision, Reason }
 import ./events { Event }
-import ./history { History, fits, have_distinct_ids, is_in_order }
+import ./history { History, fits, have_distinct_ids, is_in_order, precedes }
 import ./moves { Moves }
 import ./people { are_one_person, were_one_person }
-import ./policy { Policy }
+import ./policy { Policy, days_in_micros }
 import ./promises {
-  follows_every_bounce, given_at, has_recovered, is_awaited, is_in_force, is_standing_bounce,
-  opts_in_after, wanted_topic, wants,
+  asks_about, elapsed, follows_every_bounce, given_at, has_recovered, is_awaited, is_in_force,
+  is_standing_bounce, last_moment, opts_in_after, outlasts, wanted_topic, wants,
 }
-import ./requests { Requests }
+import ./requests { Requests, is_open }
 import ./topics { Topic }
 import ./trails { Trails }
 import ./unsubscribes
@@ -46,6 +46,7 @@ pub type Snapshot {
     @events.size,
   )
   claim are_all_filed(@events, @contacts, @unsubscribes)
+  claim @requests.agrees_with(@events, @contacts)
   claim bounces.are_latest(@bounces, @events)
   claim every _, bounce in @bounces {
     bounce.has_ended == has_recovered(bounce.event, @events, @policy.confirm_within)
@@ -122,6 +123,77 @@ pub spec fn Snapshot.has_consented(self, address: Address, topic: Topic) -> Bool
 pub spec fn Snapshot.awaits_confirmation(self, address: Address, topic: Topic) -> Bool {
   any consent in @events {
     @counts(consent, address, topic) and is_awaited(consent, @events, @policy.confirm_within, @at)
+  }
+}
+
+// A consent that counts is in force, and still will be at this time, in microseconds.
+pub spec fn Snapshot.lasts_beyond(self, address: Address, topic: Topic, time: Int) -> Bool {
+  any consent in @events {
+    @counts(consent, address, topic) and any by in @events {
+      is_in_force(consent, by, @events, @policy, topic, @at)
+        and outlasts(consent, by, @policy, topic, time)
+    }
+  }
+}
+
+// No confirmation is awaited, and there's no consent, or else it's time to renew it.
+pub spec fn Snapshot.needs_asking(self, address: Address, topic: Topic) -> Bool {
+  is_ending = @policy.settings.asking is some(asking)
+    and not @lasts_beyond(address, topic, @at.micros() + days_in_micros(asking.renew_within_days))
+  not @awaits_confirmation(address, topic) and (is_ending or not @has_consented(address, topic))
+}
+
+pub spec fn Snapshot.is_request_to(self, event: Event, address: Address) -> Bool {
+  event.action is :request(_) and are_one_person(@events, event.address, address)
+}
+
+// The event asked this person about the topic, and no later, confirmed sign-up counts here.
+pub spec fn Snapshot.is_unanswered(self, event: Event, address: Address, topic: Topic) -> Bool {
+  @is_request_to(event, address) and asks_about(event, topic) and not any reply in @events {
+    @counts(reply, address, topic) and opts_in_after(reply, event, @events, @policy.confirm_within)
+  }
+}
+
+pub spec fn Snapshot.has_too_many(self, address: Address, topic: Topic) -> Bool {
+  @policy.settings.asking is some(asking)
+    and @events.count(event => @is_unanswered(event, address, topic)) >= asking.max_unanswered
+}
+
+pub spec fn Snapshot.is_too_soon(self, address: Address) -> Bool {
+  @policy.settings.asking is some(asking) and any event in @events {
+    @is_request_to(event, address) and elapsed(event.at, @at) < days_in_micros(asking.wait_days)
+  }
+}
+
+// The decision names the first limit that applies, and the latest request behind it.
+pub spec fn Snapshot.explains_hold(
+  self,
+  decision: Decision,
+  address: Address,
+  topic: Topic,
+) -> Bool {
+  if @has_too_many(address, topic) {
+    decision.held_back == :too_many
+      and decision.wait_until is none
+      and decision.request is some(cited)
+      and @events.has(cited)
+      and @is_unanswered(cited, address, topic)
+      and every event in @events {
+        if @is_unanswered(event, address, topic) { not precedes(cited, event) }
+      }
+  } else if @is_too_soon(address) {
+    decision.held_back == :too_soon
+      and decision.request is some(cited)
+      and @events.has(cited)
+      and @is_request_to(cited, address)
+      and @policy.settings.asking is some(asking)
+      and decision.wait_until is some(end)
+      and end.micros() == min(cited.at.micros() + days_in_micros(asking.wait_days), last_moment)
+      and every event in @events {
+        if @is_request_to(event, address) { not precedes(cited, event) }
+      }
+  } else {
+    decision.has_no_hold()
   }
 }
 
@@ -209,12 +281,33 @@ pub fn Snapshot.decide(self, address: Address, topic: Topic) -> Decision fails U
     result.may_send() == (@has_consented(address, topic) and not @is_barred(address, topic))
   }
 
-  // Asking is allowed just when consent has lapsed or was never given, and nothing bars it.
+  // Asking is allowed just when consent is missing or ending, and nothing bars it or holds it back.
+  spec could_ask = @needs_asking(address, topic) and not @is_barred(address, topic)
   claim if succeeds {
     result.may_ask()
-      == not (@has_consented(address, topic)
-        or @awaits_confirmation(address, topic)
-        or @is_barred(address, topic))
+      == (could_ask and not @has_too_many(address, topic) and not @is_too_soon(address))
+  }
+
+  // A hold is reported just where it's all that forbids asking.
+  claim if succeeds {
+    if could_ask { @explains_hold(result, address, topic) } else { result.has_no_hold() }
+  }
+
+  // I'm not asked again, at any of my addresses, within the wait after any request.
+  claim if succeeds and result.may_ask() and @policy.settings.asking is some(asking) {
+    every event in @events {
+      if event.action is :request(_) and are_one_person(@events, event.address, address) {
+        elapsed(event.at, @at) >= days_in_micros(asking.wait_days)
+      }
+    }
+  }
+
+  // Every yes, and nothing else, says when the last of the consents that count will have expired.
+  claim if succeeds { (result.expires_at is not none) == result.may_send() }
+  claim if succeeds and result.expires_at is some(end) {
+    every time in @at.micros()..last_moment {
+      @lasts_beyond(address, topic, time) == (time < end.micros())
+    }
   }
 
   // Every yes cites one recorded consent that was confirmed and unexpired at the time asked about.
@@ -306,8 +399,20 @@ fn Snapshot.decide_by_consent(self, address: Address, topic: Topic) -> Decision 
   proved require @policy.has(topic)
   claim result.reason is not :moved | :unsubscribed | :bounced
   claim result.may_send() == @has_consented(address, topic)
-  claim result.may_ask()
-    == not (@has_consented(address, topic) or @awaits_confirmation(address, topic))
+  claim (result.reason.may_ask or result.is_renewal_due) == @needs_asking(address, topic)
+  claim if @needs_asking(address, topic) {
+    @explains_hold(result, address, topic)
+  } else {
+    result.has_no_hold()
+  }
+
+  claim (result.expires_at is not none) == result.may_send()
+  claim if result.expires_at is some(end) {
+    every time in @at.micros()..last_moment {
+      @lasts_beyond(address, topic, time) == (time < end.micros())
+    }
+  }
+
   claim if result.event is some(consent) { @counts(consent, address, topic) }
   claim if result.may_send() {
     result.event is some(consent)
@@ -318,13 +423,11 @@ fn Snapshot.decide_by_consent(self, address: Address, topic: Topic) -> Decision 
   }
 
   consents = @usable_consents(address, topic)
-  prove @has_consented(address, topic)
-    == any consent in consents { consent.status(@policy, topic, @at) == :live }
-  prove @awaits_confirmation(address, topic)
-    == any consent in consents { consent.status(@policy, topic, @at) == :pending }
+  proof @statuses_agree(consents, address, topic)
   var decision = @cite_best(consents, topic)
   if decision.may_send() {
     time_left = @longest_time_left(consents, topic)
+    proof @yes_ends_with_longest(consents, address, topic, time_left)
     decision.expires_at = @at + time_left
     decision.is_renewal_due = @policy.renews(time_left)
       and not consents.any(consent => consent.status(@policy, topic, @at) == :pending)
@@ -332,40 +435,6 @@ fn Snapshot.decide_by_consent(self, address: Address, topic: Topic) -> Decision 
 
   if decision.may_ask() { @hold_back(edit decision, address, topic, consents) }
   decision
-}
-
-// Forbids asking, if the person's requests call for that. The consents are those that count.
-fn Snapshot.hold_back(
-  self,
-  edit decision: Decision,
-  address: Address,
-  topic: Topic,
-  consents: [Consent],
-) {
-  asking = @policy.asking else return
-  key = @contacts.key(address)
-  latest = @requests.latest_to(key) else return
-  last_opt_in = consents.last_where(consent => consent.is_opt_in())
-  unanswered = @requests.unanswered(key, topic, last_opt_in?.event.at)
-  wait = 24h * asking.wait_days
-  if unanswered.count >= asking.max_unanswered {
-    decision.held_back = :too_many
-    decision.request = unanswered.latest
-  } else if @at - latest.at < wait {
-    decision.held_back = :too_soon
-    decision.request = latest
-    decision.wait_until = latest.at + wait
-  }
-}
-
-// Returns how long it is until none of these consents is live.
-fn Snapshot.longest_time_left(self, consents: [Consent], topic: Topic) -> Duration {
-  var longest = 0s
-  for consent in consents {
-    if consent.time_left(@policy, topic, @at) is some(left) { longest = max(longest, left) }
-  }
-
-  longest
 }
 
 // Cites the newest of the consents that have the best status.
@@ -376,6 +445,59 @@ fn Snapshot.cite_best(self, consents: [Consent], topic: Topic) -> Decision {
   }
 
   Decision { reason: :no_consent }
+}
+
+// Returns how long it is until none of these consents is live.
+fn Snapshot.longest_time_left(self, consents: [Consent], topic: Topic) -> Duration {
+  proved require @policy.has(topic)
+  proved require every consent in consents { consent.is_recorded(@events, @policy.confirm_within) }
+  claim @is_longest(result, consents, topic)
+
+  var longest = 0s
+  for consent in consents {
+    proof @time_left_is_exact(consent, topic)
+    if consent.time_left(@policy, topic, @at) is some(left) { longest = max(longest, left) }
+  }
+
+  longest
+}
+
+// Forbids asking, if the person's requests call for that.
+fn Snapshot.hold_back(
+  self,
+  edit decision: Decision,
+  address: Address,
+  topic: Topic,
+  consents: [Consent],
+) {
+  proved require decision.has_no_hold(), @are_usable(consents, address, topic)
+  claim @explains_hold(decision, address, topic)
+
+  // The rest of the decision stays as it was.
+  claim Decision { ..decision, held_back: none, request: none, wait_until: none } == old decision
+
+  asking = @policy.asking else return
+  key = @contacts.key(address)
+  since = last_opt_in(consents)
+  unanswered = @requests.tally(key, topic, since, proof_only(@events), proof_only(@contacts))
+  proof @last_opt_in_answers_the_rest(consents, address, topic, since)
+
+  wait = 24h * asking.wait_days
+  if unanswered.count >= asking.max_unanswered {
+    decision.held_back = :too_many
+    decision.request = unanswered.latest
+  } else if @requests.latest_to(key) is some(latest) and @at - latest.at < wait {
+    decision.held_back = :too_soon
+    decision.request = latest
+    decision.wait_until = latest.at + wait
+  }
+}
+
+// Returns when the last of the confirmed sign-ups was made. It answers every request before it.
+fn last_opt_in(consents: [Consent]) -> Moment? {
+  claim is_last_opt_in(result, consents)
+
+  consents.filter(consent => consent.is_opt_in()).max_by(consent => consent.event.at)?.event.at
 }
 
 // Returns the latest unsubscribe that the person hasn't ended.

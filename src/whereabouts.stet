@@ -154,6 +154,18 @@ pub proof fn merge_of_old_address_moves_nothing(replay: Replay, position: Int) {
   }
 }
 
+// A request puts no old address back in use, and leaves every other address and consent as it was.
+pub proof fn request_moves_nothing(replay: Replay, position: Int) {
+  require 0 <= position < replay.events.size, replay.events[position].action is :request(_)
+  claim every address: Address {
+    replay.given_up_by(address, position + 1) == replay.given_up_by(address, position)
+  }
+
+  claim every origin: Address, given_at: Moment {
+    replay.holder(origin, given_at, position + 1) == replay.holder(origin, given_at, position)
+  }
+}
+
 // If no move names my address, other people's moves never take it or its consents away.
 pub proof fn unmoved_address_is_left_alone(replay: Replay, address: Address, count: Int) {
   require every event in replay.events {

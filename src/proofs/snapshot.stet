@@ -46,6 +46,105 @@ spec fn Snapshot.supports(self, consent: Consent, address: Address, topic: Topic
     and topic.lies_within(consent.topic)
 }
 
+// These are just the consents that count.
+spec fn Snapshot.are_usable(self, consents: [Consent], address: Address, topic: Topic) -> Bool {
+  (every consent in consents {
+    @supports(consent, address, topic) and @counts(consent.event, address, topic)
+  })
+    and every event in @events {
+      if @counts(event, address, topic) {
+        any consent in consents { consent.event == event }
+      }
+    }
+}
+
+proof fn Snapshot.statuses_agree(self, consents: [Consent], address: Address, topic: Topic) {
+  require @policy.has(topic), @are_usable(consents, address, topic)
+  claim @has_consented(address, topic)
+    == any consent in consents { consent.status(@policy, topic, @at) == :live }
+  claim @awaits_confirmation(address, topic)
+    == any consent in consents { consent.status(@policy, topic, @at) == :pending }
+}
+
+// Returns when the consent expires, in microseconds, or else now if it was never confirmed.
+spec fn Snapshot.end_of(self, consent: Consent, topic: Topic) -> Int {
+  confirmed = consent.confirmed else return @at.micros()
+  days = min(@policy.settings.days_for(consent.topic), @policy.settings.days_for(topic))
+  confirmed.at.micros() + days_in_micros(days)
+}
+
+proof fn Snapshot.time_left_is_exact(self, consent: Consent, topic: Topic) {
+  require @policy.has(topic), consent.is_recorded(@events, @policy.confirm_within)
+  claim if consent.time_left(@policy, topic, @at) is some(left) {
+    @at.micros() + left.micros() == @end_of(consent, topic)
+  }
+
+  prove fits(consent.event, @policy)
+  prove if consent.confirmed is some(confirmed) { confirmed.at <= @at }
+}
+
+spec fn Snapshot.is_longest(self, left: Duration, consents: [Consent], topic: Topic) -> Bool {
+  end = @at.micros() + left.micros()
+  (left == 0s or any consent in consents { @end_of(consent, topic) == end })
+    and every consent in consents { @end_of(consent, topic) <= end }
+}
+
+proof fn Snapshot.yes_ends_with_longest(
+  self,
+  consents: [Consent],
+  address: Address,
+  topic: Topic,
+  left: Duration,
+) {
+  require @are_usable(consents, address, topic), @is_longest(left, consents, topic)
+  claim every time: Int {
+    if time >= @at.micros() {
+      @lasts_beyond(address, topic, time) == (time < @at.micros() + left.micros())
+    }
+  } by {
+    prove @lasts_beyond(address, topic, time)
+      == any consent in consents { time < @end_of(consent, topic) }
+  }
+}
+
+spec fn is_last_opt_in(time: Moment?, consents: [Consent]) -> Bool {
+  (time is none or any consent in consents { consent.is_opt_in() and time == consent.event.at })
+    and every consent in consents {
+      if consent.is_opt_in() { time is some(at) and consent.event.at <= at }
+    }
+}
+
+proof fn Snapshot.last_opt_in_answers_the_rest(
+  self,
+  consents: [Consent],
+  address: Address,
+  topic: Topic,
+  since: Moment?,
+) {
+  require @are_usable(consents, address, topic), is_last_opt_in(since, consents)
+
+  spec key = @contacts.root(address)
+  claim every event in @events {
+    @is_unanswered(event, address, topic) == is_open(event, @contacts, key, topic, since)
+  }
+
+  claim @events.count(event => @is_unanswered(event, address, topic))
+    == @events.count(event => is_open(event, @contacts, key, topic, since))
+
+  prove every event in @events {
+    requests.is_before(event, since) == any reply in @events {
+      @counts(reply, address, topic)
+        and opts_in_after(reply, event, @events, @policy.confirm_within)
+    }
+  }
+
+  count_same(
+    @events,
+    event => @is_unanswered(event, address, topic),
+    event => is_open(event, @contacts, key, topic, since),
+  )
+}
+
 pub proof fn same_past_gives_same_snapshot(one: History, other: History, at: Moment) {
   require identical(one.policy, other.policy)
   require every event in one.events { event.at > at or other.events.has(event) }
