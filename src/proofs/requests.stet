@@ -33,11 +33,7 @@ proof fn counts_add_up(
         0
       }
 
-  if topic.above() is some(parent) {
-    topics.covering_goes_only_down(topic, parent)
-    prove not topic.covers(parent)
-    prove not parent.lies_within(topic)
-  }
+  if topic.above() is some(parent) { topics.covering_goes_only_down(topic, parent) }
 
   if events.size > 0 {
     counts_add_up(events[..events.size - 1], contacts, key, topic, since)

@@ -78,9 +78,6 @@ proof fn Snapshot.time_left_is_exact(self, consent: Consent, topic: Topic) {
   claim if consent.time_left(@policy, topic, @at) is some(left) {
     @at.micros() + left.micros() == @end_of(consent, topic)
   }
-
-  prove fits(consent.event, @policy)
-  prove if consent.confirmed is some(confirmed) { confirmed.at <= @at }
 }
 
 spec fn Snapshot.is_longest(self, left: Duration, consents: [Consent], topic: Topic) -> Bool {
@@ -137,12 +134,6 @@ proof fn Snapshot.last_opt_in_answers_the_rest(
         and opts_in_after(reply, event, @events, @policy.confirm_within)
     }
   }
-
-  count_same(
-    @events,
-    event => @is_unanswered(event, address, topic),
-    event => is_open(event, @contacts, key, topic, since),
-  )
 }
 
 pub proof fn same_past_gives_same_snapshot(one: History, other: History, at: Moment) {
