@@ -244,6 +244,15 @@ test "consent moves with the person, and keeps its age" {
   expect not decide_at(events, "b", "offers", day(20)).may_ask()
 }
 
+test "a consent that a move carries expires when it would have" {
+  events = opt_in(1, "a", "news") + [
+    imported(4, "a", "offers", confirmed_on: 3),
+    each(change_address(5, "a", to: "b"), merge(5, "a", into: "b")),
+  ]
+  expect decide_at(events, "b", "news", day(60)).expires_at == day(102)
+  expect decide_at(events, "b", "offers", day(60)).expires_at == day(103)
+}
+
 test "a person can move back, or only change the spelling" {
   events = opt_in(1, "a", "news") + [
     change_address(5, "a", to: "b"),
