@@ -1,7 +1,9 @@
 # Notes
 
 ## Open questions about the spec
-None.
+- Should a renewal undo an unsubscribe from a narrower topic? Somebody who has `news` and left
+  `news/weekly` may be asked to renew `news`. If they do, they get `news/weekly` again, since a later
+  opt-in to a broad topic ends an unsubscribe beneath it. A renewal is a sign-up like any other.
 
 ## Rules that must always hold
 1. Every yes cites one recorded consent that covers the topic, and that was confirmed and unexpired
@@ -64,8 +66,8 @@ None.
 - A move carries the consent that was given up to that time, even if it's imported later. A bounce
   stays behind.
 - An import goes to whoever had its address at its `confirmed_at`.
-- People who once shared an address, even a placeholder, share unsubscribes for good. The slowness
-  with thousands of them, which README.md measures, is accepted.
+- People who once shared an address, even a placeholder, share unsubscribes and requests for good.
+  The slowness with thousands of shared unsubscribes, which README.md measures, is accepted.
 - An address that was given up is in use again once somebody moves to it, or signs up with it and
   confirms. It then has its own consents, but still shares unsubscribes with its earlier holder.
   Once it's confirmed, it counts as in use from the sign-up, even for a merge between the two.
@@ -73,7 +75,8 @@ None.
   links too. Each of them has to opt in again for themselves. If two contacts are joined, and one of
   them hasn't, the unsubscribe stands.
 - A merge whose `address` is given up when its turn comes moves no consent and gives up no address.
-  It still makes its addresses one person for unsubscribes, so either's can stop the other's mail.
+  It still makes its addresses one person for unsubscribes and requests, so either's unsubscribe can
+  stop the other's mail.
 - A merge's `into` may name a contact by an old address, and then means whoever last had it. A
   change of address means exactly the two addresses that it names.
 - Events at the same instant are applied in the text order of their ids, in which "10" is before

@@ -2,7 +2,8 @@
 
 A Stet library that folds sign-ups, confirmations, imports, unsubscribes, bounces, address changes
 and merges into a yes or no for each address and topic. Each answer comes with the event that
-justifies it, and says whether asking again is allowed. A small command drives it.
+justifies it, and says when a yes expires and whether asking again is allowed. A small command
+drives it.
 
 ## The command
 
@@ -44,7 +45,9 @@ fn audience(policy: Policy, events: [Event], topic: Topic, at: Moment) -> List<A
 
 [consent.stet](consent.stet) lists the types. Make the values with `Policy.from_json`,
 `Event.from_json`, `Topic.read` and `Address.read`, or build the records yourself. A `Decision` has
-`may_send()`, `may_ask()`, `reason`, `event` and, for a confirmed consent, `confirmation`.
+`may_send()`, `may_ask()`, `reason`, `event` and, for a confirmed consent, `confirmation`. It also has
+the fields for [renewing and asking again](#renewing-and-asking-again). Go by its `may_ask()`, since
+`reason.may_ask` knows nothing of renewals or requests.
 
 ## Policy and events
 
@@ -63,7 +66,8 @@ Each [event](demo/events.jsonl) has an `id`, a time `at`, an `address` and a `ty
 | `hard_bounce` | | Stops mail to this address, until it signs up and confirms again. Earlier consent never counts there again. |
 | `soft_bounce` | | Changes nothing. |
 | `change_address` | `to` | Moves the person's consent to a new address. |
-| `merge` | `into` | Moves a duplicate contact's consent to the surviving one. If `address` is already given up, the two only share unsubscribes. |
+| `merge` | `into` | Moves a duplicate contact's consent to the surviving one. If `address` is already given up, the two only share unsubscribes and requests. |
+| `request` | `topic` | You asked the address to sign up. It gives no consent, and counts at all the person's addresses. |
 
 The first reason that applies is given:
 
@@ -72,11 +76,36 @@ The first reason that applies is given:
 | `moved` | no | no | the change or merge by which the address was given up |
 | `unsubscribed` | no | no | the unsubscribe |
 | `bounced` | no | no | the hard bounce |
-| `consented` | **yes** | no need | the sign-up or import |
+| `consented` | **yes** | to renew | the sign-up or import |
 | `awaiting_confirmation` | no | no | the sign-up |
 | `expired` | no | **yes** | the sign-up or import |
 | `unconfirmed` | no | **yes** | the sign-up that lapsed, or the import |
 | `no_consent` | no | **yes** | none |
+
+## Renewing and asking again
+
+Every yes has `expires_at`, when it would turn into a no if nothing more happened. To renew consent
+before then, and to limit how often you ask, give the policy all three of these:
+
+```json
+"asking": {"wait_days": 14, "max_unanswered": 2, "renew_within_days": 30}
+```
+
+Each is a whole number from 1 to 3652425, and `renew_within_days` may be 0, for no renewals. Once
+`expires_at` is that many days away or less, a yes allows asking too, unless a sign-up awaits
+confirmation. Wherever asking would be allowed, the first of these that applies forbids it:
+
+| `held_back` | When | `request` | `wait_until` |
+|-|-|-|-|
+| `too_many` | The person has at least `max_unanswered` unanswered requests, of any age, for this topic and those above it. | the latest of those | |
+| `too_soon` | Less than `wait_days` has passed since their latest request, on any topic, answered or not. | that request | the end of the wait |
+
+Only a later, confirmed sign-up that counts for the address and topic answers a request, and an
+import never does. The command leaves out a time that's past the year 9999.
+
+To run a campaign, ask where `may_ask` is true, and record a `request` for each mail. One run may
+allow asking the same person on several topics, or at several addresses. Each of those answers goes
+by the requests so far, so record one request before you decide on that person's next.
 
 [NOTES.md](NOTES.md) has the finer rules.
 
@@ -86,9 +115,9 @@ The program believes its events. It can't tell these mistakes from true records,
 with no warning. Look for them before you send.
 
 - **Moves from a placeholder,** such as `none@example.com`. Everyone that it's changed to or merged
-  into counts as one person, so one's unsubscribe stops the others' mail. Any consent that the
-  placeholder holds goes with its next move, whoever gave it. Remove those events, and any that move
-  a contact to a placeholder.
+  into counts as one person, so one's unsubscribe stops the others' mail, and a request to one
+  counts for them all. Any consent that the placeholder holds goes with its next move, whoever gave
+  it. Remove those events, and any that move a contact to a placeholder.
 - **Stray text before the @.** `email=ann@example.com` could be a real mailbox, so an unsubscribe
   that's recorded under it misses Ann, who keeps her yes. An opening quote is refused, but correct
   any other such text yourself.
@@ -105,10 +134,16 @@ with no warning. Look for them before you send.
 These are proved of the library's decisions, for every history that it accepts:
 
 - **A yes is given just when it's due:** the address holds a confirmed, unexpired consent to the
-  topic or one above it, and no move, unsubscribe or bounce stands against it. Asking is allowed
-  just when none of those stands, there's no such consent, and no confirmation is awaited. Both go
-  only by what was given after the address's hard bounces and, if the person ever left the topic,
-  by their later sign-ups.
+  topic or one above it, and no move, unsubscribe or bounce stands against it. Only what was given
+  after the address's hard bounces counts and, if the person ever left the topic, only their later
+  sign-ups.
+- **Asking is allowed just when it's due:** none of those stands, no confirmation is awaited,
+  there's no such consent or it ends within `renew_within_days`, and neither `too_many` nor
+  `too_soon` applies. So nobody is asked within the wait after a request to any of their addresses.
+- `held_back` is given just when nothing else forbids asking. It, `request` and `wait_until` are as
+  the table above says.
+- Every yes, and nothing else, has `expires_at`, which is when the last of the consents that count
+  expires. It and `wait_until` stop at the last `Moment`, which is after the year 20000.
 - Every yes cites such a consent, and the record that first confirmed it in time. At the time asked
   about, both had happened and the consent hadn't expired.
 - The cited consent was given at this address, or moves carried it there. It's never one from an
@@ -125,6 +160,7 @@ These are proved of the library's decisions, for every history that it accepts:
 - A move gives up no address but its own `address`, and takes consent from no other. A merge of one
   that's already given up leaves every address and consent where it was. It still joins its two
   addresses for unsubscribes, which can turn a yes into a no.
+- A request puts no old address back in use, and moves no consent.
 - An address that was given up is neither mailed nor asked. After a change of address, no import or
   merge brings the old one back into use. An address that no move names is never given up.
 - A no for a move, an unsubscribe or a bounce cites one that still stands.
@@ -158,5 +194,8 @@ These are only tested, by examples and against a slow model on shuffled historie
 - Whether a lapsed consent is called `expired`, `unconfirmed` or `no_consent`, and what it or an
   awaited confirmation cites.
 
+It's proved that holding somebody back leaves the rest of their decision as it was. That removing
+all requests and `asking` changes no yes, reason or citation is tested, on random histories.
+
 These are only tested by examples: the spelling of addresses and topics, the wording of a refusal,
-JSON, the command, and speed on large inputs.
+JSON, the settings' ranges, the command, and speed on large inputs.

@@ -6,3 +6,4 @@
 {"id":"6","at":"2026-07-01T00:00:00Z","address":"robert@example.com","type":"merge","into":"bob@example.com"}
 {"id":"7","at":"2026-08-20T17:45:00Z","address":"cy@example.com","type":"sign_up","topic":"news/weekly"}
 {"id":"8","at":"2026-09-05T06:00:00Z","address":"di@example.com","type":"hard_bounce"}
+{"id":"9","at":"2027-01-04T09:00:00Z","address":"cy@example.com","type":"request","topic":"news"}

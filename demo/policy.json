@@ -1,6 +1,7 @@
 {
   "confirm_within_days": 7,
   "lifetime_days": 730,
+  "asking": { "wait_days": 14, "max_unanswered": 2, "renew_within_days": 30 },
   "topics": {
     "news": {},
     "news/weekly": {},
