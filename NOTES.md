@@ -1,9 +1,10 @@
 # Notes
 
 ## Open questions about the spec
-- Should a renewal undo an unsubscribe from a narrower topic? Somebody who has `news` and left
-  `news/weekly` may be asked to renew `news`. If they do, they get `news/weekly` again, since a later
-  opt-in to a broad topic ends an unsubscribe beneath it. A renewal is a sign-up like any other.
+- Should an unsubscribe that was made while a move stood still reach both addresses once it's undone?
+  It doesn't: an undo says that they were never one person, so a stranger who leaves at a typo
+  doesn't stop Ann's mail. But if a team undoes a move that was true, and Ann had left at her new
+  address, her old one gets mail again until the move is recorded again.
 
 ## Rules that must always hold
 1. Every yes cites one recorded consent that covers the topic, and that was confirmed and unexpired
@@ -24,6 +25,8 @@
     confirmation that justify it.
 11. I'm never asked about a topic that I've left, or at an address that's given up or whose bounce
     stands.
+12. An undo changes no answer for a time before it.
+13. Once a move is undone, I get no mail on a consent that only that move brought me.
 
 ## Other rules
 - Addresses are compared without case, surrounding space or a final dot. Tags and dots before the @
@@ -41,7 +44,8 @@
 - A confirmation that's late, or dated before its sign-up, is accepted and counts for nothing.
 - To end an unsubscribe or a bounce, the sign-up itself has to be later, and a tie isn't.
 - Leaving a narrow topic doesn't stop mail on the topic above it.
-- A later, confirmed opt-in to a broad topic ends an unsubscribe from one beneath it.
+- A later, confirmed opt-in to a broad topic ends an unsubscribe from one beneath it, even if it's
+  a renewal.
 - An opt-in from before two addresses were joined doesn't end the other's unsubscribe.
 - Asking is allowed when consent has lapsed or was never given, or when a yes has at most
   `renew_within_days` left, but never while a sign-up that counts awaits confirmation. Without
@@ -65,9 +69,13 @@
 - A change of address or a merge is trusted: the new address doesn't have to confirm.
 - A move carries the consent that was given up to that time, even if it's imported later. A bounce
   stays behind.
+- From an undo's time on, every rule here goes by the moves that are left. So the undone move no
+  longer makes two addresses one person, and each keeps just its own unsubscribes and requests.
+- An undo doesn't put its own `address` on the list of those that are answered.
 - An import goes to whoever had its address at its `confirmed_at`.
-- People who once shared an address, even a placeholder, share unsubscribes and requests for good.
-  The slowness with thousands of shared unsubscribes, which README.md measures, is accepted.
+- People who once shared an address, even a placeholder, share unsubscribes and requests, unless the
+  moves that joined them are undone. The slowness with thousands of shared unsubscribes, which
+  README.md measures, is accepted.
 - An address that was given up is in use again once somebody moves to it, or signs up with it and
   confirms. It then has its own consents, but still shares unsubscribes with its earlier holder.
   Once it's confirmed, it counts as in use from the sign-up, even for a merge between the two.
@@ -86,6 +94,7 @@
   the new holder's.
 - An event that's supplied twice counts once. One bad event refuses the whole history, even if it's
   later than the time asked about: a reused id, an unknown topic or field, a confirmation of no
-  known sign-up, or an import confirmed after its own time. So a retired topic stays in the policy.
+  known sign-up, an import confirmed after its own time, or an undo that names no move of its
+  address or is dated before it. So a retired topic stays in the policy.
 - An error in reading an event gives one line number, which is its line in the file.
 - The command answers once for each recipient and topic, even if one is listed twice.
