@@ -107,6 +107,10 @@ To run a campaign, ask where `may_ask` is true, and record a `request` for each 
 allow asking the same person on several topics, or at several addresses. Each of those answers goes
 by the requests so far, so record one request before you decide on that person's next.
 
+**A renewal covers all that's beneath its topic,** like any other sign-up. Somebody who has `news`
+and left `news/weekly` may be asked to renew `news`. If they do, they get `news/weekly` again. Say
+so on your renewal form.
+
 [NOTES.md](NOTES.md) has the finer rules.
 
 ## What to check in your own records

@@ -54,6 +54,13 @@ test "a renewal goes by the consent that lasts longest" {
   expect decide(events + [unsubscribe(70, "ann", "news")], "news/alerts", day(200)).may_ask()
 }
 
+test "a renewal covers a narrower topic that I had left" {
+  events = opt_in(110, "ann", "news") + [unsubscribe(120, "ann", "news/weekly")]
+  expect decide(events, "news", day(200)).may_ask()
+  expect decide(events, "news/weekly", day(200)).reason == :unsubscribed
+  expect decide(events + opt_in(200, "ann", "news"), "news/weekly", day(201)).may_send()
+}
+
 // Returns "ask" or "don't ask", or else what holds Ann back and the id of the request behind it.
 fn advice(events: [Event], path: Str, asking: Asking? = usual) -> Text {
   decision = decide(events, path, day(200), asking)
