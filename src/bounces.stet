@@ -19,7 +19,7 @@ pub spec fn are_latest(bounces: Map<Address, Bounce>, events: [Event]) -> Bool {
 }
 
 // Returns each address's latest hard bounce, and whether it has ended.
-pub fn collect(events: [Event], consents: [Consent]) -> Map<Address, Bounce> {
+pub fn collect(events: [read Event], consents: [Consent]) -> Map<Address, Bounce> {
   from events
   claim are_latest(result, events)
   claim every address, bounce in result {
@@ -37,7 +37,7 @@ pub fn collect(events: [Event], consents: [Consent]) -> Map<Address, Bounce> {
   latest
 }
 
-fn latest_hard_bounces(events: [Event]) -> Map<Address, Bounce> {
+fn latest_hard_bounces(events: [read Event]) -> Map<Address, Bounce> {
   claim are_latest(result, events)
   claim every _, bounce in result { not bounce.has_ended }
 

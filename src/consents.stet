@@ -33,7 +33,7 @@ pub spec fn are_all_of(consents: [Consent], events: [Event], confirm_within: Dur
 }
 
 // Returns a consent for each sign-up and import, in the order of the events.
-pub fn collect(events: [Event], confirm_within: Duration) -> List<Consent> {
+pub fn collect(events: [read Event], confirm_within: Duration) -> List<Consent> {
   proved require is_in_order(events)
   claim are_all_of(result, events, confirm_within)
 
@@ -63,7 +63,7 @@ pub fn collect(events: [Event], confirm_within: Duration) -> List<Consent> {
 }
 
 // Groups the confirmations by the id of their sign-up.
-fn group_confirmations(events: [Event]) -> Map<Str, List<read Event>> {
+fn group_confirmations(events: [read Event]) -> Map<Str, List<read Event>> {
   proved require is_in_order(events)
   claim every _, replies in result {
     every reply in replies { events.has(reply) }

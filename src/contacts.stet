@@ -44,7 +44,7 @@ pub spec fn Contacts.root_before(self, address: Address, at: Moment) -> Address 
   }
 }
 
-pub fn Contacts.new(events: [Event]) -> Contacts {
+pub fn Contacts.new(events: [read Event]) -> Contacts {
   proved require is_in_order(events)
   claim result.agrees_with(events)
 

@@ -103,6 +103,13 @@ pub fn History.until(self, at: Moment) -> [Event] {
   @events[..@events.partition_point(event => event.at <= at)]
 }
 
+// Returns the events that the answers for this moment go by.
+internal fn History.in_effect(self, at: Moment) -> List<read Event> {
+  var kept = List<read Event>()
+  for event in @until(at) { kept.push(event) }
+  kept
+}
+
 // Returns each address that the events up to this moment name, in alphabetical order.
 pub fn History.addresses(self, at: Moment) -> List<Address> {
   claim every event in @events {
@@ -112,7 +119,7 @@ pub fn History.addresses(self, at: Moment) -> List<Address> {
   }
 
   var named = Set<Address>()
-  past = @until(at)
+  past = @in_effect(at)
   for done, event in past {
     invariant every earlier in past[..done] {
       named.has(earlier.address)

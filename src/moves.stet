@@ -44,7 +44,11 @@ pub spec fn Moves.agrees_with(self, replay: Replay, count: Int) -> Bool {
 }
 
 // `replay` is only for the proof, which also needs to know the window for confirming.
-pub fn fold(events: [Event], consents: [Consent], replay: ProofOnly<Replay>) -> (Moves, Trails) {
+pub fn fold(
+  events: [read Event],
+  consents: [Consent],
+  replay: ProofOnly<Replay>,
+) -> (Moves, Trails) {
   from events
   proved require replay.events == events, is_in_order(events), have_distinct_ids(events)
   proved require are_all_of(consents, events, replay.confirm_within)

@@ -44,7 +44,7 @@ pub spec fn Requests.agrees_with(self, events: [Event], contacts: Contacts) -> B
     }
 }
 
-pub fn Requests.new(events: [Event], contacts: Contacts) -> Requests {
+pub fn Requests.new(events: [read Event], contacts: Contacts) -> Requests {
   from events
   proved require is_in_order(events)
   claim result.agrees_with(events, contacts)

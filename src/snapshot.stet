@@ -24,7 +24,7 @@ import ./whereabouts { Replay }
 pub type Snapshot {
   pub readonly policy: read Policy,
   pub readonly at: Moment,
-  pub readonly events: [Event],  // all that happened up to that moment
+  pub readonly events: List<read Event>,  // all that happened up to that moment
   contacts: Contacts,
   moves: Moves,
   trails: Trails,
@@ -210,14 +210,14 @@ pub fn Snapshot.new(history: History, at: Moment) -> Snapshot {
     if event.at <= at { result.events.has(event) }
   }
 
-  Snapshot.fold(history.policy, history.until(at), at)
+  Snapshot.fold(history.policy, history.in_effect(at), at)
 }
 
 // This never sees the later events, so no answer can depend on them.
-fn Snapshot.fold(policy: Policy, events: [Event], at: Moment) -> Snapshot {
+fn Snapshot.fold(policy: Policy, take events: List<read Event>, at: Moment) -> Snapshot {
   proved require is_in_order(events), have_distinct_ids(events)
   proved require every event in events { event.at <= at and fits(event, policy) }
-  claim result.at == at and identical(result.policy, policy) and result.events == events
+  claim result.at == at and identical(result.policy, policy) and result.events == old events
 
   consents = consents.collect(events, policy.confirm_within)
   contacts = Contacts(events)
@@ -259,7 +259,7 @@ fn group_consents(take consents: List<Consent>, moves: Moves) -> Map<Address, Li
 }
 
 // An unsubscribe reaches all of a person's addresses, even if it came from a link in an old mail.
-fn group_unsubscribes(events: [Event], contacts: Contacts) -> Map<Address, List<read Event>> {
+fn group_unsubscribes(events: [read Event], contacts: Contacts) -> Map<Address, List<read Event>> {
   from events
   claim are_all_filed(events, contacts, result)
 
