@@ -30,6 +30,7 @@ pub type Confirmation = events.Confirmation
 pub type Import = events.Import
 pub type NewAddress = events.NewAddress
 pub type Survivor = events.Survivor
+pub type Undo = events.Undo
 
 pub type History = history.History
 pub type InvalidEvent = history.InvalidEvent

@@ -18,12 +18,14 @@ pub type Action =
   | change_address(NewAddress)
   | merge(Survivor)  // this address's contact is a duplicate of another
   | request(Choice)  // the team asked this address to sign up
+  | undo(Undo)       // a merge or a change of this address was a mistake
 
 pub data Choice { topic: Topic }
 pub data Confirmation { sign_up: EventId }
 pub data Import { topic: Topic, confirmed_at: Moment? = none }
 pub data NewAddress { to: Address }
 pub data Survivor { into: Address }
+pub data Undo { move: EventId }
 
 pub Action is Json {
   tag = :member("type")
@@ -55,7 +57,7 @@ pub fn Event.topic(self) -> read Topic? {
   match @action {
     :sign_up(choice) | :unsubscribe(choice) | :request(choice) => choice.topic
     :imported(record) => record.topic
-    :confirm(_) | :hard_bounce | :soft_bounce | :change_address(_) | :merge(_) => none
+    :confirm(_) | :hard_bounce | :soft_bounce | :change_address(_) | :merge(_) | :undo(_) => none
   }
 }
 
@@ -64,6 +66,14 @@ pub fn Event.confirms(self, other: Event) -> Bool {
   @action is :confirm(confirmation)
     and other.action is :sign_up(_)
     and confirmation.sign_up == other.id
+    and @address == other.address
+}
+
+// Returns whether this event is an undo of the move `other`, whatever their times.
+pub fn Event.undoes(self, other: Event) -> Bool {
+  @action is :undo(undo)
+    and other.other_address() is not none
+    and undo.move == other.id
     and @address == other.address
 }
 

@@ -1,5 +1,6 @@
 import ./samples {
-  change_address, confirm, hard_bounce, imported, merge, request, sign_up, soft_bounce, unsubscribe,
+  change_address, confirm, hard_bounce, imported, merge, request, sign_up, soft_bounce, undo,
+  unsubscribe,
 }
 
 // Reads an event of Ann's on day 1 that has these other fields.
@@ -21,6 +22,8 @@ test "each kind of event is read" {
   expect read(`"id":"merge 1","type":"merge","into":"bob@example.com"`)
     == merge(1, "ann", into: "bob")
   expect read(`"id":"request 1","type":"request","topic":"news"`) == request(1, "ann", "news")
+  expect read(`"id":"undo 1","type":"undo","move":"merge 0"`)
+    == undo(1, merge(0, "ann", into: "bob"))
 }
 
 test "an event is written as one flat object" {
@@ -35,6 +38,8 @@ test "a malformed event is refused" {
     `"id":"1","type":"signup","topic":"news"`,
     `"id":"1","type":"sign_up"`,
     `"id":"1","type":"request"`,
+    `"id":"1","type":"undo"`,
+    `"id":"1","type":"undo","move":""`,
     `"id":"1","type":"sign_up","topic":"news/"`,
     `"id":"1","type":"sign_up","topic":"news","confirmed":true`,
   )

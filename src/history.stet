@@ -36,7 +36,7 @@ pub spec fn fits(event: Event, policy: Policy) -> Bool {
     :sign_up(choice) | :unsubscribe(choice) | :request(choice) => policy.has(choice.topic)
     :imported(record) =>
       policy.has(record.topic) and (if record.confirmed_at is some(at) { at <= event.at })
-    :confirm(_) | :hard_bounce | :soft_bounce | :change_address(_) | :merge(_) => true
+    :confirm(_) | :hard_bounce | :soft_bounce | :change_address(_) | :merge(_) | :undo(_) => true
   }
 }
 
@@ -45,6 +45,7 @@ pub spec fn is_acceptable(events: [Event], policy: Policy) -> Bool {
   every event in events {
     fits(event, policy)
       and has_its_sign_up(event, events)
+      and has_its_move(event, events)
       and every other in events { other.id != event.id or other == event }
   }
 }
@@ -56,6 +57,16 @@ pub spec fn has_its_sign_up(event: Event, events: [Event]) -> Bool {
   }
 }
 
+pub spec fn has_its_move(event: Event, events: [Event]) -> Bool {
+  :undo(undo) = event.action else return true
+  any other in events {
+    joined_address(other) is not none
+      and other.id == undo.move
+      and other.address == event.address
+      and other.at <= event.at
+  }
+}
+
 pub data InvalidEvent { id: EventId, problem: Problem }
 
 pub table Problem | message: Str {
@@ -63,6 +74,8 @@ pub table Problem | message: Str {
   unknown_topic   | "its topic isn't in the policy"
   unknown_sign_up | "it confirms no recorded sign-up of its address"
   confirmed_later | "its confirmed_at is after the import itself"
+  unknown_move    | "it undoes no recorded merge or change of its address"
+  moved_later     | "it's dated before the move that it undoes"
 }
 
 pub InvalidEvent is Shown {
@@ -165,6 +178,15 @@ fn validate(policy: Policy, events: [Event]) {
 
     if event.action is :imported(record) and record.confirmed_at is some(at) and at > event.at {
       fail InvalidEvent { id: event.id, problem: :confirmed_later }
+    }
+
+    if event.action is :undo(undo) {
+      match positions.get(undo.move) {
+        some(at) if event.undoes(events[at]) => if events[at].at > event.at {
+          fail InvalidEvent { id: event.id, problem: :moved_later }
+        }
+        else => fail InvalidEvent { id: event.id, problem: :unknown_move }
+      }
     }
   }
 }

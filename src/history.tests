@@ -1,5 +1,6 @@
 import ./samples {
-  address, change_address, confirm, day, imported, request, sample_policy, sign_up, unsubscribe,
+  address, change_address, confirm, day, imported, merge, request, sample_policy, sign_up, undo,
+  unsubscribe,
 }
 
 fn history(take events: List<Event>) -> History { History(sample_policy(), events) }
@@ -47,6 +48,32 @@ test "an import can't vouch for a confirmation that's still to come" {
   expect history([imported(1, "ann", "news", confirmed_on: 2)]) fails InvalidEvent {
     problem: :confirmed_later,
     ..,
+  }
+}
+
+test "an undo has to name a move of the same address" {
+  form = sign_up(1, "ann", "news")
+  move = each(change_address(2, "ann", to: "bob"), merge(2, "ann", into: "bob"))
+  wrong = each(
+    undo(4, merge(0, "ann", into: "bob")),
+    undo(4, form),
+    undo(4, undo(3, move)),
+    undo(4, undo(4, move)),
+    Event { ..undo(4, move), address: address("bob") },
+  )
+
+  expect history([form, move, undo(3, move), wrong]) fails InvalidEvent {
+    id: "undo 4",
+    problem: :unknown_move,
+  }
+}
+
+test "an undo may tie with its move whatever their ids, but can't be earlier" {
+  move = each(change_address(2, "ann", to: "bob"), merge(2, "ann", into: "bob"))
+  expect history([move, Event { ..undo(2, move), id: each("a", "z") }]).events.size == 2
+  expect history([move, Event { ..undo(2, move), at: day(2) - 1us }]) fails InvalidEvent {
+    id: "undo 2",
+    problem: :moved_later,
   }
 }
 

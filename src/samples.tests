@@ -1,7 +1,7 @@
 // Short ways to write the values that tests need.
 import json
 import ./addresses { Address }
-import ./events { Action, Choice, Confirmation, Event, Import, NewAddress, Survivor }
+import ./events { Action, Choice, Confirmation, Event, Import, NewAddress, Survivor, Undo }
 import ./policy { Asking, Policy, Settings }
 import ./topics { Topic }
 
@@ -73,4 +73,13 @@ pub fn change_address(on: Int, name: Str, to: Str) -> Event {
 
 pub fn merge(on: Int, name: Str, into: Str) -> Event {
   event("merge", on, name, :merge(Survivor { into: address(into) }))
+}
+
+pub fn undo(on: Int, move: Event) -> Event {
+  Event {
+    id: "undo {on}",
+    at: day(on),
+    address: move.address,
+    action: :undo(Undo { move: move.id }),
+  }
 }

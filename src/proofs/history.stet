@@ -11,8 +11,9 @@ spec fn is_sorted_without_repeats(events: [Event]) -> Bool {
 }
 
 spec fn is_valid(events: [Event], policy: Policy) -> Bool {
-  have_distinct_ids(events)
-    and every event in events { fits(event, policy) and has_its_sign_up(event, events) }
+  have_distinct_ids(events) and every event in events {
+    fits(event, policy) and has_its_sign_up(event, events) and has_its_move(event, events)
+  }
 }
 
 // Sorting puts an event's repeats side by side, so once they're removed, an id only occurs twice if
