@@ -116,14 +116,26 @@ pub fn History.until(self, at: Moment) -> [Event] {
   @events[..@events.partition_point(event => event.at <= at)]
 }
 
-// Returns the events that the answers for this moment go by.
+// Returns the events that the answers for this moment go by: all that have happened, but for the
+// undos and the moves that they name.
 internal fn History.in_effect(self, at: Moment) -> List<read Event> {
+  past = @until(at)
+
+  // The undos are gathered first, since one that ties with its move may be on either side of it.
+  var undone = Set<Str>()
+  for event in past {
+    if event.action is :undo(undo) { undone.add(undo.move) }
+  }
+
   var kept = List<read Event>()
-  for event in @until(at) { kept.push(event) }
+  for event in past {
+    if event.action is not :undo(_) and not undone.has(event.id) { kept.push(event) }
+  }
+
   kept
 }
 
-// Returns each address that the events up to this moment name, in alphabetical order.
+// Returns each address that the events in effect at this moment name, in alphabetical order.
 pub fn History.addresses(self, at: Moment) -> List<Address> {
   claim every event in @events {
     if event.at <= at {

@@ -99,6 +99,38 @@ test "whoever left is printed as neither to be mailed nor asked" with scenarios 
   })
 }
 
+const ann_mistypes = `{"type":"change_address","id":"3","at":"2001-01-03T00:00:00.000Z",`
+  + `"address":"ann@example.com","to":"anan@example.com"}`
+
+const ann_undoes = `{"type":"undo","id":"fix-17","at":"2001-01-04T00:00:00.000Z",`
+  + `"address":"ann@example.com","move":"3"}`
+
+test "an undone typo is only answered if it's a listed recipient" with scenarios {
+  with_tool(() => {
+    write_file("mended", "{ann_signs_up}\n{ann_confirms}\n{ann_mistypes}\n{ann_undoes}")
+    expect run_command("policy mended --at 2001-01-04T00:00:00Z")
+      == run_command("policy events --at 2001-01-04T00:00:00Z")
+
+    write_file("list", "anan@example.com")
+    expect run_command("policy mended --recipients list --topic news --at 2001-01-04T00:00:00Z")
+      == CommandResult { stdout: no_consent("anan", "news") }
+  })
+}
+
+test "a bad undo is refused by its id, even if it's after the time asked about" with scenarios {
+  no_move = "it undoes no recorded merge or change of its address"
+  (right, wrong, problem) = each(
+    (`"3"`, `"1"`, no_move),
+    ("ann@", "anan@", no_move),
+    ("01-04", "01-02", "it's dated before the move that it undoes"),
+  )
+  with_tool(() => {
+    write_file("bad", "{ann_signs_up}\n{ann_mistypes}\n{ann_undoes.replace(right, wrong)}")
+    expect run_command("policy bad --at 2001-01-01T00:00:00Z")
+      == refusal(1, "bad: event fix-17: {problem}")
+  })
+}
+
 test "an unsubscribe with stray text around its address is refused, and not lost" with scenarios {
   typed =
     each("'ann@example.com", "'ann@example.com'", "ann@example.com&list=news", "ann@example.com/")

@@ -24,7 +24,7 @@ import ./whereabouts { Replay }
 pub type Snapshot {
   pub readonly policy: read Policy,
   pub readonly at: Moment,
-  pub readonly events: List<read Event>,  // all that happened up to that moment
+  pub readonly events: List<read Event>,  // all up to that moment, but no undo or undone move
   contacts: Contacts,
   moves: Moves,
   trails: Trails,

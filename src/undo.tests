@@ -1,0 +1,120 @@
+// What the answers are once a merge or a change of address has been undone.
+import ./events { Event }
+import ./history { History }
+import ./policy { Asking }
+import ./samples {
+  address, change_address, day, hard_bounce, imported, merge, opt_in, request, sample_policy, topic,
+  undo, unsubscribe,
+}
+import ./snapshot { Snapshot }
+
+// Returns each listed address's name and reason, and the id of the event that's cited.
+fn answers(events: [Event], path: Str = "news", at: Moment = day(200)) -> List<Text> {
+  history = History(sample_policy(), events)
+  snapshot = Snapshot(history, at)
+  history.addresses(at).map(listed => {
+    decision = snapshot.decide(listed, topic(path))
+    answer = "{listed} {decision.reason.name}".replace("@example.com", "")
+    if decision.event is some(event) { "{answer}: {event.id}" } else { answer }
+  })
+}
+
+fn anns_consent() -> Event { imported(150, "ann", "news", confirmed_on: 150) }
+
+// Runs the test once for each kind of move.
+fn ann_to_bob() -> Event {
+  each(change_address(160, "ann", to: "bob"), merge(160, "ann", into: "bob"))
+}
+
+test "a typo is mended by an undo and the right move, in either order" {
+  typo = change_address(160, "ann", to: "anan")
+  mending = [typo, undo(each(161, 170), typo), change_address(162, "ann", to: "anna")]
+  expect answers(opt_in(150, "ann", "news") + mending)
+    == ["ann moved: change_address 162", "anna consented: sign_up 150"]
+}
+
+test "two contacts whose merge is undone each have just their own consent" {
+  mistake = merge(130, "ann", into: "bob")
+  events = opt_in(140, "bob", "offers")
+    + [imported(120, "ann", "news", confirmed_on: 120), mistake, undo(150, mistake)]
+  expect answers(events, "news") == ["ann consented: import 120", "bob no_consent"]
+  expect answers(events, "offers") == ["ann no_consent", "bob consented: sign_up 140"]
+}
+
+test "an undo counts from exactly its own time" {
+  move = ann_to_bob()
+  events = [anns_consent(), move, undo(200, move)]
+  expect answers(events, at: day(200) - 1us)
+    == ["ann moved: {move.id}", "bob consented: import 150"]
+  expect answers(events, at: day(200)) == ["ann consented: import 150"]
+}
+
+test "an undo at the same instant as its move undoes it, whatever their ids" {
+  move = ann_to_bob()
+  events = [anns_consent(), move, Event { ..undo(160, move), id: each("a", "z") }]
+  expect answers(events, at: day(each(160, 200))) == ["ann consented: import 150"]
+}
+
+test "later moves go ahead without the undone one, however often it's undone" {
+  move = ann_to_bob()
+  events = [anns_consent(), move, change_address(165, "bob", to: "rob"), undo(170, move)]
+  expect answers(events)
+    == ["ann consented: import 150", "bob moved: change_address 165", "rob no_consent"]
+  expect answers(events + [undo(171, move)]) == answers(events)
+}
+
+test "a later merge into an address that's mine again reaches me" {
+  move = ann_to_bob()
+  events = opt_in(150, "cy", "news") + [move, merge(165, "cy", into: "ann"), undo(170, move)]
+  expect answers(events) == ["ann consented: sign_up 150", "cy moved: merge 165"]
+}
+
+test "an undone move can be recorded again" {
+  move = ann_to_bob()
+  expect answers([anns_consent(), move, undo(170, move), merge(180, "ann", into: "bob")])
+    == ["ann moved: merge 180", "bob consented: import 150"]
+}
+
+test "an undo doesn't keep its own address on the list" {
+  move = ann_to_bob()
+  expect answers([move, undo(170, move)]).is_empty()
+}
+
+test "an unsubscribe stays with whoever made it, and no longer stops the other" {
+  move = ann_to_bob()
+  events = opt_in(150, "bob", "news") + [anns_consent(), move, undo(170, move)]
+  on = each(155, 165, 175)
+  expect answers(events + [unsubscribe(on, "ann", "*")])
+    == ["ann unsubscribed: unsubscribe {on}", "bob consented: sign_up 150"]
+  expect answers(events + [unsubscribe(on, "bob", "*")])
+    == ["ann consented: import 150", "bob unsubscribed: unsubscribe {on}"]
+}
+
+test "an unsubscribe is still shared if another move joins the two" {
+  move = ann_to_bob()
+  events = [anns_consent(), move, unsubscribe(165, "bob", "*"), undo(170, move)]
+  expect answers(events + [merge(each(155, 168, 180), "bob", into: "ann")])[0]
+    == "ann unsubscribed: unsubscribe 165"
+}
+
+test "my unsubscribe stands again if only the other's opt-in ended it" {
+  move = ann_to_bob()
+  events = [anns_consent(), unsubscribe(155, "ann", "news"), move, undo(170, move)]
+  expect answers(opt_in(165, "bob", "news") + events)
+    == ["ann unsubscribed: unsubscribe 155", "bob consented: sign_up 165"]
+}
+
+test "a typo that bounced stays on the list, with its bounce" {
+  move = ann_to_bob()
+  expect answers([anns_consent(), move, hard_bounce(165, "bob"), undo(170, move)])
+    == ["ann consented: import 150", "bob bounced: hard_bounce 165"]
+}
+
+test "a request holds back just the one who was asked" {
+  move = ann_to_bob()
+  policy = sample_policy(Asking { wait_days: 14, max_unanswered: 2, renew_within_days: 30 })
+  history = History(policy, [move, request(165, "bob", "news"), undo(170, move)])
+  snapshot = Snapshot(history, day(170))
+  expect snapshot.decide(address("ann"), topic("news")).may_ask()
+  expect snapshot.decide(address("bob"), topic("news")).held_back == :too_soon
+}
