@@ -1,7 +1,7 @@
 // Compares the library with a slow model, on histories of a few addresses. The model counts in
 // whole days, searches the whole log for each question, and calls nothing of the library's.
 import random
-import ./events { Action, Choice, Confirmation, Event, Import, NewAddress, Survivor }
+import ./events { Action, Choice, Confirmation, Event, Import, NewAddress, Survivor, Undo }
 import ./history { History }
 import ./policy { Asking }
 import ./samples {
@@ -32,6 +32,7 @@ type Fact =
   | change_address(Name)
   | merge(Name)
   | request(Subject)
+  | undo(move: Int)
 
 // A log is in order of time, and an entry's id is its position.
 data Entry { id: Int, on: Int, name: Name, fact: Fact }
@@ -69,12 +70,23 @@ fn opts_in_after(log: [Entry], entry: Entry, on: Int) -> Bool {
   entry.fact is :sign_up(_) and entry.on > on and confirmed(log, entry) is not none
 }
 
+fn is_undone(log: [Entry], move: Entry) -> Bool { log.any(entry => entry.fact == :undo(move.id)) }
+
+fn is_listed(log: [Entry], name: Name) -> Bool {
+  log.any(entry => match entry.fact {
+    :undo(_) => false
+    :change_address(to) | :merge(to) => [entry.name, to].has(name) and not is_undone(log, entry)
+    else => entry.name == name
+  })
+}
+
 fn same_person(log: [Entry], one: Name, other: Name, before: Int) -> Bool {
   var names = Set.of([one])
   for _ in Name.all {
     for entry in log {
       if entry.on < before
           and entry.fact is :change_address(to) | :merge(to)
+          and not is_undone(log, entry)
           and (names.has(entry.name) or names.has(to)) {
         names.extend([entry.name, to])
       }
@@ -130,7 +142,7 @@ fn whereabouts(log: [Entry], subject: Subject) -> Whereabouts {
       else => continue
     }
 
-    if source == target { continue }
+    if source == target or is_undone(log, entry) { continue }
     state.gone[source] = (entry, target)
     _ = state.gone.swap_remove(target)
     state.bound = state.bound.map(((id, name)) => (id, if name == source { target } else { name }))
@@ -283,6 +295,12 @@ fn random_log(edit rng: random.Rng) -> List<Entry> {
       log.push(Entry { id: log.size, on, name: pick(edit rng, Name.all), fact: :request(asked) })
     }
 
+    moves = log.filter(entry => entry.fact is :change_address(_) | :merge(_))
+    if not moves.is_empty() and rng.below(10) == 0 {
+      move = pick(edit rng, moves)
+      log.push(Entry { id: log.size, on, name: move.name, fact: :undo(move.id) })
+    }
+
     id = log.size
     sign_ups = log.filter(entry => entry.fact is :sign_up(_)).last_items(2).map(entry => entry)
     if not sign_ups.is_empty() and rng.below(3) == 0 {
@@ -318,7 +336,7 @@ fn random_asking(edit rng: random.Rng) -> Asking? {
 }
 
 // Each entry's id as an event. They're in text order, and not in order of value or of length.
-const event_ids: List<Text> = List.filled_by(48, n => "{n * n}").sorted()
+const event_ids: List<Text> = List.filled_by(72, n => "{n * n}").sorted()
 
 fn to_event(entry: Entry) -> Event {
   action: Action = match entry.fact {
@@ -332,6 +350,7 @@ fn to_event(entry: Entry) -> Event {
     :change_address(to) => :change_address(NewAddress { to: address(to.name) })
     :merge(into) => :merge(Survivor { into: address(into.name) })
     :request(subject) => :request(Choice { topic: topic(subject.path) })
+    :undo(id) => :undo(Undo { move: event_ids[id] })
   }
 
   Event { id: event_ids[entry.id], at: day(entry.on), address: address(entry.name.name), action }
@@ -350,6 +369,9 @@ test "the library agrees with the model" {
   for today in [rng.below(last_day + 1), last_day + pick(edit rng, gaps)] {
     snapshot = Snapshot(history, day(today))
     past = log.filter(entry => entry.on <= today)
+    listed = Name.all.filter(name => is_listed(past, name))
+    expect history.addresses(day(today)) == listed.map(name => address(name.name))
+
     for name in Name.all {
       for subject in Subject.all {
         decision = snapshot.decide(address(name.name), topic(subject.path))
