@@ -31,6 +31,7 @@ decide() {
     function ask(name, topic) { event(name, "request", "\"topic\":\"" topic "\"") }
     function move(name, to) { event(name, "change_address", "\"to\":\"" to "@example.com\"") }
     function merge(name, into) { event(name, "merge", "\"into\":\"" into "@example.com\"") }
+    function undo(name, id) { event(name, "undo", "\"move\":\"" id "\"") }
     BEGIN { for (i = 0; i < count; i++) { '"$1"' } }' > events.jsonl
   (ulimit -t 20 && "$PROGRAM" policy.json events.jsonl --at 2026-12-01T00:00:00Z > out)
 }
@@ -78,6 +79,23 @@ expect_count consented 2
 decide 'if (!i) { move("old", "new"); leave("new") } opt_in("old"); merge("old", "new")'
 expect_count consented 1
 expect_count unsubscribed 1
+
+# Everyone's new address is mistyped, and then mended.
+decide 'opt_in("old" i); move("old" i, "typo" i); undo("old" i, n); move("old" i, "new" i)'
+expect_count consented $((count * 2))
+expect_count moved $((count * 2))
+expect_count no_consent 0
+
+# A whole list is merged into one contact, and every merge is undone.
+decide 'opt_in("a" i); leave("a" i); merge("a" i, "all"); undo("a" i, n)'
+expect_count consented "$count"
+expect_count unsubscribed "$count"
+expect_count all@example.com 0 address
+
+# One address is mistyped over and over, and its first move is undone again each time.
+decide 'move("bot", "typo" i); undo("bot", n); undo("bot", 1); opt_in("bot")'
+expect_count consented 2
+expect_count no_consent 0
 
 asking() {
   echo '"asking": {"wait_days": 365, "max_unanswered": '"$1"', "renew_within_days": 365},'

@@ -51,6 +51,23 @@ test "a user can run a renewal campaign" {
   expect not held.may_ask() and held.held_back == consent.HeldBack.too_soon
   expect held.request == request and held.wait_until == at + 24h * 3
 }
+
+test "a user can undo a typo, and still show where earlier mail went" {
+  policy = Policy.from_json(`{"confirm_within_days":7,"lifetime_days":30,"topics":{}}`)
+  address = Address.read("ann@example.com") else panic("it's valid")
+  typo = Address.read("anan@example.com") else panic("it's valid")
+  topic = Topic.root()
+  at = Moment.epoch()
+  events = [
+    Event { id: "1", at, address, action: :imported(consent.Import { topic, confirmed_at: at }) },
+    Event { id: "2", at, address, action: :change_address(consent.NewAddress { to: typo }) },
+    Event { id: "3", at: at + 24h, address, action: :undo(consent.Undo { move: "2" }) },
+  ]
+
+  expect audience(policy, events, topic, at) == [typo]
+  expect audience(policy, events, topic, at + 24h) == [address]
+  expect History(policy, [events[2]]) fails consent.InvalidEvent { id: "3", problem: :unknown_move }
+}
 END
 
 stet test src/audience.stet
