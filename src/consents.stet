@@ -40,6 +40,8 @@ pub fn collect(events: [read Event], confirm_within: Duration) -> List<Consent> 
   confirmations = group_confirmations(events)
   var consents = List<Consent>()
   for event in events {
+    invariant every consent in consents { consent.is_recorded(events, confirm_within) }
+
     match event.action {
       :sign_up(choice) => {
         // Only the first confirmation counts, so following the link again doesn't renew anything.

@@ -13,6 +13,7 @@ pub type History {
   claim is_in_order(@events)
   claim have_distinct_ids(@events)
   claim every event in @events { fits(event, @policy) }
+  claim every event in @events { has_its_move(event, @events) }
 
 // Ids are compared as text, so "10" is before "9".
 pub spec fn precedes(one: Event, other: Event) -> Bool {
@@ -67,6 +68,17 @@ pub spec fn has_its_move(event: Event, events: [Event]) -> Bool {
   }
 }
 
+pub spec fn is_undo_of(event: Event, move: Event) -> Bool {
+  event.action is :undo(undo) and undo.move == move.id and joined_address(move) is not none
+}
+
+// The event has happened by this moment, and is neither an undo nor a move that's been undone.
+pub spec fn is_in_effect(event: Event, events: [Event], at: Moment) -> Bool {
+  event.at <= at
+    and event.action is not :undo(_)
+    and not any undo in events { undo.at <= at and is_undo_of(undo, event) }
+}
+
 pub data InvalidEvent { id: EventId, problem: Problem }
 
 pub table Problem | message: Str {
@@ -119,27 +131,67 @@ pub fn History.until(self, at: Moment) -> [Event] {
 // Returns the events that the answers for this moment go by: all that have happened, but for the
 // undos and the moves that they name.
 internal fn History.in_effect(self, at: Moment) -> List<read Event> {
+  claim is_in_order(result) and have_distinct_ids(result)
+  claim every event in result { @events.has(event) and is_in_effect(event, @events, at) }
+  claim every event in @events {
+    if is_in_effect(event, @events, at) { result.has(event) }
+  }
+
   past = @until(at)
 
   // The undos are gathered first, since one that ties with its move may be on either side of it.
-  var undone = Set<Str>()
-  for event in past {
-    if event.action is :undo(undo) { undone.add(undo.move) }
+  undone = undone_ids(past)
+  prove every event in past {
+    undone.has(event.id) == any undo in past { is_undo_of(undo, event) }
   }
 
   var kept = List<read Event>()
-  for event in past {
+  for done, event in past {
+    invariant is_in_order(kept) and have_distinct_ids(kept)
+    invariant every earlier in kept {
+      past[..done].has(earlier) and is_in_effect(earlier, @events, at)
+    }
+
+    invariant every earlier in past[..done] {
+      if is_in_effect(earlier, @events, at) { kept.has(earlier) }
+    }
+
+    prove every earlier in kept { precedes(earlier, event) and earlier.id != event.id }
     if event.action is not :undo(_) and not undone.has(event.id) { kept.push(event) }
   }
 
   kept
 }
 
+fn undone_ids(events: [Event]) -> Set<Str> {
+  claim every event in events {
+    if event.action is :undo(undo) { result.has(undo.move) }
+  }
+
+  claim every id in result {
+    any event in events { event.action is :undo(undo) and undo.move == id }
+  }
+
+  var ids = Set<Str>()
+  for event in events {
+    if event.action is :undo(undo) { ids.add(undo.move) }
+  }
+
+  ids
+}
+
 // Returns each address that the events in effect at this moment name, in alphabetical order.
 pub fn History.addresses(self, at: Moment) -> List<Address> {
   claim every event in @events {
-    if event.at <= at {
+    if is_in_effect(event, @events, at) {
       result.has(event.address) and if joined_address(event) is some(joined) { result.has(joined) }
+    }
+  }
+
+  claim every address in result {
+    any event in @events {
+      is_in_effect(event, @events, at)
+        and (event.address == address or joined_address(event) == address)
     }
   }
 

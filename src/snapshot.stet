@@ -7,7 +7,7 @@ import ./consents { Consent, Status }
 import ./contacts { Contacts }
 import ./decisions { Decision, Reason }
 import ./events { Event }
-import ./history { History, fits, have_distinct_ids, is_in_order, precedes }
+import ./history { History, fits, have_distinct_ids, is_in_effect, is_in_order, precedes }
 import ./moves { Moves }
 import ./people { are_one_person, were_one_person }
 import ./policy { Policy, days_in_micros }
@@ -205,15 +205,18 @@ pub UnknownTopic is Shown {
 
 pub fn Snapshot.new(history: History, at: Moment) -> Snapshot {
   claim result.at == at and identical(result.policy, history.policy)
-  claim every event in result.events { history.events.has(event) }
+  claim every event in result.events {
+    history.events.has(event) and is_in_effect(event, history.events, at)
+  }
+
   claim every event in history.events {
-    if event.at <= at { result.events.has(event) }
+    if is_in_effect(event, history.events, at) { result.events.has(event) }
   }
 
   Snapshot.fold(history.policy, history.in_effect(at), at)
 }
 
-// This never sees the later events, so no answer can depend on them.
+// This never sees the later events or the undone moves, so no answer can depend on them.
 fn Snapshot.fold(policy: Policy, take events: List<read Event>, at: Moment) -> Snapshot {
   proved require is_in_order(events), have_distinct_ids(events)
   proved require every event in events { event.at <= at and fits(event, policy) }

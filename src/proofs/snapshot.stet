@@ -136,6 +136,17 @@ proof fn Snapshot.last_opt_in_answers_the_rest(
   }
 }
 
+pub proof fn same_effect_gives_same_snapshot(one: History, other: History, at: Moment) {
+  require identical(one.policy, other.policy),
+    history.have_same_effect(one.events, other.events, at)
+  claim if Snapshot(one, at) returns first and Snapshot(other, at) returns second {
+    identical(first, second)
+  }
+
+  same_members_sorted(one.in_effect(at), other.in_effect(at), (a, b) => history.precedes(a, b))
+  unfold Snapshot.new
+}
+
 pub proof fn same_past_gives_same_snapshot(one: History, other: History, at: Moment) {
   require identical(one.policy, other.policy)
   require every event in one.events { event.at > at or other.events.has(event) }
@@ -144,6 +155,5 @@ pub proof fn same_past_gives_same_snapshot(one: History, other: History, at: Mom
     identical(first, second)
   }
 
-  same_members_sorted(one.until(at), other.until(at), (a, b) => history.precedes(a, b))
-  unfold Snapshot.new
+  same_effect_gives_same_snapshot(one, other, at)
 }
