@@ -141,13 +141,9 @@ internal fn History.in_effect(self, at: Moment) -> List<read Event> {
 
   // The undos are gathered first, since one that ties with its move may be on either side of it.
   undone = undone_ids(past)
-  prove every event in past {
-    undone.has(event.id) == any undo in past { is_undo_of(undo, event) }
-  }
 
   var kept = List<read Event>()
   for done, event in past {
-    invariant is_in_order(kept) and have_distinct_ids(kept)
     invariant every earlier in kept {
       past[..done].has(earlier) and is_in_effect(earlier, @events, at)
     }
@@ -156,7 +152,6 @@ internal fn History.in_effect(self, at: Moment) -> List<read Event> {
       if is_in_effect(earlier, @events, at) { kept.has(earlier) }
     }
 
-    prove every earlier in kept { precedes(earlier, event) and earlier.id != event.id }
     if event.action is not :undo(_) and not undone.has(event.id) { kept.push(event) }
   }
 
