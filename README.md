@@ -18,7 +18,8 @@ with a newer imported consent was merged into him:
 ```
 
 - `--topic` may be repeated. Without it, every listed topic is answered.
-- `--recipients FILE` has an address on each line. Without it, every address so far is answered.
+- `--recipients FILE` has an address on each line. Without it, every address so far is answered,
+  except one that only undone moves and their undos name.
 - `--at` is the time asked about, and is now by default. Later events don't count.
 
 It exits with 1 for a mistake in a file, 2 for a wrong option or an unreadable file, and 3 if output
@@ -68,6 +69,7 @@ Each [event](demo/events.jsonl) has an `id`, a time `at`, an `address` and a `ty
 | `change_address` | `to` | Moves the person's consent to a new address. |
 | `merge` | `into` | Moves a duplicate contact's consent to the surviving one. If `address` is already given up, the two only share unsubscribes and requests. |
 | `request` | `topic` | You asked the address to sign up. It gives no consent, and counts at all the person's addresses. |
+| `undo` | `move`, an id | [Takes back](#mending-a-mistaken-move) that merge or change of address, from the undo's own time on. |
 
 The first reason that applies is given:
 
@@ -111,6 +113,31 @@ by the requests so far, so record one request before you decide on that person's
 and left `news/weekly` may be asked to renew `news`. If they do, they get `news/weekly` again. Say
 so on your renewal form.
 
+## Mending a mistaken move
+
+Say that Ann moved to `anna@`, and you typed `anan@`. Keep that event. Add an `undo` of it, and the
+move that you meant:
+
+```json
+{"id":"3","at":"2026-06-10T09:00:00Z","address":"ann@example.com","type":"change_address","to":"anan@example.com"}
+{"id":"4","at":"2026-07-01T09:00:00Z","address":"ann@example.com","type":"undo","move":"3"}
+{"id":"5","at":"2026-07-01T09:00:00Z","address":"ann@example.com","type":"change_address","to":"anna@example.com"}
+```
+
+From 1 July, answers are as if event 3 had never been recorded: `anna@` gets Ann's mail, and `anan@`
+drops off the list, unless another event names it. With `--at` in late June, you can still show why
+mail went to `anan@`. Date both new events when you make the correction, since earlier dates would
+change those answers. A wrong merge is undone in the same way.
+
+- An undo has the same `address` as its move, and can't be dated before it. Otherwise the whole
+  history is refused.
+- An undo is never cited, and a second one of the same move changes nothing.
+- An undo can't be undone. Record the move again.
+- Later moves go ahead without the undone one. So if you had already moved `anan@` to `anna@`, that
+  no longer carries Ann's consent, and you still need the move from `ann@`.
+- The two addresses no longer share unsubscribes or requests, unless other moves join them. If an
+  unsubscribe at `anan@` was really Ann's, record it at her own address too.
+
 [NOTES.md](NOTES.md) has the finer rules.
 
 ## What to check in your own records
@@ -121,12 +148,13 @@ with no warning. Look for them before you send.
 - **Moves from a placeholder,** such as `none@example.com`. Everyone that it's changed to or merged
   into counts as one person, so one's unsubscribe stops the others' mail, and a request to one
   counts for them all. Any consent that the placeholder holds goes with its next move, whoever gave
-  it. Remove those events, and any that move a contact to a placeholder.
+  it. Undo those moves, and any that move a contact to a placeholder.
 - **Stray text before the @.** `email=ann@example.com` could be a real mailbox, so an unsubscribe
   that's recorded under it misses Ann, who keeps her yes. An opening quote is refused, but correct
   any other such text yourself.
 - **A mistyped new address.** The address in `to` or `into` doesn't have to confirm, so a typo sends
-  the mail to a stranger. Verify it before you record the move.
+  the mail to a stranger. Verify it before you record the move, and
+  [undo it](#mending-a-mistaken-move) if it was wrong.
 - **Imports or moves at an address that has changed hands.** An import goes to whoever had its
   address at `confirmed_at`. So if Bob takes over Ann's old address, and his older consent is
   imported under it, Ann gets the yes. A move means whoever has the address at the move's own time,
@@ -135,7 +163,8 @@ with no warning. Look for them before you send.
 
 ## What's proved, and what's tested
 
-These are proved of the library's decisions, for every history that it accepts:
+These are proved of the library's decisions, for every history that it accepts. A move counts in
+them only if it hasn't been undone by the time asked about.
 
 - **A yes is given just when it's due:** the address holds a confirmed, unexpired consent to the
   topic or one above it, and no move, unsubscribe or bounce stands against it. Only what was given
@@ -170,27 +199,35 @@ These are proved of the library's decisions, for every history that it accepts:
 - A no for a move, an unsubscribe or a bounce cites one that still stands.
 - Two lists that have the same events up to the time asked about give the same decision, with the
   same citations, whatever their order, their repeats and their later events.
+- An undo changes no decision for a time before it. From its time on, each decision is that of a
+  history without the move or any undo of it, with the same citations.
+- If every move between a person's addresses and others has been undone, their yes cites a consent
+  given at one of their own.
+- Whatever is undone, an address that left a topic only gets it again by a later sign-up.
 
 These are proved of what the decisions rest on:
 
 - A list of events is accepted just when no two different ones share an id, every topic is in the
-  policy, every confirmation names a sign-up of its address, and no import is confirmed after its
-  own time. The history then has exactly those events, in order of time and then of id as text.
+  policy, every confirmation names a sign-up of its address, every undo names a move of its address
+  that's no later than itself, and no import is confirmed after its own time. The history then has
+  exactly those events, in order of time and then of id as text.
 - A policy's settings are accepted just when `*` isn't listed, and each topic's parent is listed or
   is `*`.
 - A topic covers just itself and what's beneath it. Its lifetime is the one that the settings give
   it, or else the nearest topic above it.
-- `History.addresses` leaves out no address that the events so far name.
+- `History.addresses` has just the addresses that the events so far name, leaving aside undos and
+  undone moves.
 
 **Where the proofs stop.** They start from `Settings`, `Event`, `Address` and `Topic` values and end
 at a `Decision`. They cover calls that return, so they don't rule out a panic or a slow run. Indexes
 and arithmetic that aren't proved safe are checked at run time. The claims' terms, such as "given
 up", "holds" and "one person", are defined from the events alone, in
 [promises](src/promises.stet), [people](src/people.stet), [whereabouts](src/whereabouts.stet) and
-the top of [snapshot](src/snapshot.stet). Whether those say what a team wants is for a reader to
-judge. Above all, "one person" means any addresses that recorded moves link, even if two people only
-shared an old address or a placeholder. One of them can then be stopped by the other's unsubscribe.
-Nor can a proof tell whether [your records](#what-to-check-in-your-own-records) are true.
+the tops of [history](src/history.stet) and [snapshot](src/snapshot.stet). Whether those say what a
+team wants is for a reader to judge. Above all, "one person" means any addresses that are linked by
+moves that aren't undone, even if two people only shared an old address or a placeholder. One of
+them can then be stopped by the other's unsubscribe. Nor can a proof tell whether
+[your records](#what-to-check-in-your-own-records) are true.
 
 These are only tested, by examples and against a slow model on shuffled histories:
 
