@@ -519,18 +519,7 @@ fn Snapshot.standing_unsubscribe(self, address: Address, topic: Topic) -> read E
   exits = @unsubscribes_for(address, topic)
   if exits.is_empty() { return none }
   bonds = @trails.bonds(address, topic, proof_only(@replay()))
-  consents = @consents_for(address, topic)
-
-  // The contacts' keys say what the events do. Without this step, the proof takes a long search.
-  prove every exit in exits {
-    every consent in consents {
-      unsubscribes.is_lifted_by(exit, consent, @contacts)
-        == (opts_in_after(consent.event, exit, @events, @policy.confirm_within)
-          and were_one_person(@events, consent.event.address, exit.address, consent.event.at))
-    }
-  }
-
-  unsubscribes.last_standing(exits, consents, @contacts, bonds)
+  unsubscribes.last_standing(exits, @consents_for(address, topic), @contacts, bonds)
 }
 
 // Opting in again starts afresh, and doesn't revive what was given before the person left, or
