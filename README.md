@@ -163,16 +163,18 @@ with no warning. Look for them before you send.
 
 ## What's proved, and what's tested
 
-These are proved of the library's decisions, for every history that it accepts. A move counts in
-them only if it hasn't been undone by the time asked about.
+These are proved of the library's decisions, for every history that it accepts. A move is a merge or
+a change of address. Once it's undone, it counts in none of these rules, so it no longer carries an
+unsubscribe or a request from one address to another.
 
 - **A yes is given just when it's due:** the address holds a confirmed, unexpired consent to the
-  topic or one above it, and no move, unsubscribe or bounce stands against it. Only what was given
-  after the address's hard bounces counts and, if the person ever left the topic, only their later
-  sign-ups.
-- **Asking is allowed just when it's due:** none of those stands, no confirmation is awaited,
-  there's no such consent or it ends within `renew_within_days`, and neither `too_many` nor
-  `too_soon` applies. So nobody is asked within the wait after a request to any of their addresses.
+  topic or one above it, and no move, unsubscribe or bounce stands against it. A consent only counts
+  if it was given after the address's hard bounces. If the person ever left the topic, only their
+  later sign-ups count.
+- **Asking is allowed just when it's due:** there's no such consent, or it ends within
+  `renew_within_days`, and nothing forbids asking. What forbids it is a move, an unsubscribe or a
+  bounce that stands, an awaited confirmation, `too_many` or `too_soon`. So nobody is asked within
+  the wait after a recorded request to any of their addresses.
 - `held_back` is given just when nothing else forbids asking. It, `request` and `wait_until` are as
   the table above says.
 - Every yes, and nothing else, has `expires_at`, which is when the last of the consents that count
@@ -186,8 +188,10 @@ them only if it hasn't been undone by the time asked about.
   sign-up ends that. It has to be held by the address asked about, and made at one that was already
   joined to the one that unsubscribed.
 - Whoever had the address that unsubscribed, then or earlier, has to make that sign-up themselves.
-  One that a merge or a change of address brings them from another contact doesn't end it.
-- Such a person's yes always cites a sign-up made after the unsubscribe, and never an import.
+  **Only part of this is proved:** a sign-up that another contact made before being moved to them
+  doesn't end the unsubscribe. One made at the very instant of that move can end it, which is a
+  [known bug](REVIEWS.md).
+- After an unsubscribe, the person's yes always cites a later sign-up, and never an import.
 - An address that bounced for good is neither mailed nor asked, unless it later signed up and
   confirmed. Even then, no answer there cites a consent given at or before its latest hard bounce.
 - A move gives up no address but its own `address`, and takes consent from no other. A merge of one
@@ -201,9 +205,10 @@ them only if it hasn't been undone by the time asked about.
   same citations, whatever their order, their repeats and their later events.
 - An undo changes no decision for a time before it. From its time on, each decision is that of a
   history without the move or any undo of it, with the same citations.
-- If every move between a person's addresses and others has been undone, their yes cites a consent
-  given at one of their own.
-- Whatever is undone, an address that left a topic only gets it again by a later sign-up.
+- Once every move between a person and other people is undone, that person's yes cites a consent
+  given at one of their own addresses.
+- No undo ends an unsubscribe at the address where it was recorded. A yes there still needs a later
+  sign-up.
 
 These are proved of what the decisions rest on:
 
@@ -238,5 +243,5 @@ These are only tested, by examples and against a slow model on shuffled historie
 It's proved that holding somebody back leaves the rest of their decision as it was. That removing
 all requests and `asking` changes no yes, reason or citation is tested, on random histories.
 
-These are only tested by examples: the spelling of addresses and topics, the wording of a refusal,
-JSON, the settings' ranges, the command, and speed on large inputs.
+These are only tested by examples: the spelling of addresses and topics, what a refusal says and
+which event it names, JSON, the settings' ranges, the command, and speed on large inputs.
