@@ -503,3 +503,39 @@ test "the ids also decide such a tie if the old address names the survivor" {
   expect answer(events, survivor, "*") == "consented: sign_up 2"
   expect answer(events, other, "*") == "no_consent"
 }
+
+// In these, a move's id sorts before a sign-up's unless the test gives it another.
+test "a sign-up just after its address is merged doesn't end the survivor's unsubscribe" {
+  events = [
+    change_address(1, "desk", to: "ann"),
+    change_address(2, "bob", to: "desk"),
+    unsubscribe(3, "ann", "news"),
+    each(merge(5, "desk", into: "ann"), change_address(5, "desk", to: "ann")),
+  ] + opt_in(5, "desk", "news")
+  expect answer(events, "ann", "news") == "unsubscribed: unsubscribe 3"
+  expect answer(events, "desk", "news") == "consented: sign_up 5"
+}
+
+test "a sign-up at the instant that an address is handed over is its new holder's" {
+  events = [
+    with_id("10", change_address(5, "desk", to: "ann")),
+    with_id("11", change_address(5, "bob", to: "desk")),
+  ] + opt_in(5, "desk", "news")
+  expect answer(events, "desk", "news") == "consented: sign_up 5"
+  expect answer(events, "ann", "news") == "no_consent"
+}
+
+test "I can change address and then come back to a list at one instant, but not the other way" {
+  (id, expected) = each(("a", "consented: sign_up 5"), ("z", "unsubscribed: unsubscribe 1"))
+  events = [unsubscribe(1, "ann", "news"), with_id(id, change_address(5, "ann", to: "anna"))]
+  expect answer(events + opt_in(5, "anna", "news"), "anna", "news") == expected
+}
+
+test "an import goes with a move at its confirmed_at, whatever their ids" {
+  events = [
+    with_id(each("a", "z"), change_address(5, "cy", to: "di")),
+    imported(5, "cy", "news", confirmed_on: 5),
+  ]
+  expect answer(events, "di", "news") == "consented: import 5"
+  expect answer(events, "cy", "news").starts_with("moved")
+}
