@@ -66,8 +66,12 @@ fn confirmed(log: [Entry], consent: Entry) -> (Int, Int)? {
   (reply.on, reply.id)
 }
 
+fn opts_in(log: [Entry], entry: Entry) -> Bool {
+  entry.fact is :sign_up(_) and confirmed(log, entry) is not none
+}
+
 fn opts_in_after(log: [Entry], entry: Entry, on: Int) -> Bool {
-  entry.fact is :sign_up(_) and entry.on > on and confirmed(log, entry) is not none
+  entry.on > on and opts_in(log, entry)
 }
 
 fn is_undone(log: [Entry], move: Entry) -> Bool { log.any(entry => entry.fact == :undo(move.id)) }
@@ -80,11 +84,12 @@ fn is_listed(log: [Entry], name: Name) -> Bool {
   })
 }
 
+// Goes by the moves whose ids are less than `before`.
 fn same_person(log: [Entry], one: Name, other: Name, before: Int) -> Bool {
   var names = Set.of([one])
   for _ in Name.all {
     for entry in log {
-      if entry.on < before
+      if entry.id < before
           and entry.fact is :change_address(to) | :merge(to)
           and not is_undone(log, entry)
           and (names.has(entry.name) or names.has(to)) {
@@ -124,15 +129,14 @@ fn whereabouts(log: [Entry], subject: Subject) -> Whereabouts {
   }
 
   for entry in log {
-    if state.gone.get(entry.name) is some((left, _)) and opts_in_after(log, entry, left.on) {
+    if state.gone.has(entry.name) and opts_in(log, entry) {
       _ = state.gone.swap_remove(entry.name)
       state.bind(exits, entry.name, entry.on)
     }
 
     if subject_of(entry) is some(chosen) and includes(chosen, subject) {
-      author = state.now_at(entry.name)
       state.bound.retain(
-        ((id, name)) => name != author or not opts_in_after(log, entry, log[id].on)
+        ((id, name)) => name != entry.name or not opts_in_after(log, entry, log[id].on)
       )
     }
 
@@ -152,9 +156,13 @@ fn whereabouts(log: [Entry], subject: Subject) -> Whereabouts {
     }
 
     for consent in log {
-      if given_on(consent) <= entry.on and state.holders[consent.id] == source {
-        state.holders[consent.id] = target
+      is_given = if consent.fact is :sign_up(_) {
+        consent.id < entry.id
+      } else {
+        given_on(consent) <= entry.on
       }
+
+      if is_given and state.holders[consent.id] == source { state.holders[consent.id] = target }
     }
   }
 
@@ -164,13 +172,7 @@ fn whereabouts(log: [Entry], subject: Subject) -> Whereabouts {
 // The consents, unsubscribes and hard bounces that bear on one address and subject.
 data Evidence { held: List<Entry>, exits: List<Entry>, bounces: List<Entry> }
 
-fn evidence(
-  log: [Entry],
-  state: Whereabouts,
-  name: Name,
-  subject: Subject,
-  today: Int,
-) -> Evidence {
+fn evidence(log: [Entry], state: Whereabouts, name: Name, subject: Subject) -> Evidence {
   held = log.filter(entry => {
     state.holders[entry.id] == name
       and subject_of(entry) is some(chosen)
@@ -180,7 +182,7 @@ fn evidence(
   exits = log.filter(entry => {
     entry.fact is :unsubscribe(left)
       and includes(left, subject)
-      and same_person(log, entry.name, name, today + 1)
+      and same_person(log, entry.name, name, log.size)
   })
 
   bounces = log.filter(entry => entry.fact is :hard_bounce and entry.name == name)
@@ -198,10 +200,10 @@ fn model(log: [Entry], name: Name, subject: Subject, today: Int) -> Verdict {
   state = whereabouts(log, subject)
   if state.gone.get(name) is some((left, _)) { return Verdict { reason: "moved", event: left.id } }
 
-  found = evidence(log, state, name, subject, today)
+  found = evidence(log, state, name, subject)
   for exit in reverse found.exits {
     came_back = found.held.any(entry => {
-      opts_in_after(log, entry, exit.on) and same_person(log, entry.name, exit.name, entry.on)
+      opts_in_after(log, entry, exit.on) and same_person(log, entry.name, exit.name, entry.id)
     })
 
     if not came_back or state.bound.has((exit.id, name)) {
@@ -252,14 +254,14 @@ fn advise(log: [Entry], name: Name, subject: Subject, today: Int, asking: Asking
   has_lapsed = reason is "expired" | "unconfirmed" | "no_consent"
   limits = asking else return Advice { may_ask: has_lapsed }
 
-  consents = evidence(log, whereabouts(log, subject), name, subject, today).counting()
+  consents = evidence(log, whereabouts(log, subject), name, subject).counting()
   is_renewal = reason == "consented"
     and model(log, name, subject, today + limits.renew_within_days).reason != "consented"
     and consents.all(entry => judge(log, entry, subject, today).reason != "awaiting_confirmation")
   if not has_lapsed and not is_renewal { return Advice {} }
 
   requests = log.filter(entry => {
-    entry.fact is :request(_) and same_person(log, entry.name, name, today + 1)
+    entry.fact is :request(_) and same_person(log, entry.name, name, log.size)
   })
 
   unanswered = requests.filter(sent => {
@@ -326,6 +328,42 @@ fn random_log(edit rng: random.Rng) -> List<Entry> {
   log
 }
 
+// Addresses change hands every few events, every sign-up is confirmed, and no consent gets old.
+fn crowded_log(edit rng: random.Rng) -> List<Entry> {
+  var log = List<Entry>(), on = 0
+  for _ in 0..rng.below(20) {
+    on += pick(edit rng, [0, 1, 1])
+    id = log.size
+    moves = log.filter(entry => entry.fact is :change_address(_) | :merge(_))
+    if not moves.is_empty() and rng.below(8) == 0 {
+      move = pick(edit rng, moves)
+      log.push(Entry { id, on, name: move.name, fact: :undo(move.id) })
+      continue
+    }
+
+    name = pick(edit rng, Name.all)
+    subject = pick(edit rng, Subject.all)
+    fact: Fact = match rng.below(14) {
+      0..=3 => :sign_up(subject)
+      4 | 5 => :unsubscribe(subject)
+      6 => :imported(subject, on - rng.below(3))
+      7 => :request(subject)
+      8..=11 => :change_address(pick(edit rng, Name.all))
+      else => :merge(pick(edit rng, Name.all))
+    }
+
+    log.push(Entry { id, on, name, fact })
+    if fact is :sign_up(_) { log.push(Entry { id: id + 1, on, name, fact: :confirm(id) }) }
+  }
+
+  log
+}
+
+// Runs the test once for each kind of log.
+fn any_log(edit rng: random.Rng) -> List<Entry> {
+  if each(false, true) { crowded_log(edit rng) } else { random_log(edit rng) }
+}
+
 fn random_asking(edit rng: random.Rng) -> Asking? {
   if rng.below(5) == 0 { return none }
   Asking {
@@ -359,7 +397,7 @@ fn to_event(entry: Entry) -> Event {
 // The library gets every event, shuffled. The model gets only those up to the day asked about.
 test "the library agrees with the model" {
   var rng = random.new(each(0..1500))
-  log = random_log(edit rng)
+  log = any_log(edit rng)
   var events = log.map(to_event)
   rng.shuffle(edit events)
   asking = random_asking(edit rng)
@@ -431,6 +469,30 @@ test "whatever came before, no move or import undoes my unsubscribe, and my own 
   expect Snapshot(history, day(start + 8))
     .decide(address(target.name), topic(subject.path))
     .may_send()
+}
+
+// Puts a sign-up or a move at midnight, or as many gaps after it as its id, and all else at noon.
+fn spaced(entry: Entry, gap: Duration) -> Event {
+  is_early = entry.fact is :sign_up(_) | :change_address(_) | :merge(_)
+  Event { ..to_event(entry), at: day(entry.on) + if is_early { gap * entry.id } else { 12h } }
+}
+
+test "sign-ups and moves at one instant are treated as if they were a moment apart" {
+  var rng = random.new(each(0..1500))
+  log = any_log(edit rng)
+  at = day(log.last()?.on else 0) + 18h
+  policy = sample_policy(random_asking(edit rng))
+  tied = History(policy, log.map(entry => spaced(entry, 0s)))
+  apart = History(policy, log.map(entry => spaced(entry, 1us)))
+  (with_ties, without_ties) = (Snapshot(tied, at), Snapshot(apart, at))
+  for name in Name.all {
+    for subject in Subject.all {
+      one = with_ties.decide(address(name.name), topic(subject.path))
+      other = without_ties.decide(address(name.name), topic(subject.path))
+      expect one.reason == other.reason and one.event?.id == other.event?.id
+      expect one.expires_at == other.expires_at and one.may_ask() == other.may_ask()
+    }
+  }
 }
 
 test "no request or setting for asking changes whether I get mail, or why" {
