@@ -27,6 +27,7 @@
     stands.
 12. An undo changes no answer for a time before it.
 13. Once a move is undone, I get no mail on a consent that only that move brought me.
+14. Sign-ups and moves at one instant are treated as if they were a moment apart.
 
 ## Other rules
 - Addresses are compared without case, surrounding space or a final dot. Tags and dots before the @
@@ -67,8 +68,8 @@
   bounce has ended, and even if a move brought it. A tie isn't after. An unsubscribe that an earlier
   consent ended stays ended, and that consent still moves, and can count at the new address.
 - A change of address or a merge is trusted: the new address doesn't have to confirm.
-- A move carries the consent that was given up to that time, even if it's imported later. A bounce
-  stays behind.
+- A move carries the consent that was given before it, even if it's imported later. An import that
+  was given at the same instant goes with it, whatever their ids. A bounce stays behind.
 - From an undo's time on, every rule here goes by the moves that are left. So the undone move no
   longer makes two addresses one person, and each keeps just its own unsubscribes and requests.
 - An undo doesn't put its own `address` on the list of those that are answered.
@@ -89,9 +90,8 @@
   change of address means exactly the two addresses that it names.
 - Events at the same instant are applied in the text order of their ids, in which "10" is before
   "9". Of several events that could be cited, the last in order of time and id is.
-- That order also settles a tie between a merge that names an address that was given up, and a
-  confirmed sign-up there. If the merge is first the address is still given up, and otherwise it's
-  the new holder's.
+- That order settles every tie between a sign-up and a move. So a sign-up that follows a move from
+  its address stays there, and once it's confirmed it puts the address back in use.
 - An event that's supplied twice counts once. One bad event refuses the whole history, even if it's
   later than the time asked about: a reused id, an unknown topic or field, a confirmation of no
   known sign-up, an import confirmed after its own time, or an undo that names no move of its

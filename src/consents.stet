@@ -128,3 +128,9 @@ pub fn Consent.is_opt_in_after(self, other: Event) -> Bool {
 pub fn Consent.given_at(self) -> Moment {
   if @event.action is :imported(record) { record.confirmed_at else @event.at } else { @event.at }
 }
+
+// Returns whether the consent was there for this move to carry. At one instant, a sign-up and a
+// move go by their ids, but an import's id says nothing of when its consent was given.
+pub fn Consent.is_given_before(self, move: Event) -> Bool {
+  if @event.action is :sign_up(_) { @event.is_before(move) } else { @given_at() <= move.at }
+}

@@ -3,10 +3,10 @@ part proofs/contacts
 
 import ./addresses { Address }
 import ./events { Event }
-import ./history { is_in_order }
+import ./history { is_in_order, precedes }
 import ./people { are_one_person, were_one_person }
 
-// A union-find whose paths are never shortened, so that it can also answer for an earlier time.
+// A union-find whose paths are never shortened, so that it can also answer for an earlier event.
 // The smaller tree always goes beneath the larger, which keeps the paths logarithmic.
 pub type Contacts { parents: Map<Address, Parent> = Map(), sizes: Map<Address, Int> = Map() }
   // A parent always got its own parent later, so a path can't loop.
@@ -15,14 +15,14 @@ pub type Contacts { parents: Map<Address, Parent> = Map(), sizes: Map<Address, I
       and (if @parents.get(parent.address) is some(above) { parent.order < above.order })
   }
 
-data Parent { address: Address, since: Moment, order: Size }
+data Parent { address: Address, since: read Event, order: Size }
 
-// Two addresses have one key just if these events join them, both now and at each earlier time.
+// Two addresses have one key just if these events join them, both now and before each event.
 pub spec fn Contacts.agrees_with(self, events: [Event]) -> Bool {
   (every one: Address, other: Address {
     (@root(one) == @root(other)) == are_one_person(events, one, other)
   })
-    and every one: Address, other: Address, at: Moment {
+    and every one: Address, other: Address, at: Event {
       (@root_before(one, at) == @root_before(other, at)) == were_one_person(events, one, other, at)
     }
 }
@@ -34,10 +34,10 @@ pub spec fn Contacts.root(self, address: Address) -> Address {
   if @parents.get(address) is some(parent) { @root(parent.address) } else { address }
 }
 
-pub spec fn Contacts.root_before(self, address: Address, at: Moment) -> Address {
+pub spec fn Contacts.root_before(self, address: Address, at: Event) -> Address {
   decreases @steps_left(address)
 
-  if @parents.get(address) is some(parent) and parent.since < at {
+  if @parents.get(address) is some(parent) and precedes(parent.since, at) {
     @root_before(parent.address, at)
   } else {
     address
@@ -52,17 +52,18 @@ pub fn Contacts.new(events: [read Event]) -> Contacts {
   for done, event in events {
     // The keys are right for the events so far, and no link is later than an event to come.
     invariant contacts.agrees_with(events[..done])
-    invariant every later in events[done..] { contacts.is_no_later_than(later.at) }
+    invariant every later in events[done..] { contacts.is_no_later_than(later) }
 
     spec before = contacts
-    if event.other_address() is some(other) { contacts.join(event.address, other, event.at) }
+    if event.other_address() is some(other) { contacts.join(event.address, other, event) }
     proof agreement_is_kept(before, contacts, events[..done], event)
   }
 
   contacts
 }
 
-fn Contacts.join(edit self, one: Address, other: Address, at: Moment) {
+fn Contacts.join(edit self, one: Address, other: Address, at: read Event) {
+  from at
   proved require @is_no_later_than(at)
   claim @is_no_later_than(at)
   claim @joins_just(old self, one, other)
@@ -82,8 +83,8 @@ fn Contacts.join(edit self, one: Address, other: Address, at: Moment) {
     roots_after_link(old self, self, child, top, address)
   }
 
-  prove every address: Address, past: Moment {
-    if past <= at {
+  prove every address: Address, past: Event {
+    if not precedes(at, past) {
       @root_before(address, past) == (old self).root_before(address, past)
     }
   } by {
@@ -102,23 +103,23 @@ pub fn Contacts.key(self, address: Address) -> Address {
 
 // Returns every key that this address has had, starting with itself.
 pub fn Contacts.keys(self, address: Address) -> List<Address> {
-  claim every at: Moment { result.has(@root_before(address, at)) }
+  claim every at: Event { result.has(@root_before(address, at)) }
 
   if @parents.get(address) is some(parent) { [address] + @keys(parent.address) } else { [address] }
 }
 
-// Returns whether the events before this moment already showed the two to be one person.
-pub fn Contacts.were_one_before(self, one: Address, other: Address, at: Moment) -> Bool {
+// Returns whether the events before this one already showed the two to be one person.
+pub fn Contacts.were_one_before(self, one: Address, other: Address, at: Event) -> Bool {
   claim result == (@root_before(one, at) == @root_before(other, at))
 
   @key_before(one, at) == @key_before(other, at)
 }
 
-// Returns the key that this address had just before this moment.
-pub fn Contacts.key_before(self, address: Address, at: Moment) -> Address {
+// Returns the key that this address had just before this event.
+pub fn Contacts.key_before(self, address: Address, at: Event) -> Address {
   claim result == @root_before(address, at)
 
-  if @parents.get(address) is some(parent) and parent.since < at {
+  if @parents.get(address) is some(parent) and parent.since.is_before(at) {
     @key_before(parent.address, at)
   } else {
     address

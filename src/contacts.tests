@@ -1,4 +1,4 @@
-import ./samples { address, change_address, day }
+import ./samples { address, change_address, sign_up }
 
 test "two addresses are one person from the first time that a chain joins them" {
   contacts = Contacts([
@@ -9,7 +9,7 @@ test "two addresses are one person from the first time that a chain joins them" 
   ])
   expect contacts.key(address("a")) == contacts.key(address(each("b", "c", "d")))
   expect contacts.key(address("e")) == address("e")
-  expect contacts.were_one_before(address("a"), address("b"), day(2))
-  expect not contacts.were_one_before(address("a"), address("d"), day(3))
-  expect contacts.were_one_before(address("a"), address("d"), day(3) + 1us)
+  expect contacts.were_one_before(address("a"), address("b"), sign_up(1, "a", "*"))
+  expect not contacts.were_one_before(address("a"), address("d"), sign_up(2, "a", "*"))
+  expect contacts.were_one_before(address("a"), address("d"), sign_up(3, "a", "*"))
 }

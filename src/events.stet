@@ -61,6 +61,9 @@ pub fn Event.topic(self) -> read Topic? {
   }
 }
 
+// Events go in order of time, and then of id as text.
+pub fn Event.is_before(self, other: Event) -> Bool { (@at, @id[..]) < (other.at, other.id[..]) }
+
 // Returns whether this event is a confirmation of `other`, whether or not it came in time.
 pub fn Event.confirms(self, other: Event) -> Bool {
   @action is :confirm(confirmation)

@@ -5,8 +5,8 @@ part proofs/moves
 import ./addresses { Address }
 import ./consents { Consent, are_all_of }
 import ./events { Event }
-import ./history { have_distinct_ids, is_in_order }
-import ./promises { is_confirmed }
+import ./history { have_distinct_ids, is_in_order, precedes }
+import ./promises { is_confirmed, is_given_before }
 import ./trails { Trails }
 import ./whereabouts { Replay }
 
@@ -28,19 +28,17 @@ pub spec fn Moves.given_up_by(self, address: Address) -> Event? {
   @periods.get(Int(last))?.ended_by
 }
 
-pub spec fn Moves.holder(self, address: Address, since: Moment) -> Address {
-  ids = @by_address.get(address) else return address
-  position = ids.find_where(id => not @ended_before(id, since)) else return address
-  @homes.get(Int(ids[position])) else address
+pub spec fn Moves.holder(self, consent: Event) -> Address {
+  ids = @by_address.get(consent.address) else return consent.address
+  position = ids.find_where(id => not @ended_before(id, consent)) else return consent.address
+  @homes.get(Int(ids[position])) else consent.address
 }
 
 // Addresses were given up, and consents were carried, just as the first `count` events say.
 pub spec fn Moves.agrees_with(self, replay: Replay, count: Int) -> Bool {
   (every address: Address { @given_up_by(address) == replay.given_up_by(address, count) })
     and (every address: Address { @now_at(address) == replay.now_at(address, count) })
-    and every address: Address, since: Moment {
-      @holder(address, since) == replay.holder(address, since, count)
-    }
+    and every consent: Event { @holder(consent) == replay.holder(consent, count) }
 }
 
 // `replay` is only for the proof, which also needs to know the window for confirming.
@@ -59,18 +57,16 @@ pub fn fold(
   for done, event in events {
     invariant moves.agrees_with(replay, done)
     invariant trails.agrees_with(replay, done)
-    invariant every later in events[done..] { moves.is_no_later_than(later.at) }
+    invariant every later in events[done..] { moves.is_no_later_than(later) }
 
     match event.action {
       // An address is in use again once somebody opts in with it, or moves to it.
       :sign_up(_) => {
         prove confirmed.has(event.id) == is_confirmed(event, events, replay.confirm_within)
         if confirmed.has(event.id) {
-          if moves.vacated_by(event.address) is some(left) and event.at > left.at {
-            _ = moves.open_period(event.address)
-          }
+          if moves.vacated_by(event.address) is not none { _ = moves.open_period(event.address) }
 
-          trails.add_opt_in(done + 1, event, moves.present_address(event.address))
+          trails.add_opt_in(done + 1, event)
         }
       }
       :change_address(change) => if change.to != event.address {
@@ -98,9 +94,7 @@ pub fn fold(
     }
 
     prove every address: Address { moves.now_at(address) == replay.now_at(address, done + 1) }
-    prove every address: Address, since: Moment {
-      moves.holder(address, since) == replay.holder(address, since, done + 1)
-    }
+    prove every consent: Event { moves.holder(consent) == replay.holder(consent, done + 1) }
   }
 
   for at in 0..moves.periods.size { _ = moves.shorten_path(PeriodId.at(moves.periods, at)) }
@@ -129,8 +123,8 @@ fn confirmed_ids(consents: [Consent]) -> Set<Str> {
 fn Moves.open_period(edit self, address: Address) -> PeriodId {
   claim @is_open(result) and @periods[result].address == address
   claim @periods.size >= old @periods.size and @periods[..old @periods.size] == old @periods
-  claim every at: Moment {
-    if (old self).is_no_later_than(at) { @is_no_later_than(at) }
+  claim every event: Event {
+    if (old self).is_no_later_than(event) { @is_no_later_than(event) }
   }
 
   claim every other: Address {
@@ -141,9 +135,7 @@ fn Moves.open_period(edit self, address: Address) -> PeriodId {
     @now_at(other) == if other == address { address } else { (old self).now_at(other) }
   }
 
-  claim every other: Address, since: Moment {
-    @holder(other, since) == (old self).holder(other, since)
-  }
+  claim every consent: Event { @holder(consent) == (old self).holder(consent) }
 
   if @last_period(address) is some(id) and @periods[id].next is none { return id }
   @periods.push(Period { address })
@@ -157,29 +149,19 @@ fn Moves.open_period(edit self, address: Address) -> PeriodId {
 fn Moves.contact_period(edit self, address: Address) -> PeriodId {
   claim @is_open(result) and @periods[result].address == (old self).now_at(address)
   claim @keeps_open_periods(old self) and @answers_as(old self)
-  claim every at: Moment {
-    if (old self).is_no_later_than(at) { @is_no_later_than(at) }
+  claim every event: Event {
+    if (old self).is_no_later_than(event) { @is_no_later_than(event) }
   }
 
   if @last_period(address) is some(id) { @shorten_path(id) } else { @open_period(address) }
 }
 
-// Returns the address of whoever last had this one.
-fn Moves.present_address(edit self, address: Address) -> Address {
-  claim result == (old self).now_at(address)
-  claim @is_same_as(old self) and @answers_as(old self)
-
-  last = @last_period(address) else return address
-  open = @shorten_path(last)
-  @periods[open].address
-}
-
 fn Moves.close(edit self, id: PeriodId, next: PeriodId, event: read Event) {
   from event
-  proved require id != next, @is_open(id), @is_open(next), @is_no_later_than(event.at)
+  proved require id != next, @is_open(id), @is_open(next), @is_no_later_than(event)
   spec source = old @periods[id].address
   spec target = old @periods[next].address
-  claim @is_no_later_than(event.at)
+  claim @is_no_later_than(event)
   claim every address: Address {
     @given_up_by(address) == if address == source { event } else { (old self).given_up_by(address) }
   }
@@ -189,9 +171,10 @@ fn Moves.close(edit self, id: PeriodId, next: PeriodId, event: read Event) {
     @now_at(address) == if before == source { target } else { before }
   }
 
-  claim every address: Address, since: Moment {
-    before = (old self).holder(address, since)
-    @holder(address, since) == if before == source and since <= event.at { target } else { before }
+  claim every consent: Event {
+    before = (old self).holder(consent)
+    @holder(consent)
+      == if before == source and is_given_before(consent, event) { target } else { before }
   }
 
   @homes = proof_only(@homes.map(home => if home == source { target } else { home }))
@@ -225,12 +208,15 @@ fn Moves.destination(self, start: PeriodId) -> PeriodId {
 
 fn Moves.last_period(self, address: Address) -> PeriodId? { @by_address.get(address)?.last() }
 
-// Returns the address of whoever had this one at that time.
-pub fn Moves.follow(self, address: Address, since: Moment) -> Address {
-  claim result == @holder(address, since)
+// Returns the address of whoever had the consent's address when it was given.
+pub fn Moves.follow(self, consent: Consent) -> Address {
+  claim result == @holder(consent.event)
 
+  address = consent.event.address
   ids = @by_address.get(address) else return address
-  earlier = ids.partition_point(id => @periods[id].ended_by is some(end) and end.at < since)
+  earlier = ids.partition_point(
+    id => @periods[id].ended_by is some(end) and not consent.is_given_before(end)
+  )
   if ids.get(earlier) is some(id) { @periods[@destination(id)].address } else { address }
 }
 

@@ -2,6 +2,7 @@
 // is kept apart from the union-find in contacts.stet that it judges.
 import ./addresses { Address }
 import ./events { Event }
+import ./history { precedes }
 
 // Returns the address that a change of address or a merge joins to its own.
 pub spec fn joined_address(event: Event) -> Address? {
@@ -25,8 +26,8 @@ pub spec fn are_one_person(events: [Event], one: Address, other: Address) -> Boo
     or (are_one_person(earlier, one, joined) and are_one_person(earlier, last.address, other))
 }
 
-pub spec fn were_one_person(events: [Event], one: Address, other: Address, before: Moment) -> Bool {
-  are_one_person(events.filter(event => event.at < before), one, other)
+pub spec fn were_one_person(events: [Event], one: Address, other: Address, before: Event) -> Bool {
+  are_one_person(events.filter(event => precedes(event, before)), one, other)
 }
 
 // No merge or change of address is overlooked.

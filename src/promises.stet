@@ -1,6 +1,7 @@
 // The terms in which the claims about decisions are stated. They speak only of recorded events,
 // and are kept apart from the code that they judge.
 import ./events { Event }
+import ./history { precedes }
 import ./policy { Policy, days_in_micros }
 import ./topics { Topic }
 import ./addresses { Address }
@@ -33,6 +34,11 @@ pub spec fn given_at(consent: Event) -> Moment {
   } else {
     consent.at
   }
+}
+
+// At one instant, a sign-up and a move go by their ids, and an import is before the move.
+pub spec fn is_given_before(consent: Event, move: Event) -> Bool {
+  if consent.action is :sign_up(_) { precedes(consent, move) } else { given_at(consent) <= move.at }
 }
 
 // Returns when the consent was confirmed, if the event `by` shows that it was.
@@ -102,9 +108,14 @@ pub spec fn is_awaited(consent: Event, events: [Event], window: Duration, now: M
     and elapsed(consent.at, now) < window.micros()
 }
 
-// The event is a sign-up that came after `earlier`, and one of these events confirmed it in time.
+// The event is a sign-up, and one of these events confirmed it in time.
+pub spec fn opts_in(event: Event, events: [Event], window: Duration) -> Bool {
+  event.action is :sign_up(_) and is_confirmed(event, events, window)
+}
+
+// A tie isn't after.
 pub spec fn opts_in_after(event: Event, earlier: Event, events: [Event], window: Duration) -> Bool {
-  event.action is :sign_up(_) and event.at > earlier.at and is_confirmed(event, events, window)
+  event.at > earlier.at and opts_in(event, events, window)
 }
 
 // After the bounce, the same address signed up, and confirmed.

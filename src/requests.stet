@@ -99,7 +99,7 @@ pub fn Requests.tally(
   earlier = sent.partition_point(request => since is some(at) and request.at < at)
   proof count_of_the_rest(filed_under(events, contacts, key, topic), earlier, since)
   last = sent[earlier..].last() else return above
-  is_above_later = above.latest is some(other) and (other.at, other.id[..]) > (last.at, last.id[..])
+  is_above_later = above.latest is some(other) and last.is_before(other)
   Tally {
     count: above.count + (sent.size - earlier),
     latest: if is_above_later { above.latest } else { last },

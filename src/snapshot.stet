@@ -12,7 +12,7 @@ import ./moves { Moves }
 import ./people { are_one_person, were_one_person }
 import ./policy { Policy, days_in_micros }
 import ./promises {
-  asks_about, elapsed, follows_every_bounce, given_at, has_recovered, is_awaited, is_in_force,
+  asks_about, elapsed, follows_every_bounce, has_recovered, is_awaited, is_in_force,
   is_standing_bounce, last_moment, opts_in_after, outlasts, wanted_topic, wants,
 }
 import ./requests { Requests, is_open }
@@ -63,10 +63,10 @@ pub spec fn Snapshot.given_up_by(self, address: Address) -> Event? {
 // The consent was given at this address and is still there, or moves have carried it there.
 pub spec fn Snapshot.holds(self, address: Address, consent: Event) -> Bool {
   claim if result { are_one_person(@events, consent.address, address) } by {
-    whereabouts.consent_stays_with_its_person(@replay(), consent.address, given_at(consent))
+    whereabouts.consent_stays_with_its_person(@replay(), consent)
   }
 
-  @replay().holder(consent.address, given_at(consent), @events.size) == address
+  @replay().holder(consent, @events.size) == address
 }
 
 // The event is this address's person leaving this topic, or one above it.
@@ -87,7 +87,7 @@ pub spec fn Snapshot.came_back(self, exit: Event, address: Address, topic: Topic
     opts_in_after(event, exit, @events, @policy.confirm_within)
       and @holds(address, event)
       and wants(event, topic)
-      and were_one_person(@events, event.address, exit.address, event.at)
+      and were_one_person(@events, event.address, exit.address, event)
   }
 }
 
@@ -244,18 +244,17 @@ fn group_consents(take consents: List<Consent>, moves: Moves) -> Map<Address, Li
   from consents
   claim every address, group in result {
     every consent in group {
-      consents.has(consent) and holder_of(consent.event, moves) == address
+      consents.has(consent) and moves.holder(consent.event) == address
     }
   }
 
   claim every consent in consents {
-    result.get(holder_of(consent.event, moves)) is some(group) and group.has(consent)
+    result.get(moves.holder(consent.event)) is some(group) and group.has(consent)
   }
 
   var groups = Map<Address, List<Consent>>()
   for consent in consents {
-    holder = moves.follow(consent.event.address, consent.given_at())
-    groups.get_or_insert(holder, []).push(consent)
+    groups.get_or_insert(moves.follow(consent), []).push(consent)
   }
 
   groups

@@ -229,8 +229,9 @@ test "an unsubscribe reaches a new address, even from a link in an old mail" {
 
 test "a new address can opt in again once it's known to be the same person" {
   events = [unsubscribe(1, "old", "news"), change_address(5, "old", to: "new")]
-  expect answer(events + opt_in(6, "new", "news"), "new", "news") == "consented: sign_up 6"
-  expect answer(events + opt_in(each(3, 5), "new", "news"), "new", "news")
+  on = each(5, 6)
+  expect answer(events + opt_in(on, "new", "news"), "new", "news") == "consented: sign_up {on}"
+  expect answer(events + opt_in(each(3, 4), "new", "news"), "new", "news")
     == "unsubscribed: unsubscribe 1"
 }
 
@@ -447,12 +448,13 @@ test "merging an old address again doesn't bring back an unsubscribe that I had 
   expect answer(events, survivor, "news") == "consented: sign_up {on + 1}"
 }
 
-test "an opt-in that ties with a change of address is the person's own, whichever sorts first" {
-  events = [
-    unsubscribe(1, "old", "news"),
-    with_id(each("a", "z"), change_address(3, "old", to: "new")),
-  ] + opt_in(3, "old", "news")
-  expect answer(events, "new", "news") == "consented: sign_up 3"
+test "an opt-in that ties with a change of address goes along only if it sorts first" {
+  (id, holder, other, reason) =
+    each(("a", "old", "new", "unsubscribed: unsubscribe 1"), ("z", "new", "old", "moved: z"))
+  events = [unsubscribe(1, "old", "news"), with_id(id, change_address(3, "old", to: "new"))]
+    + opt_in(3, "old", "news")
+  expect answer(events, holder, "news") == "consented: sign_up 3"
+  expect answer(events, other, "news") == reason
 }
 
 fn with_id(id: Str, event: Event) -> Event { Event { ..event, id } }

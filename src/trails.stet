@@ -34,11 +34,11 @@ pub fn Trails.new() -> Trails { Trails {} }
 
 fn Trails.last_step(self, address: Address) -> Size { @latest.get(address) else 0 }
 
-pub fn Trails.add_opt_in(edit self, number: Size, event: read Event, address: Address) {
+pub fn Trails.add_opt_in(edit self, number: Size, event: read Event) {
   from event
 
-  @steps[number] = Step { event, earlier: @last_step(address), origin: none }
-  @latest[address] = number
+  @steps[number] = Step { event, earlier: @last_step(event.address), origin: none }
+  @latest[event.address] = number
 }
 
 pub fn Trails.add_move(

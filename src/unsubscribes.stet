@@ -5,16 +5,17 @@ import ./addresses { Address }
 import ./consents { Consent }
 import ./contacts { Contacts }
 import ./events { Event }
+import ./history { precedes }
 import ./trails { Bonds }
 
 pub spec fn key_of(consent: Consent, contacts: Contacts) -> Address {
-  contacts.root_before(consent.event.address, consent.event.at)
+  contacts.root_before(consent.event.address, consent.event)
 }
 
 // The consent is a later opt-in, from an address that had the same key at the time.
 pub spec fn is_lifted_by(exit: Event, consent: Consent, contacts: Contacts) -> Bool {
   consent.is_opt_in_after(exit)
-    and contacts.root_before(exit.address, consent.event.at) == key_of(consent, contacts)
+    and contacts.root_before(exit.address, consent.event) == key_of(consent, contacts)
 }
 
 pub spec fn is_lifted(exit: Event, consents: [Consent], contacts: Contacts) -> Bool {
@@ -65,8 +66,8 @@ fn newest_opt_ins(consents: [Consent], contacts: Contacts) -> Map<Address, Conse
   var newest = Map<Address, Consent>()
   for consent in consents {
     if not consent.is_opt_in() { continue }
-    key = contacts.key_before(consent.event.address, consent.event.at)
-    if newest.get(key) is some(other) and other.event.at > consent.event.at { continue }
+    key = contacts.key_before(consent.event.address, consent.event)
+    if newest.get(key) is some(other) and consent.event.is_before(other.event) { continue }
     newest[key] = consent
   }
 
@@ -79,5 +80,5 @@ fn lifts(consent: Consent, exit: Event, contacts: Contacts) -> Bool {
   claim result == is_lifted_by(exit, consent, contacts)
 
   consent.is_opt_in_after(exit)
-    and contacts.were_one_before(consent.event.address, exit.address, consent.event.at)
+    and contacts.were_one_before(consent.event.address, exit.address, consent.event)
 }

@@ -6,7 +6,7 @@ import ./addresses { Address }
 import ./events { Event }
 import ./history
 import ./people { are_one_person, joined_address }
-import ./promises { opts_in_after, wants }
+import ./promises { is_given_before, opts_in, opts_in_after, wants }
 import ./topics { Topic }
 
 // The events are in order. Each question is about the state after the first `count` of them.
@@ -39,9 +39,8 @@ pub spec fn Replay.given_up_by(self, address: Address, count: Int) -> Event? {
     if address == route.target { return none }
   }
 
-  left = @given_up_by(address, count - 1) else return none
-  is_back = last.address == address and opts_in_after(last, left, @events, @confirm_within)
-  if is_back { none } else { left }
+  is_back = last.address == address and opts_in(last, @events, @confirm_within)
+  if is_back { none } else { @given_up_by(address, count - 1) }
 }
 
 // Returns the present address of whoever last had this one.
@@ -54,15 +53,14 @@ pub spec fn Replay.now_at(self, address: Address, count: Int) -> Address {
   if route.source == address or route.source == before { route.target } else { before }
 }
 
-// Returns the address that holds a consent which was given at this one. Each move from then on
-// carries it along.
-pub spec fn Replay.holder(self, address: Address, given_at: Moment, count: Int) -> Address {
+// Returns the address that holds this consent. Each move since it was given carries it along.
+pub spec fn Replay.holder(self, consent: Event, count: Int) -> Address {
   decreases max(count, 0)
 
-  last = @events.get(count - 1) else return address
-  before = @holder(address, given_at, count - 1)
+  last = @events.get(count - 1) else return consent.address
+  before = @holder(consent, count - 1)
   route = @route(count - 1) else return before
-  if route.source == before and given_at <= last.at { route.target } else { before }
+  if route.source == before and is_given_before(consent, last) { route.target } else { before }
 }
 
 // Whoever has this address could have made that unsubscribe, since they had its address then or
@@ -92,14 +90,14 @@ pub spec fn Replay.is_bound_by(
   before
     and not (opts_in_after(last, exit, @events, @confirm_within)
       and wants(last, topic)
-      and @now_at(last.address, count) == address)
+      and last.address == address)
 }
 
 // A consent is never carried to a stranger.
-pub proof fn consent_stays_with_its_person(replay: Replay, address: Address, given_at: Moment) {
-  claim are_one_person(replay.events, address, replay.holder(address, given_at, replay.events.size))
+pub proof fn consent_stays_with_its_person(replay: Replay, consent: Event) {
+  claim are_one_person(replay.events, consent.address, replay.holder(consent, replay.events.size))
 
-  holder_is_same_person(replay, address, given_at, replay.events.size)
+  holder_is_same_person(replay, consent, replay.events.size)
 }
 
 // Once I change my address, the old one stays given up until somebody signs up with it or changes
@@ -134,10 +132,8 @@ pub proof fn event_takes_only_from_its_own_address(replay: Replay, position: Int
     replay.given_up_by(mine, position + 1) is none
   }
 
-  claim every origin: Address, given_at: Moment {
-    if replay.holder(origin, given_at, position) == mine {
-      replay.holder(origin, given_at, position + 1) == mine
-    }
+  claim every consent: Event {
+    if replay.holder(consent, position) == mine { replay.holder(consent, position + 1) == mine }
   }
 }
 
@@ -149,8 +145,8 @@ pub proof fn merge_of_old_address_moves_nothing(replay: Replay, position: Int) {
     replay.given_up_by(address, position + 1) == replay.given_up_by(address, position)
   }
 
-  claim every origin: Address, given_at: Moment {
-    replay.holder(origin, given_at, position + 1) == replay.holder(origin, given_at, position)
+  claim every consent: Event {
+    replay.holder(consent, position + 1) == replay.holder(consent, position)
   }
 }
 
@@ -161,8 +157,8 @@ pub proof fn request_moves_nothing(replay: Replay, position: Int) {
     replay.given_up_by(address, position + 1) == replay.given_up_by(address, position)
   }
 
-  claim every origin: Address, given_at: Moment {
-    replay.holder(origin, given_at, position + 1) == replay.holder(origin, given_at, position)
+  claim every consent: Event {
+    replay.holder(consent, position + 1) == replay.holder(consent, position)
   }
 }
 
@@ -174,7 +170,10 @@ pub proof fn unmoved_address_is_left_alone(replay: Replay, address: Address, cou
 
   decreases max(count, 0)
   claim replay.given_up_by(address, count) is none
-  claim every given_at: Moment { replay.holder(address, given_at, count) == address }
+  claim every consent: Event {
+    if consent.address == address { replay.holder(consent, count) == address }
+  }
+
   claim every other: Address {
     (replay.now_at(other, count) == address) == (other == address)
   }

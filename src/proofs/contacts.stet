@@ -27,8 +27,8 @@ proof fn roots_after_link(
   }
 }
 
-spec fn Contacts.is_no_later_than(self, at: Moment) -> Bool {
-  every _, parent in @parents { parent.since <= at }
+spec fn Contacts.is_no_later_than(self, at: Event) -> Bool {
+  every _, parent in @parents { not precedes(at, parent.since) }
 }
 
 // These two addresses' people have become one, and nobody else is affected.
@@ -41,9 +41,9 @@ spec fn Contacts.joins_just(self, before: Contacts, one: Address, other: Address
   }
 }
 
-spec fn Contacts.has_same_past(self, before: Contacts, at: Moment) -> Bool {
-  every address: Address, past: Moment {
-    if past <= at {
+spec fn Contacts.has_same_past(self, before: Contacts, at: Event) -> Bool {
+  every address: Address, past: Event {
+    if not precedes(at, past) {
       @root_before(address, past) == before.root_before(address, past)
     }
   }
@@ -55,10 +55,10 @@ proof fn past_after_link(
   after: Contacts,
   child: Address,
   address: Address,
-  past: Moment,
+  past: Event,
 ) {
   require not before.parents.has(child)
-  require after.parents.get(child) is some(parent) and past <= parent.since
+  require after.parents.get(child) is some(parent) and not precedes(parent.since, past)
   require every other: Address {
     other == child or after.parents.get(other) == before.parents.get(other)
   }
@@ -71,8 +71,8 @@ proof fn past_after_link(
   }
 }
 
-proof fn roots_after_last_link(contacts: Contacts, last: Moment, address: Address, at: Moment) {
-  require contacts.is_no_later_than(last), last < at
+proof fn roots_after_last_link(contacts: Contacts, last: Event, address: Address, at: Event) {
+  require contacts.is_no_later_than(last), precedes(last, at)
   decreases contacts.steps_left(address)
   claim contacts.root_before(address, at) == contacts.root(address)
 
@@ -82,8 +82,8 @@ proof fn roots_after_last_link(contacts: Contacts, last: Moment, address: Addres
 }
 
 proof fn agreement_is_kept(before: Contacts, after: Contacts, earlier: [Event], event: Event) {
-  require before.agrees_with(earlier), every other in earlier { other.at <= event.at }
-  require after.is_no_later_than(event.at), after.has_same_past(before, event.at)
+  require before.agrees_with(earlier), every other in earlier { precedes(other, event) }
+  require after.is_no_later_than(event), after.has_same_past(before, event)
   require match people.joined_address(event) {
     some(other) => after.joins_just(before, event.address, other)
     none => identical(after, before)
@@ -94,22 +94,22 @@ proof fn agreement_is_kept(before: Contacts, after: Contacts, earlier: [Event], 
   events = earlier + [event]
   prove events[..events.size - 1] == earlier
 
-  prove every one: Address, other: Address, at: Moment {
+  prove every one: Address, other: Address, at: Event {
     (after.root_before(one, at) == after.root_before(other, at))
       == were_one_person(events, one, other, at)
   } by {
-    if event.at < at {
+    if precedes(event, at) {
       // After the event, both addresses already had their present keys.
-      roots_after_last_link(after, event.at, one, at)
-      roots_after_last_link(after, event.at, other, at)
-      prove events.filter(each => each.at < at) == events
+      roots_after_last_link(after, event, one, at)
+      roots_after_last_link(after, event, other, at)
+      prove events.filter(each => precedes(each, at)) == events
     }
   }
 }
 
 // An address's earlier key has the same later key as the address, so one person never becomes two.
-pub proof fn Contacts.keys_catch_up(self, address: Address, earlier: Moment, later: Moment) {
-  require earlier <= later
+pub proof fn Contacts.keys_catch_up(self, address: Address, earlier: Event, later: Event) {
+  require not precedes(later, earlier)
   decreases @steps_left(address)
   claim @root_before(@root_before(address, earlier), later) == @root_before(address, later)
 

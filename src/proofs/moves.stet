@@ -19,7 +19,7 @@ spec fn Moves.is_well_listed(self) -> Bool {
       and every j in 0..ids.size {
         every i in 0..j {
           @periods[ids[i]].ended_by is some(end)
-            and (if @periods[ids[j]].ended_by is some(later) { end.at <= later.at })
+            and (if @periods[ids[j]].ended_by is some(later) { not precedes(later, end) })
         }
       }
   }
@@ -29,14 +29,16 @@ spec fn Moves.is_open(self, id: PeriodId) -> Bool {
   @periods.get(Int(id)) is some(period) and period.next is none
 }
 
-spec fn Moves.is_no_later_than(self, at: Moment) -> Bool {
+spec fn Moves.is_no_later_than(self, event: Event) -> Bool {
   every period in @periods {
-    if period.ended_by is some(end) { end.at <= at }
+    if period.ended_by is some(end) { not precedes(event, end) }
   }
 }
 
-spec fn Moves.ended_before(self, id: PeriodId, at: Moment) -> Bool {
-  @periods.get(Int(id)) is some(period) and period.ended_by is some(end) and end.at < at
+spec fn Moves.ended_before(self, id: PeriodId, consent: Event) -> Bool {
+  @periods.get(Int(id)) is some(period)
+    and period.ended_by is some(end)
+    and not is_given_before(consent, end)
 }
 
 spec fn Moves.now_at(self, address: Address) -> Address {
@@ -66,7 +68,5 @@ spec fn Moves.keeps_open_periods(self, before: Moves) -> Bool {
 spec fn Moves.answers_as(self, before: Moves) -> Bool {
   (every address: Address { @given_up_by(address) == before.given_up_by(address) })
     and (every address: Address { @now_at(address) == before.now_at(address) })
-    and every address: Address, since: Moment {
-      @holder(address, since) == before.holder(address, since)
-    }
+    and every consent: Event { @holder(consent) == before.holder(consent) }
 }

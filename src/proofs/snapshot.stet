@@ -9,19 +9,15 @@ spec fn are_all_held(
 ) -> Bool {
   (every address, group in groups {
     every consent in group {
-      consent.is_recorded(events, window) and holder_of(consent.event, moves) == address
+      consent.is_recorded(events, window) and moves.holder(consent.event) == address
     }
   })
     and every event in events {
       if wanted_topic(event) is not none {
-        groups.get(holder_of(event, moves)) is some(group)
+        groups.get(moves.holder(event)) is some(group)
           and any consent in group { consent.event == event }
       }
     }
-}
-
-spec fn holder_of(consent: Event, moves: Moves) -> Address {
-  moves.holder(consent.address, given_at(consent))
 }
 
 // Each unsubscribe is under its contact's key.

@@ -6,8 +6,7 @@ spec fn Step.agrees_with(self, replay: Replay, number: Int) -> Bool {
       and @origin is some(origin)
       and origin.address == route.source
       and origin.step == replay.last_step(route.source, number - 1)
-    none => @origin is none
-      and @earlier == replay.last_step(replay.now_at(@event.address, number), number - 1)
+    none => @origin is none and @earlier == replay.last_step(@event.address, number - 1)
   }
 }
 
@@ -38,7 +37,6 @@ proof fn one_step_back(replay: Replay, place: Place, step: Step, topic: Topic) {
     }
   }
 
-  whereabouts.present_address_is_in_use(replay, step.event.address, place.step)
   replay.only_steps_change_bonds(place.address, topic, place.step - 1)
   if step.origin is some(origin) {
     replay.only_steps_change_bonds(origin.address, topic, place.step - 1)

@@ -6,16 +6,17 @@ spec fn are_newest(newest: Map<Address, Consent>, consents: [Consent], contacts:
   })
     and every consent in consents {
       if consent.is_opt_in() {
-        newest.get(key_of(consent, contacts)) is some(kept) and consent.event.at <= kept.event.at
+        newest.get(key_of(consent, contacts)) is some(kept)
+          and not precedes(kept.event, consent.event)
       }
     }
 }
 
 proof fn newer_opt_in_lifts_too(exit: Event, older: Consent, newer: Consent, contacts: Contacts) {
   require is_lifted_by(exit, older, contacts), newer.is_opt_in()
-  require key_of(older, contacts) == key_of(newer, contacts), older.event.at <= newer.event.at
+  require key_of(older, contacts) == key_of(newer, contacts), not precedes(newer.event, older.event)
   claim is_lifted_by(exit, newer, contacts)
 
-  contacts.keys_catch_up(exit.address, older.event.at, newer.event.at)
-  contacts.keys_catch_up(newer.event.address, newer.event.at, newer.event.at)
+  contacts.keys_catch_up(exit.address, older.event, newer.event)
+  contacts.keys_catch_up(newer.event.address, newer.event, newer.event)
 }

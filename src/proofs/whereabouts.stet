@@ -3,14 +3,13 @@ part of whereabouts
 // The event with this number, counting from 1, is a move or an opt-in.
 pub spec fn Replay.is_step(self, number: Int) -> Bool {
   @events.get(number - 1) is some(event)
-    and (@route(number - 1) is not none
-      or (event.action is :sign_up(_) and promises.is_confirmed(event, @events, @confirm_within)))
+    and (@route(number - 1) is not none or opts_in(event, @events, @confirm_within))
 }
 
 pub spec fn Replay.is_step_at(self, address: Address, number: Int) -> Bool {
   @is_step(number) and match @route(number - 1) {
     some(route) => address == route.source or address == route.target
-    none => @now_at(@events[number - 1].address, number) == address
+    none => @events[number - 1].address == address
   }
 }
 
@@ -75,13 +74,13 @@ proof fn present_address_is_same_person(replay: Replay, address: Address, count:
   }
 }
 
-proof fn holder_is_same_person(replay: Replay, address: Address, given_at: Moment, count: Int) {
+proof fn holder_is_same_person(replay: Replay, consent: Event, count: Int) {
   require 0 <= count <= replay.events.size
   decreases count
-  claim are_one_person(replay.events, address, replay.holder(address, given_at, count))
+  claim are_one_person(replay.events, consent.address, replay.holder(consent, count))
 
   if count > 0 {
-    holder_is_same_person(replay, address, given_at, count - 1)
+    holder_is_same_person(replay, consent, count - 1)
     route_is_same_person(replay, count - 1)
     people.one_person_is_an_equivalence(replay.events)
   }
