@@ -118,3 +118,30 @@ test "a request holds back just the one who was asked" {
   expect snapshot.decide(address("ann"), topic("news")).may_ask()
   expect snapshot.decide(address("bob"), topic("news")).held_back == :too_soon
 }
+
+test "an undo doesn't mail me if I left at my new address" {
+  move = ann_to_bob()
+  events = opt_in(150, "ann", "news") + [move, unsubscribe(165, "bob", "news"), undo(170, move)]
+  expect answers(events)
+    == ["ann unsubscribed: unsubscribe 165", "bob unsubscribed: unsubscribe 165"]
+}
+
+test "undoing a typo in a chain doesn't mail me on an old import at its end" {
+  typo = change_address(160, "ann", to: "anan")
+  events = [
+    unsubscribe(150, "ann", "news"),
+    typo,
+    change_address(161, "anan", to: "anna"),
+    imported(165, "anna", "news", confirmed_on: 140),
+    undo(170, typo),
+  ]
+  expect answers(events)[2] == "anna unsubscribed: unsubscribe 150"
+}
+
+test "an undo doesn't let me be asked the day after a request to my new address" {
+  move = ann_to_bob()
+  policy = sample_policy(Asking { wait_days: 14, max_unanswered: 2, renew_within_days: 30 })
+  history = History(policy, [move, request(165, "bob", "news"), undo(166, move)])
+  decision = Snapshot(history, day(166)).decide(address("ann"), topic("news"))
+  expect decision.held_back == :too_soon and decision.wait_until == day(179)
+}
