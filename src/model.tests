@@ -84,21 +84,23 @@ fn is_listed(log: [Entry], name: Name) -> Bool {
   })
 }
 
-// Goes by the moves whose ids are less than `before`.
-fn same_person(log: [Entry], one: Name, other: Name, before: Int) -> Bool {
-  var names = Set.of([one])
+// Returns whether an unsubscribe or a request reaches the name, by the moves whose ids are less
+// than `before`. One that's undone still counts, unless that was on an earlier day than the
+// record's.
+fn reaches(log: [Entry], record: Entry, name: Name, before: Int) -> Bool {
+  var names = Set.of([record.name])
   for _ in Name.all {
     for entry in log {
       if entry.id < before
           and entry.fact is :change_address(to) | :merge(to)
-          and not is_undone(log, entry)
+          and not log.any(undo => undo.fact == :undo(entry.id) and undo.on < record.on)
           and (names.has(entry.name) or names.has(to)) {
         names.extend([entry.name, to])
       }
     }
   }
 
-  names.has(other)
+  names.has(name)
 }
 
 // Who holds each entry's consent, and for each address that was given up, how, and where its last
@@ -182,7 +184,7 @@ fn evidence(log: [Entry], state: Whereabouts, name: Name, subject: Subject) -> E
   exits = log.filter(entry => {
     entry.fact is :unsubscribe(left)
       and includes(left, subject)
-      and same_person(log, entry.name, name, log.size)
+      and reaches(log, entry, name, log.size)
   })
 
   bounces = log.filter(entry => entry.fact is :hard_bounce and entry.name == name)
@@ -203,7 +205,7 @@ fn model(log: [Entry], name: Name, subject: Subject, today: Int) -> Verdict {
   found = evidence(log, state, name, subject)
   for exit in reverse found.exits {
     came_back = found.held.any(entry => {
-      opts_in_after(log, entry, exit.on) and same_person(log, entry.name, exit.name, entry.id)
+      opts_in_after(log, entry, exit.on) and reaches(log, exit, entry.name, entry.id)
     })
 
     if not came_back or state.bound.has((exit.id, name)) {
@@ -261,7 +263,7 @@ fn advise(log: [Entry], name: Name, subject: Subject, today: Int, asking: Asking
   if not has_lapsed and not is_renewal { return Advice {} }
 
   requests = log.filter(entry => {
-    entry.fact is :request(_) and same_person(log, entry.name, name, log.size)
+    entry.fact is :request(_) and reaches(log, entry, name, log.size)
   })
 
   unanswered = requests.filter(sent => {
@@ -491,6 +493,51 @@ test "sign-ups and moves at one instant are treated as if they were a moment apa
       other = without_ties.decide(address(name.name), topic(subject.path))
       expect one.reason == other.reason and one.event?.id == other.event?.id
       expect one.expires_at == other.expires_at and one.may_ask() == other.may_ask()
+    }
+  }
+}
+
+// Returns whether this one event, with the moves and undos, stops the address being asked.
+fn is_stopped_by(record: Event, moves: [Event], name: Name, at: Moment) -> Bool? {
+  asking = Asking { wait_days: 9999, max_unanswered: 1, renew_within_days: 0 }
+  history = History(sample_policy(asking), moves + [record])
+  decision = Snapshot(history, at).decide(address(name.name), topic("news"))
+  if decision.reason is :moved { none } else { not decision.may_ask() }
+}
+
+test "an unsubscribe or a request that reached me before any undos still does afterward" {
+  var rng = random.new(each(0..1500))
+  log = crowded_log(edit rng)
+  last_day = log.last()?.on else 0
+  moves = log.filter(entry => entry.fact is :change_address(_) | :merge(_) | :undo(_)).map(to_event)
+  (on, origin) = (rng.below(last_day + 1), pick(edit rng, Name.all).name)
+  record = pick(edit rng, [unsubscribe(on, origin, "*"), request(on, origin, "*")])
+  for name in Name.all {
+    var has_reached = false
+    for today in on..=last_day {
+      is_stopped = is_stopped_by(record, moves, name, day(today)) else continue
+      expect is_stopped or not has_reached
+      has_reached = is_stopped
+    }
+  }
+}
+
+test "a move that was undone before any unsubscribe or request is as if never recorded" {
+  var rng = random.new(each(0..1500))
+  log = any_log(edit rng)
+  undo = log.last_where(entry => entry.fact is :undo(_)) else return
+  :undo(move) = undo.fact else panic("it's an undo")
+  mended =
+    log.filter(entry => entry.on > undo.on or entry.fact is not :unsubscribe(_) | :request(_))
+  clean = mended.filter(entry => entry.id != move and entry.fact != undo.fact)
+  policy = sample_policy(random_asking(edit rng))
+  at = day(log.last()?.on else 0)
+  (one, other) = (History(policy, mended.map(to_event)), History(policy, clean.map(to_event)))
+  (with_move, without_move) = (Snapshot(one, at), Snapshot(other, at))
+  for name in Name.all {
+    for subject in Subject.all {
+      expect with_move.decide(address(name.name), topic(subject.path))
+        == without_move.decide(address(name.name), topic(subject.path))
     }
   }
 }
