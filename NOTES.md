@@ -1,17 +1,14 @@
 # Notes
 
 ## Open questions about the spec
-- Should an unsubscribe that was made while a move stood still reach both addresses once it's undone?
-  It doesn't: an undo says that they were never one person, so a stranger who leaves at a typo
-  doesn't stop Ann's mail. But if a team undoes a move that was true, and Ann had left at her new
-  address, her old one gets mail again until the move is recorded again.
+None.
 
 ## Rules that must always hold
 1. Every yes cites one recorded consent that covers the topic, and that was confirmed and unexpired
    at the time asked about.
 2. Once I leave a topic, I get nothing on it or beneath it, and I'm not asked again, until I sign up
    again myself and confirm.
-3. No import, merge or address change puts me back on a list that I left.
+3. No import, undo, merge or address change puts me back on a list that I left.
 4. Nothing goes to an address that bounced for good, until it has signed up and confirmed again.
 5. If I have consented, and nothing stands against it, I get the mail, at my newest address.
 6. An answer depends only on the events up to the time asked about, and not on the order in which
@@ -28,6 +25,7 @@
 12. An undo changes no answer for a time before it.
 13. Once a move is undone, I get no mail on a consent that only that move brought me.
 14. Sign-ups and moves at one instant are treated as if they were a moment apart.
+15. An unsubscribe or a request that reached my address before an undo still does afterward.
 
 ## Other rules
 - Addresses are compared without case, surrounding space or a final dot. Tags and dots before the @
@@ -70,13 +68,17 @@
 - A change of address or a merge is trusted: the new address doesn't have to confirm.
 - A move carries the consent that was given before it, even if it's imported later. An import that
   was given at the same instant goes with it, whatever their ids. A bounce stays behind.
-- From an undo's time on, every rule here goes by the moves that are left. So the undone move no
-  longer makes two addresses one person, and each keeps just its own unsubscribes and requests.
+- An undone move still joins its two addresses for every unsubscribe and request that's dated at or
+  before its first undo, even one from before the move, and for no later one. In a chain, that has
+  to be true of each undone move. A sign-up that follows the move counts as made once they were
+  joined.
+- In all else, from an undo's time on, every rule here goes by the moves that are left. That
+  includes who had which address.
 - An undo doesn't put its own `address` on the list of those that are answered.
 - An import goes to whoever had its address at its `confirmed_at`.
-- People who once shared an address, even a placeholder, share unsubscribes and requests, unless the
-  moves that joined them are undone. The slowness with thousands of shared unsubscribes, which
-  README.md measures, is accepted.
+- People who once shared an address, even a placeholder, share unsubscribes and requests. The
+  slowness with thousands of shared unsubscribes, which README.md measures, is accepted, even if the
+  moves that share them are undone.
 - An address that was given up is in use again once somebody moves to it, or signs up with it and
   confirms. It then has its own consents, but still shares unsubscribes with its earlier holder.
   Once it's confirmed, it counts as in use from the sign-up, even for a merge between the two.

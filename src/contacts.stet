@@ -1,126 +1,147 @@
-// Which addresses belong to one person, and since when that has been known.
+// Which addresses share an unsubscribe or a request, and since when that has been known. That
+// depends on the record's date, since an undone move only joins its addresses up to its first undo.
 part proofs/contacts
 
+import random
 import ./addresses { Address }
 import ./events { Event }
-import ./history { is_in_order, precedes }
-import ./people { are_one_person, were_one_person }
+import ./history { first_undos, is_in_order, precedes }
+import ./people { are_one_person, joined_address, joins_for, were_one_person }
 
-// A union-find whose paths are never shortened, so that it can also answer for an earlier event.
-// The smaller tree always goes beneath the larger, which keeps the paths logarithmic.
-pub type Contacts { parents: Map<Address, Parent> = Map(), sizes: Map<Address, Int> = Map() }
-  // A parent always got its own parent later, so a path can't loop.
-  claim every _, parent in @parents {
-    parent.order < @parents.size
-      and (if @parents.get(parent.address) is some(above) { parent.order < above.order })
-  }
+// A union-find for every date at once: for a given date, a path only follows the links that last
+// until then. An address goes by its newest link, and keeps the others to answer for earlier
+// events. Links go up in rank, and the ranks are shuffled, which keeps the paths short.
+pub type Contacts { ranks: Map<Address, Size>, links: Map<Address, List<Link>> = Map() }
+  claim are_distinct(@ranks)
+  claim @is_well_linked()
 
-data Parent { address: Address, since: read Event, order: Size }
+data Link { parent: Address, since: read Event, until: Moment }
 
-// Two addresses have one key just if these events join them, both now and before each event.
-pub spec fn Contacts.agrees_with(self, events: [Event]) -> Bool {
-  (every one: Address, other: Address {
-    (@root(one) == @root(other)) == are_one_person(events, one, other)
+// Only a move that was never undone lasts this long.
+pub const forever = Moment.checked_from_micros(1 << 59) else panic("that's the last Moment")
+
+// For each date, two addresses have one key just if the first `count` events join them, both now
+// and before each event.
+pub spec fn Contacts.agrees_with(self, events: [Event], count: Int) -> Bool {
+  (every one: Address, other: Address, date: Moment {
+    (@root(one, date) == @root(other, date))
+      == are_one_person(joins_among(events, count, date), one, other)
   })
-    and every one: Address, other: Address, at: Event {
-      (@root_before(one, at) == @root_before(other, at)) == were_one_person(events, one, other, at)
+    and every one: Address, other: Address, date: Moment, event: Event {
+      (@root_before(one, date, event) == @root_before(other, date, event))
+        == were_one_person(joins_among(events, count, date), one, other, event)
     }
 }
 
-pub spec fn Contacts.root(self, address: Address) -> Address {
-  decreases @steps_left(address)
-  claim not @parents.has(result)
-
-  if @parents.get(address) is some(parent) { @root(parent.address) } else { address }
-}
-
-pub spec fn Contacts.root_before(self, address: Address, at: Event) -> Address {
+pub spec fn Contacts.root(self, address: Address, date: Moment) -> Address {
   decreases @steps_left(address)
 
-  if @parents.get(address) is some(parent) and precedes(parent.since, at) {
-    @root_before(parent.address, at)
+  if @link(address) is some(link) and date <= link.until {
+    @root(link.parent, date)
   } else {
     address
   }
 }
 
-pub fn Contacts.new(events: [read Event]) -> Contacts {
+pub spec fn Contacts.root_before(self, address: Address, date: Moment, event: Event) -> Address {
+  decreases @steps_left(address)
+
+  if @link_before(address, event) is some(link) and date <= link.until {
+    @root_before(link.parent, date, event)
+  } else {
+    address
+  }
+}
+
+// The unsubscribe or request reaches this address.
+pub spec fn Contacts.shares(self, record: Event, address: Address) -> Bool {
+  @root(record.address, record.at) == @root(address, record.at)
+}
+
+// The events include the undos, and the moves that they name.
+pub fn Contacts.new(events: [Event]) -> Contacts {
+  from events
   proved require is_in_order(events)
-  claim result.agrees_with(events)
+  claim result.agrees_with(events, events.size)
 
-  var contacts = Contacts {}
-  for done, event in events {
-    // The keys are right for the events so far, and no link is later than an event to come.
-    invariant contacts.agrees_with(events[..done])
-    invariant every later in events[done..] { contacts.is_no_later_than(later) }
-
-    spec before = contacts
-    if event.other_address() is some(other) { contacts.join(event.address, other, event) }
-    proof agreement_is_kept(before, contacts, events[..done], event)
+  undone = first_undos(events)
+  var contacts = Contacts { ranks: shuffled_ranks(events) }
+  for event in events {
+    other = event.other_address() else continue
+    contacts.join(event.address, other, event, until: undone.get(event.id) else forever)
   }
 
   contacts
 }
 
-fn Contacts.join(edit self, one: Address, other: Address, at: read Event) {
-  from at
-  proved require @is_no_later_than(at)
-  claim @is_no_later_than(at)
-  claim @joins_just(old self, one, other)
-  claim @has_same_past(old self, at)
-
-  var smaller = @key(one), larger = @key(other)
-  if smaller == larger { return }
-  if @size(smaller) > @size(larger) { swap(edit smaller, edit larger) }
-
-  spec child = smaller
-  spec top = larger
-  @sizes[larger] = @size(smaller) + @size(larger)
-  @parents[smaller] = Parent { address: larger, since: at, order: @parents.size }
-  prove every address: Address {
-    @root(address) == if (old self).root(address) == child { top } else { (old self).root(address) }
-  } by {
-    roots_after_link(old self, self, child, top, address)
+// Numbers the addresses that the moves name. No answer depends on their order.
+fn shuffled_ranks(events: [Event]) -> Map<Address, Size> {
+  var named = List<read Address>()
+  for event in events {
+    other = event.other_address() else continue
+    named.push(event.address)
+    named.push(other)
   }
 
-  prove every address: Address, past: Event {
-    if not precedes(at, past) {
-      @root_before(address, past) == (old self).root_before(address, past)
-    }
-  } by {
-    past_after_link(old self, self, child, address, past)
+  var rng = random.new(0), ranks = Map<Address, Size>()
+  rng.shuffle(edit named)
+  for address in named {
+    if not ranks.has(address) { ranks[address] = ranks.size }
+  }
+
+  ranks
+}
+
+fn Contacts.join(edit self, one: Address, other: Address, move: read Event, until: Moment) {
+  from move
+
+  var lower = @key(one, until), higher = @key(other, until)
+  if lower == higher { return }
+  if @ranks[lower] > @ranks[higher] { swap(edit lower, edit higher) }
+
+  // The new link outlasts any that it replaces, whose parent has to stay joined for as long.
+  if @link(lower) is some(link) { @join(link.parent, higher, move, link.until) }
+  @links.get_or_insert(lower, []).push(Link { parent: higher, since: move, until })
+}
+
+fn Contacts.link(self, address: Address) -> read Link? { @links.get(address)?.last() }
+
+// Returns the one address that stands for all that share a record with this date.
+pub fn Contacts.key(self, address: Address, date: Moment) -> Address {
+  claim result == @root(address, date)
+
+  if @link(address) is some(link) and date <= link.until {
+    @key(link.parent, date)
+  } else {
+    address
   }
 }
 
-fn Contacts.size(self, key: Address) -> Int { @sizes.get(key) else 1 }
+// Returns the last date for which this address has another as its key, if there is one.
+pub fn Contacts.joined_until(self, address: Address) -> Moment? { @link(address)?.until }
 
-// Returns the one address that stands for all of this person's addresses.
-pub fn Contacts.key(self, address: Address) -> Address {
-  claim result == @root(address)
-
-  if @parents.get(address) is some(parent) { @key(parent.address) } else { address }
-}
-
-// Returns every key that this address has had, starting with itself.
+// Returns every key that this address has had by the moves that stand, starting with itself.
 pub fn Contacts.keys(self, address: Address) -> List<Address> {
-  claim every at: Event { result.has(@root_before(address, at)) }
-
-  if @parents.get(address) is some(parent) { [address] + @keys(parent.address) } else { [address] }
+  if @link(address) is some(link) and link.until == forever {
+    [address] + @keys(link.parent)
+  } else {
+    [address]
+  }
 }
 
-// Returns whether the events before this one already showed the two to be one person.
-pub fn Contacts.were_one_before(self, one: Address, other: Address, at: Event) -> Bool {
-  claim result == (@root_before(one, at) == @root_before(other, at))
-
-  @key_before(one, at) == @key_before(other, at)
+// Returns whether the moves before `event` had already brought the record to its address.
+pub fn Contacts.had_reached(self, record: Event, event: Event) -> Bool {
+  @key_before(record.address, record.at, event) == @key_before(event.address, record.at, event)
 }
 
-// Returns the key that this address had just before this event.
-pub fn Contacts.key_before(self, address: Address, at: Event) -> Address {
-  claim result == @root_before(address, at)
+// Returns the key that this address had for the date, just before this event.
+pub fn Contacts.key_before(self, address: Address, date: Moment, event: Event) -> Address {
+  claim result == @root_before(address, date, event)
 
-  if @parents.get(address) is some(parent) and parent.since.is_before(at) {
-    @key_before(parent.address, at)
+  links = @links.get(address) else return address
+  earlier = links.partition_point(link => link.since.is_before(event))
+  if links[..earlier].last() is some(link) and date <= link.until {
+    @key_before(link.parent, date, event)
   } else {
     address
   }

@@ -128,8 +128,8 @@ pub fn History.until(self, at: Moment) -> [Event] {
   @events[..@events.partition_point(event => event.at <= at)]
 }
 
-// Returns the events that the answers for this moment go by: all that have happened, but for the
-// undos and the moves that they name.
+// Returns all the events that have happened by this moment, but for the undos and the moves that
+// they name.
 internal fn History.in_effect(self, at: Moment) -> List<read Event> {
   claim is_in_order(result) and have_distinct_ids(result)
   claim every event in result { @events.has(event) and is_in_effect(event, @events, at) }
@@ -140,7 +140,7 @@ internal fn History.in_effect(self, at: Moment) -> List<read Event> {
   past = @until(at)
 
   // The undos are gathered first, since one that ties with its move may be on either side of it.
-  undone = undone_ids(past)
+  undone = first_undos(past)
 
   var kept = List<read Event>()
   for done, event in past {
@@ -158,21 +158,25 @@ internal fn History.in_effect(self, at: Moment) -> List<read Event> {
   kept
 }
 
-fn undone_ids(events: [Event]) -> Set<Str> {
+// Returns when each undone move was first undone, by its id.
+internal fn first_undos(events: [Event]) -> Map<Str, Moment> {
   claim every event in events {
-    if event.action is :undo(undo) { result.has(undo.move) }
+    if event.action is :undo(undo) { result.get(undo.move) is some(at) and at <= event.at }
   }
 
-  claim every id in result {
-    any event in events { event.action is :undo(undo) and undo.move == id }
+  claim every id, at in result {
+    any event in events {
+      event.action is :undo(undo) and undo.move == id and event.at == at
+    }
   }
 
-  var ids = Set<Str>()
+  var firsts = Map<Str, Moment>()
   for event in events {
-    if event.action is :undo(undo) { ids.add(undo.move) }
+    :undo(undo) = event.action else continue
+    firsts[undo.move] = min(event.at, firsts.get(undo.move) else event.at)
   }
 
-  ids
+  firsts
 }
 
 // Returns each address that the events in effect at this moment name, in alphabetical order.

@@ -2,7 +2,7 @@
 // is kept apart from the union-find in contacts.stet that it judges.
 import ./addresses { Address }
 import ./events { Event }
-import ./history { precedes }
+import ./history { is_undo_of, precedes }
 
 // Returns the address that a change of address or a merge joins to its own.
 pub spec fn joined_address(event: Event) -> Address? {
@@ -28,6 +28,25 @@ pub spec fn are_one_person(events: [Event], one: Address, other: Address) -> Boo
 
 pub spec fn were_one_person(events: [Event], one: Address, other: Address, before: Event) -> Bool {
   are_one_person(events.filter(event => precedes(event, before)), one, other)
+}
+
+// An undone move still joins its addresses for what's dated at or before its first undo.
+pub spec fn still_joins(move: Event, events: [Event], date: Moment) -> Bool {
+  not any undo in events { is_undo_of(undo, move) and undo.at < date }
+}
+
+pub spec fn joins_for(events: [Event], date: Moment) -> [Event] {
+  events.filter(event => still_joins(event, events, date))
+}
+
+// The unsubscribe or request counts at this address.
+pub spec fn reaches(events: [Event], record: Event, address: Address) -> Bool {
+  are_one_person(joins_for(events, record.at), record.address, address)
+}
+
+// The moves before `event` had already brought the record to its address.
+pub spec fn had_reached(events: [Event], record: Event, event: Event) -> Bool {
+  were_one_person(joins_for(events, record.at), record.address, event.address, event)
 }
 
 // No merge or change of address is overlooked.

@@ -1,5 +1,6 @@
-// The requests to sign up that each person was sent, under their contact's key. They're filed by
-// topic, so that an answer never has to read them all, however many addresses share them.
+// The requests to sign up that each person was sent, each under its key for its own date. They're
+// filed by topic too, so that an answer never has to read them all, however many addresses share
+// them.
 part proofs/requests
 
 import ./addresses { Address }
@@ -9,36 +10,38 @@ import ./history { is_in_order, precedes }
 import ./promises { asks_about }
 import ./topics { Topic }
 
+// Each list is oldest first.
 pub type Requests {
-  latest: Map<Address, read Event> = Map(),
-  by_topic: Map<(Address, Topic), List<read Event>> = Map(),  // oldest first
+  by_key: Map<Address, List<read Event>> = Map(),
+  by_topic: Map<(Address, Topic), List<read Event>> = Map(),
 }
 
-pub spec fn is_sent_to(event: Event, contacts: Contacts, key: Address) -> Bool {
-  event.action is :request(_) and contacts.root(event.address) == key
+// The event is a request that reaches this address, and is dated no later than `until`.
+pub spec fn is_sent_to(event: Event, contacts: Contacts, address: Address, until: Moment) -> Bool {
+  event.action is :request(_) and contacts.shares(event, address) and event.at <= until
 }
 
 pub spec fn is_before(event: Event, time: Moment?) -> Bool { time is some(at) and event.at < at }
 
-// The event asked this contact about the topic, and not before that time.
+// The event asked this address about the topic, between those times.
 pub spec fn is_open(
   event: Event,
   contacts: Contacts,
-  key: Address,
+  address: Address,
   topic: Topic,
   since: Moment?,
+  until: Moment,
 ) -> Bool {
-  is_sent_to(event, contacts, key) and asks_about(event, topic) and not is_before(event, since)
+  is_sent_to(event, contacts, address, until)
+    and asks_about(event, topic)
+    and not is_before(event, since)
 }
 
 // These are just the requests among the events.
 pub spec fn Requests.agrees_with(self, events: [Event], contacts: Contacts) -> Bool {
-  (every key, last in @latest { events.has(last) and is_sent_to(last, contacts, key) })
-    and (every event in events {
-      if event.action is :request(_) {
-        @latest.get(contacts.root(event.address)) is some(last) and not precedes(last, event)
-      }
-    })
+  (every key: Address {
+    (@by_key.get(key) else []) == filed_under(events, contacts, key, none)
+  })
     and every key: Address, topic: Topic {
       (@by_topic.get((key, topic)) else []) == filed_under(events, contacts, key, topic)
     }
@@ -54,54 +57,101 @@ pub fn Requests.new(events: [read Event], contacts: Contacts) -> Requests {
     invariant requests.agrees_with(events[..done], contacts)
 
     :request(choice) = event.action else continue
-    key = contacts.key(event.address)
-    requests.latest[key] = event
+    key = contacts.key(event.address, event.at)
+    requests.by_key.get_or_insert(key, []).push(event)
     requests.by_topic.get_or_insert((key, choice.topic), []).push(event)
   }
 
   requests
 }
 
-// Returns the contact's latest request, on any topic.
-pub fn Requests.latest_to(self, key: Address) -> read Event? { @latest.get(key) }
-
-pub data Tally { count: Int = 0, latest: read Event? = none }
-
-// Counts the contact's requests for this topic or one above it, but not those before `since`.
-pub fn Requests.tally(
+// Returns the latest request that reaches the address, on any topic, up to `until`.
+pub fn Requests.latest_to(
   self,
-  key: Address,
-  topic: Topic,
-  since: Moment?,
+  contacts: Contacts,
+  address: Address,
+  until: Moment,
   events: ProofOnly<[Event]>,
-  contacts: ProofOnly<Contacts>,
-) -> Tally {
+) -> read Event? {
   from self
   proved require is_in_order(events), @agrees_with(events, contacts)
-  claim result.count == events.count(event => is_open(event, contacts, key, topic, since))
-  claim if result.latest is some(last) {
-    events.has(last) and is_open(last, contacts, key, topic, since)
+  claim if result is some(last) {
+    events.has(last) and is_sent_to(last, contacts, address, until)
   }
 
   claim every event in events {
-    if is_open(event, contacts, key, topic, since) {
+    if is_sent_to(event, contacts, address, until) {
+      result is some(last) and not precedes(last, event)
+    }
+  }
+
+  key = contacts.key(address, until)
+  if @by_key.get(key) is some(sent) and between(sent, none, until).last() is some(last) {
+    return last
+  }
+
+  @latest_to(contacts, key, try contacts.joined_until(key), events)
+}
+
+pub data Tally { count: Int = 0, latest: read Event? = none }
+
+fn Tally.plus(self, other: Tally) -> Tally {
+  is_later = other.latest is some(theirs) and not (@latest is some(mine) and theirs.is_before(mine))
+  Tally { count: @count + other.count, latest: if is_later { other.latest } else { @latest } }
+}
+
+// Counts the requests that reach the address, for this topic or one above it, between those times.
+pub fn Requests.tally(
+  self,
+  contacts: Contacts,
+  address: Address,
+  topic: Topic,
+  since: Moment?,
+  until: Moment,
+  events: ProofOnly<[Event]>,
+) -> Tally {
+  from self
+  proved require is_in_order(events), @agrees_with(events, contacts)
+  claim result.count
+    == events.count(event => is_open(event, contacts, address, topic, since, until))
+  claim if result.latest is some(last) {
+    events.has(last) and is_open(last, contacts, address, topic, since, until)
+  }
+
+  claim every event in events {
+    if is_open(event, contacts, address, topic, since, until) {
       result.latest is some(last) and not precedes(last, event)
     }
   }
 
+  key = contacts.key(address, until)
+  filed = @tally_under(key, topic, since, until, events, proof_only(contacts))
+  undone_at = contacts.joined_until(key) else return filed
+  filed.plus(@tally(contacts, key, topic, since, undone_at, events))
+}
+
+// Counts just those that are filed under this key.
+fn Requests.tally_under(
+  self,
+  key: Address,
+  topic: Topic,
+  since: Moment?,
+  until: Moment,
+  events: ProofOnly<[Event]>,
+  contacts: ProofOnly<Contacts>,
+) -> Tally {
+  from self
+
   above = match topic.parent() {
-    some(parent) => @tally(key, parent, since, events, contacts)
+    some(parent) => @tally_under(key, parent, since, until, events, contacts)
     none => Tally {}
   }
 
-  proof counts_add_up(events, contacts, key, topic, since)
-  sent = @by_topic.get((key, topic)) else return above
-  earlier = sent.partition_point(request => since is some(at) and request.at < at)
-  proof count_of_the_rest(filed_under(events, contacts, key, topic), earlier, since)
-  last = sent[earlier..].last() else return above
-  is_above_later = above.latest is some(other) and last.is_before(other)
-  Tally {
-    count: above.count + (sent.size - earlier),
-    latest: if is_above_later { above.latest } else { last },
-  }
+  sent = between(@by_topic.get((key, topic)) else return above, since, until)
+  above.plus(Tally { count: sent.size, latest: sent.last() })
+}
+
+fn between(sent: [read Event], since: Moment?, until: Moment) -> [read Event] {
+  rest = sent[sent.partition_point(request => since is some(at) and request.at < at)..]
+  rest[..rest.partition_point(request => request.at <= until)]
 }

@@ -4,12 +4,12 @@ part proofs/snapshot
 import ./addresses { Address }
 import ./bounces { Bounce }
 import ./consents { Consent, Status }
-import ./contacts { Contacts }
+import ./contacts { Contacts, forever }
 import ./decisions { Decision, Reason }
 import ./events { Event }
 import ./history { History, fits, have_distinct_ids, is_in_effect, is_in_order, precedes }
 import ./moves { Moves }
-import ./people { are_one_person, were_one_person }
+import ./people { are_one_person, had_reached, reaches }
 import ./policy { Policy, days_in_micros }
 import ./promises {
   asks_about, elapsed, follows_every_bounce, has_recovered, is_awaited, is_in_force,
@@ -25,18 +25,19 @@ pub type Snapshot {
   pub readonly policy: read Policy,
   pub readonly at: Moment,
   pub readonly events: List<read Event>,  // all up to that moment, but no undo or undone move
+  internal readonly recorded: [Event],    // those, and the undos and undone moves too
   contacts: Contacts,
   moves: Moves,
   trails: Trails,
   consents: Map<Address, List<Consent>>,         // by the address that holds them now, oldest first
-  unsubscribes: Map<Address, List<read Event>>,  // by their contact's key, oldest first
+  unsubscribes: Map<Address, List<read Event>>,  // by their key for their own date, oldest first
   bounces: Map<Address, Bounce>,                 // each address's latest hard bounce
   requests: Requests,
 }
   claim is_in_order(@events)
   claim every event in @events { event.at <= @at and fits(event, @policy) }
   claim are_all_held(@events, @policy.confirm_within, @moves, @consents)
-  claim @contacts.agrees_with(@events)
+  claim @contacts.agrees_with(@recorded, @recorded.size)
   claim @moves.agrees_with(
     Replay { events: @events, confirm_within: @policy.confirm_within },
     @events.size,
@@ -73,7 +74,7 @@ pub spec fn Snapshot.holds(self, address: Address, consent: Event) -> Bool {
 pub spec fn Snapshot.is_exit(self, event: Event, address: Address, topic: Topic) -> Bool {
   event.action is :unsubscribe(choice)
     and topic.lies_within(choice.topic)
-    and are_one_person(@events, event.address, address)
+    and reaches(@recorded, event, address)
 }
 
 pub spec fn Snapshot.is_bound_by(self, exit: Event, address: Address, topic: Topic) -> Bool {
@@ -87,7 +88,7 @@ pub spec fn Snapshot.came_back(self, exit: Event, address: Address, topic: Topic
     opts_in_after(event, exit, @events, @policy.confirm_within)
       and @holds(address, event)
       and wants(event, topic)
-      and were_one_person(@events, event.address, exit.address, event)
+      and had_reached(@recorded, exit, event)
   }
 }
 
@@ -144,7 +145,7 @@ pub spec fn Snapshot.needs_asking(self, address: Address, topic: Topic) -> Bool 
 }
 
 pub spec fn Snapshot.is_request_to(self, event: Event, address: Address) -> Bool {
-  event.action is :request(_) and are_one_person(@events, event.address, address)
+  event.action is :request(_) and reaches(@recorded, event, address)
 }
 
 // The event asked this person about the topic, and no later, confirmed sign-up counts here.
@@ -213,23 +214,36 @@ pub fn Snapshot.new(history: History, at: Moment) -> Snapshot {
     if is_in_effect(event, history.events, at) { result.events.has(event) }
   }
 
-  Snapshot.fold(history.policy, history.in_effect(at), at)
+  claim every event in result.recorded { history.events.has(event) and event.at <= at }
+  claim every event in history.events {
+    if event.at <= at { result.recorded.has(event) }
+  }
+
+  Snapshot.fold(history.policy, history.in_effect(at), history.until(at), at)
 }
 
-// This never sees the later events or the undone moves, so no answer can depend on them.
-fn Snapshot.fold(policy: Policy, take events: List<read Event>, at: Moment) -> Snapshot {
-  proved require is_in_order(events), have_distinct_ids(events)
+// This never sees the later events, so no answer can depend on them. Only the contacts are given
+// the undone moves.
+fn Snapshot.fold(
+  policy: Policy,
+  take events: List<read Event>,
+  recorded: [Event],
+  at: Moment,
+) -> Snapshot {
+  proved require is_in_order(events), have_distinct_ids(events), is_in_order(recorded)
   proved require every event in events { event.at <= at and fits(event, policy) }
   claim result.at == at and identical(result.policy, policy) and result.events == old events
+  claim result.recorded == recorded
 
   consents = consents.collect(events, policy.confirm_within)
-  contacts = Contacts(events)
+  contacts = Contacts(recorded)
   spec replay = Replay { events, confirm_within: policy.confirm_within }
   (moves, trails) = moves.fold(events, consents, proof_only(replay))
   Snapshot {
     policy,
     at,
     events,
+    recorded,
     unsubscribes: group_unsubscribes(events, contacts),
     bounces: bounces.collect(events, consents),
     requests: Requests(events, contacts),
@@ -268,7 +282,7 @@ fn group_unsubscribes(events: [read Event], contacts: Contacts) -> Map<Address, 
   var groups = Map<Address, List<read Event>>()
   for event in events {
     if event.action is :unsubscribe(_) {
-      groups.get_or_insert(contacts.key(event.address), []).push(event)
+      groups.get_or_insert(contacts.key(event.address, event.at), []).push(event)
     }
   }
 
@@ -298,7 +312,7 @@ pub fn Snapshot.decide(self, address: Address, topic: Topic) -> Decision fails U
   // I'm not asked again, at any of my addresses, within the wait after any request.
   claim if succeeds and result.may_ask() and @policy.settings.asking is some(asking) {
     every event in @events {
-      if event.action is :request(_) and are_one_person(@events, event.address, address) {
+      if event.action is :request(_) and reaches(@recorded, event, address) {
         elapsed(event.at, @at) >= days_in_micros(asking.wait_days)
       }
     }
@@ -479,16 +493,16 @@ fn Snapshot.hold_back(
   claim Decision { ..decision, held_back: none, request: none, wait_until: none } == old decision
 
   asking = @policy.asking else return
-  key = @contacts.key(address)
   since = last_opt_in(consents)
-  unanswered = @requests.tally(key, topic, since, proof_only(@events), proof_only(@contacts))
+  unanswered = @requests.tally(@contacts, address, topic, since, forever, proof_only(@events))
   proof @last_opt_in_answers_the_rest(consents, address, topic, since)
 
   wait = 24h * asking.wait_days
   if unanswered.count >= asking.max_unanswered {
     decision.held_back = :too_many
     decision.request = unanswered.latest
-  } else if @requests.latest_to(key) is some(latest) and @at - latest.at < wait {
+  } else if @requests.latest_to(@contacts, address, forever, proof_only(@events)) is some(latest)
+      and @at - latest.at < wait {
     decision.held_back = :too_soon
     decision.request = latest
     decision.wait_until = latest.at + wait
@@ -515,7 +529,7 @@ fn Snapshot.standing_unsubscribe(self, address: Address, topic: Topic) -> read E
     }
   }
 
-  exits = @unsubscribes_for(address, topic)
+  exits = @unsubscribes_for(address, topic, forever)
   if exits.is_empty() { return none }
   bonds = @trails.bonds(address, topic, proof_only(@replay()))
   unsubscribes.last_standing(exits, @consents_for(address, topic), @contacts, bonds)
@@ -534,7 +548,7 @@ fn Snapshot.usable_consents(self, address: Address, topic: Topic) -> List<Consen
   }
 
   var consents = @consents_for(address, topic)
-  if @unsubscribes_for(address, topic).max_by(exit => exit.at) is some(last_exit) {
+  if @unsubscribes_for(address, topic, forever).max_by(exit => exit.at) is some(last_exit) {
     consents.retain(consent => consent.is_sign_up_after(last_exit))
   }
 
@@ -558,16 +572,31 @@ fn Snapshot.consents_for(self, address: Address, topic: Topic) -> List<Consent> 
   held.filter(consent => consent.topic.covers(topic))
 }
 
-fn Snapshot.unsubscribes_for(self, address: Address, topic: Topic) -> List<read Event> {
+// Returns those that reach the address and are dated no later than `until`, oldest first.
+fn Snapshot.unsubscribes_for(
+  self,
+  address: Address,
+  topic: Topic,
+  until: Moment,
+) -> List<read Event> {
   from self
   claim every exit in @events {
-    if @is_exit(exit, address, topic) { result.has(exit) }
+    if @is_exit(exit, address, topic) and exit.at <= until { result.has(exit) }
   }
 
-  claim every exit in result { @events.has(exit) and @is_exit(exit, address, topic) }
+  claim every exit in result {
+    @events.has(exit) and @is_exit(exit, address, topic) and exit.at <= until
+  }
 
-  recorded = @unsubscribes.get(@contacts.key(address)) else return []
-  recorded.filter(event => event.leaves(topic))
+  key = @contacts.key(address, until)
+  earlier = match @contacts.joined_until(key) {
+    some(undone_at) => @unsubscribes_for(key, topic, undone_at)
+    none => []
+  }
+
+  filed = @unsubscribes.get(key) else return earlier
+  count = filed.partition_point(event => event.at <= until)
+  earlier + filed[..count].filter(event => event.leaves(topic))
 }
 
 table reason_for(status: Status) -> Reason {

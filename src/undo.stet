@@ -1,4 +1,5 @@
-// What an undo does to the answers, and what it never does. History.in_effect carries it out.
+// What an undo does to the answers, and what it never does. History.in_effect and Contacts carry it
+// out.
 import ./addresses { Address }
 import ./events { Event }
 import ./history { History, is_in_effect, is_undo_of }
@@ -27,15 +28,14 @@ pub proof fn earlier_answers_stay(
   snapshot.same_past_gives_same_snapshot(original, mended, at)
 }
 
-// From an undo's time on, each decision is that of a history without the move or any undo of it.
+// From an undo's time on, addresses and consents are where they'd be without the move or any undo
+// of it.
 pub proof fn as_if_never_recorded(
   mended: History,
   clean: History,
   move: Event,
   undo: Event,
   at: Moment,
-  address: Address,
-  topic: Topic,
 ) {
   require identical(mended.policy, clean.policy), undo.at <= at
   require mended.events.has(move), mended.events.has(undo), is_undo_of(undo, move)
@@ -45,10 +45,16 @@ pub proof fn as_if_never_recorded(
   }
 
   claim if Snapshot(mended, at) returns a and Snapshot(clean, at) returns b {
-    if a.decide(address, topic) returns answer { b.decide(address, topic) == answer }
+    a.events == b.events
+      and (every address: Address { a.given_up_by(address) == b.given_up_by(address) })
+      and every address: Address, consent: Event {
+        a.holds(address, consent) == b.holds(address, consent)
+      }
   }
 
-  snapshot.same_effect_gives_same_snapshot(mended, clean, at)
+  if Snapshot(mended, at) returns a and Snapshot(clean, at) returns b {
+    same_members_sorted(a.events, b.events, (one, other) => history.precedes(one, other))
+  }
 }
 
 // If every move between my addresses and others has been undone, my mail rests on my own consent.

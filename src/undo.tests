@@ -80,10 +80,19 @@ test "an undo doesn't keep its own address on the list" {
   expect answers([move, undo(170, move)]).is_empty()
 }
 
-test "an unsubscribe stays with whoever made it, and no longer stops the other" {
+test "an unsubscribe stops both, from before the move up to the instant of its undo" {
   move = ann_to_bob()
   events = opt_in(150, "bob", "news") + [anns_consent(), move, undo(170, move)]
-  on = each(155, 165, 175)
+  on = each(155, 165, 170)
+  expect answers(
+    events + [Event { ..unsubscribe(on, each("ann", "bob"), "*"), id: each("a", "z") }]
+  ).all(answer => answer.contains(" unsubscribed: "))
+}
+
+test "an unsubscribe after the first undo stays with whoever made it" {
+  move = ann_to_bob()
+  events = opt_in(150, "bob", "news") + [anns_consent(), move, undo(170, move), undo(180, move)]
+  on = each(171, 175, 185)
   expect answers(events + [unsubscribe(on, "ann", "*")])
     == ["ann unsubscribed: unsubscribe {on}", "bob consented: sign_up 150"]
   expect answers(events + [unsubscribe(on, "bob", "*")])
@@ -91,10 +100,26 @@ test "an unsubscribe stays with whoever made it, and no longer stops the other" 
 }
 
 test "an unsubscribe is still shared if another move joins the two" {
+  on = each(165, 175)
   move = ann_to_bob()
-  events = [anns_consent(), move, unsubscribe(165, "bob", "*"), undo(170, move)]
+  events = [anns_consent(), move, unsubscribe(on, "bob", "*"), undo(170, move)]
   expect answers(events + [merge(each(155, 168, 180), "bob", into: "ann")])[0]
-    == "ann unsubscribed: unsubscribe 165"
+    == "ann unsubscribed: unsubscribe {on}"
+}
+
+test "a stranger's unsubscribe follows me on, until I opt in after the move that brought it" {
+  move = ann_to_bob()
+  events = [
+    unsubscribe(140, "bob", "*"),
+    move,
+    undo(170, move),
+    change_address(180, "ann", to: "anna"),
+  ]
+  expect answers(events + opt_in(155, "ann", "news"))[1] == "anna unsubscribed: unsubscribe 140"
+
+  (on, name) = each((165, "ann"), (175, "ann"), (185, "anna"))
+  expect answers(events + opt_in(on, name, "news"))[1..]
+    == ["anna consented: sign_up {on}", "bob unsubscribed: unsubscribe 140"]
 }
 
 test "my unsubscribe stands again if only the other's opt-in ended it" {
@@ -110,11 +135,11 @@ test "a typo that bounced stays on the list, with its bounce" {
     == ["ann consented: import 150", "bob bounced: hard_bounce 165"]
 }
 
-test "a request holds back just the one who was asked" {
+test "a request after the undo holds back just the one who was asked" {
   move = ann_to_bob()
   policy = sample_policy(Asking { wait_days: 14, max_unanswered: 2, renew_within_days: 30 })
-  history = History(policy, [move, request(165, "bob", "news"), undo(170, move)])
-  snapshot = Snapshot(history, day(170))
+  history = History(policy, [move, request(171, "bob", "news"), undo(170, move)])
+  snapshot = Snapshot(history, day(171))
   expect snapshot.decide(address("ann"), topic("news")).may_ask()
   expect snapshot.decide(address("bob"), topic("news")).held_back == :too_soon
 }
@@ -144,4 +169,15 @@ test "an undo doesn't let me be asked the day after a request to my new address"
   history = History(policy, [move, request(165, "bob", "news"), undo(166, move)])
   decision = Snapshot(history, day(166)).decide(address("ann"), topic("news"))
   expect decision.held_back == :too_soon and decision.wait_until == day(179)
+}
+
+test "requests from before an undo count as unanswered at both, until each signs up" {
+  move = ann_to_bob()
+  policy = sample_policy(Asking { wait_days: 14, max_unanswered: 2, renew_within_days: 200 })
+  events = [request(150, "ann", "*"), move, undo(170, move), request(175, "bob", "news")]
+  (name, is_held_back) = each(("ann", true), ("bob", false))
+  history = History(policy, events + opt_in(165, name, "news"))
+  snapshot = Snapshot(history, day(200))
+  expect snapshot.decide(address("ann"), topic("news")).may_ask()
+  expect snapshot.decide(address("bob"), topic("news")).may_ask() != is_held_back
 }

@@ -1,21 +1,15 @@
 // Which of a person's unsubscribes still stand, given the consents that an address holds.
-part proofs/unsubscribes
-
 import ./addresses { Address }
 import ./consents { Consent }
-import ./contacts { Contacts }
+import ./contacts { Contacts, forever }
 import ./events { Event }
-import ./history { precedes }
 import ./trails { Bonds }
-
-pub spec fn key_of(consent: Consent, contacts: Contacts) -> Address {
-  contacts.root_before(consent.event.address, consent.event)
-}
 
 // The consent is a later opt-in, from an address that had the same key at the time.
 pub spec fn is_lifted_by(exit: Event, consent: Consent, contacts: Contacts) -> Bool {
   consent.is_opt_in_after(exit)
-    and contacts.root_before(exit.address, consent.event) == key_of(consent, contacts)
+    and contacts.root_before(exit.address, exit.at, consent.event)
+      == contacts.root_before(consent.event.address, exit.at, consent.event)
 }
 
 pub spec fn is_lifted(exit: Event, consents: [Consent], contacts: Contacts) -> Bool {
@@ -42,15 +36,10 @@ pub fn last_standing(
   for exit in reverse exits {
     if bonds.has(exit) { return exit }
 
-    // Only an opt-in that was made under one of the exit's own keys can lift it, and those are few.
+    // Unless it takes an undone move, one of the exit's few keys has an opt-in that lifts it.
     keys = contacts.keys(exit.address)
     has_ended = keys.any(key => newest.get(key) is some(consent) and lifts(consent, exit, contacts))
-    prove every consent in consents {
-      if is_lifted_by(exit, consent, contacts) { has_ended }
-    } by {
-      newer_opt_in_lifts_too(exit, consent, newest[key_of(consent, contacts)], contacts)
-    }
-
+      or consents.find_last_where(consent => lifts(consent, exit, contacts)) is not none
     if not has_ended { return exit }
   }
 
@@ -61,12 +50,12 @@ pub fn last_standing(
 // lifts whatever the older ones do.
 fn newest_opt_ins(consents: [Consent], contacts: Contacts) -> Map<Address, Consent> {
   from consents
-  claim are_newest(result, consents, contacts)
+  claim every _, consent in result { consents.has(consent) }
 
   var newest = Map<Address, Consent>()
   for consent in consents {
     if not consent.is_opt_in() { continue }
-    key = contacts.key_before(consent.event.address, consent.event)
+    key = contacts.key_before(consent.event.address, forever, consent.event)
     if newest.get(key) is some(other) and consent.event.is_before(other.event) { continue }
     newest[key] = consent
   }
@@ -79,6 +68,5 @@ fn newest_opt_ins(consents: [Consent], contacts: Contacts) -> Map<Address, Conse
 fn lifts(consent: Consent, exit: Event, contacts: Contacts) -> Bool {
   claim result == is_lifted_by(exit, consent, contacts)
 
-  consent.is_opt_in_after(exit)
-    and contacts.were_one_before(consent.event.address, exit.address, consent.event)
+  consent.is_opt_in_after(exit) and contacts.had_reached(exit, consent.event)
 }

@@ -87,10 +87,21 @@ expect_count moved $((count * 2))
 expect_count no_consent 0
 
 # A whole list is merged into one contact, and every merge is undone.
-decide 'opt_in("a" i); leave("a" i); merge("a" i, "all"); undo("a" i, n)'
+decide 'opt_in("a" i); merge("a" i, "all"); undo("a" i, n); leave("a" i)'
 expect_count consented "$count"
 expect_count unsubscribed "$count"
 expect_count all@example.com 0 address
+
+# One unsubscribe reaches a whole list through undone merges, and every other contact comes back.
+decide 'if (!i) leave("none"); event("a" i, "soft_bounce"); merge("none", "a" i); undo("none", n)
+  if (i % 2) opt_in("a" i)'
+expect_count consented "$count"
+expect_count unsubscribed $((count / 2 + 1))
+
+# One address is mistyped over and over, and comes back each time that the stranger leaves.
+decide 'move("bot", "typo"); leave("typo"); undo("bot", n - 1); opt_in("bot")'
+expect_count consented 2
+expect_count unsubscribed 1
 
 # One address is mistyped over and over, and its first move is undone again each time.
 decide 'move("bot", "typo" i); undo("bot", n); undo("bot", 1); opt_in("bot")'
@@ -114,6 +125,11 @@ decide 'ask("a" i, "*"); ask("a" i, "news/weekly"); merge("none", "a" i)'
 expect_count too_soon "$count" held_back
 expect_count too_many "$count" held_back
 
+# Each of those merges is undone, so a contact only shares the requests up to its own.
+decide 'ask("a" i, "*"); ask("a" i, "news/weekly"); merge("none", "a" i); undo("none", n)'
+expect_count too_soon $((count * 3 / 2)) held_back
+expect_count too_many $((count / 2)) held_back
+
 # One address is asked over and over, and there are as many topics to answer for.
 topics=$(awk -v count="$count" 'BEGIN { for (i = 0; i < count; i++) printf "\"t%d\": {},", i }')
 write_policy "$(asking $((count + 1)))" "$topics"
@@ -134,3 +150,9 @@ decide 'opt_in("a" i); leave("a" i); merge("a0", "a" i)'
 expect_count consented $((count - 1))
 expect_count unsubscribed $((count - 1))
 expect_count moved 2
+
+# The same goes for merges that are undone, since each still shares the earlier unsubscribes.
+decide 'opt_in("a" i); leave("a" i); merge("a" i, "all"); undo("a" i, n)'
+expect_count consented "$count"
+expect_count unsubscribed "$count"
+expect_count all@example.com 0 address

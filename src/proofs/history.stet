@@ -26,10 +26,3 @@ proof fn repeats_change_nothing(given: [Event], events: [Event], policy: Policy)
     has_its_sign_up(event, given) == has_its_sign_up(event, events)
   }
 }
-
-pub spec fn have_same_effect(one: [Event], other: [Event], at: Moment) -> Bool {
-  every event: Event {
-    (one.has(event) and is_in_effect(event, one, at))
-      == (other.has(event) and is_in_effect(event, other, at))
-  }
-}

@@ -28,11 +28,13 @@ spec fn are_all_filed(
 ) -> Bool {
   (every event in events {
     if event.action is :unsubscribe(_) {
-      groups.get(contacts.root(event.address)) is some(group) and group.has(event)
+      groups.get(contacts.root(event.address, event.at)) is some(group) and group.has(event)
     }
   })
     and every key, group in groups {
-      every event in group { events.has(event) and contacts.root(event.address) == key }
+      is_in_order(group) and every event in group {
+        events.has(event) and contacts.root(event.address, event.at) == key
+      }
     }
 }
 
@@ -116,13 +118,13 @@ proof fn Snapshot.last_opt_in_answers_the_rest(
 ) {
   require @are_usable(consents, address, topic), is_last_opt_in(since, consents)
 
-  spec key = @contacts.root(address)
   claim every event in @events {
-    @is_unanswered(event, address, topic) == is_open(event, @contacts, key, topic, since)
+    @is_unanswered(event, address, topic)
+      == is_open(event, @contacts, address, topic, since, forever)
   }
 
   claim @events.count(event => @is_unanswered(event, address, topic))
-    == @events.count(event => is_open(event, @contacts, key, topic, since))
+    == @events.count(event => is_open(event, @contacts, address, topic, since, forever))
 
   prove every event in @events {
     requests.is_before(event, since) == any reply in @events {
@@ -130,17 +132,6 @@ proof fn Snapshot.last_opt_in_answers_the_rest(
         and opts_in_after(reply, event, @events, @policy.confirm_within)
     }
   }
-}
-
-pub proof fn same_effect_gives_same_snapshot(one: History, other: History, at: Moment) {
-  require identical(one.policy, other.policy),
-    history.have_same_effect(one.events, other.events, at)
-  claim if Snapshot(one, at) returns first and Snapshot(other, at) returns second {
-    identical(first, second)
-  }
-
-  same_members_sorted(one.in_effect(at), other.in_effect(at), (a, b) => history.precedes(a, b))
-  unfold Snapshot.new
 }
 
 pub proof fn same_past_gives_same_snapshot(one: History, other: History, at: Moment) {
@@ -151,5 +142,7 @@ pub proof fn same_past_gives_same_snapshot(one: History, other: History, at: Mom
     identical(first, second)
   }
 
-  same_effect_gives_same_snapshot(one, other, at)
+  same_members_sorted(one.in_effect(at), other.in_effect(at), (a, b) => history.precedes(a, b))
+  same_members_sorted(one.until(at), other.until(at), (a, b) => history.precedes(a, b))
+  unfold Snapshot.new
 }
