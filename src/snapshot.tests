@@ -541,3 +541,38 @@ test "an import goes with a move at its confirmed_at, whatever their ids" {
   expect answer(events, "di", "news") == "consented: import 5"
   expect answer(events, "cy", "news").starts_with("moved")
 }
+
+test "a merge doesn't override the unsubscribe of somebody who came by an import" {
+  events = [
+    change_address(1, "desk", to: "ann"),
+    imported(3, "desk", "*", confirmed_on: 2),
+    with_id("exit", unsubscribe(each(4, 6), "desk", "news")),
+    change_address(5, "desk", to: "bob"),
+    each(merge(9, "ann", into: "bob"), change_address(9, "ann", to: "bob")),
+  ] + opt_in(7, "ann", "news")
+  expect answer(events, "bob", "news") == "unsubscribed: exit"
+  expect answer(events + opt_in(8, "bob", "news"), "bob", "news") == "consented: sign_up 8"
+}
+
+// Ann has moved from desk, somebody has left there, and she has opted in again on day 5.
+fn left_at_desk() -> List<Event> {
+  [change_address(1, "desk", to: "ann"), unsubscribe(2, "desk", "news")] + opt_in(5, "ann", "news")
+}
+
+test "whoever has a given-up address next has to end an unsubscribe there themselves" {
+  taking = each(opt_in(3, "desk", "offers"), [change_address(3, "bob", to: "desk")])
+  joining = each(merge(9, "ann", into: "desk"), change_address(9, "ann", to: "desk"))
+  events = left_at_desk() + taking + [joining]
+  expect answer(events, "desk", "news") == "unsubscribed: unsubscribe 2"
+  expect answer(events + opt_in(7, "desk", "news"), "desk", "news") == "consented: sign_up 7"
+}
+
+test "I keep my yes if I leave by an old link, opt in again and move back" {
+  events = left_at_desk() + each(
+    [change_address(9, "ann", to: "desk")],
+    [change_address(8, "ann", to: "anna"), change_address(9, "anna", to: "desk")],
+    [merge(8, "other", into: "ann"), change_address(9, "ann", to: "desk")],
+    [change_address(8, "other", to: "ann"), change_address(9, "ann", to: "desk")],
+  )
+  expect answer(events, "desk", "news") == "consented: sign_up 5"
+}
