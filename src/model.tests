@@ -105,22 +105,35 @@ fn reaches(log: [Entry], record: Entry, name: Name, before: Int) -> Bool {
 
 // Who holds each entry's consent, and for each address that was given up, how, and where its last
 // holder is now. Each unsubscribe's id is in `bound` with whoever could have made it, until they
-// opt in to the subject.
+// opt in to the subject. Each of those opt-ins is in `own` with whoever made it, until they're
+// merged.
 data Whereabouts {
   holders: List<Name>,
   gone: Map<Name, (Entry, Name)> = Map(),
   bound: List<(Int, Name)>,
+  own: List<(Int, Name)> = [],
 }
 
 fn Whereabouts.now_at(self, name: Name) -> Name {
   if @gone.get(name) is some((_, next)) { next } else { name }
 }
 
-// Whoever takes an address could make any unsubscribe there from that day on.
-fn Whereabouts.bind(edit self, exits: [Entry], name: Name, on: Int) {
-  for exit in exits {
-    if exit.name == name and exit.on >= on { @bound.push((exit.id, name)) }
+// Whoever takes an address could make any unsubscribe there from that day on, and could have made
+// any since it was given up. They're let off one that they had ended before they came.
+fn Whereabouts.occupy(edit self, log: [Entry], name: Name, on: Int, brought: [Entry] = []) {
+  for exit in log {
+    if exit.fact is not :unsubscribe(_) or exit.name != name { continue }
+    was_unused = @gone.get(name) is some((left, _)) and left.id < exit.id
+    if (exit.on >= on or was_unused) and not brought.any(entry => ends(log, entry, exit)) {
+      @bound.push((exit.id, name))
+    }
   }
+
+  _ = @gone.swap_remove(name)
+}
+
+fn ends(log: [Entry], entry: Entry, exit: Entry) -> Bool {
+  opts_in_after(log, entry, exit.on) and reaches(log, exit, entry.name, entry.id)
 }
 
 fn whereabouts(log: [Entry], subject: Subject) -> Whereabouts {
@@ -131,15 +144,12 @@ fn whereabouts(log: [Entry], subject: Subject) -> Whereabouts {
   }
 
   for entry in log {
-    if state.gone.has(entry.name) and opts_in(log, entry) {
-      _ = state.gone.swap_remove(entry.name)
-      state.bind(exits, entry.name, entry.on)
-    }
-
-    if subject_of(entry) is some(chosen) and includes(chosen, subject) {
-      state.bound.retain(
-        ((id, name)) => name != entry.name or not opts_in_after(log, entry, log[id].on)
-      )
+    if opts_in(log, entry) {
+      state.occupy(log, entry.name, entry.on)
+      if subject_of(entry) is some(chosen) and includes(chosen, subject) {
+        state.bound.retain(((id, name)) => name != entry.name or entry.on <= log[id].on)
+        state.own.push((entry.id, entry.name))
+      }
     }
 
     (source, target) = match entry.fact {
@@ -149,10 +159,12 @@ fn whereabouts(log: [Entry], subject: Subject) -> Whereabouts {
     }
 
     if source == target or is_undone(log, entry) { continue }
+    state.occupy(log, source, entry.on)
+    state.occupy(log, target, entry.on, log.filter(form => state.own.has((form.id, source))))
     state.gone[source] = (entry, target)
-    _ = state.gone.swap_remove(target)
+    if entry.fact is :merge(_) { state.own.retain(((_, name)) => name != source) }
+    state.own = state.own.map(((id, name)) => (id, if name == source { target } else { name }))
     state.bound = state.bound.map(((id, name)) => (id, if name == source { target } else { name }))
-    state.bind(exits, target, entry.on)
     for name in Name.all {
       if edit state.gone.get(name) is some(record) and record.1 == source { record.1 = target }
     }
@@ -204,10 +216,7 @@ fn model(log: [Entry], name: Name, subject: Subject, today: Int) -> Verdict {
 
   found = evidence(log, state, name, subject)
   for exit in reverse found.exits {
-    came_back = found.held.any(entry => {
-      opts_in_after(log, entry, exit.on) and reaches(log, exit, entry.name, entry.id)
-    })
-
+    came_back = found.held.any(entry => ends(log, entry, exit))
     if not came_back or state.bound.has((exit.id, name)) {
       return Verdict { reason: "unsubscribed", event: exit.id }
     }
@@ -471,6 +480,44 @@ test "whatever came before, no move or import undoes my unsubscribe, and my own 
   expect Snapshot(history, day(start + 8))
     .decide(address(target.name), topic(subject.path))
     .may_send()
+}
+
+// Nor does this. Somebody gives up an address, and I leave there before any record shows it's mine.
+test "however I come by an address, only my own opt-in ends the unsubscribe that I made there" {
+  var rng = random.new(each(0..1500))
+  log = any_log(edit rng)
+  start = log.last()?.on else 0
+  subject = pick(edit rng, Subject.all)
+  var names = Name.all.map(name => name)
+  rng.shuffle(edit names)
+  (desk, theirs, other) = (names[0], names[1], names[2])
+
+  var events = log.map(to_event) + [
+    change_address(start + 1, desk.name, to: theirs.name),
+    unsubscribe(start + 2, desk.name, subject.path),
+  ]
+
+  arrivals: List<(List<Event>, Name)> = [
+    (samples.opt_in(start + 4, desk.name, "offers/partners/travel"), desk),
+    ([change_address(start + 4, other.name, to: desk.name)], desk),
+    ([change_address(start + 4, desk.name, to: other.name)], other),
+  ]
+
+  (arrival, mine) = pick(edit rng, arrivals)
+  events += arrival + opt_in(start + pick(edit rng, [3, 5]), theirs, subject)
+  has_come_back = rng.below(2) == 0
+  if has_come_back { events += opt_in(start + 6, mine, subject) }
+
+  (source, target) = pick(edit rng, [(mine, theirs), (theirs, mine)])
+  events.push(pick(edit rng, [
+    merge(start + 7, source.name, into: target.name),
+    change_address(start + 7, source.name, to: target.name),
+  ]))
+
+  // A bounce from the drawn history would hide what the unsubscribe does.
+  history = History(sample_policy(), events.filter(event => event.action is not :hard_bounce))
+  decision = Snapshot(history, day(start + 7)).decide(address(target.name), topic(subject.path))
+  expect decision.reason == if has_come_back { :consented } else { :unsubscribed }
 }
 
 // Puts a sign-up or a move at midnight, or as many gaps after it as its id, and all else at noon.
