@@ -1,7 +1,14 @@
 # Notes
 
 ## Open questions about the spec
-None.
+- Should an undone move still say who could have made an unsubscribe? It doesn't: it only joins its
+  addresses, and in all else is as if never recorded. So undoing a move that was true can break
+  rule 3. Ann moves from desk@, and Bob takes it, leaves `news` and moves to bob@. Ann opts in and
+  is merged into him. If Bob's move is then undone, nothing shows that he had desk@, and bob@ gets a
+  yes on her sign-up until his move is recorded again.
+- Ann leaves by an old link, opts in again and is merged into another contact, which then moves to
+  her old address. Is that her moving back, or a next holder who has to opt in? It's taken as the
+  second, which sends no mail.
 
 ## Rules that must always hold
 1. Every yes cites one recorded consent that covers the topic, and that was confirmed and unexpired
@@ -83,8 +90,15 @@ None.
   confirms. It then has its own consents, but still shares unsubscribes with its earlier holder.
   Once it's confirmed, it counts as in use from the sign-up, even for a merge between the two.
 - An unsubscribe could be from anyone who had its address then or earlier, since old mails have
-  links too. Each of them has to opt in again for themselves. If two contacts are joined, and one of
-  them hasn't, the unsubscribe stands.
+  links too. If the address was given up, it could also be from whoever has it next, by opting in
+  there, moving to it or changing address from it. Each of them has to opt in again for themselves.
+  If two contacts are joined, and one of them hasn't, the unsubscribe stands.
+- Whoever changes address from one that was given up has had it, for later unsubscribes too.
+- If an unsubscribe ties with the move that gives up its address, their ids say whether it could be
+  from the next holder.
+- Whoever moves to a given-up address keeps their yes if their own opt-in had already ended the
+  unsubscribe there. An opt-in stays their own through changes of address, and as a merge's
+  survivor. One that a merged duplicate brought isn't theirs.
 - A merge whose `address` is given up when its turn comes moves no consent and gives up no address.
   It still makes its addresses one person for unsubscribes and requests, so either's unsubscribe can
   stop the other's mail.

@@ -504,19 +504,19 @@ test "however I come by an address, only my own opt-in ends the unsubscribe that
   ]
 
   (arrival, mine) = pick(edit rng, arrivals)
-  events += arrival + opt_in(start + pick(edit rng, [3, 5]), theirs, subject)
+  events += arrival + opt_in(start + pick(edit rng, [3, 6]), theirs, subject)
   has_come_back = rng.below(2) == 0
-  if has_come_back { events += opt_in(start + 6, mine, subject) }
+  if has_come_back { events += opt_in(start + 7, mine, subject) }
 
   (source, target) = pick(edit rng, [(mine, theirs), (theirs, mine)])
   events.push(pick(edit rng, [
-    merge(start + 7, source.name, into: target.name),
-    change_address(start + 7, source.name, to: target.name),
+    merge(start + 8, source.name, into: target.name),
+    change_address(start + 8, source.name, to: target.name),
   ]))
 
   // A bounce from the drawn history would hide what the unsubscribe does.
   history = History(sample_policy(), events.filter(event => event.action is not :hard_bounce))
-  decision = Snapshot(history, day(start + 7)).decide(address(target.name), topic(subject.path))
+  decision = Snapshot(history, day(start + 8)).decide(address(target.name), topic(subject.path))
   expect decision.reason == if has_come_back { :consented } else { :unsubscribed }
 }
 

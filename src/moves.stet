@@ -69,6 +69,9 @@ pub fn fold(
           trails.add_opt_in(done + 1, event)
         }
       }
+      :unsubscribe(_) => if moves.vacated_by(event.address) is not none {
+        trails.add_unclaimed(event)
+      }
       :change_address(change) => if change.to != event.address {
         source = moves.open_period(event.address)
         target = moves.open_period(change.to)

@@ -39,11 +39,11 @@ pub type Snapshot {
   claim are_all_held(@events, @policy.confirm_within, @moves, @consents)
   claim @contacts.agrees_with(@recorded, @recorded.size)
   claim @moves.agrees_with(
-    Replay { events: @events, confirm_within: @policy.confirm_within },
+    Replay { events: @events, recorded: @recorded, confirm_within: @policy.confirm_within },
     @events.size,
   )
   claim @trails.agrees_with(
-    Replay { events: @events, confirm_within: @policy.confirm_within },
+    Replay { events: @events, recorded: @recorded, confirm_within: @policy.confirm_within },
     @events.size,
   )
   claim are_all_filed(@events, @contacts, @unsubscribes)
@@ -54,7 +54,7 @@ pub type Snapshot {
   }
 
 internal spec fn Snapshot.replay(self) -> Replay {
-  Replay { events: @events, confirm_within: @policy.confirm_within }
+  Replay { events: @events, recorded: @recorded, confirm_within: @policy.confirm_within }
 }
 
 pub spec fn Snapshot.given_up_by(self, address: Address) -> Event? {
@@ -237,7 +237,7 @@ fn Snapshot.fold(
 
   consents = consents.collect(events, policy.confirm_within)
   contacts = Contacts(recorded)
-  spec replay = Replay { events, confirm_within: policy.confirm_within }
+  spec replay = Replay { events, recorded, confirm_within: policy.confirm_within }
   (moves, trails) = moves.fold(events, consents, proof_only(replay))
   Snapshot {
     policy,
@@ -531,7 +531,7 @@ fn Snapshot.standing_unsubscribe(self, address: Address, topic: Topic) -> read E
 
   exits = @unsubscribes_for(address, topic, forever)
   if exits.is_empty() { return none }
-  bonds = @trails.bonds(address, topic, proof_only(@replay()))
+  bonds = @trails.bonds(address, topic, @contacts, proof_only(@replay()))
   unsubscribes.last_standing(exits, @consents_for(address, topic), @contacts, bonds)
 }
 

@@ -438,14 +438,18 @@ test "a link in an old mail may be mine, so the address's next holder can't opt 
   expect answer(events + opt_in(7, "new", "news"), "new", "news") == "consented: sign_up 7"
 }
 
-test "merging an old address again doesn't bring back an unsubscribe that I had ended" {
-  (on, left_at, back_at) = each((1, "old", "old"), (4, "old", "new"), (4, "new", "new"))
+test "merging an old address again doesn't bring back an unsubscribe that only I could make" {
+  (on, left_at, back_at, expected) = each(
+    (1, "old", "old", "consented: sign_up 2"),
+    (4, "new", "new", "consented: sign_up 5"),
+    (4, "old", "new", "unsubscribed: unsubscribe 4"),  // It could be the next holder's.
+  )
   (duplicate, survivor) = each(("old", "new"), ("new", "old"))
   events = [unsubscribe(on, left_at, "news"), change_address(3, "old", to: "new")]
     + opt_in(on + 1, back_at, "news")
     + opt_in(7, "old", "offers")
     + [merge(9, duplicate, into: survivor)]
-  expect answer(events, survivor, "news") == "consented: sign_up {on + 1}"
+  expect answer(events, survivor, "news") == expected
 }
 
 test "an opt-in that ties with a change of address goes along only if it sorts first" {
@@ -575,4 +579,33 @@ test "I keep my yes if I leave by an old link, opt in again and move back" {
     [change_address(8, "other", to: "ann"), change_address(9, "ann", to: "desk")],
   )
   expect answer(events, "desk", "news") == "consented: sign_up 5"
+}
+
+test "moving to the address doesn't let me off by another's opt-in, or by one from before we met" {
+  moves = each(
+    [merge(7, "ann", into: "bob"), change_address(9, "bob", to: "desk")],
+    opt_in(3, "bob", "news")
+      + [change_address(8, "bob", to: "desk"), merge(9, "ann", into: "desk")],
+  )
+  expect answer(left_at_desk() + moves, "desk", "news") == "unsubscribed: unsubscribe 2"
+}
+
+test "an unsubscribe at a given-up address doesn't bind the holder after the next" {
+  events = left_at_desk() + [
+    change_address(3, "desk", to: "bob"),
+    change_address(4, "desk", to: "cy"),
+    merge(9, "ann", into: "cy"),
+  ]
+  expect answer(events, "cy", "news") == "consented: sign_up 5"
+}
+
+test "ids say whether an address was given up yet, for an unsubscribe at the same instant" {
+  (id, expected) = each(("a", "consented: sign_up 5"), ("z", "unsubscribed: z"))
+  events = opt_in(5, "ann", "news") + [
+    change_address(1, "desk", to: "ann"),
+    with_id(id, unsubscribe(1, "desk", "news")),
+    change_address(3, "bob", to: "desk"),
+    merge(9, "ann", into: "desk"),
+  ]
+  expect answer(events, "desk", "news") == expected
 }

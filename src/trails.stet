@@ -3,6 +3,7 @@
 part proofs/trails
 
 import ./addresses { Address }
+import ./contacts { Contacts }
 import ./events { Event }
 import ./history { is_in_order }
 import ./promises
@@ -10,19 +11,36 @@ import ./topics { Topic }
 import ./whereabouts { Replay }
 
 // A step is a move or an opt-in. It's numbered by its event, counting from 1, and 0 is the start.
-pub type Trails { steps: Map<Size, Step> = Map(), latest: Map<Address, Size> = Map() }
+pub type Trails {
+  steps: Map<Size, Step> = Map(),
+  latest: Map<Address, Mark> = Map(),
+  unclaimed: Map<Address, List<read Event>> = Map(),  // the unsubscribes since it was given up
+}
 
 data Step {
   event: read Event,
-  earlier: Size,   // the step before, at the address that opted in or was moved to
-  origin: Place?,  // for a move, the address that it gave up, and the step before there
+  earlier: Mark,                // how things stood at the address that opted in or was moved to
+  origin: Place?,               // for a move, the same of the address that it gave up
+  inherited: List<read Event>,  // the unsubscribes that were unclaimed at those addresses
 }
 
-data Place { address: Address, step: Size }
+fn Step.is_for(self, topic: Topic) -> Bool {
+  @event.topic() is some(wanted) and wanted.covers(topic)
+}
+
+// An address's last step, and a short cut back to its contact's own opt-ins: the last of them, or a
+// later change of address that joined two contacts who each had some. Either is 0 if there's none.
+data Mark { step: Size = 0, own: Size = 0 }
+
+data Place { address: Address, mark: Mark }
 
 // These are just the steps of the first `count` events.
 pub spec fn Trails.agrees_with(self, replay: Replay, count: Int) -> Bool {
-  (every address: Address { @last_step(address) == replay.last_step(address, count) })
+  (every address: Address { @mark(address).agrees_with(replay, address, count) })
+    and (every address: Address, exit: Event {
+      (@unclaimed.get(address) else []).has(exit)
+        == (exit.address == address and replay.is_unclaimed(exit, count))
+    })
     and every number in 1..=count {
       if replay.is_step(number) {
         @steps.get(number) is some(step) and step.agrees_with(replay, number)
@@ -32,13 +50,27 @@ pub spec fn Trails.agrees_with(self, replay: Replay, count: Int) -> Bool {
 
 pub fn Trails.new() -> Trails { Trails {} }
 
-fn Trails.last_step(self, address: Address) -> Size { @latest.get(address) else 0 }
+fn Trails.mark(self, address: Address) -> Mark { @latest.get(address) else Mark {} }
+
+// Keeps an unsubscribe at an address that's given up, for whoever has it next.
+pub fn Trails.add_unclaimed(edit self, exit: read Event) {
+  from exit
+
+  @unclaimed.get_or_insert(exit.address, []).push(exit)
+}
+
+fn Trails.inherit(edit self, address: Address) -> List<read Event> {
+  from self
+
+  @unclaimed.swap_remove(address) else []
+}
 
 pub fn Trails.add_opt_in(edit self, number: Size, event: read Event) {
   from event
 
-  @steps[number] = Step { event, earlier: @last_step(event.address), origin: none }
-  @latest[event.address] = number
+  inherited = @inherit(event.address)
+  @steps[number] = Step { event, earlier: @mark(event.address), origin: none, inherited }
+  @latest[event.address] = Mark { step: number, own: number }
 }
 
 pub fn Trails.add_move(
@@ -50,17 +82,41 @@ pub fn Trails.add_move(
 ) {
   from event
 
-  origin = Place { address: source, step: @last_step(source) }
-  @steps[number] = Step { event, earlier: @last_step(target), origin }
-  @latest[source] = number
-  @latest[target] = number
+  earlier = @mark(target)
+  origin = Place { address: source, mark: @mark(source) }
+  brought = if event.action is :merge(_) { 0 } else { origin.mark.own }
+  own = if brought == 0 { earlier.own } else if earlier.own == 0 { brought } else { number }
+
+  inherited = @inherit(source) + @inherit(target)
+  @steps[number] = Step { event, earlier, origin, inherited }
+  @latest[source] = Mark { step: number }
+  @latest[target] = Mark { step: number, own }
 }
 
-// For each address that a contact has had, the time from which an unsubscribe there binds it.
-pub type Bonds { since: Map<Address, Moment> = Map() }
+// Returns whether one of the contact's own opt-ins had ended the unsubscribe by then.
+fn Trails.has_ended(self, exit: Event, place: Place, topic: Topic, contacts: Contacts) -> Bool {
+  var pending: List<Size> = [place.mark.own]
+  while pending.pop() is some(number) {
+    if number == 0 { continue }
+    step = @steps[number]
+    if step.event.at <= exit.at { continue }
+    pending.push(step.earlier.own)
+    if step.origin is some(origin) {
+      pending.push(origin.mark.own)
+    } else if step.is_for(topic) and contacts.had_reached(exit, step.event) {
+      return true
+    }
+  }
+
+  false
+}
+
+// For each address that a contact has had, the time from which an unsubscribe there binds it, and
+// the earlier ones that it's bound by as the address's next holder.
+pub type Bonds { since: Map<Address, Moment> = Map(), inherited: Set<Event> = Set() }
 
 pub fn Bonds.has(self, exit: Event) -> Bool {
-  @since.get(exit.address) is some(since) and since <= exit.at
+  (@since.get(exit.address) is some(since) and since <= exit.at) or @inherited.has(exit)
 }
 
 fn Bonds.add(edit self, address: Address, since: Moment) {
@@ -77,7 +133,13 @@ const earliest = Moment.checked_from_micros(-(1 << 59)) else panic("that's the f
 data Visit { place: Place, opted_in_at: Moment }
 
 // Returns which unsubscribes bind whoever has this address. A trail can be too long to recurse on.
-pub fn Trails.bonds(self, address: Address, topic: Topic, replay: ProofOnly<Replay>) -> Bonds {
+pub fn Trails.bonds(
+  self,
+  address: Address,
+  topic: Topic,
+  contacts: Contacts,
+  replay: ProofOnly<Replay>,
+) -> Bonds {
   proved require is_in_order(replay.events), @agrees_with(replay, replay.events.size)
   claim every exit: Event {
     result.has(exit) == replay.is_bound_by(exit, address, topic, replay.events.size)
@@ -86,7 +148,7 @@ pub fn Trails.bonds(self, address: Address, topic: Topic, replay: ProofOnly<Repl
   proof replay.only_steps_change_bonds(address, topic, replay.events.size)
   var bonds = Bonds {}
   var pending: List<Visit> = [
-    Visit { place: Place { address, step: @last_step(address) }, opted_in_at: earliest },
+    Visit { place: Place { address, mark: @mark(address) }, opted_in_at: earliest },
   ]
 
   while pending.pop() is some(visit) {
@@ -98,22 +160,29 @@ pub fn Trails.bonds(self, address: Address, topic: Topic, replay: ProofOnly<Repl
 
     here = visit.place.address
     var opted_in_at = visit.opted_in_at
-    if visit.place.step == 0 {
+    if visit.place.mark.step == 0 {
       bonds.add(here, opted_in_at)
       continue
     }
 
-    step = @steps[visit.place.step]
+    step = @steps[visit.place.mark.step]
     proof one_step_back(replay, visit.place, step, topic)
     if step.origin is some(origin) {
       if origin.address == here { continue }  // Whoever was here before has gone elsewhere.
+      bonds.add(origin.address, max(opted_in_at, step.event.at))
       pending.push(Visit { place: origin, opted_in_at })
-    } else if step.event.topic() is some(wanted) and wanted.covers(topic) {
+    } else if step.is_for(topic) {
       opted_in_at = max(opted_in_at, step.event.at)
     }
 
     bonds.add(here, max(opted_in_at, step.event.at))
-    pending.push(Visit { place: Place { address: here, step: step.earlier }, opted_in_at })
+    for exit in step.inherited {
+      if exit.at < opted_in_at or not exit.leaves(topic) { continue }
+      if step.origin is some(origin) and @has_ended(exit, origin, topic, contacts) { continue }
+      bonds.inherited.add(exit)
+    }
+
+    pending.push(Visit { place: Place { address: here, mark: step.earlier }, opted_in_at })
   }
 
   bonds

@@ -4,13 +4,14 @@ part proofs/whereabouts
 
 import ./addresses { Address }
 import ./events { Event }
-import ./history
-import ./people { are_one_person, joined_address }
+import ./history { precedes }
+import ./people { are_one_person, had_reached, joined_address }
 import ./promises { is_given_before, opts_in, opts_in_after, wants }
 import ./topics { Topic }
 
 // The events are in order. Each question is about the state after the first `count` of them.
-pub spec data Replay { events: [Event], confirm_within: Duration }
+// `recorded` also has the undos and undone moves, which only say how far an unsubscribe reaches.
+pub spec data Replay { events: [Event], recorded: [Event], confirm_within: Duration }
 
 pub spec data Route { source: Address, target: Address }
 
@@ -63,8 +64,57 @@ pub spec fn Replay.holder(self, consent: Event, count: Int) -> Address {
   if route.source == before and is_given_before(consent, last) { route.target } else { before }
 }
 
-// Whoever has this address could have made that unsubscribe, since they had its address then or
-// earlier, and they haven't opted in to the topic since. A move carries this along, and unlike an
+// The event is an unsubscribe at an address that was given up, and that nobody has had since.
+pub spec fn Replay.is_unclaimed(self, exit: Event, count: Int) -> Bool {
+  exit.action is :unsubscribe(_)
+    and @events.first_items(count).has(exit)
+    and @given_up_by(exit.address, count) is some(left)
+    and precedes(left, exit)
+}
+
+// Whoever has this address has made an opt-in that ends the unsubscribe. It's still their own after
+// a change of address, but not once they're merged into somebody else.
+pub spec fn Replay.has_ended(
+  self,
+  exit: Event,
+  address: Address,
+  topic: Topic,
+  count: Int,
+) -> Bool {
+  decreases max(count, 0)
+
+  last = @events.get(count - 1) else return false
+  before = @has_ended(exit, address, topic, count - 1)
+  if @route(count - 1) is some(route) {
+    if address == route.source { return false }
+    is_arriving = address == route.target and last.action is :change_address(_)
+    return before or (is_arriving and @has_ended(exit, route.source, topic, count - 1))
+  }
+
+  before
+    or (last.address == address
+      and opts_in_after(last, exit, @events, @confirm_within)
+      and wants(last, topic)
+      and had_reached(@recorded, exit, last))
+}
+
+// The event at this position shows somebody to have the unsubscribe's address, and so they could
+// have made it: it's no earlier, or else they're the first there since, and hadn't ended it
+// already.
+pub spec fn Replay.could_make(self, exit: Event, topic: Topic, position: Int) -> Bool {
+  event = @events.get(position) else return false
+  is_next = exit.leaves(topic) and @is_unclaimed(exit, position)
+  match @route(position) {
+    some(route) => (exit.address == route.source or exit.address == route.target)
+      and (event.at <= exit.at or (is_next and not @has_ended(exit, route.source, topic, position)))
+    none => exit.address == event.address
+      and opts_in(event, @events, @confirm_within)
+      and (event.at <= exit.at or is_next)
+  }
+}
+
+// Whoever has this address could have made that unsubscribe, as its address's first holder or a
+// later one, and they haven't opted in to the topic since. A move carries this along, and unlike an
 // opt-in, it ends nothing: if either of its two contacts was bound, the one that's left is.
 pub spec fn Replay.is_bound_by(
   self,
@@ -76,21 +126,17 @@ pub spec fn Replay.is_bound_by(
   decreases max(count, 0)
 
   last = @events.get(count - 1) else return address == exit.address
-  if address == exit.address and last.at <= exit.at and @given_up_by(address, count) is none {
-    return true
-  }
-
   before = @is_bound_by(exit, address, topic, count - 1)
+  is_new = @could_make(exit, topic, count - 1)
   if @route(count - 1) is some(route) {
     if address == route.source { return false }
-    return before
-      or (address == route.target and @is_bound_by(exit, route.source, topic, count - 1))
+    if address != route.target { return before }
+    return before or is_new or @is_bound_by(exit, route.source, topic, count - 1)
   }
 
-  before
-    and not (opts_in_after(last, exit, @events, @confirm_within)
-      and wants(last, topic)
-      and last.address == address)
+  if address != last.address { return before }
+  (before or is_new)
+    and not (opts_in_after(last, exit, @events, @confirm_within) and wants(last, topic))
 }
 
 // A consent is never carried to a stranger.

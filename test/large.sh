@@ -80,6 +80,15 @@ decide 'if (!i) { move("old", "new"); leave("new") } opt_in("old"); merge("old",
 expect_count consented 1
 expect_count unsubscribed 1
 
+# One person keeps leaving by an old link, opting in again and moving back.
+decide 'move("old", "new"); leave("old"); opt_in("new"); move("new", "old")'
+expect_count consented 2
+
+# One person leaves by a link to each address in a long chain, opts in, and moves back along it.
+decide 'move("a" i, "a" (i + 1)); leave("a" i)
+  if (i == count - 1) { opt_in("a" count); for (j = count; j; j--) move("a" j, "a" (j - 1)) }'
+expect_count consented 2
+
 # Everyone's new address is mistyped, and then mended.
 decide 'opt_in("old" i); move("old" i, "typo" i); undo("old" i, n); move("old" i, "new" i)'
 expect_count consented $((count * 2))

@@ -22,6 +22,25 @@ pub spec fn Replay.last_step(self, address: Address, count: Int) -> Int {
   if @is_step_at(address, count) { count } else { @last_step(address, count - 1) }
 }
 
+// Returns the number of the last step that added to the own opt-ins of whoever has the address,
+// leaving aside a move that only passed them on, or else 0.
+pub spec fn Replay.own_step(self, address: Address, count: Int) -> Int {
+  decreases max(count, 0)
+
+  if count <= 0 { return 0 }
+  before = @own_step(address, count - 1)
+  if not @is_step_at(address, count) { return before }
+  route = @route(count - 1) else return count
+  if address == route.source { return 0 }
+  brought = if @events[count - 1].action is :merge(_) {
+    0
+  } else {
+    @own_step(route.source, count - 1)
+  }
+
+  if brought == 0 { before } else if before == 0 { brought } else { count }
+}
+
 // Between an address's steps, the same unsubscribes bind it.
 pub proof fn Replay.only_steps_change_bonds(self, address: Address, topic: Topic, count: Int) {
   require history.is_in_order(@events), 0 <= count <= @events.size
