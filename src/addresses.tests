@@ -132,3 +132,8 @@ test "however an address is typed, it's read as the mailbox that mail would reac
   if rng.below(2) == 0 { typed.add(dots[rng.below(dots.size)]) }
   expect spelled(typed) == "{mailbox}@{delivered.join(".")}"
 }
+
+test "a domain may have Persian or Arabic-Indic digits" {
+  expect spelled("ann@ایران۲۴.com") == "ann@xn--mgba3a4f16ahhoa.com"
+  expect spelled("ann@ایران٢٤.com") == "ann@xn--mgba3a4fugma73e.com"
+}
