@@ -96,6 +96,16 @@ const labels: List<(Text, Text)> = [
   ("βόλοσ", "xn--nxasmq6b"),
   ("例え", "xn--r8jz45g"),
   ("пример", "xn--e1afmkfd"),
+  ("ایران", "xn--mgba3a4f16a"),
+  ("ا۰۱۲۳۴۵۶۷۸۹", "xn--mgb61bdefghijkl"),
+  ("ا٠١٢٣٤٥٦٧٨٩", "xn--mgb8idefghijkl"),
+  ("ای۲-4ران", "xn---4-btdc3cwhn4byi"),
+  ("ایران٢\u{64e}", "xn--mgba3a4fub2hz5a"),
+  ("אב٢", "xn--4dbc94b"),
+  ("می\u{200c}خواهم۱", "xn--mgbn2ecje63gvil80r"),
+  ("۲۴", "xn--fmbe"),
+  ("bücher۲", "xn--bcher-kva008h"),
+  ("βόλος۳", "xn--nxasmm1c385a"),
 ]
 
 const dots: List<Text> = [".", "\u{3002}", "\u{ff0e}", "\u{ff61}"]
@@ -136,4 +146,31 @@ test "however an address is typed, it's read as the mailbox that mail would reac
 test "a domain may have Persian or Arabic-Indic digits" {
   expect spelled("ann@ایران۲۴.com") == "ann@xn--mgba3a4f16ahhoa.com"
   expect spelled("ann@ایران٢٤.com") == "ann@xn--mgba3a4fugma73e.com"
+}
+
+test "a domain with such digits is refused if it isn't valid" {
+  label = each(
+    "ایران۲٤",
+    "ایران2٤",
+    "۲۴ایران",
+    "٢٤",
+    "shop٢٤",
+    "ایرانshop۲",
+    "-ایران۲",
+    "ایران۲-",
+    "ab--۲",
+    "a_b۲",
+    "a_b.ایران۲",
+    "\u{301}۲",
+    "☃۲",
+    "ایران۲\u{200c}ا",
+    "ایران۲.",
+    "ایران۲&list=news",
+  )
+  expect Address.read("ann@{label}.com") is none
+}
+
+test "a label with such digits may be 63 bytes long once it's in ASCII, and no longer" {
+  expect spelled("ann@{"ا".repeat(53)}۲.com")?.size == "ann@.com".size + 63
+  expect spelled("ann@{"ا".repeat(54)}۲.com") is none
 }
