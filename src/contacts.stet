@@ -6,7 +6,7 @@ import random
 import ./addresses { Address }
 import ./events { Event }
 import ./history { first_undos, is_in_order, precedes }
-import ./people { are_one_person, joined_address, joins_for, were_one_person }
+import ./people { are_one_person, joined_address, were_one_person }
 
 // A union-find for every date at once: for a given date, a path only follows the links that last
 // until then. An address goes by its newest link, and keeps the others to answer for earlier
@@ -35,6 +35,8 @@ pub spec fn Contacts.agrees_with(self, events: [Event], count: Int) -> Bool {
 
 pub spec fn Contacts.root(self, address: Address, date: Moment) -> Address {
   decreases @steps_left(address)
+  claim if @link(result) is some(link) { link.until < date }
+  claim result == address or 0 < @steps_left(result) < @steps_left(address)
 
   if @link(address) is some(link) and date <= link.until {
     @root(link.parent, date)
@@ -66,9 +68,20 @@ pub fn Contacts.new(events: [Event]) -> Contacts {
 
   undone = first_undos(events)
   var contacts = Contacts { ranks: shuffled_ranks(events) }
-  for event in events {
-    other = event.other_address() else continue
-    contacts.join(event.address, other, event, until: undone.get(event.id) else forever)
+  spec ranks = contacts.ranks
+  for done, event in events {
+    // The keys are right for the events so far, and no link is later than an event to come.
+    invariant contacts.agrees_with(events, done) and identical(contacts.ranks, ranks)
+    invariant every later in events[done..] { contacts.is_no_later_than(later) }
+
+    spec before = contacts
+    if event.other_address() is some(other) {
+      until = undone.get(event.id) else forever
+      prove every date: Moment { people.still_joins(event, events, date) == (date <= until) }
+      contacts.join(event.address, other, event, until)
+    }
+
+    proof agreement_is_kept(before, contacts, events, done)
   }
 
   contacts
@@ -76,8 +89,17 @@ pub fn Contacts.new(events: [Event]) -> Contacts {
 
 // Numbers the addresses that the moves name. No answer depends on their order.
 fn shuffled_ranks(events: [Event]) -> Map<Address, Size> {
+  claim are_distinct(result)
+  claim every event in events {
+    if joined_address(event) is some(other) { result.has(event.address) and result.has(other) }
+  }
+
   var named = List<read Address>()
-  for event in events {
+  for done, event in events {
+    invariant every earlier in events[..done] {
+      if joined_address(earlier) is some(other) { named.has(earlier.address) and named.has(other) }
+    }
+
     other = event.other_address() else continue
     named.push(event.address)
     named.push(other)
@@ -85,7 +107,13 @@ fn shuffled_ranks(events: [Event]) -> Map<Address, Size> {
 
   var rng = random.new(0), ranks = Map<Address, Size>()
   rng.shuffle(edit named)
-  for address in named {
+  prove every event in events {
+    if joined_address(event) is some(other) { named.has(event.address) and named.has(other) }
+  }
+
+  for done, address in named {
+    invariant every earlier in named[..done] { ranks.has(earlier) }
+
     if not ranks.has(address) { ranks[address] = ranks.size }
   }
 
@@ -94,14 +122,57 @@ fn shuffled_ranks(events: [Event]) -> Map<Address, Size> {
 
 fn Contacts.join(edit self, one: Address, other: Address, move: read Event, until: Moment) {
   from move
+  proved require @ranks.has(one), @ranks.has(other), @is_no_later_than(move)
+  claim identical(@ranks, old @ranks) and @is_no_later_than(move)
+  claim every date: Moment { @joins_just(old self, one, other, date, date <= until) }
+  claim @has_same_past(old self, move)
+  claim every address: Address {
+    if @steps_left(address) > max(@steps_left(one), @steps_left(other)) {
+      @link(address) == (old self).link(address)
+    }
+  }
 
   var lower = @key(one, until), higher = @key(other, until)
   if lower == higher { return }
   if @ranks[lower] > @ranks[higher] { swap(edit lower, edit higher) }
 
+  prove 0 < @steps_left(higher) < @steps_left(lower) <= max(@steps_left(one), @steps_left(other))
+  spec start = self
+
   // The new link outlasts any that it replaces, whose parent has to stay joined for as long.
   if @link(lower) is some(link) { @join(link.parent, higher, move, link.until) }
-  @links.get_or_insert(lower, []).push(Link { parent: higher, since: move, until })
+  prove @link(lower) == start.link(lower)
+  prove every date: Moment {
+    @joins_just(start, lower, higher, date, start.link(lower) is some(link) and date <= link.until)
+  }
+
+  spec middle = self
+  @add_link(lower, higher, move, until)
+  prove every date: Moment { @joins_just(start, lower, higher, date, date <= until) } by {
+    joins_add_up(start, middle, self, lower, higher, date, until)
+  }
+}
+
+fn Contacts.add_link(edit self, child: Address, top: Address, move: read Event, until: Moment) {
+  from move
+  proved require 0 < @steps_left(top) < @steps_left(child), @is_no_later_than(move)
+  proved require every date: Moment {
+    if @link(child) is some(link) and date <= link.until {
+      link.until < until and @root(child, date) == @root(top, date)
+    }
+  }
+
+  claim identical(@ranks, old @ranks) and @is_no_later_than(move)
+  claim every other: Address { other == child or @link(other) == (old self).link(other) }
+  claim every address: Address, date: Moment {
+    @root(address, date) == (old self).root_once_linked(child, top, until, address, date)
+  } by {
+    roots_after_link(old self, self, child, top, until, address, date)
+  }
+
+  claim @has_same_past(old self, move) by { past_after_link(old self, self, move) }
+
+  @links.get_or_insert(child, []).push(Link { parent: top, since: move, until })
 }
 
 fn Contacts.link(self, address: Address) -> read Link? { @links.get(address)?.last() }
@@ -109,6 +180,11 @@ fn Contacts.link(self, address: Address) -> read Link? { @links.get(address)?.la
 // Returns the one address that stands for all that share a record with this date.
 pub fn Contacts.key(self, address: Address, date: Moment) -> Address {
   claim result == @root(address, date)
+  claim every earlier: Moment {
+    if earlier <= date { @root(result, earlier) == @root(address, earlier) }
+  } by {
+    @earlier_dates_share_more(address, date)
+  }
 
   if @link(address) is some(link) and date <= link.until {
     @key(link.parent, date)
@@ -118,7 +194,13 @@ pub fn Contacts.key(self, address: Address, date: Moment) -> Address {
 }
 
 // Returns the last date for which this address has another as its key, if there is one.
-pub fn Contacts.joined_until(self, address: Address) -> Moment? { @link(address)?.until }
+pub fn Contacts.joined_until(self, address: Address) -> Moment? {
+  claim every date: Moment {
+    (@root(address, date) != address) == (result is some(until) and date <= until)
+  }
+
+  @link(address)?.until
+}
 
 // Returns every key that this address has had by the moves that stand, starting with itself.
 pub fn Contacts.keys(self, address: Address) -> List<Address> {
@@ -131,6 +213,10 @@ pub fn Contacts.keys(self, address: Address) -> List<Address> {
 
 // Returns whether the moves before `event` had already brought the record to its address.
 pub fn Contacts.had_reached(self, record: Event, event: Event) -> Bool {
+  claim result
+    == (@root_before(record.address, record.at, event)
+      == @root_before(event.address, record.at, event))
+
   @key_before(record.address, record.at, event) == @key_before(event.address, record.at, event)
 }
 

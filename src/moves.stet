@@ -59,6 +59,7 @@ pub fn fold(
     invariant trails.agrees_with(replay, done)
     invariant every later in events[done..] { moves.is_no_later_than(later) }
 
+    spec before = trails
     match event.action {
       // An address is in use again once somebody opts in with it, or moves to it.
       :sign_up(_) => {
@@ -66,7 +67,7 @@ pub fn fold(
         if confirmed.has(event.id) {
           if moves.vacated_by(event.address) is not none { _ = moves.open_period(event.address) }
 
-          trails.add_opt_in(done + 1, event)
+          trails.add_opt_in(done + 1, event, replay)
         }
       }
       :unsubscribe(_) => if moves.vacated_by(event.address) is not none {
@@ -75,7 +76,7 @@ pub fn fold(
       :change_address(change) => if change.to != event.address {
         source = moves.open_period(event.address)
         target = moves.open_period(change.to)
-        trails.add_move(done + 1, event, event.address, change.to)
+        trails.add_move(done + 1, event, event.address, change.to, replay)
         moves.close(source, target, event)
       }
 
@@ -85,13 +86,18 @@ pub fn fold(
         source = moves.open_period(event.address)
         target = moves.contact_period(survivor.into)
         if source != target {
-          trails.add_move(done + 1, event, event.address, moves.periods[target].address)
+          trails.add_move(done + 1, event, event.address, moves.periods[target].address, replay)
           moves.close(source, target, event)
         }
       }
       else => {}
     }
 
+    prove if not replay.is_step(done + 1) { trails.agrees_with(replay, done + 1) } by {
+      trails.agreement_is_kept(before, replay, done)
+    }
+
+    prove moves.is_no_later_than(event)
     prove every address: Address {
       moves.given_up_by(address) == replay.given_up_by(address, done + 1)
     }

@@ -126,6 +126,7 @@ pub fn Requests.tally(
 
   key = contacts.key(address, until)
   filed = @tally_under(key, topic, since, until, events, proof_only(contacts))
+  proof keys_add_up(events, contacts, address, topic, since, until, contacts.joined_until(key))
   undone_at = contacts.joined_until(key) else return filed
   filed.plus(@tally(contacts, key, topic, since, undone_at, events))
 }
@@ -141,7 +142,20 @@ fn Requests.tally_under(
   contacts: ProofOnly<Contacts>,
 ) -> Tally {
   from self
+  proved require is_in_order(events), @agrees_with(events, contacts)
+  claim result.count
+    == events.count(event => is_open_under(event, contacts, key, topic, since, until))
+  claim if result.latest is some(last) {
+    events.has(last) and is_open_under(last, contacts, key, topic, since, until)
+  }
 
+  claim every event in events {
+    if is_open_under(event, contacts, key, topic, since, until) {
+      result.latest is some(last) and not precedes(last, event)
+    }
+  }
+
+  proof topics_add_up(events, contacts, key, topic, since, until)
   above = match topic.parent() {
     some(parent) => @tally_under(key, parent, since, until, events, contacts)
     none => Tally {}
@@ -152,6 +166,15 @@ fn Requests.tally_under(
 }
 
 fn between(sent: [read Event], since: Moment?, until: Moment) -> [read Event] {
-  rest = sent[sent.partition_point(request => since is some(at) and request.at < at)..]
-  rest[..rest.partition_point(request => request.at <= until)]
+  proved require is_in_order(sent)
+  claim result.size == sent.count(event => is_between(event, since, until))
+  claim if result.last() is some(last) { sent.has(last) and is_between(last, since, until) }
+  claim every event in sent {
+    if is_between(event, since, until) { result.last() is some(last) and not precedes(last, event) }
+  }
+
+  end = sent.partition_point(request => request.at <= until)
+  start = sent[..end].partition_point(request => since is some(at) and request.at < at)
+  proof count_of_a_run(sent, start, end, since, until)
+  sent[start..end]
 }

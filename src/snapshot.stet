@@ -4,7 +4,7 @@ part proofs/snapshot
 import ./addresses { Address }
 import ./bounces { Bounce }
 import ./consents { Consent, Status }
-import ./contacts { Contacts, forever }
+import ./contacts { Contacts, forever, keys_say_what_reaches }
 import ./decisions { Decision, Reason }
 import ./events { Event }
 import ./history { History, fits, have_distinct_ids, is_in_effect, is_in_order, precedes }
@@ -277,10 +277,13 @@ fn group_consents(take consents: List<Consent>, moves: Moves) -> Map<Address, Li
 // An unsubscribe reaches all of a person's addresses, even if it came from a link in an old mail.
 fn group_unsubscribes(events: [read Event], contacts: Contacts) -> Map<Address, List<read Event>> {
   from events
+  proved require is_in_order(events)
   claim are_all_filed(events, contacts, result)
 
   var groups = Map<Address, List<read Event>>()
-  for event in events {
+  for done, event in events {
+    invariant are_all_filed(events[..done], contacts, groups)
+
     if event.action is :unsubscribe(_) {
       groups.get_or_insert(contacts.key(event.address, event.at), []).push(event)
     }
@@ -531,8 +534,10 @@ fn Snapshot.standing_unsubscribe(self, address: Address, topic: Topic) -> read E
 
   exits = @unsubscribes_for(address, topic, forever)
   if exits.is_empty() { return none }
+  consents = @consents_for(address, topic)
+  proof @lifting_is_coming_back(consents, address, topic)
   bonds = @trails.bonds(address, topic, @contacts, proof_only(@replay()))
-  unsubscribes.last_standing(exits, @consents_for(address, topic), @contacts, bonds)
+  unsubscribes.last_standing(exits, consents, @contacts, bonds)
 }
 
 // Opting in again starts afresh, and doesn't revive what was given before the person left, or
@@ -589,14 +594,33 @@ fn Snapshot.unsubscribes_for(
   }
 
   key = @contacts.key(address, until)
+  proof @exits_add_up(address, topic, until)
   earlier = match @contacts.joined_until(key) {
     some(undone_at) => @unsubscribes_for(key, topic, undone_at)
     none => []
   }
 
-  filed = @unsubscribes.get(key) else return earlier
+  earlier + @unsubscribes_under(key, topic, until)
+}
+
+fn Snapshot.unsubscribes_under(
+  self,
+  key: Address,
+  topic: Topic,
+  until: Moment,
+) -> List<read Event> {
+  from self
+  claim every exit in @events {
+    if @is_exit_under(exit, key, topic) and exit.at <= until { result.has(exit) }
+  }
+
+  claim every exit in result {
+    @events.has(exit) and @is_exit_under(exit, key, topic) and exit.at <= until
+  }
+
+  filed = @unsubscribes.get(key) else return []
   count = filed.partition_point(event => event.at <= until)
-  earlier + filed[..count].filter(event => event.leaves(topic))
+  filed[..count].filter(event => event.leaves(topic))
 }
 
 table reason_for(status: Status) -> Reason {

@@ -6,6 +6,7 @@ import ./addresses { Address }
 import ./contacts { Contacts }
 import ./events { Event }
 import ./history { is_in_order }
+import ./people
 import ./promises
 import ./topics { Topic }
 import ./whereabouts { Replay }
@@ -38,8 +39,7 @@ data Place { address: Address, mark: Mark }
 pub spec fn Trails.agrees_with(self, replay: Replay, count: Int) -> Bool {
   (every address: Address { @mark(address).agrees_with(replay, address, count) })
     and (every address: Address, exit: Event {
-      (@unclaimed.get(address) else []).has(exit)
-        == (exit.address == address and replay.is_unclaimed(exit, count))
+      @keeps(address, exit) == (exit.address == address and replay.is_unclaimed(exit, count))
     })
     and every number in 1..=count {
       if replay.is_step(number) {
@@ -55,19 +55,35 @@ fn Trails.mark(self, address: Address) -> Mark { @latest.get(address) else Mark 
 // Keeps an unsubscribe at an address that's given up, for whoever has it next.
 pub fn Trails.add_unclaimed(edit self, exit: read Event) {
   from exit
+  claim identical(@steps, old @steps) and identical(@latest, old @latest)
+  claim every address: Address, event: Event {
+    @keeps(address, event)
+      == ((old self).keeps(address, event) or (event == exit and address == exit.address))
+  }
 
   @unclaimed.get_or_insert(exit.address, []).push(exit)
 }
 
 fn Trails.inherit(edit self, address: Address) -> List<read Event> {
   from self
+  claim identical(@steps, old @steps) and identical(@latest, old @latest)
+  claim every exit: Event { result.has(exit) == (old self).keeps(address, exit) }
+  claim every other: Address, exit: Event {
+    @keeps(other, exit) == (other != address and (old self).keeps(other, exit))
+  }
 
   @unclaimed.swap_remove(address) else []
 }
 
-pub fn Trails.add_opt_in(edit self, number: Size, event: read Event) {
+pub fn Trails.add_opt_in(edit self, number: Size, event: read Event, replay: ProofOnly<Replay>) {
   from event
+  proved require is_in_order(replay.events), @agrees_with(replay, number - 1)
+  proved require replay.events.get(number - 1) == event,
+    replay.is_step(number),
+    replay.route(number - 1) is none
+  claim @agrees_with(replay, number)
 
+  proof replay.unclaimed_after(number - 1)
   inherited = @inherit(event.address)
   @steps[number] = Step { event, earlier: @mark(event.address), origin: none, inherited }
   @latest[event.address] = Mark { step: number, own: number }
@@ -79,9 +95,17 @@ pub fn Trails.add_move(
   event: read Event,
   source: Address,
   target: Address,
+  replay: ProofOnly<Replay>,
 ) {
   from event
+  proved require is_in_order(replay.events), @agrees_with(replay, number - 1)
+  proved require replay.events.get(number - 1) == event
+  proved require replay.route(number - 1) is some(route)
+    and route.source == source
+    and route.target == target
+  claim @agrees_with(replay, number)
 
+  proof replay.unclaimed_after(number - 1)
   earlier = @mark(target)
   origin = Place { address: source, mark: @mark(source) }
   brought = if event.action is :merge(_) { 0 } else { origin.mark.own }
@@ -93,12 +117,29 @@ pub fn Trails.add_move(
   @latest[target] = Mark { step: number, own }
 }
 
-// Returns whether one of the contact's own opt-ins had ended the unsubscribe by then.
-fn Trails.has_ended(self, exit: Event, place: Place, topic: Topic, contacts: Contacts) -> Bool {
-  var pending: List<Size> = [place.mark.own]
+// Returns whether the unsubscribe is ended by one of the opt-ins that a Mark's `own` leads to.
+fn Trails.has_ended(
+  self,
+  exit: Event,
+  own: Size,
+  topic: Topic,
+  contacts: Contacts,
+  replay: ProofOnly<Replay>,
+) -> Bool {
+  proved require is_in_order(replay.events), @agrees_with(replay, replay.events.size)
+  proved require contacts.agrees_with(replay.recorded, replay.recorded.size),
+    replay.is_own_step(own)
+  claim result == replay.had_ended_at(exit, topic, own)
+
+  var pending: List<Size> = [own]
   while pending.pop() is some(number) {
+    invariant every later in pending { replay.is_own_step(later) }
+    invariant replay.had_ended_at(exit, topic, own)
+      == any later in pending { replay.had_ended_at(exit, topic, later) }
+
     if number == 0 { continue }
     step = @steps[number]
+    proof one_own_step_back(replay, number, step, exit, topic)
     if step.event.at <= exit.at { continue }
     pending.push(step.earlier.own)
     if step.origin is some(origin) {
@@ -141,6 +182,7 @@ pub fn Trails.bonds(
   replay: ProofOnly<Replay>,
 ) -> Bonds {
   proved require is_in_order(replay.events), @agrees_with(replay, replay.events.size)
+  proved require contacts.agrees_with(replay.recorded, replay.recorded.size)
   claim every exit: Event {
     result.has(exit) == replay.is_bound_by(exit, address, topic, replay.events.size)
   }
@@ -176,14 +218,47 @@ pub fn Trails.bonds(
     }
 
     bonds.add(here, max(opted_in_at, step.event.at))
-    for exit in step.inherited {
-      if exit.at < opted_in_at or not exit.leaves(topic) { continue }
-      if step.origin is some(origin) and @has_ended(exit, origin, topic, contacts) { continue }
-      bonds.inherited.add(exit)
-    }
-
+    @add_inherited(edit bonds, visit.place.mark.step, opted_in_at, topic, contacts, replay)
     pending.push(Visit { place: Place { address: here, mark: step.earlier }, opted_in_at })
   }
 
   bonds
+}
+
+// Adds the unsubscribes that this step took over, but for any that the contact has opted in since.
+fn Trails.add_inherited(
+  self,
+  edit bonds: Bonds,
+  number: Size,
+  opted_in_at: Moment,
+  topic: Topic,
+  contacts: Contacts,
+  replay: ProofOnly<Replay>,
+) {
+  proved require is_in_order(replay.events), @agrees_with(replay, replay.events.size)
+  proved require contacts.agrees_with(replay.recorded, replay.recorded.size), replay.is_step(number)
+  claim every exit: Event {
+    bonds.has(exit)
+      == ((old bonds).has(exit)
+        or (opted_in_at <= exit.at and replay.inherits(exit, topic, number - 1)))
+  }
+
+  step = @steps[number]
+  brought = step.origin?.mark.own else 0
+  proof what_a_step_inherits(replay, number, step, brought, topic)
+  spec before = bonds
+  for done, exit in step.inherited {
+    invariant identical(bonds.since, before.since)
+    invariant every other: Event {
+      bonds.inherited.has(other)
+        == (before.inherited.has(other)
+          or (step.inherited[..done].has(other)
+            and opted_in_at <= other.at
+            and replay.inherits(other, topic, number - 1)))
+    }
+
+    prove step.inherited[..done + 1] == step.inherited[..done] + [exit]
+    if exit.at < opted_in_at or not exit.leaves(topic) { continue }
+    if not @has_ended(exit, brought, topic, contacts, replay) { bonds.inherited.add(exit) }
+  }
 }

@@ -34,16 +34,31 @@ pub fn last_standing(
 
   newest = newest_opt_ins(consents, contacts)
   for exit in reverse exits {
-    if bonds.has(exit) { return exit }
-
-    // Unless it takes an undone move, one of the exit's few keys has an opt-in that lifts it.
-    keys = contacts.keys(exit.address)
-    has_ended = keys.any(key => newest.get(key) is some(consent) and lifts(consent, exit, contacts))
-      or consents.find_last_where(consent => lifts(consent, exit, contacts)) is not none
-    if not has_ended { return exit }
+    if bonds.has(exit) or not has_ended(exit, consents, newest, contacts) { return exit }
   }
 
   none
+}
+
+fn has_ended(
+  exit: Event,
+  consents: [Consent],
+  newest: Map<Address, Consent>,
+  contacts: Contacts,
+) -> Bool {
+  proved require every _, consent in newest { consents.has(consent) }
+  claim result == is_lifted(exit, consents, contacts)
+
+  // Unless it takes an undone move, one of the exit's few keys has an opt-in that lifts it.
+  for key in contacts.keys(exit.address) {
+    if newest.get(key) is some(consent) and lifts(consent, exit, contacts) { return true }
+  }
+
+  for consent in reverse consents {
+    if lifts(consent, exit, contacts) { return true }
+  }
+
+  false
 }
 
 // Returns the newest confirmed sign-up for each key that a contact had when it signed up. That one

@@ -98,24 +98,29 @@ pub spec fn Replay.has_ended(
       and had_reached(@recorded, exit, last))
 }
 
-// The event at this position shows somebody to have the unsubscribe's address, and so they could
-// have made it: it's no earlier, or else they're the first there since, and hadn't ended it
-// already.
-pub spec fn Replay.could_make(self, exit: Event, topic: Topic, position: Int) -> Bool {
+// The event at this position is a move from or to the address, or an opt-in there.
+pub spec fn Replay.is_used(self, address: Address, position: Int) -> Bool {
   event = @events.get(position) else return false
-  is_next = exit.leaves(topic) and @is_unclaimed(exit, position)
   match @route(position) {
-    some(route) => (exit.address == route.source or exit.address == route.target)
-      and (event.at <= exit.at or (is_next and not @has_ended(exit, route.source, topic, position)))
-    none => exit.address == event.address
-      and opts_in(event, @events, @confirm_within)
-      and (event.at <= exit.at or is_next)
+    some(route) => address == route.source or address == route.target
+    none => address == event.address and opts_in(event, @events, @confirm_within)
   }
 }
 
-// Whoever has this address could have made that unsubscribe, as its address's first holder or a
-// later one, and they haven't opted in to the topic since. A move carries this along, and unlike an
-// opt-in, it ends nothing: if either of its two contacts was bound, the one that's left is.
+// The event at this position shows who has an unclaimed unsubscribe's address next, and they hadn't
+// ended it before they came.
+pub spec fn Replay.inherits(self, exit: Event, topic: Topic, position: Int) -> Bool {
+  exit.action is :unsubscribe(choice)
+    and topic.lies_within(choice.topic)
+    and @is_unclaimed(exit, position)
+    and @is_used(exit.address, position)
+    and not (@route(position) is some(route) and @has_ended(exit, route.source, topic, position))
+}
+
+// Whoever has this address could have made that unsubscribe, since they had its address then,
+// earlier or next, and they haven't opted in to the topic since. A move carries this along, and
+// unlike an opt-in, it ends nothing: if either of its two contacts was bound, the one that's left
+// is.
 pub spec fn Replay.is_bound_by(
   self,
   exit: Event,
@@ -127,7 +132,8 @@ pub spec fn Replay.is_bound_by(
 
   last = @events.get(count - 1) else return address == exit.address
   before = @is_bound_by(exit, address, topic, count - 1)
-  is_new = @could_make(exit, topic, count - 1)
+  is_new =
+    (@is_used(exit.address, count - 1) and last.at <= exit.at) or @inherits(exit, topic, count - 1)
   if @route(count - 1) is some(route) {
     if address == route.source { return false }
     if address != route.target { return before }

@@ -44,6 +44,65 @@ spec fn Snapshot.supports(self, consent: Consent, address: Address, topic: Topic
     and topic.lies_within(consent.topic)
 }
 
+spec fn Snapshot.is_exit_under(self, exit: Event, key: Address, topic: Topic) -> Bool {
+  exit.action is :unsubscribe(choice)
+    and topic.lies_within(choice.topic)
+    and @contacts.root(exit.address, exit.at) == key
+}
+
+// The unsubscribes that reach an address are its key's, and those that reached the key before an
+// undo.
+proof fn Snapshot.exits_add_up(self, address: Address, topic: Topic, until: Moment) {
+  spec key = @contacts.root(address, until)
+
+  claim every exit: Event {
+    if exit.at <= until {
+      @is_exit(exit, address, topic)
+        == if @contacts.root(key, exit.at) == key {
+          @is_exit_under(exit, key, topic)
+        } else {
+          @is_exit(exit, key, topic)
+        }
+    }
+  }
+
+  claim every exit: Event {
+    if @is_exit_under(exit, key, topic) { @contacts.root(key, exit.at) == key }
+  }
+
+  @contacts.earlier_dates_share_more(address, until)
+  keys_say_what_reaches(@contacts, @recorded)
+}
+
+proof fn Snapshot.lifting_is_coming_back(
+  self,
+  consents: [Consent],
+  address: Address,
+  topic: Topic,
+) {
+  require every consent in consents { @supports(consent, address, topic) }
+  require every event in @events {
+    if wants(event, topic) and @holds(address, event) {
+      any consent in consents { consent.event == event }
+    }
+  }
+
+  claim every exit: Event {
+    @came_back(exit, address, topic)
+      == (not @is_bound_by(exit, address, topic)
+        and unsubscribes.is_lifted(exit, consents, @contacts))
+  }
+
+  keys_say_what_reaches(@contacts, @recorded)
+  prove every exit: Event {
+    every consent in consents {
+      unsubscribes.is_lifted_by(exit, consent, @contacts)
+        == (opts_in_after(consent.event, exit, @events, @policy.confirm_within)
+          and had_reached(@recorded, exit, consent.event))
+    }
+  }
+}
+
 // These are just the consents that count.
 spec fn Snapshot.are_usable(self, consents: [Consent], address: Address, topic: Topic) -> Bool {
   (every consent in consents {
@@ -126,6 +185,7 @@ proof fn Snapshot.last_opt_in_answers_the_rest(
   claim @events.count(event => @is_unanswered(event, address, topic))
     == @events.count(event => is_open(event, @contacts, address, topic, since, forever))
 
+  keys_say_what_reaches(@contacts, @recorded)
   prove every event in @events {
     requests.is_before(event, since) == any reply in @events {
       @counts(reply, address, topic)

@@ -36,7 +36,9 @@ proof fn one_step_back(replay: Replay, place: Place, step: Step, topic: Topic) {
   require is_in_order(replay.events), replay.is_step_at(place.address, place.mark.step)
   require step.agrees_with(replay, place.mark.step)
   claim every exit: Event {
-    is_new = replay.could_make(exit, topic, place.mark.step - 1)
+    was_here = exit.address == place.address or step.origin?.address == exit.address
+    is_new =
+      (was_here and step.event.at <= exit.at) or replay.inherits(exit, topic, place.mark.step - 1)
     before = replay.is_bound_by(exit, place.address, topic, step.earlier.step)
     place.is_bound_by(exit, topic, replay) == match step.origin {
       some(origin) => origin.address != place.address
@@ -50,4 +52,62 @@ proof fn one_step_back(replay: Replay, place: Place, step: Step, topic: Topic) {
   if step.origin is some(origin) {
     replay.only_steps_change_bonds(origin.address, topic, place.mark.step - 1)
   }
+}
+
+// Whether a contact's own opt-ins had ended the unsubscribe, in terms of its steps before.
+proof fn one_own_step_back(replay: Replay, number: Int, step: Step, exit: Event, topic: Topic) {
+  require is_in_order(replay.events), number != 0, replay.is_own_step(number)
+  require step.agrees_with(replay, number)
+  claim replay.had_ended_at(exit, topic, number)
+    == (step.event.at > exit.at
+      and (replay.had_ended_at(exit, topic, step.earlier.own) or match step.origin {
+        some(origin) => replay.had_ended_at(exit, topic, origin.mark.own)
+        none => promises.wants(step.event, topic)
+          and people.had_reached(replay.recorded, exit, step.event)
+      }))
+
+  if step.event.at <= exit.at { replay.only_later_events_end(exit, topic, number) }
+  replay.only_own_steps_end(step.event.address, topic, number - 1)
+  if replay.route(number - 1) is some(route) {
+    replay.only_own_steps_end(route.target, topic, number - 1)
+  }
+}
+
+proof fn what_a_step_inherits(replay: Replay, number: Int, step: Step, brought: Int, topic: Topic) {
+  require replay.is_step(number), step.agrees_with(replay, number)
+  require brought == (step.origin?.mark.own else 0)
+  claim replay.is_own_step(brought)
+  claim every exit: Event {
+    replay.inherits(exit, topic, number - 1)
+      == (step.inherited.has(exit)
+        and exit.action is :unsubscribe(choice)
+        and topic.lies_within(choice.topic)
+        and not replay.had_ended_at(exit, topic, brought))
+  }
+
+  replay.only_own_steps_end(step.event.address, topic, number - 1)
+}
+
+spec fn Trails.keeps(self, address: Address, exit: Event) -> Bool {
+  @unclaimed.get(address) is some(exits) and exits.has(exit)
+}
+
+// An event that isn't a step changes nothing, unless it's an unsubscribe at a given-up address.
+pub proof fn Trails.agreement_is_kept(self, before: Trails, replay: Replay, position: Int) {
+  require is_in_order(replay.events), 0 <= position < replay.events.size
+  require before.agrees_with(replay, position), not replay.is_step(position + 1)
+  require identical(@steps, before.steps), identical(@latest, before.latest)
+
+  spec event = replay.events[position]
+  spec is_kept =
+    event.action is :unsubscribe(_) and replay.given_up_by(event.address, position) is not none
+
+  require every address: Address, exit: Event {
+    @keeps(address, exit)
+      == (before.keeps(address, exit) or (is_kept and exit == event and address == exit.address))
+  }
+
+  claim @agrees_with(replay, position + 1)
+
+  replay.unclaimed_after(position)
 }

@@ -7,10 +7,7 @@ pub spec fn Replay.is_step(self, number: Int) -> Bool {
 }
 
 pub spec fn Replay.is_step_at(self, address: Address, number: Int) -> Bool {
-  @is_step(number) and match @route(number - 1) {
-    some(route) => address == route.source or address == route.target
-    none => @events[number - 1].address == address
-  }
+  @is_used(address, number - 1)
 }
 
 // Returns the number of the address's last step among the first `count` events, or else 0.
@@ -26,6 +23,7 @@ pub spec fn Replay.last_step(self, address: Address, count: Int) -> Int {
 // leaving aside a move that only passed them on, or else 0.
 pub spec fn Replay.own_step(self, address: Address, count: Int) -> Int {
   decreases max(count, 0)
+  claim @is_own_step(result) and result <= max(count, 0)
 
   if count <= 0 { return 0 }
   before = @own_step(address, count - 1)
@@ -39,6 +37,62 @@ pub spec fn Replay.own_step(self, address: Address, count: Int) -> Int {
   }
 
   if brought == 0 { before } else if before == 0 { brought } else { count }
+}
+
+pub spec fn Replay.is_own_step(self, number: Int) -> Bool {
+  number == 0 or (@is_step(number) and @events[number - 1].action is not :merge(_))
+}
+
+// The contact that made this step had ended the unsubscribe by then.
+pub spec fn Replay.had_ended_at(self, exit: Event, topic: Topic, number: Int) -> Bool {
+  event = @events.get(number - 1) else return false
+  @has_ended(exit, @route(number - 1)?.target else event.address, topic, number)
+}
+
+pub proof fn Replay.only_own_steps_end(self, address: Address, topic: Topic, count: Int) {
+  require 0 <= count <= @events.size
+  decreases count
+  claim every exit: Event {
+    @has_ended(exit, address, topic, count) == @had_ended_at(exit, topic, @own_step(address, count))
+  }
+
+  if count > 0 {
+    @only_own_steps_end(address, topic, count - 1)
+    if @route(count - 1) is some(route) { @only_own_steps_end(route.source, topic, count - 1) }
+  }
+}
+
+pub proof fn Replay.only_later_events_end(self, exit: Event, topic: Topic, count: Int) {
+  require history.is_in_order(@events), 0 < count <= @events.size, @events[count - 1].at <= exit.at
+  decreases count
+  claim every address: Address { not @has_ended(exit, address, topic, count) }
+
+  if count > 1 { @only_later_events_end(exit, topic, count - 1) }
+}
+
+// An unsubscribe is unclaimed from when it's made at a given-up address, until that's used.
+pub proof fn Replay.unclaimed_after(self, position: Int) {
+  require history.is_in_order(@events), 0 <= position < @events.size
+
+  spec event = @events[position]
+
+  claim every exit: Event {
+    is_new = exit == event
+      and event.action is :unsubscribe(_)
+      and @given_up_by(event.address, position) is not none
+    @is_unclaimed(exit, position + 1)
+      == (is_new or (@is_unclaimed(exit, position) and not @is_used(exit.address, position)))
+  }
+
+  @given_up_by_an_earlier_event(event.address, position)
+}
+
+proof fn Replay.given_up_by_an_earlier_event(self, address: Address, count: Int) {
+  require 0 <= count <= @events.size
+  decreases count
+  claim if @given_up_by(address, count) is some(left) { @events[..count].has(left) }
+
+  if count > 0 { @given_up_by_an_earlier_event(address, count - 1) }
 }
 
 // Between an address's steps, the same unsubscribes bind it.
