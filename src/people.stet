@@ -67,6 +67,38 @@ pub proof fn only_moves_join(events: [Event], group: [Address], one: Address, ot
   claim if are_one_person(events, one, other) { group.has(one) == group.has(other) }
 }
 
+// More moves never part two addresses.
+pub proof fn more_moves_join_more(fewer: [Event], more: [Event]) {
+  require every move in fewer { joined_address(move) is none or more.has(move) }
+  claim every one: Address, other: Address {
+    if are_one_person(fewer, one, other) { are_one_person(more, one, other) }
+  }
+
+  one_person_is_an_equivalence(more)
+  if fewer.last() is some(last) {
+    more_moves_join_more(fewer[..fewer.size - 1], more)
+    if joined_address(last) is not none { every_move_joins(more, last) }
+  }
+}
+
+// No event that's as late as a record, and so no such undo, stops it reaching an address.
+pub proof fn later_events_part_nobody(
+  before: [Event],
+  after: [Event],
+  record: Event,
+  address: Address,
+) {
+  require every event in before { after.has(event) }
+  require every event in after { event.at >= record.at or before.has(event) }
+  claim if reaches(before, record, address) { reaches(after, record, address) }
+
+  prove every move in before {
+    if still_joins(move, before, record.at) { still_joins(move, after, record.at) }
+  }
+
+  more_moves_join_more(joins_for(before, record.at), joins_for(after, record.at))
+}
+
 pub proof fn one_person_is_an_equivalence(events: [Event]) {
   claim every a: Address, b: Address {
     are_one_person(events, a, b) == are_one_person(events, b, a)

@@ -3,7 +3,9 @@
 import ./addresses { Address }
 import ./events { Event }
 import ./history { History, is_in_effect, is_undo_of }
-import ./people { joined_address }
+import ./people { are_one_person, joined_address, joins_for, reaches }
+import ./policy { days_in_micros }
+import ./promises { elapsed }
 import ./snapshot { Snapshot }
 import ./topics { Topic }
 
@@ -92,4 +94,82 @@ pub proof fn no_undo_loses_my_unsubscribe(mended: History, exit: Event, at: Mome
       answer.event is some(consent) and consent.action is :sign_up(_) and consent.at > exit.at
     }
   }
+
+  if Snapshot(mended, at) returns now {
+    prove now.events.has(exit) and now.is_exit(exit, exit.address, topic)
+  }
+}
+
+// An unsubscribe or a request that has once reached my address still does, whatever is undone
+// later. So my yes needs a later sign-up, and I'm not asked within the wait.
+pub proof fn what_reached_me_still_does(
+  mended: History,
+  record: Event,
+  earlier: Moment,
+  at: Moment,
+  address: Address,
+  topic: Topic,
+) {
+  require mended.events.has(record), record.at <= earlier <= at
+  claim if Snapshot(mended, earlier) returns before and Snapshot(mended, at) returns now {
+    if reaches(before.recorded, record, address) { reaches(now.recorded, record, address) }
+  }
+
+  claim if Snapshot(mended, earlier) returns before and Snapshot(mended, at) returns now {
+    if before.is_exit(record, address, topic) and now.decide(address, topic) returns answer {
+      if answer.may_send() {
+        answer.event is some(consent) and consent.action is :sign_up(_) and consent.at > record.at
+      }
+    }
+  }
+
+  claim if Snapshot(mended, earlier) returns before and Snapshot(mended, at) returns now {
+    if before.is_request_to(record, address) and now.decide(address, topic) returns answer {
+      if answer.may_ask() and now.policy.settings.asking is some(asking) {
+        elapsed(record.at, at) >= days_in_micros(asking.wait_days)
+      }
+    }
+  }
+
+  if Snapshot(mended, earlier) returns before and Snapshot(mended, at) returns now {
+    people.later_events_part_nobody(before.recorded, now.recorded, record, address)
+    prove if record.action is :unsubscribe(_) | :request(_) { now.events.has(record) }
+  }
+}
+
+// The moves that stand share every unsubscribe and request, whatever its date.
+pub proof fn standing_moves_share_all(
+  mended: History,
+  at: Moment,
+  record: Event,
+  address: Address,
+) {
+  claim if Snapshot(mended, at) returns now {
+    if are_one_person(now.events, record.address, address) {
+      reaches(now.recorded, record, address)
+    }
+  }
+
+  if Snapshot(mended, at) returns now {
+    people.more_moves_join_more(now.events, joins_for(now.recorded, record.at))
+  }
+}
+
+// Once every move between my addresses and others is undone, their later records never reach me.
+pub proof fn undone_move_shares_nothing_later(
+  events: [Event],
+  mine: [Address],
+  record: Event,
+  address: Address,
+) {
+  require mine.has(address), not mine.has(record.address)
+  require every move in events {
+    if joined_address(move) is some(joined) and mine.has(move.address) != mine.has(joined) {
+      any undo in events { is_undo_of(undo, move) and undo.at < record.at }
+    }
+  }
+
+  claim not reaches(events, record, address)
+
+  people.only_moves_join(joins_for(events, record.at), mine, record.address, address)
 }
