@@ -24,11 +24,12 @@ with a newer imported consent was merged into him:
 
 It exits with 1 for a mistake in a file, 2 for a wrong option or an unreadable file, and 3 if output
 was lost. All input is checked before anything is printed. It works in memory: 3.5 million events
-and 4 million answers took about 12 seconds and 2 GB.
+and 4 million answers took about 13 seconds and 2.3 GB.
 
 Each answer reads all of that person's unsubscribes. That's only slow if thousands of addresses that
 are still in use count as one person: 32,000 of them, sharing 32,000 unsubscribes, took up to 24
-seconds for one topic, and that grows with the product of the two counts.
+seconds for one topic, and that grows with the product of the two counts. The same goes for
+addresses that share unsubscribes through moves that were undone.
 
 ## The library
 
@@ -70,6 +71,13 @@ Each [event](demo/events.jsonl) has an `id`, a time `at`, an `address` and a `ty
 | `merge` | `into` | Moves a duplicate contact's consent to the surviving one. If `address` is already given up, the two only share unsubscribes and requests. |
 | `request` | `topic` | You asked the address to sign up. It gives no consent, and counts at all the person's addresses. |
 | `undo` | `move`, an id | [Takes back](#mending-a-mistaken-move) that merge or change of address, from the undo's own time on. |
+
+Sign-ups and moves at one instant go by the text order of their ids, in which "10" is before "9".
+So if your records have only dates, give them ids that sort in the true order.
+
+A domain may be written in its own script, and may have Persian or Arabic-Indic digits. A few valid
+ones are refused, as in Cherokee or some in Sinhala. Write those in their `xn--` form, as in
+`ann@xn--10cl1a0b660p.lk`.
 
 The first reason that applies is given:
 
@@ -124,10 +132,18 @@ move that you meant:
 {"id":"5","at":"2026-07-01T09:00:00Z","address":"ann@example.com","type":"change_address","to":"anna@example.com"}
 ```
 
-From 1 July, answers are as if event 3 had never been recorded: `anna@` gets Ann's mail, and `anan@`
-drops off the list, unless another event names it. With `--at` in late June, you can still show why
-mail went to `anan@`. Date both new events when you make the correction, since earlier dates would
-change those answers. A wrong merge is undone in the same way.
+From 1 July, `anna@` gets Ann's mail, and `anan@` drops off the list, unless another event names it.
+With `--at` in late June, you can still show why mail went to `anan@`. Date both new events when you
+make the correction, since earlier dates would change those answers. A wrong merge is undone in the
+same way.
+
+An undone move still joins its two addresses for every unsubscribe and request that's dated at or
+before its first undo, even one from before the move, and for no later one. The usual rules end or
+answer those. In all else, it's as if the move had never been recorded.
+
+**That has a price.** A stranger's unsubscribe, at a typo, a placeholder or a wrongly merged contact,
+stops Ann's mail until she opts in again, and you may not ask her to. No undo takes it back, since
+the records can't show that it wasn't hers.
 
 - An undo has the same `address` as its move, and can't be dated before it. Otherwise the whole
   history is refused.
@@ -135,8 +151,35 @@ change those answers. A wrong merge is undone in the same way.
 - An undo can't be undone. Record the move again.
 - Later moves go ahead without the undone one. So if you had already moved `anan@` to `anna@`, that
   no longer carries Ann's consent, and you still need the move from `ann@`.
-- The two addresses no longer share unsubscribes or requests, unless other moves join them. If an
-  unsubscribe at `anan@` was really Ann's, record it at her own address too.
+- If a later unsubscribe at `anan@` was really Ann's, record it at her own address too.
+
+## Whose sign-up ends an unsubscribe
+
+An unsubscribe could be from anyone who had its address then or earlier, since old mails have links
+too. If the address was given up, it could also be from whoever has it next: the first to opt in
+there, move to it, or change address from it. Each of them has to opt in again themselves. If a move
+joins one who hasn't to another contact, the unsubscribe stands until the joined contact opts in.
+Somebody who leaves by an old link, opts in again and moves back keeps their yes.
+
+**Another contact's sign-up can still end an unsubscribe** for the address that a move brings it to.
+It does so just when both of these are true:
+
+1. It's for that topic or one above it, is confirmed, and was made after the unsubscribe, at an
+   address that was already joined to the one that unsubscribed.
+2. Neither contact includes anybody who could have made the unsubscribe, as above, and hasn't opted
+   in again since.
+
+So it can end one for these people, even if it was really theirs:
+
+- Somebody who only shares it, through a placeholder or another link, and never had its address.
+- Somebody who had the address only by a move that's been undone.
+- Somebody who had a given-up address with nothing to show it but an import, an unconfirmed sign-up
+  or a merge from it. Record their move to it.
+- Somebody who only comes to the address after its next holder. Nor is the next holder known until
+  they've come.
+- A next holder who moves to the address after a change of address has joined them to the contact
+  that signed up. The two are then taken for one person who is moving back. After a merge, only the
+  survivor's sign-ups count for that.
 
 [NOTES.md](NOTES.md) has the finer rules.
 
@@ -148,7 +191,8 @@ with no warning. Look for them before you send.
 - **Moves from a placeholder,** such as `none@example.com`. Everyone that it's changed to or merged
   into counts as one person, so one's unsubscribe stops the others' mail, and a request to one
   counts for them all. Any consent that the placeholder holds goes with its next move, whoever gave
-  it. Undo those moves, and any that move a contact to a placeholder.
+  it. Undo those moves, and any that move a contact to a placeholder. They still share the
+  unsubscribes and requests up to then.
 - **Stray text before the @.** `email=ann@example.com` could be a real mailbox, so an unsubscribe
   that's recorded under it misses Ann, who keeps her yes. An opening quote is refused, but correct
   any other such text yourself.
@@ -164,8 +208,8 @@ with no warning. Look for them before you send.
 ## What's proved, and what's tested
 
 These are proved of the library's decisions, for every history that it accepts. A move is a merge or
-a change of address. Once it's undone, it counts in none of these rules, so it no longer carries an
-unsubscribe or a request from one address to another.
+a change of address. Once it's undone, it counts in these rules only as joining its two addresses
+for the unsubscribes and requests that are dated at or before its first undo.
 
 - **A yes is given just when it's due:** the address holds a confirmed, unexpired consent to the
   topic or one above it, and no move, unsubscribe or bounce stands against it. A consent only counts
@@ -187,10 +231,9 @@ unsubscribe or a request from one address to another.
   address that merges and changes have joined to the one that unsubscribed. Only a later, confirmed
   sign-up ends that. It has to be held by the address asked about, and made at one that was already
   joined to the one that unsubscribed.
-- Whoever had the address that unsubscribed, then or earlier, has to make that sign-up themselves.
-  **Only part of this is proved:** a sign-up that another contact made before being moved to them
-  doesn't end the unsubscribe. One made at the very instant of that move can end it, which is a
-  [known bug](REVIEWS.md).
+- Whoever had the address that unsubscribed, then, earlier or next, has to opt in again themselves.
+  Another contact's sign-up ends the unsubscribe just
+  [as described above](#whose-sign-up-ends-an-unsubscribe).
 - After an unsubscribe, the person's yes always cites a later sign-up, and never an import.
 - An address that bounced for good is neither mailed nor asked, unless it later signed up and
   confirmed. Even then, no answer there cites a consent given at or before its latest hard bounce.
@@ -203,10 +246,13 @@ unsubscribe or a request from one address to another.
 - A no for a move, an unsubscribe or a bounce cites one that still stands.
 - Two lists that have the same events up to the time asked about give the same decision, with the
   same citations, whatever their order, their repeats and their later events.
-- An undo changes no decision for a time before it. From its time on, each decision is that of a
-  history without the move or any undo of it, with the same citations.
+- An undo changes no decision for a time before it. From its time on, the same addresses are given
+  up, and hold the same consents, as in a history without the move or any undo of it.
+- An unsubscribe or a request that has reached an address still does after any undo. A yes there
+  still needs a later sign-up, and the wait after the request still holds.
 - Once every move between a person and other people is undone, that person's yes cites a consent
-  given at one of their own addresses.
+  given at one of their own addresses, and the others' later unsubscribes and requests don't reach
+  them.
 - No undo ends an unsubscribe at the address where it was recorded. A yes there still needs a later
   sign-up.
 
@@ -229,9 +275,9 @@ and arithmetic that aren't proved safe are checked at run time. The claims' term
 up", "holds" and "one person", are defined from the events alone, in
 [promises](src/promises.stet), [people](src/people.stet), [whereabouts](src/whereabouts.stet) and
 the tops of [history](src/history.stet) and [snapshot](src/snapshot.stet). Whether those say what a
-team wants is for a reader to judge. Above all, "one person" means any addresses that are linked by
-moves that aren't undone, even if two people only shared an old address or a placeholder. One of
-them can then be stopped by the other's unsubscribe. Nor can a proof tell whether
+team wants is for a reader to judge. Above all, "one person" means any addresses that moves link,
+even if two people only shared an old address or a placeholder. One of them can then be stopped by
+the other's unsubscribe. Nor can a proof tell whether
 [your records](#what-to-check-in-your-own-records) are true.
 
 These are only tested, by examples and against a slow model on shuffled histories:
@@ -240,8 +286,13 @@ These are only tested, by examples and against a slow model on shuffled historie
 - Whether a lapsed consent is called `expired`, `unconfirmed` or `no_consent`, and what it or an
   awaited confirmation cites.
 
-It's proved that holding somebody back leaves the rest of their decision as it was. That removing
-all requests and `asking` changes no yes, reason or citation is tested, on random histories.
+It's proved that holding somebody back leaves the rest of their decision as it was, and the claims'
+terms put sign-ups and moves at one instant in order of id. These are tested, on random histories:
+
+- Removing all requests and `asking` changes no yes, reason or citation.
+- Putting those sign-ups and moves a moment apart changes no yes, reason or citation.
+- If a move is undone before any unsubscribe or request, every decision is then as if it had never
+  been recorded.
 
 These are only tested by examples: the spelling of addresses and topics, what a refusal says and
 which event it names, JSON, the settings' ranges, the command, and speed on large inputs.
