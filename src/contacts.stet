@@ -107,10 +107,6 @@ fn shuffled_ranks(events: [Event]) -> Map<Address, Size> {
 
   var rng = random.new(0), ranks = Map<Address, Size>()
   rng.shuffle(edit named)
-  prove every event in events {
-    if joined_address(event) is some(other) { named.has(event.address) and named.has(other) }
-  }
-
   for done, address in named {
     invariant every earlier in named[..done] { ranks.has(earlier) }
 
@@ -182,8 +178,6 @@ pub fn Contacts.key(self, address: Address, date: Moment) -> Address {
   claim result == @root(address, date)
   claim every earlier: Moment {
     if earlier <= date { @root(result, earlier) == @root(address, earlier) }
-  } by {
-    @earlier_dates_share_more(address, date)
   }
 
   if @link(address) is some(link) and date <= link.until {

@@ -83,7 +83,6 @@ pub fn Trails.add_opt_in(edit self, number: Size, event: read Event, replay: Pro
     replay.route(number - 1) is none
   claim @agrees_with(replay, number)
 
-  proof replay.unclaimed_after(number - 1)
   inherited = @inherit(event.address)
   @steps[number] = Step { event, earlier: @mark(event.address), origin: none, inherited }
   @latest[event.address] = Mark { step: number, own: number }
@@ -248,7 +247,6 @@ fn Trails.add_inherited(
   proof what_a_step_inherits(replay, number, step, brought, topic)
   spec before = bonds
   for done, exit in step.inherited {
-    invariant identical(bonds.since, before.since)
     invariant every other: Event {
       bonds.inherited.has(other)
         == (before.inherited.has(other)
@@ -257,7 +255,6 @@ fn Trails.add_inherited(
             and replay.inherits(other, topic, number - 1)))
     }
 
-    prove step.inherited[..done + 1] == step.inherited[..done] + [exit]
     if exit.at < opted_in_at or not exit.leaves(topic) { continue }
     if not @has_ended(exit, brought, topic, contacts, replay) { bonds.inherited.add(exit) }
   }

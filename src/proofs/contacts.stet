@@ -197,16 +197,12 @@ proof fn agreement_is_kept(before: Contacts, after: Contacts, events: [Event], d
     (after.root_before(one, date, later) == after.root_before(other, date, later))
       == were_one_person(joins_among(events, done + 1, date), one, other, later)
   } by {
-    one_more_join(events, done, date)
     joins = joins_among(events, done + 1, date)
     if precedes(event, later) {
       // After the event, both addresses already had their present keys.
       roots_after_last_link(after, event, one, date, later)
       roots_after_last_link(after, event, other, date, later)
       prove joins.filter(each => precedes(each, later)) == joins
-    } else {
-      prove joins.filter(each => precedes(each, later))
-        == joins_among(events, done, date).filter(each => precedes(each, later))
     }
   }
 }
