@@ -42,7 +42,8 @@
   `bücher.example`. An address is refused if its domain has no such form, as with an emoji, or with
   stray text such as a closing quote or `&list=news`.
 - A label with Persian or Arabic-Indic digits has to follow RFC 5893 on text that runs right to
-  left. So `ایران۲۴` and `shop۲۴` are accepted, and a label with both kinds of digit isn't.
+  left. So `ایران۲۴` and `shop۲۴` are accepted, and a label with both kinds of digit isn't. Very
+  rarely, a valid one near the limit of 63 bytes has to be written in its `xn--` form.
 - Wherever an address is read, it's refused if it begins, after any space, with an apostrophe, a
   backtick (also typed as U+1FEF), or one of ‘ ’ “ ”. Those may come later, as in `o'brien@`, and
   other stray text before the @, such as `email=`, is accepted.

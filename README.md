@@ -141,9 +141,9 @@ An undone move still joins its two addresses for every unsubscribe and request t
 before its first undo, even one from before the move, and for no later one. The usual rules end or
 answer those. In all else, it's as if the move had never been recorded.
 
-**That has a price.** A stranger's unsubscribe, at a typo, a placeholder or a wrongly merged contact,
-stops Ann's mail until she opts in again, and you may not ask her to. No undo takes it back, since
-the records can't show that it wasn't hers.
+**That has a price.** A stranger's unsubscribe, at a typo, a placeholder or a wrongly merged
+contact, stops Ann's mail until she opts in again, and you may not ask her to. No undo takes it
+back, since the records can't show that it wasn't hers.
 
 - An undo has the same `address` as its move, and can't be dated before it. Otherwise the whole
   history is refused.
@@ -167,7 +167,7 @@ It does so just when both of these are true:
 1. It's for that topic or one above it, is confirmed, and was made after the unsubscribe, at an
    address that was already joined to the one that unsubscribed.
 2. Neither contact includes anybody who could have made the unsubscribe, as above, and hasn't opted
-   in again since.
+   in again since, at an address that was already joined to that one.
 
 So it can end one for these people, even if it was really theirs:
 
