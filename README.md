@@ -172,7 +172,8 @@ It does so just when both of these are true:
 So it can end one for these people, even if it was really theirs:
 
 - Somebody who only shares it, through a placeholder or another link, and never had its address.
-- Somebody who had the address only by a move that's been undone.
+- Somebody who had the address only by a move that's been undone. If a true move was undone by
+  mistake, record it again.
 - Somebody who had a given-up address with nothing to show it but an import, an unconfirmed sign-up
   or a merge from it. Record their move to it.
 - Somebody who only comes to the address after its next holder. Nor is the next holder known until
