@@ -1,5 +1,5 @@
 // Which addresses share an unsubscribe or a request, and since when that has been known. That
-// depends on the record's date, since an undone move only joins its addresses up to its first undo.
+// depends on the event's date, since an undone move only joins its addresses up to its first undo.
 part proofs/contacts
 
 import random
@@ -56,8 +56,8 @@ pub spec fn Contacts.root_before(self, address: Address, date: Moment, event: Ev
 }
 
 // The unsubscribe or request reaches this address.
-pub spec fn Contacts.shares(self, record: Event, address: Address) -> Bool {
-  @root(record.address, record.at) == @root(address, record.at)
+pub spec fn Contacts.shares(self, event: Event, address: Address) -> Bool {
+  @root(event.address, event.at) == @root(address, event.at)
 }
 
 // The events include the undos, and the moves that they name.
@@ -173,7 +173,7 @@ fn Contacts.add_link(edit self, child: Address, top: Address, move: read Event, 
 
 fn Contacts.link(self, address: Address) -> read Link? { @links.get(address)?.last() }
 
-// Returns the one address that stands for all that share a record with this date.
+// Returns the one address that stands for all that share an event with this date.
 pub fn Contacts.key(self, address: Address, date: Moment) -> Address {
   claim result == @root(address, date)
   claim every earlier: Moment {
@@ -205,13 +205,14 @@ pub fn Contacts.keys(self, address: Address) -> List<Address> {
   }
 }
 
-// Returns whether the moves before `event` had already brought the record to its address.
-pub fn Contacts.had_reached(self, record: Event, event: Event) -> Bool {
+// Returns whether the moves before the sign-up had already brought the unsubscribe to its address.
+pub fn Contacts.had_reached(self, unsubscribe: Event, sign_up: Event) -> Bool {
   claim result
-    == (@root_before(record.address, record.at, event)
-      == @root_before(event.address, record.at, event))
+    == (@root_before(unsubscribe.address, unsubscribe.at, sign_up)
+      == @root_before(sign_up.address, unsubscribe.at, sign_up))
 
-  @key_before(record.address, record.at, event) == @key_before(event.address, record.at, event)
+  @key_before(unsubscribe.address, unsubscribe.at, sign_up)
+    == @key_before(sign_up.address, unsubscribe.at, sign_up)
 }
 
 // Returns the key that this address had for the date, just before this event.

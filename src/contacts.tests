@@ -1,4 +1,4 @@
-import ./samples { address, change_address, day, merge, sign_up, undo, unsubscribe }
+import ./samples { address, change_address, day, merge, sign_up, undo }
 
 test "two addresses are one person from the first time that a chain joins them" {
   events = [
@@ -11,14 +11,14 @@ test "two addresses are one person from the first time that a chain joins them" 
   expect contacts.key(address("a"), forever) == contacts.key(address(each("b", "c", "d")), forever)
   expect contacts.key(address("e"), forever) == address("e")
 
-  exit = unsubscribe(0, "a", "*")
-  expect contacts.had_reached(exit, sign_up(1, "b", "*"))
-  expect not contacts.had_reached(exit, sign_up(2, "d", "*"))
-  expect contacts.had_reached(exit, sign_up(3, "d", "*"))
+  unsubscribe = samples.unsubscribe(0, "a", "*")
+  expect contacts.had_reached(unsubscribe, sign_up(1, "b", "*"))
+  expect not contacts.had_reached(unsubscribe, sign_up(2, "d", "*"))
+  expect contacts.had_reached(unsubscribe, sign_up(3, "d", "*"))
 }
 
 // The model's four addresses are too few for one new link to replace a whole path of them.
-test "a record reaches just as far as the earlier moves that weren't undone before it" {
+test "an unsubscribe reaches just as far as the earlier moves that weren't undone before it" {
   var rng = random.new(each(0..100))
   names = List.filled_by(16, n => "a{n}")
   moves = List.filled_by(24, on => merge(on, names[rng.below(16)], into: names[rng.below(16)]))
@@ -29,8 +29,8 @@ test "a record reaches just as far as the earlier moves that weren't undone befo
 
   for _ in 0..20 {
     (on, before) = (24 + rng.below(13), rng.below(24))
-    exit = unsubscribe(on, names[rng.below(16)], "*")
-    var reached = Set.of([exit.address])
+    unsubscribe = samples.unsubscribe(on, names[rng.below(16)], "*")
+    var reached = Set.of([unsubscribe.address])
     for _ in names {
       for position, move in moves[..=before] {
         ends: List<Address> = [move.address, move.other_address() else panic("it's a move")]
@@ -40,7 +40,8 @@ test "a record reaches just as far as the earlier moves that weren't undone befo
     }
 
     for name in names {
-      expect contacts.had_reached(exit, sign_up(before, name, "*")) == reached.has(address(name))
+      expect contacts.had_reached(unsubscribe, sign_up(before, name, "*"))
+        == reached.has(address(name))
     }
   }
 }

@@ -40,13 +40,13 @@ pub spec fn joins_for(events: [Event], date: Moment) -> [Event] {
 }
 
 // The unsubscribe or request counts at this address.
-pub spec fn reaches(events: [Event], record: Event, address: Address) -> Bool {
-  are_one_person(joins_for(events, record.at), record.address, address)
+pub spec fn reaches(events: [Event], event: Event, address: Address) -> Bool {
+  are_one_person(joins_for(events, event.at), event.address, address)
 }
 
-// The moves before `event` had already brought the record to its address.
-pub spec fn had_reached(events: [Event], record: Event, event: Event) -> Bool {
-  were_one_person(joins_for(events, record.at), record.address, event.address, event)
+// The moves before the sign-up had already brought the unsubscribe to its address.
+pub spec fn had_reached(events: [Event], unsubscribe: Event, sign_up: Event) -> Bool {
+  were_one_person(joins_for(events, unsubscribe.at), unsubscribe.address, sign_up.address, sign_up)
 }
 
 // No merge or change of address is overlooked.
@@ -81,22 +81,23 @@ pub proof fn more_moves_join_more(fewer: [Event], more: [Event]) {
   }
 }
 
-// No event that's as late as a record, and so no such undo, stops it reaching an address.
+// An unsubscribe or a request still reaches an address after more events that are no earlier than
+// itself, even if they're undos.
 pub proof fn later_events_part_nobody(
   before: [Event],
   after: [Event],
-  record: Event,
+  event: Event,
   address: Address,
 ) {
-  require every event in before { after.has(event) }
-  require every event in after { event.at >= record.at or before.has(event) }
-  claim if reaches(before, record, address) { reaches(after, record, address) }
+  require every other in before { after.has(other) }
+  require every other in after { other.at >= event.at or before.has(other) }
+  claim if reaches(before, event, address) { reaches(after, event, address) }
 
   prove every move in before {
-    if still_joins(move, before, record.at) { still_joins(move, after, record.at) }
+    if still_joins(move, before, event.at) { still_joins(move, after, event.at) }
   }
 
-  more_moves_join_more(joins_for(before, record.at), joins_for(after, record.at))
+  more_moves_join_more(joins_for(before, event.at), joins_for(after, event.at))
 }
 
 pub proof fn one_person_is_an_equivalence(events: [Event]) {

@@ -71,32 +71,49 @@ pub spec fn Snapshot.holds(self, address: Address, consent: Event) -> Bool {
 }
 
 // The event is this address's person leaving this topic, or one above it.
-pub spec fn Snapshot.is_exit(self, event: Event, address: Address, topic: Topic) -> Bool {
+pub spec fn Snapshot.is_unsubscribe_for(
+  self,
+  event: Event,
+  address: Address,
+  topic: Topic,
+) -> Bool {
   event.action is :unsubscribe(choice)
     and topic.lies_within(choice.topic)
     and reaches(@recorded, event, address)
 }
 
-pub spec fn Snapshot.is_bound_by(self, exit: Event, address: Address, topic: Topic) -> Bool {
-  @replay().is_bound_by(exit, address, topic, @events.size)
+pub spec fn Snapshot.is_bound_by(self, unsubscribe: Event, address: Address, topic: Topic) -> Bool {
+  @replay().is_bound_by(unsubscribe, address, topic, @events.size)
 }
 
-// After the exit, the person opted in to the topic from an address already known to be theirs, and
-// this address holds that consent. If the exit could have been their own, so was an opt-in.
-pub spec fn Snapshot.came_back(self, exit: Event, address: Address, topic: Topic) -> Bool {
-  not @is_bound_by(exit, address, topic) and any event in @events {
-    opts_in_after(event, exit, @events, @policy.confirm_within)
+// After the unsubscribe, the person opted in to the topic from an address already known to be
+// theirs, and this address holds that consent. If they could have made the unsubscribe, they have
+// opted in themselves.
+pub spec fn Snapshot.has_ended(self, unsubscribe: Event, address: Address, topic: Topic) -> Bool {
+  not @is_bound_by(unsubscribe, address, topic) and any event in @events {
+    opts_in_after(event, unsubscribe, @events, @policy.confirm_within)
       and @holds(address, event)
       and wants(event, topic)
-      and had_reached(@recorded, exit, event)
+      and had_reached(@recorded, unsubscribe, event)
   }
+}
+
+// The library also offers `is_unsubscribe_for` and `has_ended` under these names, which its users'
+// own claims may have.
+pub spec fn Snapshot.is_exit(self, event: Event, address: Address, topic: Topic) -> Bool {
+  @is_unsubscribe_for(event, address, topic)
+}
+
+pub spec fn Snapshot.came_back(self, exit: Event, address: Address, topic: Topic) -> Bool {
+  @has_ended(exit, address, topic)
 }
 
 // The address was given up, or an unsubscribe or a bounce stands.
 pub spec fn Snapshot.is_barred(self, address: Address, topic: Topic) -> Bool {
   @given_up_by(address) is not none
-    or (any exit in @events {
-      @is_exit(exit, address, topic) and not @came_back(exit, address, topic)
+    or (any unsubscribe in @events {
+      @is_unsubscribe_for(unsubscribe, address, topic)
+        and not @has_ended(unsubscribe, address, topic)
     })
     or any bounce in @events {
       is_standing_bounce(bounce, address, @events, @policy.confirm_within)
@@ -109,8 +126,10 @@ pub spec fn Snapshot.counts(self, consent: Event, address: Address, topic: Topic
   wants(consent, topic)
     and @holds(address, consent)
     and follows_every_bounce(consent, address, @events)
-    and every exit in @events {
-      if @is_exit(exit, address, topic) { consent.action is :sign_up(_) and consent.at > exit.at }
+    and every unsubscribe in @events {
+      if @is_unsubscribe_for(unsubscribe, address, topic) {
+        consent.action is :sign_up(_) and consent.at > unsubscribe.at
+      }
     }
 }
 
@@ -346,33 +365,39 @@ pub fn Snapshot.decide(self, address: Address, topic: Topic) -> Decision fails U
   // An address that was given up is neither mailed nor asked.
   claim if succeeds and (result.may_send() or result.may_ask()) { @given_up_by(address) is none }
 
-  // Whoever left is neither mailed nor asked, unless they came back.
+  // Whoever left is neither mailed nor asked, until an opt-in ends the unsubscribe.
   claim if succeeds and (result.may_send() or result.may_ask()) {
-    every exit in @events {
-      if @is_exit(exit, address, topic) { @came_back(exit, address, topic) }
+    every unsubscribe in @events {
+      if @is_unsubscribe_for(unsubscribe, address, topic) {
+        @has_ended(unsubscribe, address, topic)
+      }
     }
   }
 
   // It has to be their own opt-in, and never one that a move brought them from another contact.
   claim if succeeds and (result.may_send() or result.may_ask()) {
-    every exit in @events {
-      if @is_exit(exit, address, topic) { not @is_bound_by(exit, address, topic) }
+    every unsubscribe in @events {
+      if @is_unsubscribe_for(unsubscribe, address, topic) {
+        not @is_bound_by(unsubscribe, address, topic)
+      }
     }
   }
 
   // Their yes never rests on an import, or on anything from before they left.
   claim if succeeds and result.may_send() and result.event is some(consent) {
-    every exit in @events {
-      if @is_exit(exit, address, topic) { consent.action is :sign_up(_) and consent.at > exit.at }
+    every unsubscribe in @events {
+      if @is_unsubscribe_for(unsubscribe, address, topic) {
+        consent.action is :sign_up(_) and consent.at > unsubscribe.at
+      }
     }
   }
 
-  // Nobody is said to have left unless they did, and haven't come back.
+  // Nobody is said to have left unless they did, and the unsubscribe hasn't ended.
   claim if succeeds and result.reason is :unsubscribed {
-    result.event is some(exit)
-      and @events.has(exit)
-      and @is_exit(exit, address, topic)
-      and not @came_back(exit, address, topic)
+    result.event is some(unsubscribe)
+      and @events.has(unsubscribe)
+      and @is_unsubscribe_for(unsubscribe, address, topic)
+      and not @has_ended(unsubscribe, address, topic)
   }
 
   // Nothing goes to an address that bounced for good, unless it has been shown to work since.
@@ -522,22 +547,26 @@ fn last_opt_in(consents: [Consent]) -> Moment? {
 // Returns the latest unsubscribe that the person hasn't ended.
 fn Snapshot.standing_unsubscribe(self, address: Address, topic: Topic) -> read Event? {
   from self
-  claim if result is some(exit) {
-    @events.has(exit) and @is_exit(exit, address, topic) and not @came_back(exit, address, topic)
+  claim if result is some(unsubscribe) {
+    @events.has(unsubscribe)
+      and @is_unsubscribe_for(unsubscribe, address, topic)
+      and not @has_ended(unsubscribe, address, topic)
   }
 
   claim if result is none {
-    every exit in @events {
-      if @is_exit(exit, address, topic) { @came_back(exit, address, topic) }
+    every unsubscribe in @events {
+      if @is_unsubscribe_for(unsubscribe, address, topic) {
+        @has_ended(unsubscribe, address, topic)
+      }
     }
   }
 
-  exits = @unsubscribes_for(address, topic, forever)
-  if exits.is_empty() { return none }
+  reaching = @unsubscribes_for(address, topic, forever)
+  if reaching.is_empty() { return none }
   consents = @consents_for(address, topic)
-  proof @lifting_is_coming_back(consents, address, topic)
+  proof @opt_ins_say_what_has_ended(consents, address, topic)
   bonds = @trails.bonds(address, topic, @contacts, proof_only(@replay()))
-  unsubscribes.last_standing(exits, consents, @contacts, bonds)
+  unsubscribes.last_standing(reaching, consents, @contacts, bonds)
 }
 
 // Opting in again starts afresh, and doesn't revive what was given before the person left, or
@@ -553,8 +582,9 @@ fn Snapshot.usable_consents(self, address: Address, topic: Topic) -> List<Consen
   }
 
   var consents = @consents_for(address, topic)
-  if @unsubscribes_for(address, topic, forever).max_by(exit => exit.at) is some(last_exit) {
-    consents.retain(consent => consent.is_sign_up_after(last_exit))
+  if @unsubscribes_for(address, topic, forever).max_by(unsubscribe => unsubscribe.at)
+      is some(latest) {
+    consents.retain(consent => consent.is_sign_up_after(latest))
   }
 
   if @bounces.get(address) is some(bounce) {
@@ -585,16 +615,20 @@ fn Snapshot.unsubscribes_for(
   until: Moment,
 ) -> List<read Event> {
   from self
-  claim every exit in @events {
-    if @is_exit(exit, address, topic) and exit.at <= until { result.has(exit) }
+  claim every unsubscribe in @events {
+    if @is_unsubscribe_for(unsubscribe, address, topic) and unsubscribe.at <= until {
+      result.has(unsubscribe)
+    }
   }
 
-  claim every exit in result {
-    @events.has(exit) and @is_exit(exit, address, topic) and exit.at <= until
+  claim every unsubscribe in result {
+    @events.has(unsubscribe)
+      and @is_unsubscribe_for(unsubscribe, address, topic)
+      and unsubscribe.at <= until
   }
 
   key = @contacts.key(address, until)
-  proof @exits_add_up(address, topic, until)
+  proof @unsubscribes_add_up(address, topic, until)
   earlier = match @contacts.joined_until(key) {
     some(undone_at) => @unsubscribes_for(key, topic, undone_at)
     none => []
@@ -610,12 +644,16 @@ fn Snapshot.unsubscribes_under(
   until: Moment,
 ) -> List<read Event> {
   from self
-  claim every exit in @events {
-    if @is_exit_under(exit, key, topic) and exit.at <= until { result.has(exit) }
+  claim every unsubscribe in @events {
+    if @is_unsubscribe_under(unsubscribe, key, topic) and unsubscribe.at <= until {
+      result.has(unsubscribe)
+    }
   }
 
-  claim every exit in result {
-    @events.has(exit) and @is_exit_under(exit, key, topic) and exit.at <= until
+  claim every unsubscribe in result {
+    @events.has(unsubscribe)
+      and @is_unsubscribe_under(unsubscribe, key, topic)
+      and unsubscribe.at <= until
   }
 
   filed = @unsubscribes.get(key) else return []

@@ -38,8 +38,9 @@ data Place { address: Address, mark: Mark }
 // These are just the steps of the first `count` events.
 pub spec fn Trails.agrees_with(self, replay: Replay, count: Int) -> Bool {
   (every address: Address { @mark(address).agrees_with(replay, address, count) })
-    and (every address: Address, exit: Event {
-      @keeps(address, exit) == (exit.address == address and replay.is_unclaimed(exit, count))
+    and (every address: Address, unsubscribe: Event {
+      @keeps(address, unsubscribe)
+        == (unsubscribe.address == address and replay.is_unclaimed(unsubscribe, count))
     })
     and every number in 1..=count {
       if replay.is_step(number) {
@@ -53,23 +54,27 @@ pub fn Trails.new() -> Trails { Trails {} }
 fn Trails.mark(self, address: Address) -> Mark { @latest.get(address) else Mark {} }
 
 // Keeps an unsubscribe at an address that's given up, for whoever has it next.
-pub fn Trails.add_unclaimed(edit self, exit: read Event) {
-  from exit
+pub fn Trails.add_unclaimed(edit self, unsubscribe: read Event) {
+  from unsubscribe
   claim identical(@steps, old @steps) and identical(@latest, old @latest)
   claim every address: Address, event: Event {
     @keeps(address, event)
-      == ((old self).keeps(address, event) or (event == exit and address == exit.address))
+      == ((old self).keeps(address, event)
+        or (event == unsubscribe and address == unsubscribe.address))
   }
 
-  @unclaimed.get_or_insert(exit.address, []).push(exit)
+  @unclaimed.get_or_insert(unsubscribe.address, []).push(unsubscribe)
 }
 
 fn Trails.inherit(edit self, address: Address) -> List<read Event> {
   from self
   claim identical(@steps, old @steps) and identical(@latest, old @latest)
-  claim every exit: Event { result.has(exit) == (old self).keeps(address, exit) }
-  claim every other: Address, exit: Event {
-    @keeps(other, exit) == (other != address and (old self).keeps(other, exit))
+  claim every unsubscribe: Event {
+    result.has(unsubscribe) == (old self).keeps(address, unsubscribe)
+  }
+
+  claim every other: Address, unsubscribe: Event {
+    @keeps(other, unsubscribe) == (other != address and (old self).keeps(other, unsubscribe))
   }
 
   @unclaimed.swap_remove(address) else []
@@ -117,9 +122,9 @@ pub fn Trails.add_move(
 }
 
 // Returns whether the unsubscribe is ended by one of the opt-ins that a Mark's `own` leads to.
-fn Trails.has_ended(
+fn Trails.own_opt_in_ends(
   self,
-  exit: Event,
+  unsubscribe: Event,
   own: Size,
   topic: Topic,
   contacts: Contacts,
@@ -128,22 +133,22 @@ fn Trails.has_ended(
   proved require is_in_order(replay.events), @agrees_with(replay, replay.events.size)
   proved require contacts.agrees_with(replay.recorded, replay.recorded.size),
     replay.is_own_step(own)
-  claim result == replay.had_ended_at(exit, topic, own)
+  claim result == replay.own_opt_in_ends_at(unsubscribe, topic, own)
 
   var pending: List<Size> = [own]
   while pending.pop() is some(number) {
     invariant every later in pending { replay.is_own_step(later) }
-    invariant replay.had_ended_at(exit, topic, own)
-      == any later in pending { replay.had_ended_at(exit, topic, later) }
+    invariant replay.own_opt_in_ends_at(unsubscribe, topic, own)
+      == any later in pending { replay.own_opt_in_ends_at(unsubscribe, topic, later) }
 
     if number == 0 { continue }
     step = @steps[number]
-    proof one_own_step_back(replay, number, step, exit, topic)
-    if step.event.at <= exit.at { continue }
+    proof one_own_step_back(replay, number, step, unsubscribe, topic)
+    if step.event.at <= unsubscribe.at { continue }
     pending.push(step.earlier.own)
     if step.origin is some(origin) {
       pending.push(origin.mark.own)
-    } else if step.is_for(topic) and contacts.had_reached(exit, step.event) {
+    } else if step.is_for(topic) and contacts.had_reached(unsubscribe, step.event) {
       return true
     }
   }
@@ -155,13 +160,16 @@ fn Trails.has_ended(
 // the earlier ones that it's bound by as the address's next holder.
 pub type Bonds { since: Map<Address, Moment> = Map(), inherited: Set<Event> = Set() }
 
-pub fn Bonds.has(self, exit: Event) -> Bool {
-  (@since.get(exit.address) is some(since) and since <= exit.at) or @inherited.has(exit)
+pub fn Bonds.has(self, unsubscribe: Event) -> Bool {
+  (@since.get(unsubscribe.address) is some(since) and since <= unsubscribe.at)
+    or @inherited.has(unsubscribe)
 }
 
 fn Bonds.add(edit self, address: Address, since: Moment) {
-  claim every exit: Event {
-    @has(exit) == ((old self).has(exit) or (exit.address == address and since <= exit.at))
+  claim every unsubscribe: Event {
+    @has(unsubscribe)
+      == ((old self).has(unsubscribe)
+        or (unsubscribe.address == address and since <= unsubscribe.at))
   }
 
   @since[address] = min(since, @since.get(address) else since)
@@ -182,8 +190,8 @@ pub fn Trails.bonds(
 ) -> Bonds {
   proved require is_in_order(replay.events), @agrees_with(replay, replay.events.size)
   proved require contacts.agrees_with(replay.recorded, replay.recorded.size)
-  claim every exit: Event {
-    result.has(exit) == replay.is_bound_by(exit, address, topic, replay.events.size)
+  claim every unsubscribe: Event {
+    result.has(unsubscribe) == replay.is_bound_by(unsubscribe, address, topic, replay.events.size)
   }
 
   proof replay.only_steps_change_bonds(address, topic, replay.events.size)
@@ -194,9 +202,10 @@ pub fn Trails.bonds(
 
   while pending.pop() is some(visit) {
     invariant every later in pending { later.place.is_on_trail(replay) }
-    invariant every exit: Event {
-      replay.is_bound_by(exit, address, topic, replay.events.size)
-        == (bonds.has(exit) or any later in pending { later.binds(exit, topic, replay) })
+    invariant every unsubscribe: Event {
+      replay.is_bound_by(unsubscribe, address, topic, replay.events.size)
+        == (bonds.has(unsubscribe)
+          or any later in pending { later.binds(unsubscribe, topic, replay) })
     }
 
     here = visit.place.address
@@ -236,17 +245,17 @@ fn Trails.add_inherited(
 ) {
   proved require is_in_order(replay.events), @agrees_with(replay, replay.events.size)
   proved require contacts.agrees_with(replay.recorded, replay.recorded.size), replay.is_step(number)
-  claim every exit: Event {
-    bonds.has(exit)
-      == ((old bonds).has(exit)
-        or (opted_in_at <= exit.at and replay.inherits(exit, topic, number - 1)))
+  claim every unsubscribe: Event {
+    bonds.has(unsubscribe)
+      == ((old bonds).has(unsubscribe)
+        or (opted_in_at <= unsubscribe.at and replay.inherits(unsubscribe, topic, number - 1)))
   }
 
   step = @steps[number]
   brought = step.origin?.mark.own else 0
   proof what_a_step_inherits(replay, number, step, brought, topic)
   spec before = bonds
-  for done, exit in step.inherited {
+  for done, unsubscribe in step.inherited {
     invariant every other: Event {
       bonds.inherited.has(other)
         == (before.inherited.has(other)
@@ -255,7 +264,9 @@ fn Trails.add_inherited(
             and replay.inherits(other, topic, number - 1)))
     }
 
-    if exit.at < opted_in_at or not exit.leaves(topic) { continue }
-    if not @has_ended(exit, brought, topic, contacts, replay) { bonds.inherited.add(exit) }
+    if unsubscribe.at < opted_in_at or not unsubscribe.leaves(topic) { continue }
+    if not @own_opt_in_ends(unsubscribe, brought, topic, contacts, replay) {
+      bonds.inherited.add(unsubscribe)
+    }
   }
 }

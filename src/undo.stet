@@ -86,17 +86,26 @@ pub proof fn undone_move_brings_no_consent(
 }
 
 // Whatever is undone, an address that left a topic only gets it again by a later sign-up.
-pub proof fn no_undo_loses_my_unsubscribe(mended: History, exit: Event, at: Moment, topic: Topic) {
-  require mended.events.has(exit), exit.at <= at
-  require exit.action is :unsubscribe(choice) and topic.lies_within(choice.topic)
-  claim if Snapshot(mended, at) returns now and now.decide(exit.address, topic) returns answer {
+pub proof fn no_undo_loses_my_unsubscribe(
+  mended: History,
+  unsubscribe: Event,
+  at: Moment,
+  topic: Topic,
+) {
+  require mended.events.has(unsubscribe), unsubscribe.at <= at
+  require unsubscribe.action is :unsubscribe(choice) and topic.lies_within(choice.topic)
+  claim if Snapshot(mended, at) returns now
+      and now.decide(unsubscribe.address, topic) returns answer {
     if answer.may_send() {
-      answer.event is some(consent) and consent.action is :sign_up(_) and consent.at > exit.at
+      answer.event is some(consent)
+        and consent.action is :sign_up(_)
+        and consent.at > unsubscribe.at
     }
   }
 
   if Snapshot(mended, at) returns now {
-    prove now.events.has(exit) and now.is_exit(exit, exit.address, topic)
+    prove now.events.has(unsubscribe)
+      and now.is_unsubscribe_for(unsubscribe, unsubscribe.address, topic)
   }
 }
 
@@ -104,72 +113,67 @@ pub proof fn no_undo_loses_my_unsubscribe(mended: History, exit: Event, at: Mome
 // later. So my yes needs a later sign-up, and I'm not asked within the wait.
 pub proof fn what_reached_me_still_does(
   mended: History,
-  record: Event,
+  event: Event,
   earlier: Moment,
   at: Moment,
   address: Address,
   topic: Topic,
 ) {
-  require mended.events.has(record), record.at <= earlier <= at
+  require mended.events.has(event), event.at <= earlier <= at
   claim if Snapshot(mended, earlier) returns before and Snapshot(mended, at) returns now {
-    if reaches(before.recorded, record, address) { reaches(now.recorded, record, address) }
+    if reaches(before.recorded, event, address) { reaches(now.recorded, event, address) }
   }
 
   claim if Snapshot(mended, earlier) returns before and Snapshot(mended, at) returns now {
-    if before.is_exit(record, address, topic) and now.decide(address, topic) returns answer {
+    if before.is_unsubscribe_for(event, address, topic)
+        and now.decide(address, topic) returns answer {
       if answer.may_send() {
-        answer.event is some(consent) and consent.action is :sign_up(_) and consent.at > record.at
+        answer.event is some(consent) and consent.action is :sign_up(_) and consent.at > event.at
       }
     }
   }
 
   claim if Snapshot(mended, earlier) returns before and Snapshot(mended, at) returns now {
-    if before.is_request_to(record, address) and now.decide(address, topic) returns answer {
+    if before.is_request_to(event, address) and now.decide(address, topic) returns answer {
       if answer.may_ask() and now.policy.settings.asking is some(asking) {
-        elapsed(record.at, at) >= days_in_micros(asking.wait_days)
+        elapsed(event.at, at) >= days_in_micros(asking.wait_days)
       }
     }
   }
 
   if Snapshot(mended, earlier) returns before and Snapshot(mended, at) returns now {
-    people.later_events_part_nobody(before.recorded, now.recorded, record, address)
-    prove if record.action is :unsubscribe(_) | :request(_) { now.events.has(record) }
+    people.later_events_part_nobody(before.recorded, now.recorded, event, address)
+    prove if event.action is :unsubscribe(_) | :request(_) { now.events.has(event) }
   }
 }
 
 // The moves that stand share every unsubscribe and request, whatever its date.
-pub proof fn standing_moves_share_all(
-  mended: History,
-  at: Moment,
-  record: Event,
-  address: Address,
-) {
+pub proof fn standing_moves_share_all(mended: History, at: Moment, event: Event, address: Address) {
   claim if Snapshot(mended, at) returns now {
-    if are_one_person(now.events, record.address, address) {
-      reaches(now.recorded, record, address)
-    }
+    if are_one_person(now.events, event.address, address) { reaches(now.recorded, event, address) }
   }
 
   if Snapshot(mended, at) returns now {
-    people.more_moves_join_more(now.events, joins_for(now.recorded, record.at))
+    people.more_moves_join_more(now.events, joins_for(now.recorded, event.at))
   }
 }
 
-// Once every move between my addresses and others is undone, their later records never reach me.
+// Once every move between my addresses and others is undone, their later unsubscribes and
+// requests never reach me.
 pub proof fn undone_move_shares_nothing_later(
   events: [Event],
   mine: [Address],
-  record: Event,
+  event: Event,
   address: Address,
 ) {
-  require mine.has(address), not mine.has(record.address)
+  require mine.has(address), not mine.has(event.address)
   require every move in events {
     if joined_address(move) is some(joined) and mine.has(move.address) != mine.has(joined) {
-      any undo in events { is_undo_of(undo, move) and undo.at < record.at }
+      any undo in events { is_undo_of(undo, move) and undo.at < event.at }
     }
   }
 
-  claim not reaches(events, record, address)
+  claim not reaches(events, event, address)
 
-  people.only_moves_join(joins_for(events, record.at), mine, record.address, address)
+  people.only_moves_join(joins_for(events, event.at), mine, event.address, address)
 }

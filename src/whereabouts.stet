@@ -65,18 +65,18 @@ pub spec fn Replay.holder(self, consent: Event, count: Int) -> Address {
 }
 
 // The event is an unsubscribe at an address that was given up, and that nobody has had since.
-pub spec fn Replay.is_unclaimed(self, exit: Event, count: Int) -> Bool {
-  exit.action is :unsubscribe(_)
-    and @events.first_items(count).has(exit)
-    and @given_up_by(exit.address, count) is some(left)
-    and precedes(left, exit)
+pub spec fn Replay.is_unclaimed(self, unsubscribe: Event, count: Int) -> Bool {
+  unsubscribe.action is :unsubscribe(_)
+    and @events.first_items(count).has(unsubscribe)
+    and @given_up_by(unsubscribe.address, count) is some(left)
+    and precedes(left, unsubscribe)
 }
 
 // Whoever has this address has made an opt-in that ends the unsubscribe. It's still their own after
 // a change of address, but not once they're merged into somebody else.
-pub spec fn Replay.has_ended(
+pub spec fn Replay.own_opt_in_ends(
   self,
-  exit: Event,
+  unsubscribe: Event,
   address: Address,
   topic: Topic,
   count: Int,
@@ -84,18 +84,18 @@ pub spec fn Replay.has_ended(
   decreases max(count, 0)
 
   last = @events.get(count - 1) else return false
-  before = @has_ended(exit, address, topic, count - 1)
+  before = @own_opt_in_ends(unsubscribe, address, topic, count - 1)
   if @route(count - 1) is some(route) {
     if address == route.source { return false }
     is_arriving = address == route.target and last.action is :change_address(_)
-    return before or (is_arriving and @has_ended(exit, route.source, topic, count - 1))
+    return before or (is_arriving and @own_opt_in_ends(unsubscribe, route.source, topic, count - 1))
   }
 
   before
     or (last.address == address
-      and opts_in_after(last, exit, @events, @confirm_within)
+      and opts_in_after(last, unsubscribe, @events, @confirm_within)
       and wants(last, topic)
-      and had_reached(@recorded, exit, last))
+      and had_reached(@recorded, unsubscribe, last))
 }
 
 // The event at this position is a move from or to the address, or an opt-in there.
@@ -109,12 +109,13 @@ pub spec fn Replay.is_used(self, address: Address, position: Int) -> Bool {
 
 // The event at this position shows who has an unclaimed unsubscribe's address next, and they hadn't
 // ended it before they came.
-pub spec fn Replay.inherits(self, exit: Event, topic: Topic, position: Int) -> Bool {
-  exit.action is :unsubscribe(choice)
+pub spec fn Replay.inherits(self, unsubscribe: Event, topic: Topic, position: Int) -> Bool {
+  unsubscribe.action is :unsubscribe(choice)
     and topic.lies_within(choice.topic)
-    and @is_unclaimed(exit, position)
-    and @is_used(exit.address, position)
-    and not (@route(position) is some(route) and @has_ended(exit, route.source, topic, position))
+    and @is_unclaimed(unsubscribe, position)
+    and @is_used(unsubscribe.address, position)
+    and not (@route(position) is some(route)
+      and @own_opt_in_ends(unsubscribe, route.source, topic, position))
 }
 
 // Whoever has this address could have made that unsubscribe, since they had its address then,
@@ -123,26 +124,26 @@ pub spec fn Replay.inherits(self, exit: Event, topic: Topic, position: Int) -> B
 // is.
 pub spec fn Replay.is_bound_by(
   self,
-  exit: Event,
+  unsubscribe: Event,
   address: Address,
   topic: Topic,
   count: Int,
 ) -> Bool {
   decreases max(count, 0)
 
-  last = @events.get(count - 1) else return address == exit.address
-  before = @is_bound_by(exit, address, topic, count - 1)
-  is_new =
-    (@is_used(exit.address, count - 1) and last.at <= exit.at) or @inherits(exit, topic, count - 1)
+  last = @events.get(count - 1) else return address == unsubscribe.address
+  before = @is_bound_by(unsubscribe, address, topic, count - 1)
+  is_new = (@is_used(unsubscribe.address, count - 1) and last.at <= unsubscribe.at)
+    or @inherits(unsubscribe, topic, count - 1)
   if @route(count - 1) is some(route) {
     if address == route.source { return false }
     if address != route.target { return before }
-    return before or is_new or @is_bound_by(exit, route.source, topic, count - 1)
+    return before or is_new or @is_bound_by(unsubscribe, route.source, topic, count - 1)
   }
 
   if address != last.address { return before }
   (before or is_new)
-    and not (opts_in_after(last, exit, @events, @confirm_within) and wants(last, topic))
+    and not (opts_in_after(last, unsubscribe, @events, @confirm_within) and wants(last, topic))
 }
 
 // A consent is never carried to a stranger.

@@ -16,6 +16,11 @@ pub fn audience(policy: Policy, events: [Event], topic: Topic, at: Moment) -> Li
   history.addresses(at).filter(address => snapshot.decide(address, topic).may_send())
 }
 
+// A user's own claims can be in the library's terms.
+pub spec fn has_left(snapshot: Snapshot, event: Event, address: Address, topic: Topic) -> Bool {
+  snapshot.is_exit(event, address, topic) and not snapshot.came_back(event, address, topic)
+}
+
 test "a user can make events, and read a decision or a refusal" {
   policy = Policy.from_json(`{"confirm_within_days":7,"lifetime_days":30,"topics":{"news":{}}}`)
   address = Address.read("ann@example.com") else panic("it's valid")

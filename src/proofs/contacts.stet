@@ -234,13 +234,13 @@ pub proof fn Contacts.earlier_dates_share_more(self, address: Address, date: Mom
 
 pub proof fn keys_say_what_reaches(contacts: Contacts, events: [Event]) {
   require contacts.agrees_with(events, events.size)
-  claim every record: Event, address: Address {
-    contacts.shares(record, address) == people.reaches(events, record, address)
+  claim every event: Event, address: Address {
+    contacts.shares(event, address) == people.reaches(events, event, address)
   }
 
-  claim every record: Event, event: Event {
-    (contacts.root_before(record.address, record.at, event)
-        == contacts.root_before(event.address, record.at, event))
-      == people.had_reached(events, record, event)
+  claim every unsubscribe: Event, sign_up: Event {
+    (contacts.root_before(unsubscribe.address, unsubscribe.at, sign_up)
+        == contacts.root_before(sign_up.address, unsubscribe.at, sign_up))
+      == people.had_reached(events, unsubscribe, sign_up)
   }
 }

@@ -44,37 +44,42 @@ spec fn Snapshot.supports(self, consent: Consent, address: Address, topic: Topic
     and topic.lies_within(consent.topic)
 }
 
-spec fn Snapshot.is_exit_under(self, exit: Event, key: Address, topic: Topic) -> Bool {
-  exit.action is :unsubscribe(choice)
+spec fn Snapshot.is_unsubscribe_under(
+  self,
+  unsubscribe: Event,
+  key: Address,
+  topic: Topic,
+) -> Bool {
+  unsubscribe.action is :unsubscribe(choice)
     and topic.lies_within(choice.topic)
-    and @contacts.root(exit.address, exit.at) == key
+    and @contacts.root(unsubscribe.address, unsubscribe.at) == key
 }
 
 // The unsubscribes that reach an address are its key's, and those that reached the key before an
 // undo.
-proof fn Snapshot.exits_add_up(self, address: Address, topic: Topic, until: Moment) {
+proof fn Snapshot.unsubscribes_add_up(self, address: Address, topic: Topic, until: Moment) {
   spec key = @contacts.root(address, until)
 
-  claim every exit: Event {
-    if exit.at <= until {
-      @is_exit(exit, address, topic)
-        == if @contacts.root(key, exit.at) == key {
-          @is_exit_under(exit, key, topic)
+  claim every unsubscribe: Event {
+    if unsubscribe.at <= until {
+      @is_unsubscribe_for(unsubscribe, address, topic)
+        == if @contacts.root(key, unsubscribe.at) == key {
+          @is_unsubscribe_under(unsubscribe, key, topic)
         } else {
-          @is_exit(exit, key, topic)
+          @is_unsubscribe_for(unsubscribe, key, topic)
         }
     }
   }
 
-  claim every exit: Event {
-    if @is_exit_under(exit, key, topic) { @contacts.root(key, exit.at) == key }
+  claim every unsubscribe: Event {
+    if @is_unsubscribe_under(unsubscribe, key, topic) { @contacts.root(key, unsubscribe.at) == key }
   }
 
   @contacts.earlier_dates_share_more(address, until)
   keys_say_what_reaches(@contacts, @recorded)
 }
 
-proof fn Snapshot.lifting_is_coming_back(
+proof fn Snapshot.opt_ins_say_what_has_ended(
   self,
   consents: [Consent],
   address: Address,
@@ -87,18 +92,18 @@ proof fn Snapshot.lifting_is_coming_back(
     }
   }
 
-  claim every exit: Event {
-    @came_back(exit, address, topic)
-      == (not @is_bound_by(exit, address, topic)
-        and unsubscribes.is_lifted(exit, consents, @contacts))
+  claim every unsubscribe: Event {
+    @has_ended(unsubscribe, address, topic)
+      == (not @is_bound_by(unsubscribe, address, topic)
+        and unsubscribes.is_ended_by_any(unsubscribe, consents, @contacts))
   }
 
   keys_say_what_reaches(@contacts, @recorded)
-  prove every exit: Event {
+  prove every unsubscribe: Event {
     every consent in consents {
-      unsubscribes.is_lifted_by(exit, consent, @contacts)
-        == (opts_in_after(consent.event, exit, @events, @policy.confirm_within)
-          and had_reached(@recorded, exit, consent.event))
+      unsubscribes.is_ended_by(unsubscribe, consent, @contacts)
+        == (opts_in_after(consent.event, unsubscribe, @events, @policy.confirm_within)
+          and had_reached(@recorded, unsubscribe, consent.event))
     }
   }
 }

@@ -6,9 +6,10 @@ spec fn Mark.agrees_with(self, replay: Replay, address: Address, count: Int) -> 
 
 spec fn Step.agrees_with(self, replay: Replay, number: Int) -> Bool {
   replay.events.get(number - 1) == @event
-    and (every exit: Event {
-      @inherited.has(exit)
-        == (replay.is_unclaimed(exit, number - 1) and replay.is_step_at(exit.address, number))
+    and (every unsubscribe: Event {
+      @inherited.has(unsubscribe)
+        == (replay.is_unclaimed(unsubscribe, number - 1)
+          and replay.is_step_at(unsubscribe.address, number))
     })
     and match replay.route(number - 1) {
       some(route) => @earlier.agrees_with(replay, route.target, number - 1)
@@ -23,28 +24,28 @@ spec fn Place.is_on_trail(self, replay: Replay) -> Bool {
   @mark.step == 0 or replay.is_step_at(@address, @mark.step)
 }
 
-spec fn Place.is_bound_by(self, exit: Event, topic: Topic, replay: Replay) -> Bool {
-  replay.is_bound_by(exit, @address, topic, @mark.step)
+spec fn Place.is_bound_by(self, unsubscribe: Event, topic: Topic, replay: Replay) -> Bool {
+  replay.is_bound_by(unsubscribe, @address, topic, @mark.step)
 }
 
-spec fn Visit.binds(self, exit: Event, topic: Topic, replay: Replay) -> Bool {
-  @opted_in_at <= exit.at and @place.is_bound_by(exit, topic, replay)
+spec fn Visit.binds(self, unsubscribe: Event, topic: Topic, replay: Replay) -> Bool {
+  @opted_in_at <= unsubscribe.at and @place.is_bound_by(unsubscribe, topic, replay)
 }
 
 // What binds a place, in terms of the places before it.
 proof fn one_step_back(replay: Replay, place: Place, step: Step, topic: Topic) {
   require is_in_order(replay.events), replay.is_step_at(place.address, place.mark.step)
   require step.agrees_with(replay, place.mark.step)
-  claim every exit: Event {
-    was_here = exit.address == place.address or step.origin?.address == exit.address
-    is_new =
-      (was_here and step.event.at <= exit.at) or replay.inherits(exit, topic, place.mark.step - 1)
-    before = replay.is_bound_by(exit, place.address, topic, step.earlier.step)
-    place.is_bound_by(exit, topic, replay) == match step.origin {
+  claim every unsubscribe: Event {
+    was_here = unsubscribe.address == place.address or step.origin?.address == unsubscribe.address
+    is_new = (was_here and step.event.at <= unsubscribe.at)
+      or replay.inherits(unsubscribe, topic, place.mark.step - 1)
+    before = replay.is_bound_by(unsubscribe, place.address, topic, step.earlier.step)
+    place.is_bound_by(unsubscribe, topic, replay) == match step.origin {
       some(origin) => origin.address != place.address
-        and (is_new or before or origin.is_bound_by(exit, topic, replay))
-      none =>
-        (is_new or before) and not (promises.wants(step.event, topic) and step.event.at > exit.at)
+        and (is_new or before or origin.is_bound_by(unsubscribe, topic, replay))
+      none => (is_new or before)
+        and not (promises.wants(step.event, topic) and step.event.at > unsubscribe.at)
     }
   }
 
@@ -55,18 +56,24 @@ proof fn one_step_back(replay: Replay, place: Place, step: Step, topic: Topic) {
 }
 
 // Whether a contact's own opt-ins had ended the unsubscribe, in terms of its steps before.
-proof fn one_own_step_back(replay: Replay, number: Int, step: Step, exit: Event, topic: Topic) {
+proof fn one_own_step_back(
+  replay: Replay,
+  number: Int,
+  step: Step,
+  unsubscribe: Event,
+  topic: Topic,
+) {
   require is_in_order(replay.events), number != 0, replay.is_own_step(number)
   require step.agrees_with(replay, number)
-  claim replay.had_ended_at(exit, topic, number)
-    == (step.event.at > exit.at
-      and (replay.had_ended_at(exit, topic, step.earlier.own) or match step.origin {
-        some(origin) => replay.had_ended_at(exit, topic, origin.mark.own)
+  claim replay.own_opt_in_ends_at(unsubscribe, topic, number)
+    == (step.event.at > unsubscribe.at
+      and (replay.own_opt_in_ends_at(unsubscribe, topic, step.earlier.own) or match step.origin {
+        some(origin) => replay.own_opt_in_ends_at(unsubscribe, topic, origin.mark.own)
         none => promises.wants(step.event, topic)
-          and people.had_reached(replay.recorded, exit, step.event)
+          and people.had_reached(replay.recorded, unsubscribe, step.event)
       }))
 
-  if step.event.at <= exit.at { replay.only_later_events_end(exit, topic, number) }
+  if step.event.at <= unsubscribe.at { replay.only_later_events_end(unsubscribe, topic, number) }
   replay.only_own_steps_end(step.event.address, topic, number - 1)
   if replay.route(number - 1) is some(route) {
     replay.only_own_steps_end(route.target, topic, number - 1)
@@ -77,19 +84,19 @@ proof fn what_a_step_inherits(replay: Replay, number: Int, step: Step, brought: 
   require replay.is_step(number), step.agrees_with(replay, number)
   require brought == (step.origin?.mark.own else 0)
   claim replay.is_own_step(brought)
-  claim every exit: Event {
-    replay.inherits(exit, topic, number - 1)
-      == (step.inherited.has(exit)
-        and exit.action is :unsubscribe(choice)
+  claim every unsubscribe: Event {
+    replay.inherits(unsubscribe, topic, number - 1)
+      == (step.inherited.has(unsubscribe)
+        and unsubscribe.action is :unsubscribe(choice)
         and topic.lies_within(choice.topic)
-        and not replay.had_ended_at(exit, topic, brought))
+        and not replay.own_opt_in_ends_at(unsubscribe, topic, brought))
   }
 
   replay.only_own_steps_end(step.event.address, topic, number - 1)
 }
 
-spec fn Trails.keeps(self, address: Address, exit: Event) -> Bool {
-  @unclaimed.get(address) is some(exits) and exits.has(exit)
+spec fn Trails.keeps(self, address: Address, unsubscribe: Event) -> Bool {
+  @unclaimed.get(address) is some(unsubscribes) and unsubscribes.has(unsubscribe)
 }
 
 // An event that isn't a step changes nothing, unless it's an unsubscribe at a given-up address.
@@ -102,9 +109,10 @@ pub proof fn Trails.agreement_is_kept(self, before: Trails, replay: Replay, posi
   spec is_kept =
     event.action is :unsubscribe(_) and replay.given_up_by(event.address, position) is not none
 
-  require every address: Address, exit: Event {
-    @keeps(address, exit)
-      == (before.keeps(address, exit) or (is_kept and exit == event and address == exit.address))
+  require every address: Address, unsubscribe: Event {
+    @keeps(address, unsubscribe)
+      == (before.keeps(address, unsubscribe)
+        or (is_kept and unsubscribe == event and address == unsubscribe.address))
   }
 
   claim @agrees_with(replay, position + 1)

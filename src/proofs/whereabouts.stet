@@ -44,16 +44,17 @@ pub spec fn Replay.is_own_step(self, number: Int) -> Bool {
 }
 
 // The contact that made this step had ended the unsubscribe by then.
-pub spec fn Replay.had_ended_at(self, exit: Event, topic: Topic, number: Int) -> Bool {
+pub spec fn Replay.own_opt_in_ends_at(self, unsubscribe: Event, topic: Topic, number: Int) -> Bool {
   event = @events.get(number - 1) else return false
-  @has_ended(exit, @route(number - 1)?.target else event.address, topic, number)
+  @own_opt_in_ends(unsubscribe, @route(number - 1)?.target else event.address, topic, number)
 }
 
 pub proof fn Replay.only_own_steps_end(self, address: Address, topic: Topic, count: Int) {
   require 0 <= count <= @events.size
   decreases count
-  claim every exit: Event {
-    @has_ended(exit, address, topic, count) == @had_ended_at(exit, topic, @own_step(address, count))
+  claim every unsubscribe: Event {
+    @own_opt_in_ends(unsubscribe, address, topic, count)
+      == @own_opt_in_ends_at(unsubscribe, topic, @own_step(address, count))
   }
 
   if count > 0 {
@@ -62,12 +63,14 @@ pub proof fn Replay.only_own_steps_end(self, address: Address, topic: Topic, cou
   }
 }
 
-pub proof fn Replay.only_later_events_end(self, exit: Event, topic: Topic, count: Int) {
-  require history.is_in_order(@events), 0 < count <= @events.size, @events[count - 1].at <= exit.at
+pub proof fn Replay.only_later_events_end(self, unsubscribe: Event, topic: Topic, count: Int) {
+  require history.is_in_order(@events),
+    0 < count <= @events.size,
+    @events[count - 1].at <= unsubscribe.at
   decreases count
-  claim every address: Address { not @has_ended(exit, address, topic, count) }
+  claim every address: Address { not @own_opt_in_ends(unsubscribe, address, topic, count) }
 
-  if count > 1 { @only_later_events_end(exit, topic, count - 1) }
+  if count > 1 { @only_later_events_end(unsubscribe, topic, count - 1) }
 }
 
 // An unsubscribe is unclaimed from when it's made at a given-up address, until that's used.
@@ -76,12 +79,13 @@ pub proof fn Replay.unclaimed_after(self, position: Int) {
 
   spec event = @events[position]
 
-  claim every exit: Event {
-    is_new = exit == event
+  claim every unsubscribe: Event {
+    is_new = unsubscribe == event
       and event.action is :unsubscribe(_)
       and @given_up_by(event.address, position) is not none
-    @is_unclaimed(exit, position + 1)
-      == (is_new or (@is_unclaimed(exit, position) and not @is_used(exit.address, position)))
+    @is_unclaimed(unsubscribe, position + 1)
+      == (is_new
+        or (@is_unclaimed(unsubscribe, position) and not @is_used(unsubscribe.address, position)))
   }
 
   @given_up_by_an_earlier_event(event.address, position)
@@ -99,9 +103,9 @@ proof fn Replay.given_up_by_an_earlier_event(self, address: Address, count: Int)
 pub proof fn Replay.only_steps_change_bonds(self, address: Address, topic: Topic, count: Int) {
   require history.is_in_order(@events), 0 <= count <= @events.size
   decreases count
-  claim every exit: Event {
-    @is_bound_by(exit, address, topic, count)
-      == @is_bound_by(exit, address, topic, @last_step(address, count))
+  claim every unsubscribe: Event {
+    @is_bound_by(unsubscribe, address, topic, count)
+      == @is_bound_by(unsubscribe, address, topic, @last_step(address, count))
   }
 
   if count > 0 and not @is_step_at(address, count) {
