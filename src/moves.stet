@@ -67,7 +67,7 @@ pub fn fold(
         if confirmed.has(event.id) {
           if moves.vacated_by(event.address) is not none { _ = moves.open_period(event.address) }
 
-          trails.add_opt_in(done + 1, event, replay)
+          trails.add_opt_in(done, event, replay)
         }
       }
       :unsubscribe(_) => if moves.vacated_by(event.address) is not none {
@@ -76,7 +76,7 @@ pub fn fold(
       :change_address(change) => if change.to != event.address {
         source = moves.open_period(event.address)
         target = moves.open_period(change.to)
-        trails.add_move(done + 1, event, event.address, change.to, replay)
+        trails.add_move(done, event, event.address, change.to, replay)
         moves.close(source, target, event)
       }
 
@@ -86,14 +86,14 @@ pub fn fold(
         source = moves.open_period(event.address)
         target = moves.contact_period(survivor.into)
         if source != target {
-          trails.add_move(done + 1, event, event.address, moves.periods[target].address, replay)
+          trails.add_move(done, event, event.address, moves.periods[target].address, replay)
           moves.close(source, target, event)
         }
       }
       else => {}
     }
 
-    prove if not replay.is_step(done + 1) { trails.agrees_with(replay, done + 1) } by {
+    prove if not replay.is_step(done) { trails.agrees_with(replay, done + 1) } by {
       trails.agreement_is_kept(before, replay, done)
     }
 

@@ -9,9 +9,9 @@ import ./history { is_in_order }
 import ./people
 import ./promises
 import ./topics { Topic }
-import ./whereabouts { Replay }
+import ./whereabouts { Replay, count_through }
 
-// A step is a move or an opt-in. It's numbered by its event, counting from 1, and 0 is the start.
+// A step is a move or an opt-in. It's known by its position among the events.
 pub type Trails {
   steps: Map<Size, Step> = Map(),
   latest: Map<Address, Mark> = Map(),
@@ -30,8 +30,8 @@ fn Step.is_for(self, topic: Topic) -> Bool {
 }
 
 // An address's last step, and a short cut back to its contact's own opt-ins: the last of them, or a
-// later change of address that joined two contacts who each had some. Either is 0 if there's none.
-data Mark { step: Size = 0, own: Size = 0 }
+// later change of address that joined two contacts who each had some.
+data Mark { step: Size? = none, own: Size? = none }
 
 data Place { address: Address, mark: Mark }
 
@@ -42,9 +42,9 @@ pub spec fn Trails.agrees_with(self, replay: Replay, count: Int) -> Bool {
       @keeps(address, unsubscribe)
         == (unsubscribe.address == address and replay.is_unclaimed(unsubscribe, count))
     })
-    and every number in 1..=count {
-      if replay.is_step(number) {
-        @steps.get(number) is some(step) and step.agrees_with(replay, number)
+    and every position in 0..count {
+      if replay.is_step(position) {
+        @steps.get(position) is some(step) and step.agrees_with(replay, position)
       }
     }
 }
@@ -80,45 +80,45 @@ fn Trails.inherit(edit self, address: Address) -> List<read Event> {
   @unclaimed.swap_remove(address) else []
 }
 
-pub fn Trails.add_opt_in(edit self, number: Size, event: read Event, replay: ProofOnly<Replay>) {
+pub fn Trails.add_opt_in(edit self, position: Size, event: read Event, replay: ProofOnly<Replay>) {
   from event
-  proved require is_in_order(replay.events), @agrees_with(replay, number - 1)
-  proved require replay.events.get(number - 1) == event,
-    replay.is_step(number),
-    replay.route(number - 1) is none
-  claim @agrees_with(replay, number)
+  proved require is_in_order(replay.events), @agrees_with(replay, position)
+  proved require replay.events.get(position) == event,
+    replay.is_step(position),
+    replay.route(position) is none
+  claim @agrees_with(replay, position + 1)
 
   inherited = @inherit(event.address)
-  @steps[number] = Step { event, earlier: @mark(event.address), origin: none, inherited }
-  @latest[event.address] = Mark { step: number, own: number }
+  @steps[position] = Step { event, earlier: @mark(event.address), origin: none, inherited }
+  @latest[event.address] = Mark { step: position, own: position }
 }
 
 pub fn Trails.add_move(
   edit self,
-  number: Size,
+  position: Size,
   event: read Event,
   source: Address,
   target: Address,
   replay: ProofOnly<Replay>,
 ) {
   from event
-  proved require is_in_order(replay.events), @agrees_with(replay, number - 1)
-  proved require replay.events.get(number - 1) == event
-  proved require replay.route(number - 1) is some(route)
+  proved require is_in_order(replay.events), @agrees_with(replay, position)
+  proved require replay.events.get(position) == event
+  proved require replay.route(position) is some(route)
     and route.source == source
     and route.target == target
-  claim @agrees_with(replay, number)
+  claim @agrees_with(replay, position + 1)
 
-  proof replay.unclaimed_after(number - 1)
+  proof replay.unclaimed_after(position)
   earlier = @mark(target)
   origin = Place { address: source, mark: @mark(source) }
-  brought = if event.action is :merge(_) { 0 } else { origin.mark.own }
-  own = if brought == 0 { earlier.own } else if earlier.own == 0 { brought } else { number }
+  brought = if event.action is :merge(_) { none } else { origin.mark.own }
+  own = if brought is none { earlier.own } else if earlier.own is none { brought } else { position }
 
   inherited = @inherit(source) + @inherit(target)
-  @steps[number] = Step { event, earlier, origin, inherited }
-  @latest[source] = Mark { step: number }
-  @latest[target] = Mark { step: number, own }
+  @steps[position] = Step { event, earlier, origin, inherited }
+  @latest[source] = Mark { step: position }
+  @latest[target] = Mark { step: position, own }
 }
 
 // Returns whether the unsubscribe is ended by one of the opt-ins that a Mark's `own` leads to.
@@ -136,18 +136,17 @@ fn Trails.own_opt_in_ends(
   claim result == replay.own_opt_in_ends_at(unsubscribe, topic, own)
 
   var pending: List<Size> = [own]
-  while pending.pop() is some(number) {
+  while pending.pop() is some(position) {
     invariant every later in pending { replay.is_own_step(later) }
     invariant replay.own_opt_in_ends_at(unsubscribe, topic, own)
       == any later in pending { replay.own_opt_in_ends_at(unsubscribe, topic, later) }
 
-    if number == 0 { continue }
-    step = @steps[number]
-    proof one_own_step_back(replay, number, step, unsubscribe, topic)
+    step = @steps[position]
+    proof one_own_step_back(replay, position, step, unsubscribe, topic)
     if step.event.at <= unsubscribe.at { continue }
-    pending.push(step.earlier.own)
+    if step.earlier.own is some(earlier) { pending.push(earlier) }
     if step.origin is some(origin) {
-      pending.push(origin.mark.own)
+      if origin.mark.own is some(brought) { pending.push(brought) }
     } else if step.is_for(topic) and contacts.had_reached(unsubscribe, step.event) {
       return true
     }
@@ -210,13 +209,13 @@ pub fn Trails.bonds(
 
     here = visit.place.address
     var opted_in_at = visit.opted_in_at
-    if visit.place.mark.step == 0 {
-      bonds.add(here, opted_in_at)
+    position = visit.place.mark.step else {
+      bonds.add(here, opted_in_at)  // The trail began here.
       continue
     }
 
-    step = @steps[visit.place.mark.step]
-    proof one_step_back(replay, visit.place, step, topic)
+    step = @steps[position]
+    proof one_step_back(replay, visit.place, position, step, topic)
     if step.origin is some(origin) {
       if origin.address == here { continue }  // Whoever was here before has gone elsewhere.
       bonds.add(origin.address, max(opted_in_at, step.event.at))
@@ -226,7 +225,7 @@ pub fn Trails.bonds(
     }
 
     bonds.add(here, max(opted_in_at, step.event.at))
-    @add_inherited(edit bonds, visit.place.mark.step, opted_in_at, topic, contacts, replay)
+    @add_inherited(edit bonds, position, opted_in_at, topic, contacts, replay)
     pending.push(Visit { place: Place { address: here, mark: step.earlier }, opted_in_at })
   }
 
@@ -237,23 +236,24 @@ pub fn Trails.bonds(
 fn Trails.add_inherited(
   self,
   edit bonds: Bonds,
-  number: Size,
+  position: Size,
   opted_in_at: Moment,
   topic: Topic,
   contacts: Contacts,
   replay: ProofOnly<Replay>,
 ) {
   proved require is_in_order(replay.events), @agrees_with(replay, replay.events.size)
-  proved require contacts.agrees_with(replay.recorded, replay.recorded.size), replay.is_step(number)
+  proved require contacts.agrees_with(replay.recorded, replay.recorded.size),
+    replay.is_step(position)
   claim every unsubscribe: Event {
     bonds.has(unsubscribe)
       == ((old bonds).has(unsubscribe)
-        or (opted_in_at <= unsubscribe.at and replay.inherits(unsubscribe, topic, number - 1)))
+        or (opted_in_at <= unsubscribe.at and replay.inherits(unsubscribe, topic, position)))
   }
 
-  step = @steps[number]
-  brought = step.origin?.mark.own else 0
-  proof what_a_step_inherits(replay, number, step, brought, topic)
+  step = @steps[position]
+  brought = step.origin?.mark.own
+  proof what_a_step_inherits(replay, position, step, brought, topic)
   spec before = bonds
   for done, unsubscribe in step.inherited {
     invariant every other: Event {
@@ -261,12 +261,14 @@ fn Trails.add_inherited(
         == (before.inherited.has(other)
           or (step.inherited[..done].has(other)
             and opted_in_at <= other.at
-            and replay.inherits(other, topic, number - 1)))
+            and replay.inherits(other, topic, position)))
     }
 
     if unsubscribe.at < opted_in_at or not unsubscribe.leaves(topic) { continue }
-    if not @own_opt_in_ends(unsubscribe, brought, topic, contacts, replay) {
-      bonds.inherited.add(unsubscribe)
+    if brought is some(own) and @own_opt_in_ends(unsubscribe, own, topic, contacts, replay) {
+      continue
     }
+
+    bonds.inherited.add(unsubscribe)
   }
 }

@@ -1,52 +1,50 @@
 part of whereabouts
 
-// The event with this number, counting from 1, is a move or an opt-in.
-pub spec fn Replay.is_step(self, number: Int) -> Bool {
-  @events.get(number - 1) is some(event)
-    and (@route(number - 1) is not none or opts_in(event, @events, @confirm_within))
+// The event at this position is a move or an opt-in.
+pub spec fn Replay.is_step(self, position: Int) -> Bool {
+  @events.get(position) is some(event)
+    and (@route(position) is not none or opts_in(event, @events, @confirm_within))
 }
 
-pub spec fn Replay.is_step_at(self, address: Address, number: Int) -> Bool {
-  @is_used(address, number - 1)
+// Returns how many events had happened once this step was made. With no step, that's the start.
+pub spec fn count_through(step: Int?) -> Int {
+  if step is some(position) { position + 1 } else { 0 }
 }
 
-// Returns the number of the address's last step among the first `count` events, or else 0.
-pub spec fn Replay.last_step(self, address: Address, count: Int) -> Int {
+// Returns the position of the address's last step among the first `count` events.
+pub spec fn Replay.last_step(self, address: Address, count: Int) -> Int? {
   decreases max(count, 0)
-  claim result == 0 or (0 < result <= count and @is_step_at(address, result))
+  claim if result is some(position) { 0 <= position < count and @is_used(address, position) }
 
-  if count <= 0 { return 0 }
-  if @is_step_at(address, count) { count } else { @last_step(address, count - 1) }
+  if count <= 0 { return none }
+  if @is_used(address, count - 1) { count - 1 } else { @last_step(address, count - 1) }
 }
 
-// Returns the number of the last step that added to the own opt-ins of whoever has the address,
-// leaving aside a move that only passed them on, or else 0.
-pub spec fn Replay.own_step(self, address: Address, count: Int) -> Int {
+// Returns the position of the last step that added to the own opt-ins of whoever has the address,
+// leaving aside a move that only passed them on.
+pub spec fn Replay.own_step(self, address: Address, count: Int) -> Int? {
   decreases max(count, 0)
-  claim @is_own_step(result) and result <= max(count, 0)
+  claim if result is some(position) { @is_own_step(position) and position < count }
 
-  if count <= 0 { return 0 }
-  before = @own_step(address, count - 1)
-  if not @is_step_at(address, count) { return before }
-  route = @route(count - 1) else return count
-  if address == route.source { return 0 }
-  brought = if @events[count - 1].action is :merge(_) {
-    0
-  } else {
-    @own_step(route.source, count - 1)
-  }
-
-  if brought == 0 { before } else if before == 0 { brought } else { count }
+  if count <= 0 { return none }
+  last = count - 1
+  before = @own_step(address, last)
+  if not @is_used(address, last) { return before }
+  route = @route(last) else return last
+  if address == route.source { return none }
+  brought = if @events[last].action is :merge(_) { none } else { @own_step(route.source, last) }
+  if brought is none { before } else if before is none { brought } else { last }
 }
 
-pub spec fn Replay.is_own_step(self, number: Int) -> Bool {
-  number == 0 or (@is_step(number) and @events[number - 1].action is not :merge(_))
+pub spec fn Replay.is_own_step(self, position: Int) -> Bool {
+  @is_step(position) and @events[position].action is not :merge(_)
 }
 
-// The contact that made this step had ended the unsubscribe by then.
-pub spec fn Replay.own_opt_in_ends_at(self, unsubscribe: Event, topic: Topic, number: Int) -> Bool {
-  event = @events.get(number - 1) else return false
-  @own_opt_in_ends(unsubscribe, @route(number - 1)?.target else event.address, topic, number)
+// There's such a step, and the contact that made it had ended the unsubscribe by then.
+pub spec fn Replay.own_opt_in_ends_at(self, unsubscribe: Event, topic: Topic, step: Int?) -> Bool {
+  position = step else return false
+  event = @events.get(position) else return false
+  @own_opt_in_ends(unsubscribe, @route(position)?.target else event.address, topic, position + 1)
 }
 
 pub proof fn Replay.only_own_steps_end(self, address: Address, topic: Topic, count: Int) {
@@ -105,10 +103,10 @@ pub proof fn Replay.only_steps_change_bonds(self, address: Address, topic: Topic
   decreases count
   claim every unsubscribe: Event {
     @is_bound_by(unsubscribe, address, topic, count)
-      == @is_bound_by(unsubscribe, address, topic, @last_step(address, count))
+      == @is_bound_by(unsubscribe, address, topic, count_through(@last_step(address, count)))
   }
 
-  if count > 0 and not @is_step_at(address, count) {
+  if count > 0 and not @is_used(address, count - 1) {
     @only_steps_change_bonds(address, topic, count - 1)
   }
 }
