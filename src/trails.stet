@@ -1,5 +1,6 @@
 // How each contact came to its address: the moves that made it, and the opt-ins between them.
-// It tells a person's own opt-in from one that a move brought them from another contact.
+// It tells a person's own opt-in from one that a move brought them from another contact, and so
+// says which unsubscribes bind them. unsubscribes.stet has the whole rule.
 part proofs/trails
 
 import ./addresses { Address }
@@ -112,7 +113,14 @@ pub fn Trails.add_move(
   proof replay.unclaimed_after(position)
   earlier = @mark(target)
   origin = Place { address: source, mark: @mark(source) }
+
+  // A change of address brings the person's own opt-ins along. A merged duplicate's aren't the
+  // survivor's own.
   brought = if event.action is :merge(_) { none } else { origin.mark.own }
+
+  // `own` has to lead to the opt-ins on both sides. If only one side has any, it goes straight
+  // there, so that a search skips a long chain of moves. If both do, it's this step, which leads to
+  // each of them.
   own = if brought is none { earlier.own } else if earlier.own is none { brought } else { position }
 
   inherited = @inherit(source) + @inherit(target)
@@ -121,7 +129,8 @@ pub fn Trails.add_move(
   @latest[target] = Mark { step: position, own }
 }
 
-// Returns whether the unsubscribe is ended by one of the opt-ins that a Mark's `own` leads to.
+// Returns whether the unsubscribe is ended by one of the opt-ins that a Mark's `own` leads to. That
+// lets off somebody who leaves by an old link, opts in again and moves back.
 fn Trails.own_opt_in_ends(
   self,
   unsubscribe: Event,

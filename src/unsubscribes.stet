@@ -1,4 +1,19 @@
-// Which of a person's unsubscribes still stand, given the consents that an address holds.
+// Whether an unsubscribe stands, for one address and topic. An opt-in is a confirmed sign-up.
+//
+// 1. The unsubscribe has to be from that topic or one above it, and to reach the address. It
+//    reaches every address that moves have joined to its own, unless they were undone before its
+//    date. Contacts answers that.
+//
+// It then stands until it has ended, which takes all three of these:
+//
+// 2. The address holds an opt-in to the topic or one above it. Moves says which it holds.
+// 3. That opt-in is later than the unsubscribe, and was made at an address that the unsubscribe
+//    had already reached. Contacts answers that too.
+// 4. The unsubscribe doesn't bind whoever has the address. It binds anybody who could have made it
+//    until they opt in themselves, so that a move can't bring them another contact's opt-in to end
+//    it. Trails says which unsubscribes bind them, as Bonds.
+//
+// The claims say the same from the events alone, in Snapshot.is_unsubscribe_for and has_ended.
 import ./addresses { Address }
 import ./consents { Consent }
 import ./contacts { Contacts, forever }
@@ -16,7 +31,8 @@ pub spec fn is_ended_by_any(unsubscribe: Event, consents: [Consent], contacts: C
   any consent in consents { is_ended_by(unsubscribe, consent, contacts) }
 }
 
-// Returns the last of these unsubscribes that still binds, or that none of the consents has ended.
+// Returns the last that stands, of the unsubscribes that reach an address. The consents are those
+// that it holds for the topic, and the bonds are its holder's.
 pub fn last_standing(
   unsubscribes: [read Event],
   consents: [Consent],
@@ -45,6 +61,7 @@ pub fn last_standing(
   none
 }
 
+// Returns whether any of the consents ends the unsubscribe, leaving aside whom it binds.
 fn any_ends(
   unsubscribe: Event,
   consents: [Consent],
@@ -54,7 +71,9 @@ fn any_ends(
   proved require every _, consent in newest { consents.has(consent) }
   claim result == is_ended_by_any(unsubscribe, consents, contacts)
 
-  // Unless it takes an undone move, one of the address's few keys has an opt-in that ends it.
+  // This first search is only for speed, and the second gives the same answer without it. It spares
+  // reading every consent for each unsubscribe, since an address has had only a few keys. It can
+  // miss an opt-in that the unsubscribe only reached by a move that's been undone.
   for key in contacts.keys(unsubscribe.address) {
     if newest.get(key) is some(consent) and ends(consent, unsubscribe, contacts) { return true }
   }
