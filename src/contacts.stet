@@ -60,6 +60,25 @@ pub spec fn Contacts.shares(self, event: Event, address: Address) -> Bool {
   @root(event.address, event.at) == @root(address, event.at)
 }
 
+// The unsubscribes and requests that are filed under one key, and dated no later than `until`.
+pub data Filing { key: read Address, until: Moment }
+
+// An event is filed under the key that its address has for the event's own date.
+pub spec fn Contacts.is_in(self, event: Event, filing: Filing) -> Bool {
+  @root(event.address, event.at) == filing.key and event.at <= filing.until
+}
+
+// Whatever is in one of these filings is later than all that's in those before it.
+pub spec fn Contacts.are_oldest_first(self, filings: [Filing]) -> Bool {
+  every j in 0..filings.size {
+    every i in 0..j {
+      every event: Event {
+        if @is_in(event, filings[j]) { event.at > filings[i].until }
+      }
+    }
+  }
+}
+
 // The events include the undos, and the moves that they name.
 pub fn Contacts.new(events: [Event]) -> Contacts {
   from events
@@ -128,7 +147,7 @@ fn Contacts.join(edit self, one: Address, other: Address, move: read Event, unti
     }
   }
 
-  var lower = @key(one, until), higher = @key(other, until)
+  var lower = copy @key(one, until), higher = copy @key(other, until)
   if lower == higher { return }
   if @ranks[lower] > @ranks[higher] { swap(edit lower, edit higher) }
 
@@ -174,7 +193,8 @@ fn Contacts.add_link(edit self, child: Address, top: Address, move: read Event, 
 fn Contacts.link(self, address: Address) -> read Link? { @links.get(address)?.last() }
 
 // Returns the one address that stands for all that share an event with this date.
-pub fn Contacts.key(self, address: Address, date: Moment) -> Address {
+pub fn Contacts.key(self, address: Address, date: Moment) -> read Address {
+  from self, address
   claim result == @root(address, date)
   claim every earlier: Moment {
     if earlier <= date { @root(result, earlier) == @root(address, earlier) }
@@ -185,6 +205,42 @@ pub fn Contacts.key(self, address: Address, date: Moment) -> Address {
   } else {
     address
   }
+}
+
+// Returns where to find the unsubscribes and requests that reach this address, oldest first.
+//
+// An event reaches the address just if it's filed under the address's key for the event's date. So
+// this walks back through the dates. The newest key is right for every date after its own link was
+// undone, and nothing earlier is filed under it. For the dates up to then, the address has whatever
+// key that link leads to, and so on. Without an undone move, there's just one filing.
+pub fn Contacts.filings(self, address: Address) -> List<Filing> {
+  from self, address
+  claim every event: Event {
+    @shares(event, address) == any filing in result { @is_in(event, filing) }
+  }
+
+  claim @are_oldest_first(result)
+
+  @filings_until(address, forever)
+}
+
+fn Contacts.filings_until(self, address: Address, until: Moment) -> List<Filing> {
+  from self, address
+  claim every event: Event {
+    (@shares(event, address) and event.at <= until)
+      == any filing in result { @is_in(event, filing) }
+  }
+
+  claim @are_oldest_first(result) and every filing in result { filing.until <= until }
+
+  key = @key(address, until)
+  var filings = match @joined_until(key) {
+    some(undone_at) => @filings_until(key, undone_at)
+    none => []
+  }
+
+  filings.push(Filing { key, until })
+  filings
 }
 
 // Returns the last date for which this address has another as its key, if there is one.

@@ -4,7 +4,7 @@
 part proofs/requests
 
 import ./addresses { Address }
-import ./contacts { Contacts }
+import ./contacts { Contacts, Filing }
 import ./events { Event }
 import ./history { is_in_order, precedes }
 import ./promises { asks_about }
@@ -16,25 +16,22 @@ pub type Requests {
   by_topic: Map<(Address, Topic), List<read Event>> = Map(),
 }
 
-// The event is a request that reaches this address, and is dated no later than `until`.
-pub spec fn is_sent_to(event: Event, contacts: Contacts, address: Address, until: Moment) -> Bool {
-  event.action is :request(_) and contacts.shares(event, address) and event.at <= until
+// The event is a request that reaches this address.
+pub spec fn is_sent_to(event: Event, contacts: Contacts, address: Address) -> Bool {
+  event.action is :request(_) and contacts.shares(event, address)
 }
 
 pub spec fn is_before(event: Event, time: Moment?) -> Bool { time is some(at) and event.at < at }
 
-// The event asked this address about the topic, between those times.
+// The event asked this address about the topic, at that time or later.
 pub spec fn is_open(
   event: Event,
   contacts: Contacts,
   address: Address,
   topic: Topic,
   since: Moment?,
-  until: Moment,
 ) -> Bool {
-  is_sent_to(event, contacts, address, until)
-    and asks_about(event, topic)
-    and not is_before(event, since)
+  is_sent_to(event, contacts, address) and asks_about(event, topic) and not is_before(event, since)
 }
 
 // These are just the requests among the events.
@@ -65,32 +62,26 @@ pub fn Requests.new(events: [read Event], contacts: Contacts) -> Requests {
   requests
 }
 
-// Returns the latest request that reaches the address, on any topic, up to `until`.
+// Returns the latest request that reaches the address, on any topic.
 pub fn Requests.latest_to(
   self,
   contacts: Contacts,
   address: Address,
-  until: Moment,
   events: ProofOnly<[Event]>,
 ) -> read Event? {
   from self
   proved require is_in_order(events), @agrees_with(events, contacts)
-  claim if result is some(last) {
-    events.has(last) and is_sent_to(last, contacts, address, until)
-  }
-
+  claim if result is some(last) { events.has(last) and is_sent_to(last, contacts, address) }
   claim every event in events {
-    if is_sent_to(event, contacts, address, until) {
-      result is some(last) and not precedes(last, event)
-    }
+    if is_sent_to(event, contacts, address) { result is some(last) and not precedes(last, event) }
   }
 
-  key = contacts.key(address, until)
-  if @by_key.get(key) is some(sent) and between(sent, none, until).last() is some(last) {
-    return last
+  for filing in reverse contacts.filings(address) {
+    sent = @by_key.get(filing.key) else continue
+    if between(sent, none, filing.until).last() is some(last) { return last }
   }
 
-  @latest_to(contacts, key, try contacts.joined_until(key), events)
+  none
 }
 
 pub data Tally { count: Int = 0, latest: read Event? = none }
@@ -100,68 +91,70 @@ fn Tally.plus(self, other: Tally) -> Tally {
   Tally { count: @count + other.count, latest: if is_later { other.latest } else { @latest } }
 }
 
-// Counts the requests that reach the address, for this topic or one above it, between those times.
+// Counts the requests that reach the address, for this topic or one above it, from `since` on.
 pub fn Requests.tally(
   self,
   contacts: Contacts,
   address: Address,
   topic: Topic,
   since: Moment?,
-  until: Moment,
   events: ProofOnly<[Event]>,
 ) -> Tally {
   from self
   proved require is_in_order(events), @agrees_with(events, contacts)
-  claim result.count
-    == events.count(event => is_open(event, contacts, address, topic, since, until))
+  claim result.count == events.count(event => is_open(event, contacts, address, topic, since))
   claim if result.latest is some(last) {
-    events.has(last) and is_open(last, contacts, address, topic, since, until)
+    events.has(last) and is_open(last, contacts, address, topic, since)
   }
 
   claim every event in events {
-    if is_open(event, contacts, address, topic, since, until) {
+    if is_open(event, contacts, address, topic, since) {
       result.latest is some(last) and not precedes(last, event)
     }
   }
 
-  key = contacts.key(address, until)
-  filed = @tally_under(key, topic, since, until, events, proof_only(contacts))
-  proof keys_add_up(events, contacts, address, topic, since, until, contacts.joined_until(key))
-  undone_at = contacts.joined_until(key) else return filed
-  filed.plus(@tally(contacts, key, topic, since, undone_at, events))
+  var tally = Tally {}
+  filings = contacts.filings(address)
+  for done, filing in filings {
+    invariant tally.count
+      == events.count(event => is_open_in_any(event, contacts, filings[..done], topic, since))
+
+    proof filings_add_up(events, contacts, filings, done, topic, since)
+    tally = tally.plus(@tally_in(filing, topic, since, events, proof_only(contacts)))
+  }
+
+  tally
 }
 
-// Counts just those that are filed under this key.
-fn Requests.tally_under(
+// Counts just those that are in this filing.
+fn Requests.tally_in(
   self,
-  key: Address,
+  filing: Filing,
   topic: Topic,
   since: Moment?,
-  until: Moment,
   events: ProofOnly<[Event]>,
   contacts: ProofOnly<Contacts>,
 ) -> Tally {
   from self
   proved require is_in_order(events), @agrees_with(events, contacts)
-  claim result.count
-    == events.count(event => is_open_under(event, contacts, key, topic, since, until))
+  claim result.count == events.count(event => is_open_in(event, contacts, filing, topic, since))
   claim if result.latest is some(last) {
-    events.has(last) and is_open_under(last, contacts, key, topic, since, until)
+    events.has(last) and is_open_in(last, contacts, filing, topic, since)
   }
 
   claim every event in events {
-    if is_open_under(event, contacts, key, topic, since, until) {
+    if is_open_in(event, contacts, filing, topic, since) {
       result.latest is some(last) and not precedes(last, event)
     }
   }
 
-  proof topics_add_up(events, contacts, key, topic, since, until)
+  proof topics_add_up(events, contacts, filing, topic, since)
   above = match topic.parent() {
-    some(parent) => @tally_under(key, parent, since, until, events, contacts)
+    some(parent) => @tally_in(filing, parent, since, events, contacts)
     none => Tally {}
   }
 
-  sent = between(@by_topic.get((key, topic)) else return above, since, until)
+  sent = between(@by_topic.get((filing.key, topic)) else return above, since, filing.until)
   above.plus(Tally { count: sent.size, latest: sent.last() })
 }
 

@@ -522,14 +522,14 @@ fn Snapshot.hold_back(
 
   asking = @policy.asking else return
   since = last_opt_in(consents)
-  unanswered = @requests.tally(@contacts, address, topic, since, forever, proof_only(@events))
+  unanswered = @requests.tally(@contacts, address, topic, since, proof_only(@events))
   proof @last_opt_in_answers_the_rest(consents, address, topic, since)
 
   wait = 24h * asking.wait_days
   if unanswered.count >= asking.max_unanswered {
     decision.held_back = :too_many
     decision.request = unanswered.latest
-  } else if @requests.latest_to(@contacts, address, forever, proof_only(@events)) is some(latest)
+  } else if @requests.latest_to(@contacts, address, proof_only(@events)) is some(latest)
       and @at - latest.at < wait {
     decision.held_back = :too_soon
     decision.request = latest

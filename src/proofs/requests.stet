@@ -24,32 +24,40 @@ spec fn is_between(event: Event, since: Moment?, until: Moment) -> Bool {
   not is_before(event, since) and event.at <= until
 }
 
-spec fn is_open_under(
+spec fn is_open_in(
   event: Event,
   contacts: Contacts,
-  key: Address,
+  filing: Filing,
   topic: Topic,
   since: Moment?,
-  until: Moment,
 ) -> Bool {
-  is_filed(event, contacts, key, none)
-    and asks_about(event, topic)
-    and is_between(event, since, until)
+  contacts.is_in(event, filing) and asks_about(event, topic) and not is_before(event, since)
+}
+
+spec fn is_open_in_any(
+  event: Event,
+  contacts: Contacts,
+  filings: [Filing],
+  topic: Topic,
+  since: Moment?,
+) -> Bool {
+  any filing in filings { is_open_in(event, contacts, filing, topic, since) }
 }
 
 // The requests that count for a topic are its own, and those that count for its parent.
 proof fn topics_add_up(
   events: [Event],
   contacts: Contacts,
-  key: Address,
+  filing: Filing,
   topic: Topic,
   since: Moment?,
-  until: Moment,
 ) {
-  claim events.count(event => is_open_under(event, contacts, key, topic, since, until))
-    == filed_under(events, contacts, key, topic).count(event => is_between(event, since, until))
+  spec own = filed_under(events, contacts, filing.key, topic)
+
+  claim events.count(event => is_open_in(event, contacts, filing, topic, since))
+    == own.count(event => is_between(event, since, filing.until))
       + if topic.above() is some(parent) {
-        events.count(event => is_open_under(event, contacts, key, parent, since, until))
+        events.count(event => is_open_in(event, contacts, filing, parent, since))
       } else {
         0
       }
@@ -57,37 +65,26 @@ proof fn topics_add_up(
   if topic.above() is some(parent) { topics.covering_goes_only_down(topic, parent) }
 
   if events.size > 0 {
-    topics_add_up(events[..events.size - 1], contacts, key, topic, since, until)
+    topics_add_up(events[..events.size - 1], contacts, filing, topic, since)
   }
 }
 
-// The requests that reach an address are its key's, and those that reached the key before an undo.
-proof fn keys_add_up(
+// No request is in two of an address's filings, so none is counted twice.
+proof fn filings_add_up(
   events: [Event],
   contacts: Contacts,
-  address: Address,
+  filings: [Filing],
+  done: Int,
   topic: Topic,
   since: Moment?,
-  until: Moment,
-  undone_at: Moment?,
 ) {
-  spec key = contacts.root(address, until)
+  require 0 <= done < filings.size, contacts.are_oldest_first(filings)
+  claim events.count(event => is_open_in_any(event, contacts, filings[..done + 1], topic, since))
+    == events.count(event => is_open_in_any(event, contacts, filings[..done], topic, since))
+      + events.count(event => is_open_in(event, contacts, filings[done], topic, since))
 
-  require every date: Moment {
-    (contacts.root(key, date) != key) == (undone_at is some(at) and date <= at)
-  }
-
-  claim events.count(event => is_open(event, contacts, address, topic, since, until))
-    == events.count(event => is_open_under(event, contacts, key, topic, since, until))
-      + if undone_at is some(at) {
-        events.count(event => is_open(event, contacts, key, topic, since, at))
-      } else {
-        0
-      }
-
-  contacts.earlier_dates_share_more(address, until)
   if events.size > 0 {
-    keys_add_up(events[..events.size - 1], contacts, address, topic, since, until, undone_at)
+    filings_add_up(events[..events.size - 1], contacts, filings, done, topic, since)
   }
 }
 

@@ -183,12 +183,11 @@ proof fn Snapshot.last_opt_in_answers_the_rest(
   require @are_usable(consents, address, topic), is_last_opt_in(since, consents)
 
   claim every event in @events {
-    @is_unanswered(event, address, topic)
-      == is_open(event, @contacts, address, topic, since, forever)
+    @is_unanswered(event, address, topic) == is_open(event, @contacts, address, topic, since)
   }
 
   claim @events.count(event => @is_unanswered(event, address, topic))
-    == @events.count(event => is_open(event, @contacts, address, topic, since, forever))
+    == @events.count(event => is_open(event, @contacts, address, topic, since))
 
   keys_say_what_reaches(@contacts, @recorded)
   prove every event in @events {
