@@ -4,7 +4,7 @@ part proofs/snapshot
 import ./addresses { Address }
 import ./bounces { Bounce }
 import ./consents { Consent, Status }
-import ./contacts { Contacts, forever, keys_say_what_reaches }
+import ./contacts { Contacts, keys_say_what_reaches }
 import ./decisions { Decision, Reason }
 import ./events { Event }
 import ./history { History, fits, have_distinct_ids, is_in_effect, is_in_order, precedes }
@@ -18,7 +18,7 @@ import ./promises {
 import ./requests { Requests, is_open }
 import ./topics { Topic }
 import ./trails { Trails }
-import ./unsubscribes
+import ./unsubscribes { Unsubscribes }
 import ./whereabouts { Replay }
 
 pub type Snapshot {
@@ -29,9 +29,9 @@ pub type Snapshot {
   contacts: Contacts,
   moves: Moves,
   trails: Trails,
-  consents: Map<Address, List<Consent>>,         // by the address that holds them now, oldest first
-  unsubscribes: Map<Address, List<read Event>>,  // by their key for their own date, oldest first
-  bounces: Map<Address, Bounce>,                 // each address's latest hard bounce
+  consents: Map<Address, List<Consent>>,  // by the address that holds them now, oldest first
+  bounces: Map<Address, Bounce>,          // each address's latest hard bounce
+  unsubscribes: Unsubscribes,
   requests: Requests,
 }
   claim is_in_order(@events)
@@ -46,7 +46,7 @@ pub type Snapshot {
     Replay { events: @events, recorded: @recorded, confirm_within: @policy.confirm_within },
     @events.size,
   )
-  claim are_all_filed(@events, @contacts, @unsubscribes)
+  claim @unsubscribes.agrees_with(@events, @contacts)
   claim @requests.agrees_with(@events, @contacts)
   claim bounces.are_latest(@bounces, @events)
   claim every _, bounce in @bounces {
@@ -263,7 +263,7 @@ fn Snapshot.fold(
     at,
     events,
     recorded,
-    unsubscribes: group_unsubscribes(events, contacts),
+    unsubscribes: Unsubscribes(events, contacts),
     bounces: bounces.collect(events, consents),
     requests: Requests(events, contacts),
     consents: group_consents(consents, moves),
@@ -288,24 +288,6 @@ fn group_consents(take consents: List<Consent>, moves: Moves) -> Map<Address, Li
   var groups = Map<Address, List<Consent>>()
   for consent in consents {
     groups.get_or_insert(moves.follow(consent), []).push(consent)
-  }
-
-  groups
-}
-
-// An unsubscribe reaches all of a person's addresses, even if it came from a link in an old mail.
-fn group_unsubscribes(events: [read Event], contacts: Contacts) -> Map<Address, List<read Event>> {
-  from events
-  proved require is_in_order(events)
-  claim are_all_filed(events, contacts, result)
-
-  var groups = Map<Address, List<read Event>>()
-  for done, event in events {
-    invariant are_all_filed(events[..done], contacts, groups)
-
-    if event.action is :unsubscribe(_) {
-      groups.get_or_insert(contacts.key(event.address, event.at), []).push(event)
-    }
   }
 
   groups
@@ -561,7 +543,8 @@ fn Snapshot.standing_unsubscribe(self, address: Address, topic: Topic) -> read E
     }
   }
 
-  reaching = @unsubscribes_for(address, topic, forever)
+  proof keys_say_what_reaches(@contacts, @recorded)
+  reaching = @unsubscribes.reaching(@contacts, address, topic, proof_only(@events))
   if reaching.is_empty() { return none }
   consents = @consents_for(address, topic)
   proof @opt_ins_say_what_has_ended(consents, address, topic)
@@ -582,8 +565,9 @@ fn Snapshot.usable_consents(self, address: Address, topic: Topic) -> List<Consen
   }
 
   var consents = @consents_for(address, topic)
-  if @unsubscribes_for(address, topic, forever).max_by(unsubscribe => unsubscribe.at)
-      is some(latest) {
+  proof keys_say_what_reaches(@contacts, @recorded)
+  reaching = @unsubscribes.reaching(@contacts, address, topic, proof_only(@events))
+  if reaching.max_by(unsubscribe => unsubscribe.at) is some(latest) {
     consents.retain(consent => consent.is_sign_up_after(latest))
   }
 
@@ -605,60 +589,6 @@ fn Snapshot.consents_for(self, address: Address, topic: Topic) -> List<Consent> 
 
   held = @consents.get(address) else return []
   held.filter(consent => consent.topic.covers(topic))
-}
-
-// Returns those that reach the address and are dated no later than `until`, oldest first.
-fn Snapshot.unsubscribes_for(
-  self,
-  address: Address,
-  topic: Topic,
-  until: Moment,
-) -> List<read Event> {
-  from self
-  claim every unsubscribe in @events {
-    if @is_unsubscribe_for(unsubscribe, address, topic) and unsubscribe.at <= until {
-      result.has(unsubscribe)
-    }
-  }
-
-  claim every unsubscribe in result {
-    @events.has(unsubscribe)
-      and @is_unsubscribe_for(unsubscribe, address, topic)
-      and unsubscribe.at <= until
-  }
-
-  key = @contacts.key(address, until)
-  proof @unsubscribes_add_up(address, topic, until)
-  earlier = match @contacts.joined_until(key) {
-    some(undone_at) => @unsubscribes_for(key, topic, undone_at)
-    none => []
-  }
-
-  earlier + @unsubscribes_under(key, topic, until)
-}
-
-fn Snapshot.unsubscribes_under(
-  self,
-  key: Address,
-  topic: Topic,
-  until: Moment,
-) -> List<read Event> {
-  from self
-  claim every unsubscribe in @events {
-    if @is_unsubscribe_under(unsubscribe, key, topic) and unsubscribe.at <= until {
-      result.has(unsubscribe)
-    }
-  }
-
-  claim every unsubscribe in result {
-    @events.has(unsubscribe)
-      and @is_unsubscribe_under(unsubscribe, key, topic)
-      and unsubscribe.at <= until
-  }
-
-  filed = @unsubscribes.get(key) else return []
-  count = filed.partition_point(event => event.at <= until)
-  filed[..count].filter(event => event.leaves(topic))
 }
 
 table reason_for(status: Status) -> Reason {

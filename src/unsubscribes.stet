@@ -1,4 +1,5 @@
-// Whether an unsubscribe stands, for one address and topic. An opt-in is a confirmed sign-up.
+// Files the unsubscribes, and finds those that stand for one address and topic. This is the whole
+// rule, in which an opt-in is a confirmed sign-up.
 //
 // 1. The unsubscribe has to be from that topic or one above it, and to reach the address. It
 //    reaches every address that moves have joined to its own, unless they were undone before its
@@ -18,7 +19,72 @@ import ./addresses { Address }
 import ./consents { Consent }
 import ./contacts { Contacts, forever }
 import ./events { Event }
+import ./history { is_in_order }
+import ./topics { Topic }
 import ./trails { Bonds }
+
+// Each list is oldest first.
+pub type Unsubscribes { by_key: Map<Address, List<read Event>> = Map() }
+
+// Each unsubscribe is filed under the key that its address has for the unsubscribe's own date.
+pub spec fn Unsubscribes.agrees_with(self, events: [Event], contacts: Contacts) -> Bool {
+  (every event in events {
+    if event.action is :unsubscribe(_) {
+      @by_key.get(contacts.root(event.address, event.at)) is some(filed) and filed.has(event)
+    }
+  })
+    and every key, filed in @by_key {
+      is_in_order(filed) and every event in filed {
+        events.has(event) and contacts.root(event.address, event.at) == key
+      }
+    }
+}
+
+pub fn Unsubscribes.new(events: [read Event], contacts: Contacts) -> Unsubscribes {
+  from events
+  proved require is_in_order(events)
+  claim result.agrees_with(events, contacts)
+
+  var unsubscribes = Unsubscribes {}
+  for done, event in events {
+    invariant unsubscribes.agrees_with(events[..done], contacts)
+
+    if event.action is :unsubscribe(_) {
+      unsubscribes.by_key.get_or_insert(contacts.key(event.address, event.at), []).push(event)
+    }
+  }
+
+  unsubscribes
+}
+
+// Returns those that reach the address, for this topic or one above it, oldest first. One reaches
+// all of a person's addresses, even if it came from a link in an old mail.
+pub fn Unsubscribes.reaching(
+  self,
+  contacts: Contacts,
+  address: Address,
+  topic: Topic,
+  events: ProofOnly<[Event]>,
+) -> List<read Event> {
+  from self
+  proved require @agrees_with(events, contacts)
+  claim every event: Event {
+    result.has(event)
+      == (events.has(event)
+        and event.action is :unsubscribe(choice)
+        and topic.lies_within(choice.topic)
+        and contacts.shares(event, address))
+  }
+
+  var found = List<read Event>()
+  for filing in contacts.filings(address) {
+    filed = @by_key.get(filing.key) else continue
+    count = filed.partition_point(event => event.at <= filing.until)
+    found.append(filed[..count].filter(event => event.leaves(topic)))
+  }
+
+  found
+}
 
 // The consent is a later opt-in, from an address that had the same key at the time.
 pub spec fn is_ended_by(unsubscribe: Event, consent: Consent, contacts: Contacts) -> Bool {

@@ -20,63 +20,10 @@ spec fn are_all_held(
     }
 }
 
-// Each unsubscribe is under its contact's key.
-spec fn are_all_filed(
-  events: [Event],
-  contacts: Contacts,
-  groups: Map<Address, List<read Event>>,
-) -> Bool {
-  (every event in events {
-    if event.action is :unsubscribe(_) {
-      groups.get(contacts.root(event.address, event.at)) is some(group) and group.has(event)
-    }
-  })
-    and every key, group in groups {
-      is_in_order(group) and every event in group {
-        events.has(event) and contacts.root(event.address, event.at) == key
-      }
-    }
-}
-
 spec fn Snapshot.supports(self, consent: Consent, address: Address, topic: Topic) -> Bool {
   consent.is_recorded(@events, @policy.confirm_within)
     and @holds(address, consent.event)
     and topic.lies_within(consent.topic)
-}
-
-spec fn Snapshot.is_unsubscribe_under(
-  self,
-  unsubscribe: Event,
-  key: Address,
-  topic: Topic,
-) -> Bool {
-  unsubscribe.action is :unsubscribe(choice)
-    and topic.lies_within(choice.topic)
-    and @contacts.root(unsubscribe.address, unsubscribe.at) == key
-}
-
-// The unsubscribes that reach an address are its key's, and those that reached the key before an
-// undo.
-proof fn Snapshot.unsubscribes_add_up(self, address: Address, topic: Topic, until: Moment) {
-  spec key = @contacts.root(address, until)
-
-  claim every unsubscribe: Event {
-    if unsubscribe.at <= until {
-      @is_unsubscribe_for(unsubscribe, address, topic)
-        == if @contacts.root(key, unsubscribe.at) == key {
-          @is_unsubscribe_under(unsubscribe, key, topic)
-        } else {
-          @is_unsubscribe_for(unsubscribe, key, topic)
-        }
-    }
-  }
-
-  claim every unsubscribe: Event {
-    if @is_unsubscribe_under(unsubscribe, key, topic) { @contacts.root(key, unsubscribe.at) == key }
-  }
-
-  @contacts.earlier_dates_share_more(address, until)
-  keys_say_what_reaches(@contacts, @recorded)
 }
 
 proof fn Snapshot.opt_ins_say_what_has_ended(
