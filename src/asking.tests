@@ -1,35 +1,30 @@
 // When a team may ask somebody to sign up, under a policy that has `asking`.
 import ./decisions { Decision }
 import ./events { Event }
-import ./history { History }
 import ./policy { Asking }
 import ./samples {
-  address, change_address, confirm, day, hard_bounce, imported, merge, opt_in, request,
-  sample_policy, sign_up, topic, unsubscribe,
+  change_address, confirm, day, decide, hard_bounce, imported, merge, opt_in, request, sign_up,
+  unsubscribe, usual_asking, with_id,
 }
-import ./snapshot { Snapshot }
 
-const usual = Asking { wait_days: 14, max_unanswered: 2, renew_within_days: 30 }
-
-// Decides for Ann.
-fn decide(events: [Event], path: Str, at: Moment, asking: Asking? = usual) -> Decision {
-  history = History(sample_policy(asking), events)
-  Snapshot(history, at).decide(address("ann"), topic(path))
+fn for_ann(events: [Event], path: Str, at: Moment, asking: Asking? = usual_asking) -> Decision {
+  decide(events, "ann", path, at, asking)
 }
 
 test "a yes allows asking from exactly renew_within_days before it expires" {
   events = [imported(130, "ann", "news", confirmed_on: 130)]
-  expect not decide(events, "news", day(200) - 1us).may_ask()
+  expect not for_ann(events, "news", day(200) - 1us).may_ask()
 
-  decision = decide(events, "news", each(day(200), day(230) - 1us))
+  decision = for_ann(events, "news", each(day(200), day(230) - 1us))
   expect decision.may_send() and decision.may_ask() and decision.expires_at == day(230)
 }
 
 test "there are no renewals without asking, or within 0 days" {
   events = [imported(130, "ann", "news", confirmed_on: 130)]
   last_moment = day(230) - 1us
-  expect not decide(events, "news", last_moment, none).may_ask()
-  expect not decide(events, "news", last_moment, Asking { ..usual, renew_within_days: 0 }).may_ask()
+  expect not for_ann(events, "news", last_moment, none).may_ask()
+  expect not for_ann(events, "news", last_moment, Asking { ..usual_asking, renew_within_days: 0 })
+    .may_ask()
 }
 
 test "a renewal waits for a sign-up only if it counts there, and can still be confirmed" {
@@ -40,30 +35,30 @@ test "a renewal waits for a sign-up only if it counts there, and can still be co
     (sign_up(198, "bob", "news"), true),
   )
   events = [imported(110, "ann", "news", confirmed_on: 110), form]
-  expect decide(events, "news", day(200)).may_ask() == may_ask
+  expect for_ann(events, "news", day(200)).may_ask() == may_ask
 }
 
 test "a renewal doesn't wait for a sign-up from before an unsubscribe or a bounce" {
   events = [sign_up(195, "ann", "*"), each(unsubscribe(196, "ann", "*"), hard_bounce(196, "ann"))]
-  expect decide(events + opt_in(197, "ann", "*"), "offers/partners", day(200)).may_ask()
+  expect for_ann(events + opt_in(197, "ann", "*"), "offers/partners", day(200)).may_ask()
 }
 
 test "a renewal goes by the consent that lasts longest" {
   events = [imported(60, "ann", "news/alerts", confirmed_on: 50)] + opt_in(110, "ann", "*")
-  expect not decide(events, "news/alerts", day(200)).may_ask()
-  expect decide(events + [unsubscribe(70, "ann", "news")], "news/alerts", day(200)).may_ask()
+  expect not for_ann(events, "news/alerts", day(200)).may_ask()
+  expect for_ann(events + [unsubscribe(70, "ann", "news")], "news/alerts", day(200)).may_ask()
 }
 
 test "a renewal covers a narrower topic that I had left" {
   events = opt_in(110, "ann", "news") + [unsubscribe(120, "ann", "news/weekly")]
-  expect decide(events, "news", day(200)).may_ask()
-  expect decide(events, "news/weekly", day(200)).reason == :unsubscribed
-  expect decide(events + opt_in(200, "ann", "news"), "news/weekly", day(201)).may_send()
+  expect for_ann(events, "news", day(200)).may_ask()
+  expect for_ann(events, "news/weekly", day(200)).reason == :unsubscribed
+  expect for_ann(events + opt_in(200, "ann", "news"), "news/weekly", day(201)).may_send()
 }
 
 // Returns "ask" or "don't ask", or else what holds Ann back and the id of the request behind it.
-fn advice(events: [Event], path: Str, asking: Asking? = usual) -> Text {
-  decision = decide(events, path, day(200), asking)
+fn advice(events: [Event], path: Str, asking: Asking? = usual_asking) -> Text {
+  decision = for_ann(events, path, day(200), asking)
   if decision.may_ask() { return "ask" }
   held_back = decision.held_back else return "don't ask"
   cited = decision.request else panic("whatever holds somebody back cites a request")
@@ -74,7 +69,7 @@ test "a request on any topic holds me back for exactly wait_days" {
   events = [request(186, "ann", each("news", "offers")), request(201, "ann", "news")]
   expect advice(events, "news") == "ask"
 
-  decision = decide(events, each("news", "news/weekly"), day(200) - 1us)
+  decision = for_ann(events, each("news", "news/weekly"), day(200) - 1us)
   expect not decision.may_ask() and decision.held_back == :too_soon
   expect decision.request == events[0] and decision.wait_until == day(200)
 }
@@ -118,11 +113,11 @@ test "unanswered requests count for their topic and beneath it, and come before 
   ]
   expect advice(events, each("news", "offers")) == "too_soon: request 195"
   expect advice(events, "news/weekly") == "too_many: request 40"
-  expect decide(events, "news/weekly", day(200)).wait_until is none
+  expect for_ann(events, "news/weekly", day(200)).wait_until is none
 }
 
 test "unanswered requests never age out" {
-  expect decide(asked_twice(), "news", day(1_000_000)).held_back == :too_many
+  expect for_ann(asked_twice(), "news", day(1_000_000)).held_back == :too_many
 }
 
 test "a sign-up answers requests only on the topics that it covers, even once it has expired" {
@@ -139,7 +134,8 @@ test "neither an import nor an unconfirmed sign-up answers a request" {
 test "it's the sign-up that has to follow the request, and a tie doesn't" {
   on = each(9, 10)
   events = [request(10, "ann", "news"), sign_up(on, "ann", "news"), confirm(11, "ann", on)]
-  expect advice(events, "news", Asking { ..usual, max_unanswered: 1 }) == "too_many: request 10"
+  expect advice(events, "news", Asking { ..usual_asking, max_unanswered: 1 })
+    == "too_many: request 10"
 }
 
 test "a sign-up that a bounce rules out no longer answers anything" {
@@ -167,11 +163,11 @@ test "a sign-up answers requests only at the address that holds it" {
 
 test "of two requests at the same instant, the one whose id is last as text is cited" {
   events = [
-    Event { ..request(195, "ann", each("*", "news")), id: "9" },
-    Event { ..request(195, "ann", each("*", "news")), id: "10" },
+    with_id("9", request(195, "ann", each("*", "news"))),
+    with_id("10", request(195, "ann", each("*", "news"))),
   ]
   expect advice(events, "news") == "too_many: 9"
-  expect advice(events, "news", Asking { ..usual, max_unanswered: 3 }) == "too_soon: 9"
+  expect advice(events, "news", Asking { ..usual_asking, max_unanswered: 3 }) == "too_soon: 9"
 }
 
 test "a request that's supplied twice counts once" {

@@ -1,4 +1,4 @@
-import ./samples { address, change_address, day, merge, sign_up, undo }
+import ./samples { address, change_address, merge, sign_up, undo, with_id }
 
 test "two addresses are one person from the first time that a chain joins them" {
   events = [
@@ -23,7 +23,7 @@ test "an unsubscribe reaches just as far as the earlier moves that weren't undon
   names = List.filled_by(16, n => "a{n}")
   moves = List.filled_by(24, on => merge(on, names[rng.below(16)], into: names[rng.below(16)]))
   undone_on = moves.map(_ => 24 + rng.below(12))
-  undos = List.filled_by(20, on => Event { ..undo(undone_on[on], moves[on]), id: "undo of {on}" })
+  undos = List.filled_by(20, on => with_id("undo of {on}", undo(undone_on[on], moves[on])))
   events = moves + undos.sorted_by(event => (event.at, event.id[..]))
   contacts = Contacts(events)
 

@@ -1,8 +1,11 @@
-// Short ways to write the values that tests need.
+// Short ways to write the values that tests need, and to decide on them.
 import json
 import ./addresses { Address }
+import ./decisions { Decision }
 import ./events { Action, Choice, Confirmation, Event, Import, NewAddress, Survivor, Undo }
+import ./history { History }
 import ./policy { Asking, Policy, Settings }
+import ./snapshot { Snapshot }
 import ./topics { Topic }
 
 pub fn topic(path: Str) -> Topic { Topic.read(path) else panic("a test names a valid topic") }
@@ -27,6 +30,8 @@ pub fn sample_policy(asking: Asking? = none) -> Policy {
   }
 }
 
+pub const usual_asking = Asking { wait_days: 14, max_unanswered: 2, renew_within_days: 30 }
+
 pub fn address(name: Str) -> Address {
   Address.read("{name}@example.com") else panic("a test names a valid address")
 }
@@ -37,6 +42,8 @@ pub fn day(number: Int) -> Moment { Moment.epoch() + 24h * number }
 fn event(kind: Str, on: Int, name: Str, take action: Action) -> Event {
   Event { id: "{kind} {on}", at: day(on), address: address(name), action }
 }
+
+pub fn with_id(id: Str, event: Event) -> Event { Event { ..event, id } }
 
 pub fn sign_up(on: Int, name: Str, path: Str) -> Event {
   event("sign_up", on, name, :sign_up(Choice { topic: topic(path) }))
@@ -82,4 +89,29 @@ pub fn undo(on: Int, move: Event) -> Event {
     address: move.address,
     action: :undo(Undo { move: move.id }),
   }
+}
+
+pub fn history_of(events: [Event], asking: Asking? = none) -> History {
+  History(sample_policy(asking), events)
+}
+
+pub fn decide(
+  events: [Event],
+  name: Str,
+  path: Str,
+  at: Moment,
+  asking: Asking? = none,
+) -> Decision {
+  history = history_of(events, asking)
+  Snapshot(history, at).decide(address(name), topic(path))
+}
+
+// Returns the reason, and the id of the event that's cited.
+pub fn summary(decision: Decision) -> Text {
+  reason = decision.reason.name
+  if decision.event is some(cited) { "{reason}: {cited.id}" } else { reason }
+}
+
+pub fn answer(events: [Event], name: Str, path: Str, on: Int = 20) -> Text {
+  summary(decide(events, name, path, day(on)))
 }

@@ -1,25 +1,10 @@
 import ./samples {
-  address, change_address, confirm, day, hard_bounce, imported, merge, opt_in, request,
-  sample_policy, sign_up, soft_bounce, topic, unsubscribe,
-}
-
-fn decide_at(events: [Event], name: Str, path: Str, at: Moment) -> Decision {
-  history = History(sample_policy(), events)
-  Snapshot(history, at).decide(address(name), topic(path))
-}
-
-// Returns the reason, and the id of the event that's cited.
-fn answer(events: [Event], name: Str, path: Str, on: Int = 20) -> Text {
-  decision = decide_at(events, name, path, day(on))
-  if decision.event is some(event) {
-    "{decision.reason.name}: {event.id}"
-  } else {
-    decision.reason.name
-  }
+  answer, change_address, confirm, day, decide, hard_bounce, imported, merge, opt_in, request,
+  sign_up, soft_bounce, unsubscribe, with_id,
 }
 
 test "a yes cites the sign-up and its confirmation" {
-  decision = decide_at(opt_in(1, "ann", "news"), "ann", "news", day(2))
+  decision = decide(opt_in(1, "ann", "news"), "ann", "news", day(2))
   expect decision.may_send() and not decision.may_ask()
   expect decision.event == sign_up(1, "ann", "news")
     and decision.confirmation == confirm(2, "ann", 1)
@@ -48,9 +33,9 @@ test "a sign-up lapses unless it's confirmed in time" {
 
 test "consent expires exactly a lifetime after its first confirmation" {
   events = opt_in(1, "ann", "news") + [confirm(5, "ann", 1)]
-  expect decide_at(events, "ann", "news", day(102) - 1us).may_send()
+  expect decide(events, "ann", "news", day(102) - 1us).may_send()
   expect answer(events, "ann", "news", on: 102) == "expired: sign_up 1"
-  expect decide_at(events, "ann", "news", day(102)).may_ask()
+  expect decide(events, "ann", "news", day(102)).may_ask()
 }
 
 test "the shorter of the two topics' lifetimes applies" {
@@ -71,9 +56,9 @@ test "a new sign-up renews consent only once it's confirmed" {
 
 test "a yes says when it expires, and a no doesn't" {
   events = opt_in(1, "ann", "*")
-  expect decide_at(events, "ann", "news", day(101)).expires_at == day(102)
-  expect decide_at(events, "ann", "offers/partners", day(2)).expires_at == day(32)
-  expect decide_at(events, "ann", "news", day(each(1, 102))).expires_at is none
+  expect decide(events, "ann", "news", day(101)).expires_at == day(102)
+  expect decide(events, "ann", "offers/partners", day(2)).expires_at == day(32)
+  expect decide(events, "ann", "news", day(each(1, 102))).expires_at is none
 }
 
 test "a yes lasts as long as any consent that counts, and not just the cited one" {
@@ -83,7 +68,7 @@ test "a yes lasts as long as any consent that counts, and not just the cited one
     (unsubscribe(25, "ann", "news/alerts"), 131),
   )
   events = [imported(20, "ann", "news/alerts", confirmed_on: 10), between] + opt_in(30, "ann", "*")
-  decision = decide_at(events, "ann", "news/alerts", day(40))
+  decision = decide(events, "ann", "news/alerts", day(40))
   expect decision.event == sign_up(30, "ann", "*") and decision.expires_at == day(expires_on)
 }
 
@@ -93,7 +78,7 @@ test "leaving a topic leaves everything beneath it, and forbids asking" {
   events = opt_in(1, "ann", each("*", "offers/partners/travel")) + [unsubscribe(3, "ann", "offers")]
   expect answer(events, "ann", each("offers", "offers/partners/travel"))
     == "unsubscribed: unsubscribe 3"
-  expect not decide_at(events, "ann", "offers", day(100_000)).may_ask()
+  expect not decide(events, "ann", "offers", day(100_000)).may_ask()
 }
 
 test "leaving a topic keeps its parent, its siblings and other people" {
@@ -140,7 +125,7 @@ test "an imported consent counts from the import, and ages from its confirmation
 test "an import with no confirmation only allows asking" {
   events = [imported(20, "ann", "news", confirmed_on: none)]
   expect answer(events, "ann", "news") == "unconfirmed: import 20"
-  expect decide_at(events, "ann", "news", day(20)).may_ask()
+  expect decide(events, "ann", "news", day(20)).may_ask()
 }
 
 test "an import never overrides an unsubscribe, whatever date it gives" {
@@ -163,7 +148,7 @@ test "a hard bounce stops all mail and all asking, and a soft one doesn't" {
   events = opt_in(1, "ann", "news") + [soft_bounce(3, "ann"), hard_bounce(5, "ann")]
   expect answer(events, "ann", "news", on: 4) == "consented: sign_up 1"
   expect answer(events, "ann", each("news", "offers")) == "bounced: hard_bounce 5"
-  expect not decide_at(events, "ann", "offers", day(20)).may_ask()
+  expect not decide(events, "ann", "offers", day(20)).may_ask()
 }
 
 test "only a later sign-up that's confirmed shows that the mailbox works" {
@@ -242,7 +227,7 @@ test "consent moves with the person, and keeps its age" {
   expect answer(events, "c", "news", on: 102) == "expired: sign_up 1"
   expect answer(events, "a", "news") == "moved: change_address 5"
   expect answer(events, "b", "offers") == "moved: change_address 6"
-  expect not decide_at(events, "b", "offers", day(20)).may_ask()
+  expect not decide(events, "b", "offers", day(20)).may_ask()
 }
 
 test "a consent that a move carries expires when it would have" {
@@ -250,8 +235,8 @@ test "a consent that a move carries expires when it would have" {
     imported(4, "a", "offers", confirmed_on: 3),
     each(change_address(5, "a", to: "b"), merge(5, "a", into: "b")),
   ]
-  expect decide_at(events, "b", "news", day(60)).expires_at == day(102)
-  expect decide_at(events, "b", "offers", day(60)).expires_at == day(103)
+  expect decide(events, "b", "news", day(60)).expires_at == day(102)
+  expect decide(events, "b", "offers", day(60)).expires_at == day(103)
 }
 
 test "a person can move back, or only change the spelling" {
@@ -460,8 +445,6 @@ test "an opt-in that ties with a change of address goes along only if it sorts f
   expect answer(events, holder, "news") == "consented: sign_up 3"
   expect answer(events, other, "news") == reason
 }
-
-fn with_id(id: Str, event: Event) -> Event { Event { ..event, id } }
 
 test "moves at the same instant go by the text order of their ids" {
   events = opt_in(1, "a", "news") + [

@@ -1,21 +1,16 @@
 // What the answers are once a merge or a change of address has been undone.
 import ./events { Event }
-import ./history { History }
 import ./policy { Asking }
 import ./samples {
-  address, change_address, day, hard_bounce, imported, merge, opt_in, request, sample_policy, topic,
-  undo, unsubscribe,
+  change_address, day, decide, hard_bounce, history_of, imported, merge, opt_in, request, summary,
+  undo, unsubscribe, usual_asking, with_id,
 }
-import ./snapshot { Snapshot }
 
 // Returns each listed address's name and reason, and the id of the event that's cited.
 fn answers(events: [Event], path: Str = "news", at: Moment = day(200)) -> List<Text> {
-  history = History(sample_policy(), events)
-  snapshot = Snapshot(history, at)
-  history.addresses(at).map(listed => {
-    decision = snapshot.decide(listed, topic(path))
-    answer = "{listed} {decision.reason.name}".replace("@example.com", "")
-    if decision.event is some(event) { "{answer}: {event.id}" } else { answer }
+  history_of(events).addresses(at).map(listed => {
+    name = "{listed}".replace("@example.com", "")
+    "{name} {summary(decide(events, name, path, at))}"
   })
 }
 
@@ -51,7 +46,7 @@ test "an undo counts from exactly its own time" {
 
 test "an undo at the same instant as its move undoes it, whatever their ids" {
   move = ann_to_bob()
-  events = [anns_consent(), move, Event { ..undo(160, move), id: each("a", "z") }]
+  events = [anns_consent(), move, with_id(each("a", "z"), undo(160, move))]
   expect answers(events, at: day(each(160, 200))) == ["ann consented: import 150"]
 }
 
@@ -84,9 +79,8 @@ test "an unsubscribe stops both, from before the move up to the instant of its u
   move = ann_to_bob()
   events = opt_in(150, "bob", "news") + [anns_consent(), move, undo(170, move)]
   on = each(155, 165, 170)
-  expect answers(
-    events + [Event { ..unsubscribe(on, each("ann", "bob"), "*"), id: each("a", "z") }]
-  ).all(answer => answer.contains(" unsubscribed: "))
+  expect answers(events + [with_id(each("a", "z"), unsubscribe(on, each("ann", "bob"), "*"))])
+    .all(answer => answer.contains(" unsubscribed: "))
 }
 
 test "an unsubscribe after the first undo stays with whoever made it" {
@@ -137,11 +131,9 @@ test "a typo that bounced stays on the list, with its bounce" {
 
 test "a request after the undo holds back just the one who was asked" {
   move = ann_to_bob()
-  policy = sample_policy(Asking { wait_days: 14, max_unanswered: 2, renew_within_days: 30 })
-  history = History(policy, [move, request(171, "bob", "news"), undo(170, move)])
-  snapshot = Snapshot(history, day(171))
-  expect snapshot.decide(address("ann"), topic("news")).may_ask()
-  expect snapshot.decide(address("bob"), topic("news")).held_back == :too_soon
+  events = [move, request(171, "bob", "news"), undo(170, move)]
+  expect decide(events, "ann", "news", day(171), usual_asking).may_ask()
+  expect decide(events, "bob", "news", day(171), usual_asking).held_back == :too_soon
 }
 
 test "an undo doesn't mail me if I left at my new address" {
@@ -165,19 +157,17 @@ test "undoing a typo in a chain doesn't mail me on an old import at its end" {
 
 test "an undo doesn't let me be asked the day after a request to my new address" {
   move = ann_to_bob()
-  policy = sample_policy(Asking { wait_days: 14, max_unanswered: 2, renew_within_days: 30 })
-  history = History(policy, [move, request(165, "bob", "news"), undo(166, move)])
-  decision = Snapshot(history, day(166)).decide(address("ann"), topic("news"))
+  events = [move, request(165, "bob", "news"), undo(166, move)]
+  decision = decide(events, "ann", "news", day(166), usual_asking)
   expect decision.held_back == :too_soon and decision.wait_until == day(179)
 }
 
 test "requests from before an undo count as unanswered at both, until each signs up" {
   move = ann_to_bob()
-  policy = sample_policy(Asking { wait_days: 14, max_unanswered: 2, renew_within_days: 200 })
-  events = [request(150, "ann", "*"), move, undo(170, move), request(175, "bob", "news")]
+  asking = Asking { ..usual_asking, renew_within_days: 200 }
   (name, is_held_back) = each(("ann", true), ("bob", false))
-  history = History(policy, events + opt_in(165, name, "news"))
-  snapshot = Snapshot(history, day(200))
-  expect snapshot.decide(address("ann"), topic("news")).may_ask()
-  expect snapshot.decide(address("bob"), topic("news")).may_ask() != is_held_back
+  events = [request(150, "ann", "*"), move, undo(170, move), request(175, "bob", "news")]
+    + opt_in(165, name, "news")
+  expect decide(events, "ann", "news", day(200), asking).may_ask()
+  expect decide(events, "bob", "news", day(200), asking).may_ask() != is_held_back
 }
