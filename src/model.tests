@@ -1,41 +1,12 @@
 // Compares the library with a slow model, on histories of a few addresses. The model counts in
 // whole days, searches the whole log for each question, and calls nothing of the library's.
 import random
-import ./events { Action, Choice, Confirmation, Event, Import, NewAddress, Survivor, Undo }
-import ./history { History }
+import ./logs { Entry, Name, Subject, any_log, gaps, pick, random_asking, to_event }
 import ./policy { Asking }
-import ./samples {
-  address, change_address, confirm, day, imported, merge, request, sample_policy, sign_up, topic,
-  unsubscribe,
-}
+import ./samples { address, day, history_of, topic }
 import ./snapshot { Snapshot }
 
-type Name = a | b | c | d
-
-// These are some of the sample policy's topics. `within` has the topic and those above it.
-table Subject | path: Str         | days: Int | within: Str {
-  everything  | "*"               | 100       | "everything"
-  news        | "news"            | 100       | "everything news"
-  alerts      | "news/alerts"     | 200       | "everything news alerts"
-  partners    | "offers/partners" | 30        | "everything partners"
-}
-
 const days_to_confirm = 7
-
-type Fact =
-  | sign_up(Subject)
-  | confirm(sign_up: Int)
-  | imported(Subject, confirmed_on: Int?)
-  | unsubscribe(Subject)
-  | hard_bounce
-  | soft_bounce
-  | change_address(Name)
-  | merge(Name)
-  | request(Subject)
-  | undo(move: Int)
-
-// A log is in order of time, and an entry's id is its position.
-data Entry { id: Int, on: Int, name: Name, fact: Fact }
 
 data Verdict { reason: Text, event: Int? = none, confirmation: Int? = none }
 
@@ -85,15 +56,14 @@ fn is_listed(log: [Entry], name: Name) -> Bool {
 }
 
 // Returns whether an unsubscribe or a request reaches the name, by the moves whose ids are less
-// than `before`. One that's undone still counts, unless that was on an earlier day than the
-// record's.
-fn reaches(log: [Entry], record: Entry, name: Name, before: Int) -> Bool {
-  var names = Set.of([record.name])
+// than `before`. One that's undone still counts, unless that was on an earlier day than the event.
+fn reaches(log: [Entry], event: Entry, name: Name, before: Int) -> Bool {
+  var names = Set.of([event.name])
   for _ in Name.all {
     for entry in log {
       if entry.id < before
           and entry.fact is :change_address(to) | :merge(to)
-          and not log.any(undo => undo.fact == :undo(entry.id) and undo.on < record.on)
+          and not log.any(undo => undo.fact == :undo(entry.id) and undo.on < event.on)
           and (names.has(entry.name) or names.has(to)) {
         names.extend([entry.name, to])
       }
@@ -121,26 +91,27 @@ fn Whereabouts.now_at(self, name: Name) -> Name {
 // Whoever takes an address could make any unsubscribe there from that day on, and could have made
 // any since it was given up. They're let off one that they had ended before they came.
 fn Whereabouts.occupy(edit self, log: [Entry], name: Name, on: Int, brought: [Entry] = []) {
-  for exit in log {
-    if exit.fact is not :unsubscribe(_) or exit.name != name { continue }
-    was_unused = @gone.get(name) is some((left, _)) and left.id < exit.id
-    if (exit.on >= on or was_unused) and not brought.any(entry => ends(log, entry, exit)) {
-      @bound.push((exit.id, name))
+  for unsubscribe in log {
+    if unsubscribe.fact is not :unsubscribe(_) or unsubscribe.name != name { continue }
+    was_unused = @gone.get(name) is some((left, _)) and left.id < unsubscribe.id
+    if (unsubscribe.on >= on or was_unused)
+        and not brought.any(entry => ends(log, entry, unsubscribe)) {
+      @bound.push((unsubscribe.id, name))
     }
   }
 
   _ = @gone.swap_remove(name)
 }
 
-fn ends(log: [Entry], entry: Entry, exit: Entry) -> Bool {
-  opts_in_after(log, entry, exit.on) and reaches(log, exit, entry.name, entry.id)
+fn ends(log: [Entry], entry: Entry, unsubscribe: Entry) -> Bool {
+  opts_in_after(log, entry, unsubscribe.on) and reaches(log, unsubscribe, entry.name, entry.id)
 }
 
 fn whereabouts(log: [Entry], subject: Subject) -> Whereabouts {
-  exits = log.filter(entry => entry.fact is :unsubscribe(_))
+  unsubscribes = log.filter(entry => entry.fact is :unsubscribe(_))
   var state = Whereabouts {
     holders: log.map(entry => entry.name),
-    bound: exits.map(exit => (exit.id, exit.name)),
+    bound: unsubscribes.map(unsubscribe => (unsubscribe.id, unsubscribe.name)),
   }
 
   for entry in log {
@@ -166,7 +137,7 @@ fn whereabouts(log: [Entry], subject: Subject) -> Whereabouts {
     state.own = state.own.map(((id, name)) => (id, if name == source { target } else { name }))
     state.bound = state.bound.map(((id, name)) => (id, if name == source { target } else { name }))
     for name in Name.all {
-      if edit state.gone.get(name) is some(record) and record.1 == source { record.1 = target }
+      if edit state.gone.get(name) is some(gone) and gone.1 == source { gone.1 = target }
     }
 
     for consent in log {
@@ -184,7 +155,7 @@ fn whereabouts(log: [Entry], subject: Subject) -> Whereabouts {
 }
 
 // The consents, unsubscribes and hard bounces that bear on one address and subject.
-data Evidence { held: List<Entry>, exits: List<Entry>, bounces: List<Entry> }
+data Evidence { held: List<Entry>, unsubscribes: List<Entry>, bounces: List<Entry> }
 
 fn evidence(log: [Entry], state: Whereabouts, name: Name, subject: Subject) -> Evidence {
   held = log.filter(entry => {
@@ -193,20 +164,24 @@ fn evidence(log: [Entry], state: Whereabouts, name: Name, subject: Subject) -> E
       and includes(chosen, subject)
   })
 
-  exits = log.filter(entry => {
+  unsubscribes = log.filter(entry => {
     entry.fact is :unsubscribe(left)
       and includes(left, subject)
       and reaches(log, entry, name, log.size)
   })
 
   bounces = log.filter(entry => entry.fact is :hard_bounce and entry.name == name)
-  Evidence { held, exits, bounces }
+  Evidence { held, unsubscribes, bounces }
 }
 
 // Returns the consents that no unsubscribe or bounce rules out.
 fn Evidence.counting(self) -> List<Entry> {
   @held
-    .filter(entry => @exits.all(exit => entry.fact is :sign_up(_) and entry.on > exit.on))
+    .filter(
+      entry => @unsubscribes.all(
+        unsubscribe => entry.fact is :sign_up(_) and entry.on > unsubscribe.on
+      )
+    )
     .filter(entry => @bounces.all(bounce => given_on(entry) > bounce.on))
 }
 
@@ -215,10 +190,10 @@ fn model(log: [Entry], name: Name, subject: Subject, today: Int) -> Verdict {
   if state.gone.get(name) is some((left, _)) { return Verdict { reason: "moved", event: left.id } }
 
   found = evidence(log, state, name, subject)
-  for exit in reverse found.exits {
-    came_back = found.held.any(entry => ends(log, entry, exit))
-    if not came_back or state.bound.has((exit.id, name)) {
-      return Verdict { reason: "unsubscribed", event: exit.id }
+  for unsubscribe in reverse found.unsubscribes {
+    holds_opt_in = found.held.any(entry => ends(log, entry, unsubscribe))
+    if not holds_opt_in or state.bound.has((unsubscribe.id, name)) {
+      return Verdict { reason: "unsubscribed", event: unsubscribe.id }
     }
   }
 
@@ -292,119 +267,6 @@ fn advise(log: [Entry], name: Name, subject: Subject, today: Int, asking: Asking
   Advice { may_ask: true }
 }
 
-// The gaps often make ties, and often land on the edge of the window or of a lifetime.
-const gaps = [0, 0, 0, 1, 1, 1, 1, 6, 7, 23, 30, 70]
-
-fn pick<T: Copy + Owned>(edit rng: random.Rng, choices: [T]) -> T {
-  choices[rng.below(choices.size)]
-}
-
-fn random_log(edit rng: random.Rng) -> List<Entry> {
-  var log = List<Entry>(), on = 0
-  for _ in 0..rng.below(25) {
-    on += pick(edit rng, gaps)
-    if rng.below(3) == 0 {
-      asked = pick(edit rng, Subject.all)
-      log.push(Entry { id: log.size, on, name: pick(edit rng, Name.all), fact: :request(asked) })
-    }
-
-    moves = log.filter(entry => entry.fact is :change_address(_) | :merge(_))
-    if not moves.is_empty() and rng.below(10) == 0 {
-      move = pick(edit rng, moves)
-      log.push(Entry { id: log.size, on, name: move.name, fact: :undo(move.id) })
-    }
-
-    id = log.size
-    sign_ups = log.filter(entry => entry.fact is :sign_up(_)).last_items(2).map(entry => entry)
-    if not sign_ups.is_empty() and rng.below(3) == 0 {
-      form = pick(edit rng, sign_ups)
-      log.push(Entry { id, on, name: form.name, fact: :confirm(form.id) })
-      continue
-    }
-
-    subject = pick(edit rng, Subject.all)
-    fact: Fact = match rng.below(14) {
-      0..=4 => :sign_up(subject)
-      5 | 6 => :unsubscribe(subject)
-      7 | 8 => :imported(subject, on - pick(edit rng, gaps))
-      9 => :imported(subject, none)
-      10 => if rng.below(2) == 0 { :hard_bounce } else { :soft_bounce }
-      11 => :change_address(pick(edit rng, Name.all))
-      else => :merge(pick(edit rng, Name.all))
-    }
-
-    log.push(Entry { id, on, name: pick(edit rng, Name.all), fact })
-  }
-
-  log
-}
-
-// Addresses change hands every few events, every sign-up is confirmed, and no consent gets old.
-fn crowded_log(edit rng: random.Rng) -> List<Entry> {
-  var log = List<Entry>(), on = 0
-  for _ in 0..rng.below(20) {
-    on += pick(edit rng, [0, 1, 1])
-    id = log.size
-    moves = log.filter(entry => entry.fact is :change_address(_) | :merge(_))
-    if not moves.is_empty() and rng.below(8) == 0 {
-      move = pick(edit rng, moves)
-      log.push(Entry { id, on, name: move.name, fact: :undo(move.id) })
-      continue
-    }
-
-    name = pick(edit rng, Name.all)
-    subject = pick(edit rng, Subject.all)
-    fact: Fact = match rng.below(14) {
-      0..=3 => :sign_up(subject)
-      4 | 5 => :unsubscribe(subject)
-      6 => :imported(subject, on - rng.below(3))
-      7 => :request(subject)
-      8..=11 => :change_address(pick(edit rng, Name.all))
-      else => :merge(pick(edit rng, Name.all))
-    }
-
-    log.push(Entry { id, on, name, fact })
-    if fact is :sign_up(_) { log.push(Entry { id: id + 1, on, name, fact: :confirm(id) }) }
-  }
-
-  log
-}
-
-// Runs the test once for each kind of log.
-fn any_log(edit rng: random.Rng) -> List<Entry> {
-  if each(false, true) { crowded_log(edit rng) } else { random_log(edit rng) }
-}
-
-fn random_asking(edit rng: random.Rng) -> Asking? {
-  if rng.below(5) == 0 { return none }
-  Asking {
-    wait_days: pick(edit rng, [1, 7, 30]),
-    max_unanswered: pick(edit rng, [1, 2, 3]),
-    renew_within_days: pick(edit rng, [0, 7, 30, 99, 200]),
-  }
-}
-
-// Each entry's id as an event. They're in text order, and not in order of value or of length.
-const event_ids: List<Text> = List.filled_by(72, n => "{n * n}").sorted()
-
-fn to_event(entry: Entry) -> Event {
-  action: Action = match entry.fact {
-    :sign_up(subject) => :sign_up(Choice { topic: topic(subject.path) })
-    :confirm(id) => :confirm(Confirmation { sign_up: event_ids[id] })
-    :imported(subject, on) =>
-      :imported(Import { topic: topic(subject.path), confirmed_at: on.map(n => day(n)) })
-    :unsubscribe(subject) => :unsubscribe(Choice { topic: topic(subject.path) })
-    :hard_bounce => :hard_bounce
-    :soft_bounce => :soft_bounce
-    :change_address(to) => :change_address(NewAddress { to: address(to.name) })
-    :merge(into) => :merge(Survivor { into: address(into.name) })
-    :request(subject) => :request(Choice { topic: topic(subject.path) })
-    :undo(id) => :undo(Undo { move: event_ids[id] })
-  }
-
-  Event { id: event_ids[entry.id], at: day(entry.on), address: address(entry.name.name), action }
-}
-
 // The library gets every event, shuffled. The model gets only those up to the day asked about.
 test "the library agrees with the model" {
   var rng = random.new(each(0..1500))
@@ -412,7 +274,7 @@ test "the library agrees with the model" {
   var events = log.map(to_event)
   rng.shuffle(edit events)
   asking = random_asking(edit rng)
-  history = History(sample_policy(asking), events)
+  history = history_of(events, asking)
 
   last_day = log.last()?.on else 0
   for today in [rng.below(last_day + 1), last_day + pick(edit rng, gaps)] {
@@ -440,188 +302,5 @@ test "the library agrees with the model" {
         expect decision.wait_until == advice.until.map(on => day(on))
       }
     }
-  }
-}
-
-fn opt_in(on: Int, name: Name, subject: Subject) -> List<Event> {
-  [sign_up(on, name.name, subject.path), confirm(on, name.name, on)]
-}
-
-// This doesn't use the model, so it can't share a mistake in the rules.
-test "whatever came before, no move or import undoes my unsubscribe, and my own opt-in does" {
-  var rng = random.new(each(0..1500))
-  log = random_log(edit rng)
-  start = log.last()?.on else 0
-  subject = pick(edit rng, Subject.all)
-  first = pick(edit rng, Name.all)
-  mine = pick(edit rng, Name.all)
-  theirs = pick(edit rng, Name.all.filter(name => name != mine))
-
-  // I may have moved, and may leave by a link in an old mail. Somebody else then opts in.
-  var events = log.map(to_event) + opt_in(start + 1, first, subject)
-  events.push(change_address(start + 2, first.name, to: mine.name))
-  if rng.below(2) == 0 { events += opt_in(start + 3, theirs, subject) }
-  events.push(unsubscribe(start + 4, pick(edit rng, [first, mine]).name, subject.path))
-  events += opt_in(start + 5, theirs, subject)
-  events.push(imported(start + 6, mine.name, subject.path, confirmed_on: start + 6))
-
-  (source, target) = pick(edit rng, [(mine, theirs), (theirs, mine)])
-  events.push(pick(edit rng, [
-    merge(start + 7, source.name, into: target.name),
-    change_address(start + 7, source.name, to: target.name),
-  ]))
-
-  history = History(sample_policy(), events + opt_in(start + 8, target, subject))
-  for name in [mine, theirs] {
-    decision = Snapshot(history, day(start + 7)).decide(address(name.name), topic(subject.path))
-    expect not decision.may_send() and not decision.may_ask()
-  }
-
-  expect Snapshot(history, day(start + 8))
-    .decide(address(target.name), topic(subject.path))
-    .may_send()
-}
-
-// Nor does this. Somebody gives up an address, and I leave there before any record shows it's mine.
-test "however I come by an address, only my own opt-in ends the unsubscribe that I made there" {
-  var rng = random.new(each(0..1500))
-  log = any_log(edit rng)
-  start = log.last()?.on else 0
-  subject = pick(edit rng, Subject.all)
-  var names = Name.all.map(name => name)
-  rng.shuffle(edit names)
-  (desk, theirs, other) = (names[0], names[1], names[2])
-
-  var events = log.map(to_event) + [
-    change_address(start + 1, desk.name, to: theirs.name),
-    unsubscribe(start + 2, desk.name, subject.path),
-  ]
-
-  arrivals: List<(List<Event>, Name)> = [
-    (samples.opt_in(start + 4, desk.name, "offers/partners/travel"), desk),
-    ([change_address(start + 4, other.name, to: desk.name)], desk),
-    ([change_address(start + 4, desk.name, to: other.name)], other),
-  ]
-
-  (arrival, mine) = pick(edit rng, arrivals)
-  events += arrival + opt_in(start + pick(edit rng, [3, 6]), theirs, subject)
-  has_come_back = rng.below(2) == 0
-  if has_come_back { events += opt_in(start + 7, mine, subject) }
-
-  (source, target) = pick(edit rng, [(mine, theirs), (theirs, mine)])
-  events.push(pick(edit rng, [
-    merge(start + 8, source.name, into: target.name),
-    change_address(start + 8, source.name, to: target.name),
-  ]))
-
-  // A bounce from the drawn history would hide what the unsubscribe does.
-  history = History(sample_policy(), events.filter(event => event.action is not :hard_bounce))
-  decision = Snapshot(history, day(start + 8)).decide(address(target.name), topic(subject.path))
-  expect decision.reason == if has_come_back { :consented } else { :unsubscribed }
-}
-
-// Puts a sign-up or a move at midnight, or as many gaps after it as its id, and all else at noon.
-fn spaced(entry: Entry, gap: Duration) -> Event {
-  is_early = entry.fact is :sign_up(_) | :change_address(_) | :merge(_)
-  Event { ..to_event(entry), at: day(entry.on) + if is_early { gap * entry.id } else { 12h } }
-}
-
-test "sign-ups and moves at one instant are treated as if they were a moment apart" {
-  var rng = random.new(each(0..1500))
-  log = any_log(edit rng)
-  at = day(log.last()?.on else 0) + 18h
-  policy = sample_policy(random_asking(edit rng))
-  tied = History(policy, log.map(entry => spaced(entry, 0s)))
-  apart = History(policy, log.map(entry => spaced(entry, 1us)))
-  (with_ties, without_ties) = (Snapshot(tied, at), Snapshot(apart, at))
-  for name in Name.all {
-    for subject in Subject.all {
-      one = with_ties.decide(address(name.name), topic(subject.path))
-      other = without_ties.decide(address(name.name), topic(subject.path))
-      expect one.reason == other.reason and one.event?.id == other.event?.id
-      expect one.expires_at == other.expires_at and one.may_ask() == other.may_ask()
-    }
-  }
-}
-
-// Returns whether this one event, with the moves and undos, stops the address being asked.
-fn is_stopped_by(record: Event, moves: [Event], name: Name, at: Moment) -> Bool? {
-  asking = Asking { wait_days: 9999, max_unanswered: 1, renew_within_days: 0 }
-  history = History(sample_policy(asking), moves + [record])
-  decision = Snapshot(history, at).decide(address(name.name), topic("news"))
-  if decision.reason is :moved { none } else { not decision.may_ask() }
-}
-
-test "an unsubscribe or a request that reached me before any undos still does afterward" {
-  var rng = random.new(each(0..1500))
-  log = crowded_log(edit rng)
-  last_day = log.last()?.on else 0
-  moves = log.filter(entry => entry.fact is :change_address(_) | :merge(_) | :undo(_)).map(to_event)
-  (on, origin) = (rng.below(last_day + 1), pick(edit rng, Name.all).name)
-  record = pick(edit rng, [unsubscribe(on, origin, "*"), request(on, origin, "*")])
-  for name in Name.all {
-    var has_reached = false
-    for today in on..=last_day {
-      is_stopped = is_stopped_by(record, moves, name, day(today)) else continue
-      expect is_stopped or not has_reached
-      has_reached = is_stopped
-    }
-  }
-}
-
-test "a move that was undone before any unsubscribe or request is as if never recorded" {
-  var rng = random.new(each(0..1500))
-  log = any_log(edit rng)
-  undo = log.last_where(entry => entry.fact is :undo(_)) else return
-  :undo(move) = undo.fact else panic("it's an undo")
-  mended =
-    log.filter(entry => entry.on > undo.on or entry.fact is not :unsubscribe(_) | :request(_))
-  clean = mended.filter(entry => entry.id != move and entry.fact != undo.fact)
-  policy = sample_policy(random_asking(edit rng))
-  at = day(log.last()?.on else 0)
-  (one, other) = (History(policy, mended.map(to_event)), History(policy, clean.map(to_event)))
-  (with_move, without_move) = (Snapshot(one, at), Snapshot(other, at))
-  for name in Name.all {
-    for subject in Subject.all {
-      expect with_move.decide(address(name.name), topic(subject.path))
-        == without_move.decide(address(name.name), topic(subject.path))
-    }
-  }
-}
-
-test "no request or setting for asking changes whether I get mail, or why" {
-  var rng = random.new(each(0..1500))
-  log = random_log(edit rng)
-  at = day((log.last()?.on else 0) + pick(edit rng, gaps))
-  events = log.map(to_event)
-  asked = History(sample_policy(random_asking(edit rng)), events)
-  unasked = History(sample_policy(), events.filter(event => event.action is not :request(_)))
-  (with_requests, without_requests) = (Snapshot(asked, at), Snapshot(unasked, at))
-  for name in Name.all {
-    for subject in Subject.all {
-      one = with_requests.decide(address(name.name), topic(subject.path))
-      other = without_requests.decide(address(name.name), topic(subject.path))
-      expect one.may_send() == other.may_send() and one.reason == other.reason
-      expect one.event == other.event and one.confirmation == other.confirmation
-      expect one.expires_at == other.expires_at
-    }
-  }
-}
-
-// This doesn't use the model either.
-test "a team that asks whenever it may leaves a gap each time, and soon stops if I never answer" {
-  var rng = random.new(each(0..300))
-  log = random_log(edit rng)
-  start = log.last()?.on else 0
-  (name, path) = (pick(edit rng, Name.all).name, pick(edit rng, Subject.all).path)
-  policy = sample_policy(Asking { wait_days: 14, max_unanswered: 3, renew_within_days: 30 })
-
-  var events = log.map(to_event), asked_on = List<Int>()
-  for on in start..start + 300 by 5 {
-    history = History(policy, events)
-    if not Snapshot(history, day(on)).decide(address(name), topic(path)).may_ask() { continue }
-    expect asked_on.size < 3 and asked_on.all(earlier => on - earlier >= 14)
-    events.push(request(on, name, path))
-    asked_on.push(on)
   }
 }

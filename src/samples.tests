@@ -66,6 +66,10 @@ pub fn opt_in(on: Int, name: Str, path: Str) -> List<Event> {
   [sign_up(on, name, path), confirm(on + 1, name, on)]
 }
 
+pub fn same_day_opt_in(on: Int, name: Str, path: Str) -> List<Event> {
+  [sign_up(on, name, path), confirm(on, name, on)]
+}
+
 pub fn imported(on: Int, name: Str, path: Str, confirmed_on: Int?) -> Event {
   confirmed_at = confirmed_on.map(number => day(number))
   event("import", on, name, :imported(Import { topic: topic(path), confirmed_at }))
