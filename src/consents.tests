@@ -1,6 +1,7 @@
 // What a sign-up or an import covers, when it counts, and how long it lasts.
 import ./samples {
   answer, confirm, day, decide, hard_bounce, imported, opt_in, sign_up, soft_bounce, unsubscribe,
+  usual_asking,
 }
 
 test "consent covers what's beneath its topic, and nothing else" {
@@ -70,4 +71,10 @@ test "an import with no confirmation only allows asking" {
   events = [imported(20, "ann", "news", confirmed_on: none)]
   expect answer(events, "ann", "news") == "unconfirmed: import 20"
   expect decide(events, "ann", "news", day(20)).may_ask()
+}
+
+test "a slow confirmation starts the lifetime, and a later unsubscribe doesn't shorten it yet" {
+  events = [sign_up(10, "flo", "news"), confirm(16, "flo", 10), unsubscribe(111, "flo", "news")]
+  decision = decide(events, "flo", "news", day(110), usual_asking)
+  expect decision.may_send() and decision.may_ask() and decision.expires_at == day(116)
 }

@@ -175,6 +175,30 @@ test "a list of recipients is answered in its order, once each" with scenarios {
   })
 }
 
+test "an event or a recipient is the same however its address is spelled" with scenarios {
+  imported = `{"type":"import","id":"1","at":"2001-01-01T00:00:00.000Z",`
+    + `"address":"ann@xn--bcher-kva.example","topic":"*","confirmed_at":"2001-01-01T00:00:00.000Z"}`
+  yes = `{"address":"ann@xn--bcher-kva.example","topic":"*","may_send":true,"may_ask":false,`
+    + "\"reason\":\"consented\",\"event\":{imported},\"confirmation\":{imported},"
+    + `"expires_at":"2001-04-11T00:00:00.000Z"}`
+    + "\n"
+  tagged = no_consent("ann+news", "*").replace("example.com", "xn--bcher-kva.example")
+  with_tool(() => {
+    write_file("events", "{imported.replace("ann@xn--bcher-kva", "Ann@Bücher")}\n{imported}")
+    write_file("list", "zoe@example.com\r\n ANN@xn--bcher-kva.example. \nann+news@bücher.example\n")
+    expect run_command("policy events --topic * --recipients list --at 2001-02-01T00:00:00Z")
+      == CommandResult { stdout: no_consent("zoe", "*") + yes + tagged }
+  })
+}
+
+test "a reused id is refused, even if it's after the time asked about" with scenarios {
+  with_tool(() => {
+    write_file("bad", "{ann_signs_up}\n{ann_is_asked.replace(`"3"`, `"1"`)}")
+    expect run_command("policy bad --at 2001-02-01T00:00:00Z")
+      == refusal(1, "bad: event 1: a different event has the same id")
+  })
+}
+
 test "a mistake in a file is reported, and nothing is printed" with scenarios {
   with_tool(() => {
     write_file("bad", "ann@example.com\nbob\n")

@@ -1,5 +1,5 @@
 // Whose sign-up ends an unsubscribe, once an address has changed hands.
-import ./samples { answer, change_address, imported, merge, opt_in, unsubscribe, with_id }
+import ./samples { answer, change_address, imported, merge, opt_in, undo, unsubscribe, with_id }
 
 // Ann has moved from desk, somebody has left there, and she has opted in again on day 5.
 fn left_at_desk() -> List<Event> {
@@ -96,4 +96,15 @@ test "an unsubscribe at a given-up address doesn't bind the holder after the nex
     merge(9, "ann", into: "cy"),
   ]
   expect answer(events, "cy", "news") == "consented: sign_up 5"
+  expect answer(events, "bob", "news") == "unsubscribed: unsubscribe 2"
+}
+
+test "if a true move is undone, it has to be recorded again to show who could have left" {
+  move = change_address(4, "desk", to: "bob")
+  events = [change_address(1, "desk", to: "ann"), unsubscribe(3, "desk", "news"), move]
+    + opt_in(2, "desk", "offers")
+    + opt_in(5, "ann", "news")
+    + [merge(7, "ann", into: "bob"), undo(8, move), change_address(9, "desk", to: "bob")]
+  expect answer(events, "bob", "news", on: each(7, 9)) == "unsubscribed: unsubscribe 3"
+  expect answer(events, "bob", "news", on: 8) == "consented: sign_up 5"
 }

@@ -1,9 +1,10 @@
 // What the answers are once a merge or a change of address has been undone.
+import ./decisions { HeldBack }
 import ./events { Event }
 import ./policy { Asking }
 import ./samples {
-  change_address, day, decide, hard_bounce, history_of, imported, merge, opt_in, request, summary,
-  undo, unsubscribe, usual_asking, with_id,
+  answer, change_address, day, decide, hard_bounce, history_of, imported, merge, opt_in, request,
+  summary, undo, unsubscribe, usual_asking, with_id,
 }
 
 // Returns each listed address's name and reason, and the id of the event that's cited.
@@ -170,4 +171,37 @@ test "requests from before an undo count as unanswered at both, until each signs
     + opt_in(165, name, "news")
   expect decide(events, "ann", "news", day(200), asking).may_ask()
   expect decide(events, "bob", "news", day(200), asking).may_ask() != is_held_back
+}
+
+// Ann is merged into Bob, and he into Cy. Her merge is undone on day 180, and his on day 190.
+fn undone_chain() -> List<Event> {
+  (first, second) = (merge(170, "ann", into: "bob"), merge(171, "bob", into: "cy"))
+  [first, second, undo(180, first), undo(190, second)]
+}
+
+test "an unsubscribe goes back along a chain only as far as it hadn't been undone" {
+  events = undone_chain() + [
+    imported(160, "ann", "*", confirmed_on: 160),
+    imported(161, "bob", "*", confirmed_on: 160),
+    unsubscribe(175, "cy", "news"),
+    unsubscribe(185, "cy", "offers"),
+  ]
+  expect answer(events, each("ann", "bob", "cy"), "news", on: 200)
+    == "unsubscribed: unsubscribe 175"
+  expect answer(events, each("bob", "cy"), "offers", on: 200) == "unsubscribed: unsubscribe 185"
+  expect answer(events, "ann", "offers", on: 200) == "consented: import 160"
+}
+
+test "requests along a chain add up as far as it hadn't been undone" {
+  events = undone_chain()
+    + [request(175, "cy", "*"), request(188, "cy", "news"), request(195, "cy", "offers")]
+  (name, path, held_back, cited) = each(
+    ("bob", "news", HeldBack.too_many, "request 188"),
+    ("bob", "offers", HeldBack.too_soon, "request 188"),
+    ("cy", "news", HeldBack.too_many, "request 188"),
+    ("cy", "offers", HeldBack.too_many, "request 195"),
+  )
+  decision = decide(events, name, path, day(200), usual_asking)
+  expect decision.held_back == held_back and decision.request?.id == cited
+  expect decide(events, "ann", path, day(200), usual_asking).may_ask()
 }

@@ -116,3 +116,17 @@ test "a merge of an address that was given up shares unsubscribes, and no consen
   expect answer(events, "bob", "offers") == "consented: import 4"
   expect answer(events, "old", each("news", "offers")) == "moved: change_address 6"
 }
+
+test "each person's broad and narrow choices are resolved on their own" {
+  events = opt_in(60, "ann", "*")
+    + [unsubscribe(70, "ann", "news/weekly"), unsubscribe(60, "bob", "*")]
+    + opt_in(70, "bob", "news/weekly")
+    + [sign_up(108, "bob", "offers"), sign_up(107, "cy", "news")]
+  expect answer(events, "ann", each("news", "offers"), on: 110) == "consented: sign_up 60"
+  expect answer(events, "ann", "news/weekly", on: 110) == "unsubscribed: unsubscribe 70"
+  expect answer(events, "bob", each("news", "offers"), on: 110) == "unsubscribed: unsubscribe 60"
+  expect answer(events, "bob", "news/weekly", on: 110) == "consented: sign_up 70"
+  expect answer(events, "cy", each("news", "news/weekly"), on: 110)
+    == "awaiting_confirmation: sign_up 107"
+  expect answer(events, "cy", "offers", on: 110) == "no_consent"
+}
