@@ -274,8 +274,8 @@ These are proved of what the decisions rest on:
 at a `Decision`. They cover calls that return, so they don't rule out a panic or a slow run. Indexes
 and arithmetic that aren't proved safe are checked at run time. The claims' terms, such as "given
 up", "holds" and "one person", are defined from the events alone, in
-[promises](src/promises.stet), [people](src/people.stet), [whereabouts](src/whereabouts.stet) and
-the tops of [history](src/history.stet) and [snapshot](src/snapshot.stet). Whether those say what a
+[promises](src/rules/promises.stet), [people](src/rules/people.stet), [whereabouts](src/rules/whereabouts.stet) and
+[snapshot](src/rules/snapshot.stet), and at the top of [history](src/history.stet). Whether those say what a
 team wants is for a reader to judge. Above all, "one person" means any addresses that moves link,
 even if two people only shared an old address or a placeholder. One of them can then be stopped by
 the other's unsubscribe. Nor can a proof tell whether

@@ -2,7 +2,7 @@
 import ./events { Event }
 import ./history { is_in_order }
 import ./policy { Policy }
-import ./promises { confirmed_at, is_confirmed, is_unconfirmed_before, wanted_topic }
+import ./rules/promises { confirmed_at, is_confirmed, is_unconfirmed_before, wanted_topic }
 import ./topics { Topic }
 
 pub data Consent { event: read Event, topic: read Topic, confirmed: Confirmed? }

@@ -6,7 +6,7 @@ import random
 import ./addresses { Address }
 import ./events { Event }
 import ./history { first_undos, is_in_order, precedes }
-import ./people { are_one_person, joined_address, were_one_person }
+import ./rules/people { are_one_person, joined_address, were_one_person }
 
 // A union-find for every date at once: for a given date, a path only follows the links that last
 // until then. An address goes by its newest link, and keeps the others to answer for earlier

@@ -3,8 +3,8 @@ part proofs/history
 
 import ./addresses { Address }
 import ./events { Event, EventId }
-import ./people { joined_address }
 import ./policy { Policy }
+import ./rules/people { joined_address }
 
 pub type History {
   pub readonly policy: Policy,

@@ -6,9 +6,9 @@ import ./addresses { Address }
 import ./consents { Consent, are_all_of }
 import ./events { Event }
 import ./history { have_distinct_ids, is_in_order, precedes }
-import ./promises { is_confirmed, is_given_before }
+import ./rules/promises { is_confirmed, is_given_before }
+import ./rules/whereabouts { Replay }
 import ./trails { Trails }
-import ./whereabouts { Replay }
 
 pub type Moves {
   periods: List<Period> = [],

@@ -7,7 +7,7 @@ import ./addresses { Address }
 import ./contacts { Contacts, Filing }
 import ./events { Event }
 import ./history { is_in_order, precedes }
-import ./promises { asks_about }
+import ./rules/promises { asks_about }
 import ./topics { Topic }
 
 // Each list is oldest first.

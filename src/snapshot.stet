@@ -9,17 +9,17 @@ import ./decisions { Decision, Reason }
 import ./events { Event }
 import ./history { History, fits, have_distinct_ids, is_in_effect, is_in_order, precedes }
 import ./moves { Moves }
-import ./people { are_one_person, had_reached, reaches }
 import ./policy { Policy, days_in_micros }
-import ./promises {
+import ./requests { Requests, is_open }
+import ./rules/people { are_one_person, had_reached, reaches }
+import ./rules/promises {
   asks_about, elapsed, follows_every_bounce, has_recovered, is_awaited, is_in_force,
   is_standing_bounce, last_moment, opts_in_after, outlasts, wanted_topic, wants,
 }
-import ./requests { Requests, is_open }
+import ./rules/whereabouts { Replay }
 import ./topics { Topic }
 import ./trails { Trails }
 import ./unsubscribes { Unsubscribes }
-import ./whereabouts { Replay }
 
 pub type Snapshot {
   pub readonly policy: read Policy,

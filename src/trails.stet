@@ -7,10 +7,10 @@ import ./addresses { Address }
 import ./contacts { Contacts }
 import ./events { Event }
 import ./history { is_in_order }
-import ./people
-import ./promises
+import ./rules/people
+import ./rules/promises
+import ./rules/whereabouts { Replay, count_through }
 import ./topics { Topic }
-import ./whereabouts { Replay, count_through }
 
 // A step is a move or an opt-in. It's known by its position among the events.
 pub type Trails {

@@ -1,10 +1,11 @@
-// An answer depends only on the events up to the time asked about, and not on their order.
-import ./addresses { Address }
-import ./events { Event }
-import ./history { History }
-import ./policy { Policy }
-import ./snapshot { Snapshot }
-import ./topics { Topic }
+// Proves that an answer depends only on the events up to the time asked about, and not on their
+// order.
+import ../addresses { Address }
+import ../events { Event }
+import ../history { History }
+import ../policy { Policy }
+import ../snapshot { Snapshot }
+import ../topics { Topic }
 
 // Up to this moment, the two lists have the same events, in any order and however often repeated.
 pub spec fn agree_until(one: [Event], other: [Event], at: Moment) -> Bool {

@@ -1,8 +1,8 @@
 // Which addresses are one person's, as the claims see it. This speaks only of recorded events, and
 // is kept apart from the union-find in contacts.stet that it judges.
-import ./addresses { Address }
-import ./events { Event }
-import ./history { is_undo_of, precedes }
+import ../addresses { Address }
+import ../events { Event }
+import ../history { is_undo_of, precedes }
 
 // Returns the address that a change of address or a merge joins to its own.
 pub spec fn joined_address(event: Event) -> Address? {

@@ -1,13 +1,13 @@
-// What an undo does to the answers, and what it never does. History.in_effect and Contacts carry it
-// out.
-import ./addresses { Address }
-import ./events { Event }
-import ./history { History, is_in_effect, is_undo_of }
+// Proves what an undo does to the answers, and what it never does. The code that carries one out is
+// History.in_effect and Contacts.
+import ../addresses { Address }
+import ../events { Event }
+import ../history { History, is_in_effect, is_undo_of }
+import ../policy { days_in_micros }
+import ../snapshot { Snapshot }
+import ../topics { Topic }
 import ./people { are_one_person, joined_address, joins_for, reaches }
-import ./policy { days_in_micros }
 import ./promises { elapsed }
-import ./snapshot { Snapshot }
-import ./topics { Topic }
 
 // Recording an undo leaves every earlier decision as it was, with the events that it cites.
 pub proof fn earlier_answers_stay(

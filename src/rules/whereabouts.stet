@@ -2,12 +2,12 @@
 // at a time, and is kept apart from the periods and links in moves.stet that it judges.
 part proofs/whereabouts
 
-import ./addresses { Address }
-import ./events { Event }
-import ./history { precedes }
+import ../addresses { Address }
+import ../events { Event }
+import ../history { precedes }
+import ../topics { Topic }
 import ./people { are_one_person, had_reached, joined_address }
 import ./promises { is_given_before, opts_in, opts_in_after, wants }
-import ./topics { Topic }
 
 // The events are in order. Each question is about the state after the first `count` of them.
 // `recorded` also has the undos and undone moves, which only say how far an unsubscribe reaches.

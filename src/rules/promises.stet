@@ -1,10 +1,10 @@
 // The terms in which the claims about decisions are stated. They speak only of recorded events,
 // and are kept apart from the code that they judge.
-import ./events { Event }
-import ./history { precedes }
-import ./policy { Policy, days_in_micros }
-import ./topics { Topic }
-import ./addresses { Address }
+import ../addresses { Address }
+import ../events { Event }
+import ../history { precedes }
+import ../policy { Policy, days_in_micros }
+import ../topics { Topic }
 
 pub spec fn elapsed(start: Moment, end: Moment) -> Int { end.micros() - start.micros() }
 
