@@ -26,13 +26,13 @@ test "a user can make events, and read a decision or a refusal" {
   address = Address.read("ann@example.com") else panic("it's valid")
   topic = Topic.read("news") else panic("it's valid")
   at = Moment.epoch()
-  request = Event { id: "1", at, address, action: :sign_up(Choice { topic }) }
+  sign_up = Event { id: "1", at, address, action: :sign_up(Choice { topic }) }
   reply = Event { id: "2", at, address, action: :confirm(Confirmation { sign_up: "1" }) }
-  expect audience(policy, [request, reply], topic, at) == [address]
+  expect audience(policy, [sign_up, reply], topic, at) == [address]
 
-  history = History(policy, [request, reply])
+  history = History(policy, [sign_up, reply])
   decision = Snapshot(history, at + 24h * 30).decide(address, topic)
-  expect decision.reason == Reason.expired and decision.event == request and decision.may_ask()
+  expect decision.reason == Reason.expired and decision.event == sign_up and decision.may_ask()
   expect History(policy, [reply]) fails consent.InvalidEvent { problem: :unknown_sign_up, .. }
 }
 

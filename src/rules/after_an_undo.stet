@@ -31,8 +31,8 @@ pub proof fn earlier_answers_stay(
 }
 
 // From an undo's time on, addresses and consents are where they'd be without the move or any undo
-// of it.
-pub proof fn as_if_never_recorded(
+// of it. The decisions may still differ, since the move goes on sharing what was dated up to then.
+pub proof fn undo_restores_addresses_and_consents(
   mended: History,
   clean: History,
   move: Event,
@@ -85,30 +85,6 @@ pub proof fn undone_move_brings_no_consent(
   }
 }
 
-// Whatever is undone, an address that left a topic only gets it again by a later sign-up.
-pub proof fn no_undo_loses_my_unsubscribe(
-  mended: History,
-  unsubscribe: Event,
-  at: Moment,
-  topic: Topic,
-) {
-  require mended.events.has(unsubscribe), unsubscribe.at <= at
-  require unsubscribe.action is :unsubscribe(choice) and topic.lies_within(choice.topic)
-  claim if Snapshot(mended, at) returns now
-      and now.decide(unsubscribe.address, topic) returns answer {
-    if answer.may_send() {
-      answer.event is some(consent)
-        and consent.action is :sign_up(_)
-        and consent.at > unsubscribe.at
-    }
-  }
-
-  if Snapshot(mended, at) returns now {
-    prove now.events.has(unsubscribe)
-      and now.is_unsubscribe_for(unsubscribe, unsubscribe.address, topic)
-  }
-}
-
 // An unsubscribe or a request that has once reached my address still does, whatever is undone
 // later. So my yes needs a later sign-up, and I'm not asked within the wait.
 pub proof fn what_reached_me_still_does(
@@ -145,6 +121,29 @@ pub proof fn what_reached_me_still_does(
     people.later_events_part_nobody(before.recorded, now.recorded, event, address)
     prove if event.action is :unsubscribe(_) | :request(_) { now.events.has(event) }
   }
+}
+
+// This is the case of that rule where the unsubscribe is at my own address. It's stated without
+// `reaches`, so that a mistake in that term couldn't make it true of nothing.
+pub proof fn my_own_unsubscribe_still_reaches_me(
+  mended: History,
+  unsubscribe: Event,
+  at: Moment,
+  topic: Topic,
+) {
+  require mended.events.has(unsubscribe), unsubscribe.at <= at
+  require unsubscribe.action is :unsubscribe(choice) and topic.lies_within(choice.topic)
+  claim if Snapshot(mended, at) returns now
+      and now.decide(unsubscribe.address, topic) returns answer {
+    if answer.may_send() {
+      answer.event is some(consent)
+        and consent.action is :sign_up(_)
+        and consent.at > unsubscribe.at
+    }
+  }
+
+  // It follows from the general rule, since an unsubscribe always reaches its own address.
+  what_reached_me_still_does(mended, unsubscribe, at, at, unsubscribe.address, topic)
 }
 
 // The moves that stand share every unsubscribe and request, whatever its date.
