@@ -6,9 +6,8 @@ import ./addresses { Address }
 import ./consents { Consent, are_all_of }
 import ./events { Event }
 import ./history { have_distinct_ids, is_in_order, precedes }
-import ./rules/promises { is_confirmed, is_given_before }
+import ./rules/promises { is_given_before, opts_in }
 import ./rules/whereabouts { Replay }
-import ./trails { Trails }
 
 pub type Moves {
   periods: List<Period> = [],
@@ -21,7 +20,7 @@ pub type Moves {
 type PeriodId = index of Moves.periods
 
 // `next` is a later period of the same person's. Following it always leads to an open one.
-data Period { address: Address, ended_by: read Event? = none, next: PeriodId? = none }
+data Period { address: read Address, ended_by: read Event? = none, next: PeriodId? = none }
 
 pub spec fn Moves.given_up_by(self, address: Address) -> Event? {
   last = @by_address.get(address)?.last() else return none
@@ -41,73 +40,98 @@ pub spec fn Moves.agrees_with(self, replay: Replay, count: Int) -> Bool {
     and every consent: Event { @holder(consent) == replay.holder(consent, count) }
 }
 
-// `replay` is only for the proof, which also needs to know the window for confirming.
+// What an event did, given those before it. Trails is built from these.
+pub type Effect =
+  | opted_in
+  | moved_to(read Address)  // for a merge, that's the survivor's address at the time
+  | unclaimed               // it's an unsubscribe at an address that was given up
+  | nothing
+
+pub spec fn Effect.agrees_with(self, replay: Replay, position: Int) -> Bool {
+  event = replay.events.get(position) else return false
+  is_unclaimed =
+    event.action is :unsubscribe(_) and replay.given_up_by(event.address, position) is not none
+  match self {
+    :opted_in => opts_in(event, replay.events, replay.confirm_within)
+    :moved_to(target) => replay.route(position) is some(route) and route.target == target
+    :unclaimed => is_unclaimed
+    :nothing => not is_unclaimed and not replay.is_step(position)
+  }
+}
+
+// Applies the events in order. Returns where they leave each address and consent, and the effect of
+// each event. `replay` is only for the proof.
 pub fn fold(
   events: [read Event],
   consents: [Consent],
   replay: ProofOnly<Replay>,
-) -> (Moves, Trails) {
+) -> (Moves, List<Effect>) {
   from events
   proved require replay.events == events, is_in_order(events), have_distinct_ids(events)
   proved require are_all_of(consents, events, replay.confirm_within)
-  claim result.0.agrees_with(replay, events.size) and result.1.agrees_with(replay, events.size)
+  claim result.0.agrees_with(replay, events.size) and result.1.size == events.size
+  claim every position, effect in result.1 { effect.agrees_with(replay, position) }
 
   confirmed = confirmed_ids(consents)
-  var moves = Moves {}, trails = Trails()
+  var moves = Moves {}, effects = List<Effect>()
+  effects.reserve(events.size)
   for done, event in events {
-    invariant moves.agrees_with(replay, done)
-    invariant trails.agrees_with(replay, done)
+    invariant moves.agrees_with(replay, done) and effects.size == done
+    invariant every position, effect in effects { effect.agrees_with(replay, position) }
     invariant every later in events[done..] { moves.is_no_later_than(later) }
 
-    spec before = trails
-    match event.action {
-      // An address is in use again once somebody opts in with it, or moves to it.
-      :sign_up(_) => {
-        prove confirmed.has(event.id) == is_confirmed(event, events, replay.confirm_within)
-        if confirmed.has(event.id) {
-          if moves.vacated_by(event.address) is not none { _ = moves.open_period(event.address) }
-
-          trails.add_opt_in(done, event, replay)
-        }
-      }
-      :unsubscribe(_) => if moves.vacated_by(event.address) is not none {
-        trails.add_unclaimed(event)
-      }
-      :change_address(change) => if change.to != event.address {
-        source = moves.open_period(event.address)
-        target = moves.open_period(change.to)
-        trails.add_move(done, event, event.address, change.to, replay)
-        moves.close(source, target, event)
-      }
-
-      // A merge never revives an old address. One may name the survivor, but not the duplicate,
-      // since its last holder may be somebody else, as with a placeholder.
-      :merge(survivor) => if moves.vacated_by(event.address) is none {
-        source = moves.open_period(event.address)
-        target = moves.contact_period(survivor.into)
-        if source != target {
-          trails.add_move(done, event, event.address, moves.periods[target].address, replay)
-          moves.close(source, target, event)
-        }
-      }
-      else => {}
-    }
-
-    prove if not replay.is_step(done) { trails.agrees_with(replay, done + 1) } by {
-      trails.agreement_is_kept(before, replay, done)
-    }
-
-    prove moves.is_no_later_than(event)
-    prove every address: Address {
-      moves.given_up_by(address) == replay.given_up_by(address, done + 1)
-    }
-
-    prove every address: Address { moves.now_at(address) == replay.now_at(address, done + 1) }
-    prove every consent: Event { moves.holder(consent) == replay.holder(consent, done + 1) }
+    is_opt_in = event.action is :sign_up(_) and confirmed.has(event.id)
+    effects.push(moves.apply(event, is_opt_in, proof_only(done), replay))
   }
 
   for at in 0..moves.periods.size { _ = moves.shorten_path(PeriodId.at(moves.periods, at)) }
-  (moves, trails)
+  (moves, effects)
+}
+
+fn Moves.apply(
+  edit self,
+  take event: read Event,
+  is_opt_in: Bool,
+  position: ProofOnly<Int>,
+  replay: ProofOnly<Replay>,
+) -> Effect {
+  from self, event
+  proved require replay.events.get(position) == event
+  proved require is_opt_in == opts_in(event, replay.events, replay.confirm_within)
+  proved require @agrees_with(replay, position), @is_no_later_than(event)
+  claim @agrees_with(replay, position + 1) and @is_no_later_than(event)
+  claim result.agrees_with(replay, position)
+
+  match event.action {
+    // An address is in use again once somebody opts in with it, or moves to it.
+    :sign_up(_) if is_opt_in => {
+      if @vacated_by(event.address) is not none { _ = @open_period(event.address) }
+      :opted_in
+    }
+    :unsubscribe(_) if @vacated_by(event.address) is not none => :unclaimed
+    :change_address(change) if change.to != event.address => {
+      target = @open_period(change.to)
+      @move_to(target, event)
+    }
+
+    // A merge never revives an old address. One may name the survivor, but not the duplicate,
+    // since its last holder may be somebody else, as with a placeholder.
+    :merge(survivor) if @vacated_by(event.address) is none => {
+      target = @contact_period(survivor.into)
+      @move_to(target, event)
+    }
+    else => :nothing
+  }
+}
+
+// Moves whoever has the event's address to this open period, unless they're there already.
+fn Moves.move_to(edit self, target: PeriodId, take event: read Event) -> Effect {
+  from self, event
+
+  source = @open_period(event.address)
+  if source == target { return :nothing }
+  @close(source, target, event)
+  :moved_to(@periods[target].address)
 }
 
 fn confirmed_ids(consents: [Consent]) -> Set<Str> {
@@ -129,7 +153,8 @@ fn confirmed_ids(consents: [Consent]) -> Set<Str> {
 }
 
 // Returns the address's open period, and begins one if it has none.
-fn Moves.open_period(edit self, address: Address) -> PeriodId {
+fn Moves.open_period(edit self, address: read Address) -> PeriodId {
+  from address
   claim @is_open(result) and @periods[result].address == address
   claim @periods.size >= old @periods.size and @periods[..old @periods.size] == old @periods
   claim every event: Event {
@@ -155,7 +180,8 @@ fn Moves.open_period(edit self, address: Address) -> PeriodId {
 }
 
 // Returns the open period of whoever last had this address.
-fn Moves.contact_period(edit self, address: Address) -> PeriodId {
+fn Moves.contact_period(edit self, address: read Address) -> PeriodId {
+  from address
   claim @is_open(result) and @periods[result].address == (old self).now_at(address)
   claim @keeps_open_periods(old self) and @answers_as(old self)
   claim every event: Event {

@@ -87,7 +87,8 @@ fn Snapshot.fold(
   consents = consents.collect(events, policy.confirm_within)
   contacts = Contacts(recorded)
   spec replay = Replay { events, recorded, confirm_within: policy.confirm_within }
-  (moves, trails) = moves.fold(events, consents, proof_only(replay))
+  (moves, effects) = moves.fold(events, consents, proof_only(replay))
+  trails = Trails(events, effects, proof_only(replay))
   Snapshot {
     policy,
     at,

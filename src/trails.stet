@@ -7,6 +7,7 @@ import ./addresses { Address }
 import ./contacts { Contacts }
 import ./events { Event }
 import ./history { is_in_order }
+import ./moves { Effect }
 import ./rules/people
 import ./rules/promises
 import ./rules/whereabouts { Replay, count_through }
@@ -50,12 +51,37 @@ pub spec fn Trails.agrees_with(self, replay: Replay, count: Int) -> Bool {
     }
 }
 
-pub fn Trails.new() -> Trails { Trails {} }
+// `effects` has what each event did, as moves.fold found it.
+pub fn Trails.new(events: [read Event], effects: [Effect], replay: ProofOnly<Replay>) -> Trails {
+  from events
+  proved require replay.events == events, is_in_order(events), effects.size == events.size
+  proved require every position, effect in effects { effect.agrees_with(replay, position) }
+  claim result.agrees_with(replay, events.size)
+
+  var trails = Trails {}
+  for position, event in events {
+    invariant trails.agrees_with(replay, position)
+
+    spec before = trails
+    match effects[position] {
+      :opted_in => trails.add_opt_in(position, event, replay)
+      :moved_to(target) => trails.add_move(position, event, target, replay)
+      :unclaimed => trails.add_unclaimed(event)
+      :nothing => {}
+    }
+
+    prove if not replay.is_step(position) { trails.agrees_with(replay, position + 1) } by {
+      trails.agreement_is_kept(before, replay, position)
+    }
+  }
+
+  trails
+}
 
 fn Trails.mark(self, address: Address) -> Mark { @latest.get(address) else Mark {} }
 
 // Keeps an unsubscribe at an address that's given up, for whoever has it next.
-pub fn Trails.add_unclaimed(edit self, unsubscribe: read Event) {
+fn Trails.add_unclaimed(edit self, unsubscribe: read Event) {
   from unsubscribe
   claim identical(@steps, old @steps) and identical(@latest, old @latest)
   claim every address: Address, event: Event {
@@ -81,7 +107,7 @@ fn Trails.inherit(edit self, address: Address) -> List<read Event> {
   @unclaimed.swap_remove(address) else []
 }
 
-pub fn Trails.add_opt_in(edit self, position: Size, event: read Event, replay: ProofOnly<Replay>) {
+fn Trails.add_opt_in(edit self, position: Size, event: read Event, replay: ProofOnly<Replay>) {
   from event
   proved require is_in_order(replay.events), @agrees_with(replay, position)
   proved require replay.events.get(position) == event,
@@ -94,23 +120,21 @@ pub fn Trails.add_opt_in(edit self, position: Size, event: read Event, replay: P
   @latest[event.address] = Mark { step: position, own: position }
 }
 
-pub fn Trails.add_move(
+fn Trails.add_move(
   edit self,
   position: Size,
   event: read Event,
-  source: Address,
   target: Address,
   replay: ProofOnly<Replay>,
 ) {
   from event
   proved require is_in_order(replay.events), @agrees_with(replay, position)
   proved require replay.events.get(position) == event
-  proved require replay.route(position) is some(route)
-    and route.source == source
-    and route.target == target
+  proved require replay.route(position) is some(route) and route.target == target
   claim @agrees_with(replay, position + 1)
 
   proof replay.unclaimed_after(position)
+  source = event.address
   earlier = @mark(target)
   origin = Place { address: source, mark: @mark(source) }
 

@@ -109,7 +109,7 @@ spec fn Trails.keeps(self, address: Address, unsubscribe: Event) -> Bool {
 }
 
 // An event that isn't a step changes nothing, unless it's an unsubscribe at a given-up address.
-pub proof fn Trails.agreement_is_kept(self, before: Trails, replay: Replay, position: Int) {
+proof fn Trails.agreement_is_kept(self, before: Trails, replay: Replay, position: Int) {
   require is_in_order(replay.events), 0 <= position < replay.events.size
   require before.agrees_with(replay, position), not replay.is_step(position)
   require identical(@steps, before.steps), identical(@latest, before.latest)
