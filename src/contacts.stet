@@ -6,6 +6,7 @@ import random
 import ./addresses { Address }
 import ./events { Event }
 import ./history { first_undos, is_in_order, precedes }
+import ./moments { last_moment }
 import ./rules/people { are_one_person, joined_address, were_one_person }
 
 // A union-find for every date at once: for a given date, a path only follows the links that last
@@ -15,10 +16,8 @@ pub type Contacts { ranks: Map<Address, Size>, links: Map<Address, List<Link>> =
   claim are_distinct(@ranks)
   claim @is_well_linked()
 
+// A link lasts until its move was first undone, or else until the last Moment.
 data Link { parent: Address, since: read Event, until: Moment }
-
-// Only a move that was never undone lasts this long.
-pub const forever = Moment.checked_from_micros(1 << 59) else panic("that's the last Moment")
 
 // For each date, two addresses have one key just if the first `count` events join them, both now
 // and before each event.
@@ -95,7 +94,7 @@ pub fn Contacts.new(events: [Event]) -> Contacts {
 
     spec before = contacts
     if event.other_address() is some(other) {
-      until = undone.get(event.id) else forever
+      until = undone.get(event.id) else last_moment
       prove every date: Moment { people.still_joins(event, events, date) == (date <= until) }
       contacts.join(event.address, other, event, until)
     }
@@ -221,7 +220,7 @@ pub fn Contacts.filings(self, address: Address) -> List<Filing> {
 
   claim @are_oldest_first(result)
 
-  @filings_until(address, forever)
+  @filings_until(address, last_moment)
 }
 
 fn Contacts.filings_until(self, address: Address, until: Moment) -> List<Filing> {
@@ -254,7 +253,7 @@ pub fn Contacts.joined_until(self, address: Address) -> Moment? {
 
 // Returns every key that this address has had by the moves that stand, starting with itself.
 pub fn Contacts.keys(self, address: Address) -> List<Address> {
-  if @link(address) is some(link) and link.until == forever {
+  if @link(address) is some(link) and link.until == last_moment {
     [address] + @keys(link.parent)
   } else {
     [address]

@@ -8,8 +8,9 @@ test "two addresses are one person from the first time that a chain joins them" 
     change_address(4, "d", to: "a"),
   ]
   contacts = Contacts(events)
-  expect contacts.key(address("a"), forever) == contacts.key(address(each("b", "c", "d")), forever)
-  expect contacts.key(address("e"), forever) == address("e")
+  expect contacts.key(address("a"), last_moment)
+    == contacts.key(address(each("b", "c", "d")), last_moment)
+  expect contacts.key(address("e"), last_moment) == address("e")
 
   unsubscribe = samples.unsubscribe(0, "a", "*")
   expect contacts.had_reached(unsubscribe, sign_up(1, "b", "*"))

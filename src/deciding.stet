@@ -40,7 +40,7 @@ pub fn Snapshot.decide(self, address: Address, topic: Topic) -> Decision fails U
   // Every yes, and nothing else, says when the last of the consents that count will have expired.
   claim if succeeds { (result.expires_at is not none) == result.may_send() }
   claim if succeeds and result.expires_at is some(end) {
-    every time in @at.micros()..last_moment {
+    every time in @at.micros()..last_moment.micros() {
       @lasts_beyond(address, topic, time) == (time < end.micros())
     }
   }
@@ -149,7 +149,7 @@ fn Snapshot.decide_by_consent(self, address: Address, topic: Topic) -> Decision 
 
   claim (result.expires_at is not none) == result.may_send()
   claim if result.expires_at is some(end) {
-    every time in @at.micros()..last_moment {
+    every time in @at.micros()..last_moment.micros() {
       @lasts_beyond(address, topic, time) == (time < end.micros())
     }
   }

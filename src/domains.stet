@@ -46,12 +46,23 @@ fn with_digits(label: Str) -> Text? {
 // Persian digits are laid out as European ones are, and Arabic-Indic ones aren't.
 type Direction = left | right | european_digit | arabic_digit | neutral
 
+// This goes by Unicode's Bidi_Class (DerivedBidiClass.txt), whose short names are in brackets. It's
+// only meant for the characters that a label may have, since smtp has refused the rest.
 fn direction(character: Char) -> Direction {
   if unicode.category(character) is :nonspacing_mark { return :neutral }
   match Int(character) {
+    // The hyphen (ES), modifier letters such as primes and tone marks (ON), and the zero-width
+    // non-joiner and joiner (BN).
     0x2d | 0x2b9..=0x2ba | 0x2c6..=0x2cf | 0x2ec | 0x200c..=0x200d => :neutral
+
+    // ASCII and Persian digits (EN).
     0x30..=0x39 | 0x6f0..=0x6f9 => :european_digit
+
+    // Arabic-Indic and Hanifi Rohingya digits (AN).
     0x660..=0x669 | 0x10d30..=0x10d39 => :arabic_digit
+
+    // The blocks that Unicode sets aside for scripts that run right to left (R and AL): Hebrew to
+    // Arabic Extended-A, mostly historic scripts such as Phoenician, and newer ones such as Adlam.
     0x590..=0x8ff | 0x10800..=0x10fff | 0x1e800..=0x1efff => :right
     else => :left
   }

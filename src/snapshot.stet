@@ -8,13 +8,14 @@ import ./contacts { Contacts, keys_say_what_reaches }
 import ./decisions { Decision, Reason }
 import ./events { Event }
 import ./history { History, fits, have_distinct_ids, is_in_effect, is_in_order, precedes }
+import ./moments { last_moment }
 import ./moves { Moves }
 import ./policy { Policy, days_in_micros }
 import ./requests { Requests, is_open }
 import ./rules/people { are_one_person, had_reached, reaches }
 import ./rules/promises {
   asks_about, elapsed, follows_every_bounce, has_recovered, is_awaited, is_in_force,
-  is_standing_bounce, last_moment, opts_in_after, outlasts, wanted_topic, wants,
+  is_standing_bounce, opts_in_after, outlasts, wanted_topic, wants,
 }
 import ./rules/whereabouts { Replay }
 import ./topics { Topic }

@@ -7,6 +7,7 @@ import ./addresses { Address }
 import ./contacts { Contacts }
 import ./events { Event }
 import ./history { is_in_order }
+import ./moments { first_moment }
 import ./moves { Effect }
 import ./rules/people
 import ./rules/promises
@@ -207,9 +208,8 @@ fn Bonds.add(edit self, address: Address, since: Moment) {
   @since[address] = min(since, @since.get(address) else since)
 }
 
-const earliest = Moment.checked_from_micros(-(1 << 59)) else panic("that's the first Moment")
-
-// A place on the way back, and the newest opt-in to the topic between there and now.
+// A place on the way back, and the newest opt-in to the topic between there and now. If there was
+// none, the first Moment stands for it, since no unsubscribe is earlier.
 data Visit { place: Place, opted_in_at: Moment }
 
 // Returns which unsubscribes bind whoever has this address. A trail can be too long to recurse on.
@@ -229,7 +229,7 @@ pub fn Trails.bonds(
   proof replay.only_steps_change_bonds(address, topic, replay.events.size)
   var bonds = Bonds {}
   var pending: List<Visit> = [
-    Visit { place: Place { address, mark: @mark(address) }, opted_in_at: earliest },
+    Visit { place: Place { address, mark: @mark(address) }, opted_in_at: first_moment },
   ]
 
   while pending.pop() is some(visit) {

@@ -17,9 +17,10 @@
 // The claims say the same from the events alone, in Snapshot.is_unsubscribe_for and has_ended.
 import ./addresses { Address }
 import ./consents { Consent }
-import ./contacts { Contacts, forever }
+import ./contacts { Contacts }
 import ./events { Event }
 import ./history { is_in_order }
+import ./moments { last_moment }
 import ./topics { Topic }
 import ./trails { Bonds }
 
@@ -160,7 +161,7 @@ fn newest_opt_ins(consents: [Consent], contacts: Contacts) -> Map<Address, Conse
   var newest = Map<Address, Consent>()
   for consent in consents {
     if not consent.is_opt_in() { continue }
-    key = contacts.key_before(consent.event.address, forever, consent.event)
+    key = contacts.key_before(consent.event.address, last_moment, consent.event)
     if newest.get(key) is some(other) and consent.event.is_before(other.event) { continue }
     newest[key] = consent
   }

@@ -98,9 +98,6 @@ pub spec fn outlasts(consent: Event, by: Event, policy: Policy, topic: Topic, ti
     and time < start.micros() + days_in_micros(policy.settings.days_for(wanted))
 }
 
-// The last Moment, in microseconds. It's after the year 20000, and stands for any later time.
-pub const last_moment = 1 << 59
-
 // The event is a sign-up that hasn't been confirmed, and still can be.
 pub spec fn is_awaited(consent: Event, events: [Event], window: Duration, now: Moment) -> Bool {
   consent.action is :sign_up(_)

@@ -157,7 +157,8 @@ pub spec fn Snapshot.explains_hold(
       and @is_request_to(cited, address)
       and @policy.settings.asking is some(asking)
       and decision.wait_until is some(end)
-      and end.micros() == min(cited.at.micros() + days_in_micros(asking.wait_days), last_moment)
+      and end.micros()
+        == min(cited.at.micros() + days_in_micros(asking.wait_days), last_moment.micros())
       and every event in @events {
         if @is_request_to(event, address) { not precedes(cited, event) }
       }
