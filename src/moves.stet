@@ -127,6 +127,7 @@ fn Moves.apply(
 // Moves whoever has the event's address to this open period, unless they're there already.
 fn Moves.move_to(edit self, target: PeriodId, take event: read Event) -> Effect {
   from self, event
+  proved require @is_open(target), @is_no_later_than(event)
 
   source = @open_period(event.address)
   if source == target { return :nothing }

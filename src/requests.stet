@@ -118,6 +118,15 @@ pub fn Requests.tally(
   for done, filing in filings {
     invariant tally.count
       == events.count(event => is_open_in_any(event, contacts, filings[..done], topic, since))
+    invariant if tally.latest is some(last) {
+      events.has(last) and is_open_in_any(last, contacts, filings[..done], topic, since)
+    }
+
+    invariant every event in events {
+      if is_open_in_any(event, contacts, filings[..done], topic, since) {
+        tally.latest is some(last) and not precedes(last, event)
+      }
+    }
 
     proof filings_add_up(events, contacts, filings, done, topic, since)
     tally = tally.plus(@tally_in(filing, topic, since, events, proof_only(contacts)))

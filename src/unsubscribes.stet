@@ -69,16 +69,23 @@ pub fn Unsubscribes.reaching(
 ) -> List<read Event> {
   from self
   proved require @agrees_with(events, contacts)
-  claim every event: Event {
-    result.has(event)
-      == (events.has(event)
-        and event.action is :unsubscribe(choice)
-        and topic.lies_within(choice.topic)
-        and contacts.shares(event, address))
+  claim every event in result {
+    events.has(event) and event.leaves(topic) and contacts.shares(event, address)
+  }
+
+  claim every event in events {
+    if event.leaves(topic) and contacts.shares(event, address) { result.has(event) }
   }
 
   var found = List<read Event>()
-  for filing in contacts.filings(address) {
+  filings = contacts.filings(address)
+  for done, filing in filings {
+    invariant every event in events {
+      if event.leaves(topic) and any earlier in filings[..done] { contacts.is_in(event, earlier) } {
+        found.has(event)
+      }
+    }
+
     filed = @by_key.get(filing.key) else continue
     count = filed.partition_point(event => event.at <= filing.until)
     found.append(filed[..count].filter(event => event.leaves(topic)))
