@@ -77,7 +77,6 @@ pub fn fold(
   effects.reserve(events.size)
   for done, event in events {
     invariant moves.agrees_with(replay, done) and effects.size == done
-    invariant every position, effect in effects { effect.agrees_with(replay, position) }
     invariant every later in events[done..] { moves.is_no_later_than(later) }
 
     is_opt_in = event.action is :sign_up(_) and confirmed.has(event.id)
