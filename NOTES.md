@@ -3,7 +3,7 @@
 ## Rules that must always hold
 1. Every yes cites one recorded consent that covers the topic, and that was confirmed and unexpired
    at the time asked about.
-2. Once I leave a topic, I get nothing on it or beneath it, and I'm not asked about it, until I sign
+2. Once I leave a topic, I'm neither mailed nor asked about it or anything beneath it, until I sign
    up again myself and confirm. README.md has the limits on
    [whose sign-up ends an unsubscribe](README.md#whose-sign-up-ends-an-unsubscribe).
 3. No import, undo, merge or address change puts me back on a list that I left, within
@@ -81,7 +81,7 @@ These are the ones that neither SPEC.md nor README.md gives.
   the two addresses were joined. If a hard bounce rules it out, the request is unanswered again.
 
 ### Input and output
-- An event that's supplied twice counts once, and so does a recipient or a topic that's listed twice.
+- An event that's supplied twice counts once, as does a recipient or a topic that's listed twice.
 - One bad event refuses the whole history, even if it's later than the time asked about. That
   includes an unknown field or topic, so a retired topic stays in the policy.
 - An error in reading an event gives one line number, which is its line in the file.
