@@ -243,7 +243,7 @@ fn Contacts.filings_until(self, address: Address, until: Moment) -> List<Filing>
 }
 
 // Returns the last date for which this address has another as its key, if there is one.
-pub fn Contacts.joined_until(self, address: Address) -> Moment? {
+fn Contacts.joined_until(self, address: Address) -> Moment? {
   claim every date: Moment {
     (@root(address, date) != address) == (result is some(until) and date <= until)
   }
